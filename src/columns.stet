@@ -1,0 +1,32 @@
+// Decides which columns hold numbers and which hold categories, and gives cells their values.
+
+pub type Kind = number | category
+pub data Column { name: Text, kind: Kind }
+pub type Cell = missing | number(F64) | category(Text)
+
+// A row whose label is known. It has a cell for each column that questions may ask about.
+pub data Example { cells: List<Cell>, label: Text }
+
+pub const default_missing_words: List<Text> = ["?", "NA"]
+
+pub fn is_missing(text: Str, missing_words: [Text]) -> Bool {
+  text.is_empty() or missing_words.any(word => word == text)
+}
+
+// A column holds numbers if every value that isn't missing is one.
+pub fn infer_kind(rows: [List<Text>], position: Size, missing_words: [Text]) -> Kind {
+  is_numeric = rows.all(row => {
+    is_missing(row[position], missing_words) or row[position].to_float() is not none
+  })
+
+  if is_numeric { :number } else { :category }
+}
+
+// Returns none if the column holds numbers and the text isn't one.
+pub fn parse_cell(text: Str, kind: Kind, missing_words: [Text]) -> Cell? {
+  if is_missing(text, missing_words) { return :missing }
+  match kind {
+    :number => :number((try text.to_float()) + 0.0)  // The sum turns -0 into 0, so they sort alike.
+    :category => :category(text)
+  }
+}
