@@ -1,0 +1,31 @@
+// A question about one cell of a row.
+import ./columns { Cell }
+
+pub type Test = at_most(F64) | equals(Text)
+pub data Question { column: Size, test: Test }
+
+// Returns none if the cell is missing.
+pub fn Question.answer(self, cells: [Cell]) -> Bool? {
+  match (@test, cells[@column]) {
+    (_, :missing) => none
+    (:at_most(limit), :number(value)) => value <= limit
+    (:equals(wanted), :category(value)) => value == wanted
+    else => panic("a question has the same kind as its column")
+  }
+}
+
+// Returns a limit that `low` is within and `high` isn't. It's near the middle, where it's fairest
+// to new rows, and has few decimal places, so that it's easy to read.
+pub fn limit_between(low: F64, high: F64) -> F64 {
+  require low < high
+  claim low <= result < high
+
+  middle = low / 2.0 + high / 2.0  // Halving first can't overflow.
+  slack = high / 8.0 - low / 8.0
+  for places in 0..=15 {
+    rounded = middle.round_to(places) + 0.0  // The sum turns -0 into 0.
+    if (rounded - middle).abs() <= slack and low <= rounded < high { return rounded }
+  }
+
+  if low <= middle < high { middle } else { low }
+}

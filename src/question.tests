@@ -1,0 +1,24 @@
+test "a question is answered by its own column, unless that's missing" {
+  small = Question { column: 1, test: :at_most(2.5) }
+  expect small.answer([:missing, :number(2.5)]) == true
+  expect small.answer([:missing, :number(2.6)]) == false
+  expect small.answer([:number(1.0), :missing]) is none
+
+  red = Question { column: 0, test: :equals("red") }
+  expect red.answer([:category("red")]) == true
+  expect red.answer([:category("Red")]) == false
+}
+
+test "a limit is a short number near the middle" {
+  expect limit_between(3.0, 4.0) == 3.5
+  expect limit_between(3.0, 5.0) == 4.0
+  expect limit_between(0.1, 0.2) == 0.15
+  expect limit_between(1.93, 3.01) == 2.5
+  expect "{limit_between(-3.1, 3.0)}" == "0"
+}
+
+test "a limit separates even neighboring and extreme numbers" {
+  low = each(F64.min_value(), -1.0, 0.0, 1e-300, 0.3, 1e300)
+  high = each(low.nextafter(F64.infinity()), F64.max_value())
+  expect low <= limit_between(low, high) < high
+}

@@ -1,0 +1,58 @@
+// Picks the question that best separates the labels of some rows.
+import ./columns { Example }
+import ./fraction { Fraction, is_greater }
+import ./question { Question }
+import ./sweep { Candidate, Classified, Division, MinRows }
+
+// Returns none if no question that leaves `min_rows` rows on each side separates the labels at all.
+pub fn best_question(rows: [read Example], column_count: Size, min_rows: MinRows) -> Question? {
+  sample = classify_by_label(rows)
+  if sample.class_count < 2 { return none }
+
+  var candidates = List<Candidate>()
+  for column in 0..column_count {
+    if sweep.best_in_column(sample, column, min_rows, gini_gain) is some(candidate) {
+      candidates.push(candidate)
+    }
+  }
+
+  candidates[try first_best(candidates)].question
+}
+
+fn classify_by_label(rows: [read Example]) -> Classified {
+  var numbers = Map<Str, Size>(), classes = List<Size>()
+  for row in rows {
+    next = numbers.size
+    classes.push(numbers.get_or_insert(row.label[..], next))
+  }
+
+  Classified { rows, classes, class_count: numbers.size }
+}
+
+// The fall in Gini impurity, times the number of rows that can answer. So a column counts for less
+// the more of it is missing. A group of n rows has n times its impurity equal to n - squares / n.
+fn gini_gain(division: Division) -> Fraction {
+  (all, yes, no) = (i128(division.all.size), i128(division.yes.size), i128(division.no.size))
+  top = (division.yes.squares * no + division.no.squares * yes) * all
+    - division.all.squares * yes * no
+  Fraction { top, bottom: yes * no * all }
+}
+
+// Returns the position of the highest score, and of the first one if several tie.
+fn first_best(candidates: [Candidate]) -> Size? {
+  claim (result is none) == candidates.is_empty()
+  claim if result is some(best) {
+    best < candidates.size and every at, other in candidates {
+      not is_greater(other.score, candidates[best].score)
+        and (at >= best or is_greater(candidates[best].score, other.score))
+    }
+  }
+
+  if candidates.is_empty() { return none }
+  var best = 0
+  for at, candidate in candidates {
+    if candidate.score.exceeds(candidates[best].score) { best = at }
+  }
+
+  best
+}
