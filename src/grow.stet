@@ -1,0 +1,32 @@
+// Grows a tree by asking the best question of each group of rows, until none is left to ask.
+import ./columns { Example }
+import ./question { Question }
+import ./rule { Rule }
+import ./split
+import ./sweep { MinRows }
+import ./tree { Fork, Node, Tally, partition }
+
+pub data Limits {
+  min_leaf: MinRows,
+  max_depth: Size,  // The most questions on the way to any leaf.
+}
+
+pub fn grow(take rows: List<read Example>, limits: Limits) -> Node {
+  require rows.size >= limits.min_leaf
+
+  tally = Tally.of(rows)
+  if limits.max_depth == 0 { return Node.leaf(tally) }
+  question =
+    split.best_question(rows, rows[0].cells.size, limits.min_leaf) else return Node.leaf(tally)
+
+  rule = learn_rule(question, rows)
+  (yes_rows, no_rows) = partition(rule, rows)
+  rows = []  // Otherwise a deep tree would keep a list of its rows for every level.
+  below = Limits { ..limits, max_depth: limits.max_depth - 1 }
+  Node.branch(tally, Fork { rule, yes: grow(yes_rows, below), no: grow(no_rows, below) })
+}
+
+fn learn_rule(take question: Question, rows: [read Example]) -> Rule {
+  answers = rows.filter_map(row => question.answer(row.cells))
+  Rule { question, fallback: 2 * answers.count(answer => answer) >= answers.size }
+}

@@ -1,0 +1,39 @@
+import ./samples { borrowed, examples }
+import ./tree { LabelCount }
+
+fn grown(lines: [Text], min_leaf: MinRows = 1, max_depth: Size = 9) -> Node {
+  rows = examples(lines)
+  grow(borrowed(rows), Limits { min_leaf, max_depth })
+}
+
+// Writes each leaf as its label and its number of rows.
+fn shape(node: Node) -> Text {
+  fork = node.fork else return "{node.tally.label()}{node.tally.size}"
+  "({shape(fork.yes)} {shape(fork.no)})"
+}
+
+const three_groups: List<Text> = ["1 A", "2 A", "3 A", "4 B", "5 B", "6 C"]
+
+test "a tree grows until its leaves are pure" {
+  expect shape(grown(three_groups)) == "(A3 (B2 C1))"
+}
+
+test "growth stops at the minimum leaf and the maximum depth" {
+  expect shape(grown(three_groups, min_leaf: 2)) == "(A3 B3)"
+  expect shape(grown(three_groups, min_leaf: 4)) == "A6"
+  expect shape(grown(three_groups, max_depth: 1)) == "(A3 B3)"
+  expect shape(grown(three_groups, max_depth: 0)) == "A6"
+}
+
+test "a row that can't answer goes with most of the others, or to yes if they're even" {
+  expect shape(grown(["1 A", "2 B", "3 B", "? A"])) == "(A1 B3)"
+  expect shape(grown(["1 A", "2 B", "? A"])) == "(A2 B1)"
+}
+
+test "the commonest label is predicted, and a tie goes to the one that sorts first" {
+  expect grown(["1 C", "1 B", "1 A", "1 C", "1 B"]).tally.counts == [
+    LabelCount { label: "B", count: 2 },
+    LabelCount { label: "C", count: 2 },
+    LabelCount { label: "A", count: 1 },
+  ]
+}

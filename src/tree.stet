@@ -1,0 +1,48 @@
+// A classification tree, with the counts of the training rows that reached each node.
+import ./columns { Example }
+import ./rule { Rule }
+
+pub data LabelCount { label: Text, count: Size }
+
+// The commonest label comes first, and labels that tie are in sorted order.
+pub type Tally { pub readonly counts: List<LabelCount>, pub readonly size: Size }
+
+pub fn Tally.of(rows: [read Example]) -> Tally {
+  claim result.size == rows.size
+
+  var by_label = Map<Str, Int>()
+  for row in rows { by_label.increment(row.label[..]) }
+  var counts = by_label.map((label, count) => LabelCount { label, count })
+  counts.sort_by(each => (-each.count, each.label[..]))
+  Tally { counts, size: rows.size }
+}
+
+// The label that a leaf with these rows predicts.
+pub fn Tally.label(self) -> Str { @counts[0].label }
+
+pub data Fork { rule: Rule, yes: Node, no: Node }
+
+pub type Node { pub readonly tally: Tally, pub readonly fork: Fork? }
+  // A parent's count is the sum of its children's.
+  claim if @fork is some(fork) { @tally.size == fork.yes.tally.size + fork.no.tally.size }
+
+pub fn Node.leaf(take tally: Tally) -> Node { Node { tally, fork: none } }
+
+pub fn Node.branch(take tally: Tally, take fork: Fork) -> Node {
+  proved require tally.size == fork.yes.tally.size + fork.no.tally.size
+
+  Node { tally, fork }
+}
+
+// Returns the rows that take the yes branch, and those that take the no branch.
+pub fn partition(rule: Rule, rows: [read Example]) -> (List<read Example>, List<read Example>) {
+  from rows
+  claim result.0.size + result.1.size == rows.size
+
+  var yes = List<read Example>(), no = List<read Example>()
+  for row in rows {
+    if rule.says_yes(row.cells) { yes.push(row) } else { no.push(row) }
+  }
+
+  (yes, no)
+}
