@@ -1,0 +1,46 @@
+// Prints a model as an indented checklist.
+import ./columns { Column, Kind }
+import ./model { Model }
+import ./rule { Rule }
+import ./tree { Node, Tally }
+import ./wording { add_line, question_text, row_count, yes_or_no }
+
+pub fn model_text(model: Model) -> Text {
+  var out = ""
+  add_summary(edit out, model)
+  out.add("\n")
+  add_node(edit out, model.root, model.columns, lead: "", indent: "")
+  out
+}
+
+fn add_summary(edit out: Text, model: Model) {
+  add_line(edit out, "Predicts:    {model.label}")
+  add_line(edit out, "Numbers:     {column_names(model.columns, :number)}")
+  add_line(edit out, "Categories:  {column_names(model.columns, :category)}")
+  leaf = "at least {row_count(model.limits.min_leaf)} in a leaf"
+  depth = "at most {model.limits.max_depth.with_noun("question", "questions")} deep"
+  add_line(edit out, "Grown on:    {row_count(model.root.tally.size)}, {leaf}, {depth}")
+}
+
+fn column_names(columns: [Column], kind: Kind) -> Text {
+  names = columns.filter(column => column.kind == kind).map(column => column.name)
+  if names.is_empty() { "(none)" } else { names.join(", ") }
+}
+
+// `lead` starts the node's own line, and `indent` starts those below it.
+fn add_node(edit out: Text, node: Node, columns: [Column], lead: Str, indent: Str) {
+  counts = tally_text(node.tally)
+  fork = node.fork else return add_line(edit out, "{lead}predict {node.tally.label()}  {counts}")
+
+  add_line(edit out, "{lead}{question_text(fork.rule.question, columns)}  {counts}")
+  add_line(edit out, "{indent}│  {missing_text(fork.rule)}")
+  add_node(edit out, fork.yes, columns, lead: "{indent}├─ yes: ", indent: "{indent}│  ")
+  add_node(edit out, fork.no, columns, lead: "{indent}└─ no: ", indent: "{indent}   ")
+}
+
+fn tally_text(tally: Tally) -> Text {
+  counts = tally.counts.map(each => "{each.label} ×{each.count.with_commas()}")
+  "[{row_count(tally.size)}: {counts.join(", ")}]"
+}
+
+fn missing_text(rule: Rule) -> Text { "if missing: {yes_or_no(rule.fallback)}" }

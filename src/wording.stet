@@ -1,0 +1,24 @@
+// Phrases that the printed tree and the explanations share.
+import printf
+import ./columns { Column }
+import ./question { Question, Test }
+
+// Names and values come from files, so they mustn't be able to break a line or move the cursor.
+pub fn add_line(edit out: Text, line: Str) { out.add("{printf.replace_control_chars(line)}\n") }
+
+pub fn yes_or_no(answer: Bool) -> Str {
+  if answer { "yes" } else { "no" }
+}
+
+pub fn row_count(count: Int) -> Text { count.with_noun("row", "rows") }
+
+pub fn test_text(test: Test) -> Text {
+  match test {
+    :at_most(limit) => "at most {limit}"
+    :equals(value) => "\"{value}\""
+  }
+}
+
+pub fn question_text(question: Question, columns: [Column]) -> Text {
+  "Is {columns[question.column].name} {test_text(question.test)}?"
+}
