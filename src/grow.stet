@@ -1,14 +1,14 @@
 // Grows a tree by asking the best question of each group of rows, until none is left to ask.
+import ./backups { learn_rule }
 import ./columns { Example }
-import ./question { Question }
-import ./rule { Rule }
 import ./split
 import ./sweep { MinRows }
 import ./tree { Fork, Node, Tally, partition }
 
 pub data Limits {
   min_leaf: MinRows,
-  max_depth: Size,  // The most questions on the way to any leaf.
+  max_depth: Size,    // The most questions on the way to any leaf.
+  max_backups: Size,  // For each question.
 }
 
 pub fn grow(take rows: List<read Example>, limits: Limits) -> Node {
@@ -19,14 +19,9 @@ pub fn grow(take rows: List<read Example>, limits: Limits) -> Node {
   question =
     split.best_question(rows, rows[0].cells.size, limits.min_leaf) else return Node.leaf(tally)
 
-  rule = learn_rule(question, rows)
+  rule = learn_rule(question, rows, limits.min_leaf, limits.max_backups)
   (yes_rows, no_rows) = partition(rule, rows)
   rows = []  // Otherwise a deep tree would keep a list of its rows for every level.
   below = Limits { ..limits, max_depth: limits.max_depth - 1 }
   Node.branch(tally, Fork { rule, yes: grow(yes_rows, below), no: grow(no_rows, below) })
-}
-
-fn learn_rule(take question: Question, rows: [read Example]) -> Rule {
-  answers = rows.filter_map(row => question.answer(row.cells))
-  Rule { question, fallback: 2 * answers.count(answer => answer) >= answers.size }
 }

@@ -3,7 +3,7 @@ import ./tree { LabelCount }
 
 fn grown(lines: [Text], min_leaf: MinRows = 1, max_depth: Size = 9) -> Node {
   rows = examples(lines)
-  grow(borrowed(rows), Limits { min_leaf, max_depth })
+  grow(borrowed(rows), Limits { min_leaf, max_depth, max_backups: 3 })
 }
 
 // Writes each leaf as its label and its number of rows.
@@ -28,6 +28,10 @@ test "growth stops at the minimum leaf and the maximum depth" {
 test "a row that can't answer goes with most of the others, or to yes if they're even" {
   expect shape(grown(["1 A", "2 B", "3 B", "? A"])) == "(A1 B3)"
   expect shape(grown(["1 A", "2 B", "? A"])) == "(A2 B1)"
+}
+
+test "a training row that can't answer follows a backup" {
+  expect shape(grown(["1 x A", "2 y B", "3 y B", "? x B", "4 ? B"], max_depth: 1)) == "(A2 B3)"
 }
 
 test "the commonest label is predicted, and a tie goes to the one that sorts first" {

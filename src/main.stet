@@ -17,6 +17,7 @@ data TrainOptions {
   label: Text,            // the column to predict
   min_leaf: MinRows = 5,  // the fewest training rows in a leaf
   max_depth: Size = 30,   // the most questions on the way to a leaf
+  backups: Size = 3,      // the most backups for each question
   category: List<Text>,   // treat a column of numbers as categories
   ignore: List<Text>,     // never ask about a column
   missing: List<Text>,    // a word that means "missing", in place of ? and NA
@@ -53,7 +54,7 @@ fn TrainOptions.settings(self) -> Settings {
     categories: @category,
     ignored: @ignore,
     missing_words: if @missing.is_empty() { default_missing_words } else { @missing },
-    limits: Limits { min_leaf: @min_leaf, max_depth: @max_depth },
+    limits: Limits { min_leaf: @min_leaf, max_depth: @max_depth, max_backups: @backups },
   }
 }
 

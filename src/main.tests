@@ -34,10 +34,12 @@ test "train prints the tree" with scenarios {
       Grown on:    10 rows, at least 2 rows in a leaf, at most 30 questions deep
 
       Is years at most 4.5?  [10 rows: approve ×4, deny ×4, review ×2]
-      │  if missing: no
+      │  if missing: Is income at most 45?  (agrees on 8 of 8 rows)
+      │   otherwise: take no
       ├─ yes: predict deny  [4 rows: deny ×4]
       └─ no: Is region "south"?  [6 rows: approve ×4, review ×2]
-         │  if missing: no
+         │  if missing: Is income above 73?  (agrees on 5 of 5 rows)
+         │   otherwise: take no
          ├─ yes: predict review  [2 rows: review ×2]
          └─ no: predict approve  [4 rows: approve ×4]
       """)

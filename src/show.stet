@@ -3,7 +3,7 @@ import ./columns { Column, Kind }
 import ./model { Model }
 import ./rule { Rule }
 import ./tree { Node, Tally }
-import ./wording { add_line, question_text, row_count, yes_or_no }
+import ./wording { add_line, backup_text, question_text, row_count, yes_or_no }
 
 pub fn model_text(model: Model) -> Text {
   var out = ""
@@ -33,7 +33,7 @@ fn add_node(edit out: Text, node: Node, columns: [Column], lead: Str, indent: St
   fork = node.fork else return add_line(edit out, "{lead}predict {node.tally.label()}  {counts}")
 
   add_line(edit out, "{lead}{question_text(fork.rule.question, columns)}  {counts}")
-  add_line(edit out, "{indent}│  {missing_text(fork.rule)}")
+  add_backups(edit out, fork.rule, columns, indent: "{indent}│  ")
   add_node(edit out, fork.yes, columns, lead: "{indent}├─ yes: ", indent: "{indent}│  ")
   add_node(edit out, fork.no, columns, lead: "{indent}└─ no: ", indent: "{indent}   ")
 }
@@ -43,4 +43,14 @@ fn tally_text(tally: Tally) -> Text {
   "[{row_count(tally.size)}: {counts.join(", ")}]"
 }
 
-fn missing_text(rule: Rule) -> Text { "if missing: {yes_or_no(rule.fallback)}" }
+fn add_backups(edit out: Text, rule: Rule, columns: [Column], indent: Str) {
+  var lead = "if missing:"
+  for backup in rule.backups {
+    agreement = "agrees on {backup.agreed.with_commas()} of {row_count(backup.compared)}"
+    add_line(edit out, "{indent}{lead} {backup_text(backup, columns)}  ({agreement})")
+    lead = "  then try:"
+  }
+
+  if not rule.backups.is_empty() { lead = " otherwise:" }
+  add_line(edit out, "{indent}{lead} take {yes_or_no(rule.fallback)}")
+}

@@ -7,7 +7,7 @@ import ./question { Question, limit_between }
 pub type MinRows = Size where it >= 1, "must be at least 1"
 
 // Rows, and the class of each, which is a number below `class_count`.
-pub data Classified { rows: [read Example], classes: List<Size>, class_count: Size }
+pub data Classified { rows: List<read Example>, classes: List<Size>, class_count: Size }
 
 // The number of rows of each class, with their total and the sum of their squares.
 pub type Counts {

@@ -41,7 +41,7 @@ pub fn partition(rule: Rule, rows: [read Example]) -> (List<read Example>, List<
 
   var yes = List<read Example>(), no = List<read Example>()
   for row in rows {
-    if rule.says_yes(row.cells) { yes.push(row) } else { no.push(row) }
+    if rule.decide(row.cells).is_yes { yes.push(row) } else { no.push(row) }
   }
 
   (yes, no)

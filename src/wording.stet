@@ -2,6 +2,7 @@
 import printf
 import ./columns { Column }
 import ./question { Question, Test }
+import ./rule { Backup }
 
 // Names and values come from files, so they mustn't be able to break a line or move the cursor.
 pub fn add_line(edit out: Text, line: Str) { out.add("{printf.replace_control_chars(line)}\n") }
@@ -12,7 +13,7 @@ pub fn yes_or_no(answer: Bool) -> Str {
 
 pub fn row_count(count: Int) -> Text { count.with_noun("row", "rows") }
 
-pub fn test_text(test: Test) -> Text {
+fn test_text(test: Test) -> Text {
   match test {
     :at_most(limit) => "at most {limit}"
     :equals(value) => "\"{value}\""
@@ -21,4 +22,14 @@ pub fn test_text(test: Test) -> Text {
 
 pub fn question_text(question: Question, columns: [Column]) -> Text {
   "Is {columns[question.column].name} {test_text(question.test)}?"
+}
+
+// Words a backup so that its yes means the yes branch, and the reader has nothing to reverse.
+pub fn backup_text(backup: Backup, columns: [Column]) -> Text {
+  if backup.if_yes { return question_text(backup.question, columns) }
+  name = columns[backup.question.column].name
+  match backup.question.test {
+    :at_most(limit) => "Is {name} above {limit}?"
+    :equals(value) => "Is {name} other than \"{value}\"?"
+  }
 }

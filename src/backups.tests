@@ -1,0 +1,49 @@
+import ./samples { borrowed, examples }
+
+// Learns a rule for whether the first column is at most 2.5.
+fn learned(lines: [Text], max_backups: Size = 9) -> Rule {
+  rows = examples(lines)
+  learn_rule(Question { column: 0, test: :at_most(2.5) }, borrowed(rows), 1, max_backups)
+}
+
+const overlapping: List<Text> = [
+  "1 a 9 x 1 L",
+  "2 b 8 x 2 L",
+  "3 b 3 x 3 L",
+  "4 b 2 x 4 L",
+  "5 b ? x 5 L",
+  "? a 1 y 0 L",
+]
+
+test "backups are ranked by the rows that they save, and then by column" {
+  expect learned(overlapping).backups == [
+    Backup {
+      question: Question { column: 2, test: :at_most(6.0) },
+      if_yes: false,
+      agreed: 4,
+      compared: 4,
+    },
+    Backup {
+      question: Question { column: 4, test: :at_most(2.5) },
+      if_yes: true,
+      agreed: 5,
+      compared: 5,
+    },
+    Backup {
+      question: Question { column: 1, test: :equals("a") },
+      if_yes: true,
+      agreed: 4,
+      compared: 5,
+    },
+  ]
+}
+
+test "only the best backups are kept" {
+  count = each(0..=3)
+  expect learned(overlapping, count).backups == learned(overlapping).backups[..count]
+}
+
+test "a backup that's no better than following most rows is left out" {
+  rule = learned(["1 a L", "3 a L", "4 b L", "5 b L"])
+  expect rule.backups.is_empty() and not rule.fallback
+}
