@@ -1,4 +1,5 @@
-import ./samples { borrowed, examples }
+import ./columns { borrowed }
+import ./samples { examples }
 
 // Learns a rule for whether the first column is at most 2.5.
 fn learned(lines: [Text], max_backups: Size = 9) -> Rule {

@@ -7,6 +7,13 @@ pub type Cell = missing | number(F64) | category(Text)
 // A row whose label is known. It has a cell for each column that questions may ask about.
 pub data Example { cells: List<Cell>, label: Text }
 
+// Growing and pruning pass around lists of these, so that no row is copied.
+pub fn borrowed(rows: [Example]) -> List<read Example> {
+  var all = List<read Example>()
+  for row in rows { all.push(row) }
+  all
+}
+
 pub const default_missing_words: List<Text> = ["?", "NA"]
 
 pub fn is_missing(text: Str, missing_words: [Text]) -> Bool {

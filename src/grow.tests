@@ -1,16 +1,5 @@
-import ./samples { borrowed, examples }
+import ./samples { grown, shape }
 import ./tree { LabelCount }
-
-fn grown(lines: [Text], min_leaf: MinRows = 1, max_depth: Size = 9) -> Node {
-  rows = examples(lines)
-  grow(borrowed(rows), Limits { min_leaf, max_depth, max_backups: 3 })
-}
-
-// Writes each leaf as its label and its number of rows.
-fn shape(node: Node) -> Text {
-  fork = node.fork else return "{node.tally.label()}{node.tally.size}"
-  "({shape(fork.yes)} {shape(fork.no)})"
-}
 
 const three_groups: List<Text> = ["1 A", "2 A", "3 A", "4 B", "5 B", "6 C"]
 

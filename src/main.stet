@@ -15,6 +15,7 @@ type Command =
 
 data TrainOptions {
   label: Text,            // the column to predict
+  validation: cli.File?,  // labeled rows to prune on
   min_leaf: MinRows = 5,  // the fewest training rows in a leaf
   max_depth: Size = 30,   // the most questions on the way to a leaf
   backups: Size = 3,      // the most backups for each question
@@ -27,6 +28,7 @@ Command is cli.Cli
 
 TrainOptions is cli.Cli {
   label as "-l --label COLUMN"
+  validation as "--validation FILE"
   category as "--category COLUMN"
   ignore as "--ignore COLUMN"
   missing as "--missing WORD"
@@ -35,16 +37,15 @@ TrainOptions is cli.Cli {
 // A mistake in the contents of the named file.
 data BadFile { name: Text, message: Text }
 
-// Runs `work`, and blames this file for any bad input that it finds.
-fn blaming<T, E>(file: cli.FileOrDash, work: fn() -> T fails BadInput | E) -> T {
+// Runs `work`, and blames any bad input that it finds on this file, or on standard input if none.
+fn blaming<T, E>(file: cli.File?, work: fn() -> T fails BadInput | E) -> T {
   work() catch BadInput(bad) {
-    name = if file.file() is none { "standard input" } else { file.text() }
-    fail BadFile { name, message: bad.message }
+    fail BadFile { name: file?.text() else "standard input", message: bad.message }
   }
 }
 
-fn read_sheet(file: cli.FileOrDash) -> Sheet {
-  contents = io.reader_or_stdin(file.path()).read_all()
+fn read_sheet(file: cli.File?) -> Sheet {
+  contents = io.reader_or_stdin(file?.path()).read_all()
   blaming(file, () => sheet.parse(contents.utf8() else fail BadInput { message: "it isn't UTF-8" }))
 }
 
@@ -58,8 +59,14 @@ fn TrainOptions.settings(self) -> Settings {
   }
 }
 
-fn run_train(rows: cli.FileOrDash, options: TrainOptions) {
-  model = blaming(rows, () => train.train(read_sheet(rows), options.settings()))
+fn run_train(rows: cli.File?, options: TrainOptions) {
+  // This is read first, so that a wrong name is reported before the slow part.
+  validation = options.validation.map(file => read_sheet(file))
+  var model = blaming(rows, () => train.train(read_sheet(rows), options.settings()))
+  if validation is some(labeled) {
+    blaming(options.validation, () => train.prune_on_sheet(edit model, labeled))
+  }
+
   print(show.model_text(model))
 }
 
@@ -67,7 +74,7 @@ fn print(text: Str) { io.with_stdout(add => add(text)) }
 
 fn run(command: Command) {
   match command {
-    :train(rows, options) => run_train(rows, options)
+    :train(rows, options) => run_train(rows.file(), options)
   }
 }
 

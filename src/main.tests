@@ -1,5 +1,5 @@
 // These tests run the real main on a simulated machine.
-import server/scenarios { CommandResult, run_command, start_command }
+import server/scenarios { CommandResult, run_command, start_command, write_file }
 
 const loans = """
   income,years,region,decision
@@ -32,6 +32,7 @@ test "train prints the tree" with scenarios {
       Numbers:     income, years
       Categories:  region
       Grown on:    10 rows, at least 2 rows in a leaf, at most 30 questions deep
+      Pruned on:   no validation rows
 
       Is years at most 4.5?  [10 rows: approve ×4, deny ×4, review ×2]
       │  if missing: Is income at most 45?  (agrees on 8 of 8 rows)
@@ -78,6 +79,38 @@ test "bad training input is refused, with the place to mend" with scenarios {
       == refused(1, "standard input: it isn't UTF-8")
     expect run_command("train x -l y") == refused(2, "\"x\": no such file or folder")
     expect run_command("train loans.csv -l decision --min-leaf 0").exit_code == 2
+  })
+}
+
+test "validation rows prune the tree, whatever the order of their columns" with scenarios {
+  with_tool(() => {
+    write_file("check.csv", "decision,region,years,income\ndeny,east,,10\napprove,south,7,\n")
+    tree = run_command("train loans.csv -l decision --min-leaf 2 --validation check.csv").stdout
+    expect tree.contains("Pruned on:   2 validation rows (questions 2 → 1, mistakes 1 → 0)\n")
+    expect tree.ends_with("└─ no: predict approve  [6 rows: approve ×4, review ×2]\n")
+  })
+}
+
+test "a question that corrects no training row is dropped" with scenarios {
+  with_tool(() => {
+    tree = run_command("train - -l y --min-leaf 1", input: "x,y\n1,A\n2,A\n2,A\n2,B\n").stdout
+    expect tree.ends_with("\n\npredict A  [4 rows: A ×3, B ×1]\n")
+  })
+}
+
+test "bad validation rows are blamed on their own file" with scenarios {
+  (contents, message) = each(
+    ("income,years,decision\n", "there are no validation rows"),
+    ("income,years\n1,2\n", "there's no column named \"decision\""),
+    ("income,decision\n1,deny\n", "there's no column named \"years\""),
+    ("income,years,decision\n1,2,\n", "line 2: the label is missing"),
+    ("income,years,region,decision\n1,two,,deny\n", "line 2: years is \"two\", not a number"),
+  )
+
+  with_tool(() => {
+    write_file("check.csv", contents)
+    expect run_command("train loans.csv -l decision --min-leaf 2 --validation check.csv")
+      == refused(1, "check.csv: {message}")
   })
 }
 

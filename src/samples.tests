@@ -1,5 +1,8 @@
 // Rows for the tests of several modules.
-import ./columns { Cell, Example, parse_cell }
+import ./columns { Cell, Example, borrowed, parse_cell }
+import ./grow { Limits }
+import ./sweep { MinRows }
+import ./tree { Node }
 
 // Reads rows such as "1 red ? A", whose last word is the label.
 pub fn examples(lines: [Text]) -> List<Example> {
@@ -11,8 +14,13 @@ pub fn examples(lines: [Text]) -> List<Example> {
 
 pub fn cell(word: Str) -> Cell { parse_cell(word, :number, ["?"]) else :category(word) }
 
-pub fn borrowed(rows: [Example]) -> List<read Example> {
-  var all = List<read Example>()
-  for row in rows { all.push(row) }
-  all
+pub fn grown(lines: [Text], min_leaf: MinRows = 1, max_depth: Size = 9) -> Node {
+  rows = examples(lines)
+  grow.grow(borrowed(rows), Limits { min_leaf, max_depth, max_backups: 3 })
+}
+
+// Writes each leaf as its label and its number of rows.
+pub fn shape(node: Node) -> Text {
+  fork = node.fork else return "{node.tally.label()}{node.tally.size}"
+  "({shape(fork.yes)} {shape(fork.no)})"
 }

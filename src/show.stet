@@ -20,6 +20,16 @@ fn add_summary(edit out: Text, model: Model) {
   leaf = "at least {row_count(model.limits.min_leaf)} in a leaf"
   depth = "at most {model.limits.max_depth.with_noun("question", "questions")} deep"
   add_line(edit out, "Grown on:    {row_count(model.root.tally.size)}, {leaf}, {depth}")
+
+  pruning = model.pruning else return add_line(edit out, "Pruned on:   no validation rows")
+  questions = change_text(pruning.questions_before, model.root.question_count())
+  mistakes = change_text(pruning.mistakes_before, pruning.mistakes_after)
+  rows = pruning.rows.with_noun("validation row", "validation rows")
+  add_line(edit out, "Pruned on:   {rows} (questions {questions}, mistakes {mistakes})")
+}
+
+fn change_text(before: Size, after: Size) -> Text {
+  "{before.with_commas()} → {after.with_commas()}"
 }
 
 fn column_names(columns: [Column], kind: Kind) -> Text {

@@ -1,4 +1,5 @@
-import ./samples { borrowed, examples }
+import ./columns { borrowed }
+import ./samples { examples }
 
 fn best(lines: [Text], min_rows: MinRows = 1) -> Question? {
   rows = examples(lines)

@@ -1,7 +1,8 @@
 // Turns a sheet of labeled rows into a model.
-import ./columns { Column, Example, infer_kind, is_missing, parse_cell }
+import ./columns { Column, Example, borrowed, infer_kind, is_missing, parse_cell }
 import ./grow { Limits }
-import ./model { Model }
+import ./model { Model, Pruning }
+import ./prune { prune }
 import ./sheet { BadInput, Sheet, bad_line, position }
 
 pub data Settings {
@@ -13,14 +14,39 @@ pub data Settings {
 }
 
 pub fn train(take training: Sheet, settings: Settings) -> Model {
-  check_labels(training, settings)
+  check_labels(training, settings.label, settings.missing_words)
   learn(training.names, take training.rows, settings)
 }
 
-fn check_labels(labeled: Sheet, settings: Settings) {
-  label_at = position(labeled.names, settings.label)
+pub fn prune_on_sheet(edit model: Model, validation: Sheet) {
+  check_labels(validation, model.label, model.missing_words)
+  if validation.rows.is_empty() { fail BadInput { message: "there are no validation rows" } }
+
+  label_at = position(validation.names, model.label)
+  var examples = List<Example>()
+  for at, cells in model.read_cells(validation) {
+    examples.push(Example { cells, label: validation.rows[at][label_at] })
+  }
+
+  prune_on_rows(edit model, borrowed(examples))
+}
+
+fn prune_on_rows(edit model: Model, validation: List<read Example>) {
+  pruned = prune(model.root, validation)
+  model.pruning = Pruning {
+    rows: validation.size,
+    questions_before: model.root.question_count(),
+    mistakes_before: pruned.mistakes_before,
+    mistakes_after: pruned.mistakes_after,
+  }
+
+  model.root = pruned.root
+}
+
+fn check_labels(labeled: Sheet, label: Str, missing_words: [Text]) {
+  label_at = position(labeled.names, label)
   for at, row in labeled.rows {
-    if is_missing(row[label_at], settings.missing_words) {
+    if is_missing(row[label_at], missing_words) {
       fail bad_line(labeled.lines[at], "the label is missing")
     }
   }
@@ -35,20 +61,20 @@ fn learn(names: [Text], take rows: List<List<Text>>, settings: Settings) -> Mode
 fn learn_sorted(names: [Text], take rows: List<List<Text>>, settings: Settings) -> Model {
   columns = choose_columns(names, rows, settings)
   examples = read_examples(names, rows, columns, settings)
-  var growing = List<read Example>()
-  for example in examples { growing.push(example) }
-
+  growing = borrowed(examples)
   if growing.size < settings.limits.min_leaf {
     have = growing.size.with_noun("training row", "training rows")
     fail BadInput { message: "{have} can't fill a leaf of {settings.limits.min_leaf} (--min-leaf)" }
   }
 
+  // A question can make its branches purer and yet correct no prediction. Those are just clutter.
+  root = prune(grow.grow(growing, settings.limits), growing).root
   Model {
     label: settings.label,
     columns,
     missing_words: settings.missing_words,
     limits: settings.limits,
-    root: grow.grow(growing, settings.limits),
+    root,
   }
 }
 

@@ -34,6 +34,20 @@ pub fn Node.branch(take tally: Tally, take fork: Fork) -> Node {
   Node { tally, fork }
 }
 
+pub fn Node.question_count(self) -> Size {
+  fork = @fork else return 0
+  1 + fork.yes.question_count() + fork.no.question_count()
+}
+
+// Sets `is_asked` for each column that a question or a backup asks about.
+pub fn Node.mark_columns(self, edit is_asked: [Bool]) {
+  fork = @fork else return
+  is_asked[fork.rule.question.column] = true
+  for backup in fork.rule.backups { is_asked[backup.question.column] = true }
+  fork.yes.mark_columns(edit is_asked)
+  fork.no.mark_columns(edit is_asked)
+}
+
 // Returns the rows that take the yes branch, and those that take the no branch.
 pub fn partition(rule: Rule, rows: [read Example]) -> (List<read Example>, List<read Example>) {
   from rows
