@@ -4,6 +4,7 @@ import io
 import system
 import ./columns { default_missing_words }
 import ./grow { Limits }
+import ./hold_out { Percent }
 import ./sheet { BadInput, Sheet }
 import ./show
 import ./sweep { MinRows }
@@ -16,19 +17,21 @@ type Command =
 data TrainOptions {
   label: Text,            // the column to predict
   validation: cli.File?,  // labeled rows to prune on
+  hold_out: Percent?,     // prune on this share of the rows, and grow on the rest
   min_leaf: MinRows = 5,  // the fewest training rows in a leaf
   max_depth: Size = 30,   // the most questions on the way to a leaf
   backups: Size = 3,      // the most backups for each question
   category: List<Text>,   // treat a column of numbers as categories
   ignore: List<Text>,     // never ask about a column
   missing: List<Text>,    // a word that means "missing", in place of ? and NA
-}
+} where validation is none or hold_out is none, "give --validation or --hold-out, but not both"
 
 Command is cli.Cli
 
 TrainOptions is cli.Cli {
   label as "-l --label COLUMN"
   validation as "--validation FILE"
+  hold_out as "--hold-out PERCENT"
   category as "--category COLUMN"
   ignore as "--ignore COLUMN"
   missing as "--missing WORD"
@@ -56,6 +59,7 @@ fn TrainOptions.settings(self) -> Settings {
     ignored: @ignore,
     missing_words: if @missing.is_empty() { default_missing_words } else { @missing },
     limits: Limits { min_leaf: @min_leaf, max_depth: @max_depth, max_backups: @backups },
+    hold_out: @hold_out,
   }
 }
 

@@ -91,6 +91,17 @@ test "validation rows prune the tree, whatever the order of their columns" with 
   })
 }
 
+test "held-out rows prune the tree, and aren't grown on" with scenarios {
+  with_tool(() => {
+    tree = run_command("train loans.csv -l decision --min-leaf 1 --hold-out 30").stdout
+    expect tree.contains("Grown on:    7 rows,") and tree.contains("Pruned on:   3 validation rows")
+    expect run_command("train loans.csv -l decision --hold-out 9")
+      == refused(1, "loans.csv: there are too few rows to hold out 9% of them")
+    wrong = each("0", "100", "30 --validation loans.csv")
+    expect run_command("train loans.csv -l decision --hold-out {wrong}").exit_code == 2
+  })
+}
+
 test "a question that corrects no training row is dropped" with scenarios {
   with_tool(() => {
     tree = run_command("train - -l y --min-leaf 1", input: "x,y\n1,A\n2,A\n2,A\n2,B\n").stdout

@@ -1,6 +1,7 @@
 // Turns a sheet of labeled rows into a model.
 import ./columns { Column, Example, borrowed, infer_kind, is_missing, parse_cell }
 import ./grow { Limits }
+import ./hold_out { Percent }
 import ./model { Model, Pruning }
 import ./prune { prune }
 import ./sheet { BadInput, Sheet, bad_line, position }
@@ -11,6 +12,7 @@ pub data Settings {
   ignored: List<Text> = [],
   missing_words: List<Text>,
   limits: Limits,
+  hold_out: Percent? = none,
 }
 
 pub fn train(take training: Sheet, settings: Settings) -> Model {
@@ -61,7 +63,23 @@ fn learn(names: [Text], take rows: List<List<Text>>, settings: Settings) -> Mode
 fn learn_sorted(names: [Text], take rows: List<List<Text>>, settings: Settings) -> Model {
   columns = choose_columns(names, rows, settings)
   examples = read_examples(names, rows, columns, settings)
-  growing = borrowed(examples)
+  percent = settings.hold_out else return grow_model(columns, borrowed(examples), settings)
+
+  (growing, held) = hold_out.divide(examples, percent)
+  if held.is_empty() {
+    fail BadInput { message: "there are too few rows to hold out {percent}% of them" }
+  }
+
+  var model = grow_model(columns, growing, settings)
+  prune_on_rows(edit model, held)
+  model
+}
+
+fn grow_model(
+  take columns: List<Column>,
+  growing: List<read Example>,
+  settings: Settings,
+) -> Model {
   if growing.size < settings.limits.min_leaf {
     have = growing.size.with_noun("training row", "training rows")
     fail BadInput { message: "{have} can't fill a leaf of {settings.limits.min_leaf} (--min-leaf)" }

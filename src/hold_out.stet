@@ -1,0 +1,26 @@
+// Sets aside a share of the labeled rows for validation.
+import random
+import ./columns { Example }
+
+pub type Percent = Int where 1 <= it <= 99, "must be from 1 to 99"
+
+// Returns the rows to grow on, and those held out. Each label gives its share, to within one row.
+pub fn divide(rows: [Example], percent: Percent) -> (List<read Example>, List<read Example>) {
+  // The rows come sorted, so without a shuffle every nth could share a value that the rest lack.
+  // The seed is fixed, so that the same rows always give the same tree.
+  var order = List.filled_by(rows.size, at => at), rng = random.new(1)
+  rng.shuffle(edit order)
+  order.sort_by(at => rows[at].label[..])
+
+  var is_held = List.filled(rows.size, false)
+  for rank, at in order {
+    is_held[at] = (rank + 1) * percent / 100 > rank * percent / 100
+  }
+
+  var growing = List<read Example>(), held = List<read Example>()
+  for at, row in rows {
+    if is_held[at] { held.push(row) } else { growing.push(row) }
+  }
+
+  (growing, held)
+}
