@@ -5,6 +5,8 @@ import system
 import ./columns { default_missing_words }
 import ./grow { Limits }
 import ./hold_out { Percent }
+import ./model { Model }
+import ./model_file
 import ./sheet { BadInput, Sheet }
 import ./show
 import ./sweep { MinRows }
@@ -13,9 +15,11 @@ import ./train { Settings }
 // Grows a readable classification tree from a CSV file, and explains its predictions.
 type Command =
   | train(rows: cli.FileOrDash, TrainOptions)  // grow a tree from labeled rows, and print it
+  | show(model: cli.File, ShowOptions)         // print a saved tree
 
 data TrainOptions {
   label: Text,            // the column to predict
+  out: cli.File?,         // where to save the model
   validation: cli.File?,  // labeled rows to prune on
   hold_out: Percent?,     // prune on this share of the rows, and grow on the rest
   min_leaf: MinRows = 5,  // the fewest training rows in a leaf
@@ -26,10 +30,16 @@ data TrainOptions {
   missing: List<Text>,    // a word that means "missing", in place of ? and NA
 } where validation is none or hold_out is none, "give --validation or --hold-out, but not both"
 
+data ShowOptions {
+  brief: Bool,  // leave out what happens to missing values
+}
+
 Command is cli.Cli
+ShowOptions is cli.Cli
 
 TrainOptions is cli.Cli {
   label as "-l --label COLUMN"
+  out as "-o --out MODEL"
   validation as "--validation FILE"
   hold_out as "--hold-out PERCENT"
   category as "--category COLUMN"
@@ -52,6 +62,16 @@ fn read_sheet(file: cli.File?) -> Sheet {
   blaming(file, () => sheet.parse(contents.utf8() else fail BadInput { message: "it isn't UTF-8" }))
 }
 
+fn read_model(file: cli.File) -> Model {
+  blaming(file, () => model_file.decode(io.read(file.path())))
+}
+
+fn check_not_an_input(out: cli.File, input: cli.File?) {
+  if input is some(file) and io.is_same_file(out.path(), file.path()) {
+    fail BadFile { name: out.text(), message: "--out would overwrite this input" }
+  }
+}
+
 fn TrainOptions.settings(self) -> Settings {
   Settings {
     label: @label,
@@ -64,6 +84,11 @@ fn TrainOptions.settings(self) -> Settings {
 }
 
 fn run_train(rows: cli.File?, options: TrainOptions) {
+  if options.out is some(out) {
+    check_not_an_input(out, rows)
+    check_not_an_input(out, options.validation)
+  }
+
   // This is read first, so that a wrong name is reported before the slow part.
   validation = options.validation.map(file => read_sheet(file))
   var model = blaming(rows, () => train.train(read_sheet(rows), options.settings()))
@@ -71,6 +96,7 @@ fn run_train(rows: cli.File?, options: TrainOptions) {
     blaming(options.validation, () => train.prune_on_sheet(edit model, labeled))
   }
 
+  if options.out is some(out) { io.save(out.path(), model_file.encode(model)) }
   print(show.model_text(model))
 }
 
@@ -79,6 +105,7 @@ fn print(text: Str) { io.with_stdout(add => add(text)) }
 fn run(command: Command) {
   match command {
     :train(rows, options) => run_train(rows.file(), options)
+    :show(file, options) => print(show.model_text(read_model(file), is_brief: options.brief))
   }
 }
 

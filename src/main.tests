@@ -1,5 +1,8 @@
 // These tests run the real main on a simulated machine.
-import server/scenarios { CommandResult, run_command, start_command, write_file }
+import server/scenarios {
+  CommandResult, check_all_or_nothing, check_concurrent, read_file, run_command, start_command,
+  write_file,
+}
 
 const loans = """
   income,years,region,decision
@@ -122,6 +125,46 @@ test "bad validation rows are blamed on their own file" with scenarios {
     write_file("check.csv", contents)
     expect run_command("train loans.csv -l decision --min-leaf 2 --validation check.csv")
       == refused(1, "check.csv: {message}")
+  })
+}
+
+const train_and_save = "train loans.csv -l decision --min-leaf 2 -o model"
+
+test "show prints the tree that train saved" with scenarios {
+  with_tool(() => {
+    trained = run_command(train_and_save)
+    expect trained.exit_code == 0 and run_command("show model") == trained
+    expect run_command("show model --brief").stdout.ends_with("""
+      Is years at most 4.5?  [10 rows: approve ×4, deny ×4, review ×2]
+      ├─ yes: predict deny  [4 rows: deny ×4]
+      └─ no: Is region "south"?  [6 rows: approve ×4, review ×2]
+         ├─ yes: predict review  [2 rows: review ×2]
+         └─ no: predict approve  [4 rows: approve ×4]
+
+      """)
+    expect run_command("show loans.csv").stderr.starts_with("dtree: loans.csv: this isn't a valid")
+  })
+}
+
+test "a model is never saved over an input" with scenarios {
+  with_tool(() => {
+    inputs = each("loans.csv", "- --validation loans.csv")
+    expect run_command("train {inputs} -l decision -o ./loans.csv", input: loans)
+      == refused(1, "./loans.csv: --out would overwrite this input")
+    expect read_file("loans.csv") == loans
+  })
+}
+
+test "whatever fails, the saved model is the old one or the new one" with scenarios {
+  with_tool(() => {
+    expect run_command("train loans.csv -l region -o model").exit_code == 0
+    check_all_or_nothing(train_and_save, reads: ["show model"])
+  })
+}
+
+test "two commands at once act as if one ran after the other" with scenarios {
+  with_tool(() => {
+    check_concurrent(train_and_save, each("show model", "train loans.csv -l region -o model"))
   })
 }
 

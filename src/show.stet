@@ -5,11 +5,12 @@ import ./rule { Rule }
 import ./tree { Node, Tally }
 import ./wording { add_line, backup_text, question_text, row_count, yes_or_no }
 
-pub fn model_text(model: Model) -> Text {
+// A brief tree leaves out what happens to missing values.
+pub fn model_text(model: Model, is_brief: Bool = false) -> Text {
   var out = ""
   add_summary(edit out, model)
   out.add("\n")
-  add_node(edit out, model.root, model.columns, lead: "", indent: "")
+  add_node(edit out, model.root, model.columns, is_brief, lead: "", indent: "")
   out
 }
 
@@ -38,14 +39,17 @@ fn column_names(columns: [Column], kind: Kind) -> Text {
 }
 
 // `lead` starts the node's own line, and `indent` starts those below it.
-fn add_node(edit out: Text, node: Node, columns: [Column], lead: Str, indent: Str) {
+fn add_node(edit out: Text, node: Node, columns: [Column], is_brief: Bool, lead: Str, indent: Str) {
   counts = tally_text(node.tally)
   fork = node.fork else return add_line(edit out, "{lead}predict {node.tally.label()}  {counts}")
 
   add_line(edit out, "{lead}{question_text(fork.rule.question, columns)}  {counts}")
-  add_backups(edit out, fork.rule, columns, indent: "{indent}│  ")
-  add_node(edit out, fork.yes, columns, lead: "{indent}├─ yes: ", indent: "{indent}│  ")
-  add_node(edit out, fork.no, columns, lead: "{indent}└─ no: ", indent: "{indent}   ")
+  if not is_brief {
+    add_backups(edit out, fork.rule, columns, indent: "{indent}│  ")
+  }
+
+  add_node(edit out, fork.yes, columns, is_brief, lead: "{indent}├─ yes: ", indent: "{indent}│  ")
+  add_node(edit out, fork.no, columns, is_brief, lead: "{indent}└─ no: ", indent: "{indent}   ")
 }
 
 fn tally_text(tally: Tally) -> Text {

@@ -12,9 +12,19 @@ pub fn Tally.of(rows: [read Example]) -> Tally {
 
   var by_label = Map<Str, Int>()
   for row in rows { by_label.increment(row.label[..]) }
-  var counts = by_label.map((label, count) => LabelCount { label, count })
-  counts.sort_by(each => (-each.count, each.label[..]))
-  Tally { counts, size: rows.size }
+  counts = by_label.map((label, count) => LabelCount { label, count })
+  Tally { counts: commonest_first(counts), size: rows.size }
+}
+
+// Returns none if the counts come to no rows, or to more than any list could hold.
+pub fn Tally.from_counts(counts: [LabelCount]) -> Tally? {
+  var size: Size = 0
+  for each in counts { size = try Size.of(size + each.count) }
+  if size == 0 { none } else { Tally { counts: commonest_first(counts), size } }
+}
+
+fn commonest_first(counts: [LabelCount]) -> List<LabelCount> {
+  counts.sorted_by(each => (-each.count, each.label[..]))
 }
 
 // The label that a leaf with these rows predicts.

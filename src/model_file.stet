@@ -1,0 +1,96 @@
+// Saves a model as JSON, and checks one that's read back.
+import json { Json }
+import ./columns { Column, Kind }
+import ./grow { Limits }
+import ./model { Model, Pruning }
+import ./question { Question }
+import ./rule { Rule }
+import ./sheet { BadInput }
+import ./tree { Fork, LabelCount, Node, Tally }
+
+data ModelFile {
+  label: Text,
+  columns: List<Column>,
+  missing_words: List<Text>,
+  limits: Limits,
+  pruning: Pruning?,
+  // Each node is followed by its yes branch, and then its no branch. Nesting them instead would
+  // limit the tree to the depth that JSON readers accept.
+  nodes: List<SavedNode>,
+}
+
+data SavedNode { counts: List<LabelCount>, rule: Rule? }
+
+ModelFile is Json { is_saved = true }
+
+pub fn encode(model: Model) -> Text {
+  var nodes = List<SavedNode>()
+  flatten(model.root, edit nodes)
+  file = ModelFile {
+    label: model.label,
+    columns: model.columns,
+    missing_words: model.missing_words,
+    limits: model.limits,
+    pruning: model.pruning,
+    nodes,
+  }
+
+  json.pretty(json.encode(file)) + "\n"
+}
+
+fn flatten(node: Node, edit nodes: List<SavedNode>) {
+  nodes.push(SavedNode { counts: node.tally.counts, rule: node.fork?.rule })
+  fork = node.fork else return
+  flatten(fork.yes, edit nodes)
+  flatten(fork.no, edit nodes)
+}
+
+pub fn decode(contents: [u8]) -> Model {
+  file = json.decode_strict<ModelFile>(contents, accepts_non_finite: false) catch e {
+    fail damaged("{e}")
+  }
+
+  Model {
+    label: file.label,
+    columns: file.columns,
+    missing_words: file.missing_words,
+    limits: file.limits,
+    pruning: file.pruning,
+    root: rebuild(file),
+  }
+}
+
+fn damaged(reason: Str) -> BadInput { BadInput { message: "this isn't a valid model: {reason}" } }
+
+// Works from the last node to the first, so that a question's branches are the last two built.
+fn rebuild(file: ModelFile) -> Node {
+  var built = List<Node>()
+  for saved in reverse file.nodes {
+    tally = Tally.from_counts(saved.counts) else fail damaged("a node's counts are impossible")
+    if tally.size < file.limits.min_leaf { fail damaged("a node has fewer rows than the minimum") }
+    if saved.rule is some(rule) {
+      check_question(rule.question, file.columns)
+      for backup in rule.backups { check_question(backup.question, file.columns) }
+      yes = built.pop() else fail damaged("a question lacks a branch")
+      no = built.pop() else fail damaged("a question lacks a branch")
+      if tally.size - yes.tally.size != no.tally.size { fail damaged("its counts don't add up") }
+      built.push(Node.branch(tally, Fork { rule, yes, no }))
+    } else {
+      built.push(Node.leaf(tally))
+    }
+  }
+
+  if built.size != 1 { fail damaged("its nodes don't make one tree") }
+  built.remove(0)
+}
+
+fn check_question(question: Question, columns: [Column]) {
+  kind: Kind = match question.test {
+    :at_most(_) => :number
+    :equals(_) => :category
+  }
+
+  if columns.get(question.column)?.kind != kind {
+    fail damaged("a question doesn't fit its column")
+  }
+}
