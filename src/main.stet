@@ -2,11 +2,12 @@
 import cli
 import io
 import system
-import ./columns { default_missing_words }
+import ./columns { Cell, default_missing_words }
 import ./grow { Limits }
 import ./hold_out { Percent }
 import ./model { Model }
 import ./model_file
+import ./predict
 import ./sheet { BadInput, Sheet }
 import ./show
 import ./sweep { MinRows }
@@ -14,8 +15,9 @@ import ./train { Settings }
 
 // Grows a readable classification tree from a CSV file, and explains its predictions.
 type Command =
-  | train(rows: cli.FileOrDash, TrainOptions)  // grow a tree from labeled rows, and print it
-  | show(model: cli.File, ShowOptions)         // print a saved tree
+  | train(rows: cli.FileOrDash, TrainOptions)       // grow a tree from labeled rows, and print it
+  | show(model: cli.File, ShowOptions)              // print a saved tree
+  | predict(model: cli.File, rows: cli.FileOrDash)  // print a label for each row, as CSV
 
 data TrainOptions {
   label: Text,            // the column to predict
@@ -66,6 +68,10 @@ fn read_model(file: cli.File) -> Model {
   blaming(file, () => model_file.decode(io.read(file.path())))
 }
 
+fn read_cells(model: Model, file: cli.File?) -> List<List<Cell>> {
+  blaming(file, () => model.read_cells(read_sheet(file)))
+}
+
 fn check_not_an_input(out: cli.File, input: cli.File?) {
   if input is some(file) and io.is_same_file(out.path(), file.path()) {
     fail BadFile { name: out.text(), message: "--out would overwrite this input" }
@@ -100,12 +106,17 @@ fn run_train(rows: cli.File?, options: TrainOptions) {
   print(show.model_text(model))
 }
 
+fn run_predict(model: Model, file: cli.File?) {
+  print(predict.predictions_csv(model, read_cells(model, file)))
+}
+
 fn print(text: Str) { io.with_stdout(add => add(text)) }
 
 fn run(command: Command) {
   match command {
     :train(rows, options) => run_train(rows.file(), options)
     :show(file, options) => print(show.model_text(read_model(file), is_brief: options.brief))
+    :predict(file, rows) => run_predict(read_model(file), rows.file())
   }
 }
 

@@ -168,6 +168,44 @@ test "two commands at once act as if one ran after the other" with scenarios {
   })
 }
 
+// The columns are in another order, and one is new.
+const applicants = """
+  name,region,years,income
+  Ann,west,9,10
+  Bob,,NA,90
+  Cy,?,,
+  Di,south,2.5,90
+  """
+
+test "predict labels each row, with or without missing values" with scenarios {
+  with_tool(() => {
+    _ = run_command(train_and_save)
+    expect run_command("predict model -", input: applicants)
+      == printed("row,prediction\n1,approve\n2,review\n3,approve\n4,deny")
+    expect run_command("predict model -", input: "income,years,region\n")
+      == printed("row,prediction")
+  })
+}
+
+test "predict refuses a lost column or a word for a number, and prints nothing" with scenarios {
+  with_tool(() => {
+    _ = run_command(train_and_save)
+    expect run_command("predict model -", input: "years,region\n1,north\n")
+      == refused(1, "standard input: there's no column named \"income\"")
+    expect run_command("predict model -", input: "income,years,region\n1,1,x\nlots,1,x\n")
+      == refused(1, "standard input: line 3: income is \"lots\", not a number")
+  })
+}
+
+test "predict keeps the model's words for missing, and needs no unused column" with scenarios {
+  with_tool(() => {
+    training = "x,z,y\n1,0,\"a,b\"\n2,0,NA\n3,0,NA\n"
+    _ = run_command("train - -l y --min-leaf 1 --missing none -o model", input: training)
+    expect run_command("predict model -", input: "x\n1\n\nnone\n")
+      == printed("row,prediction\n1,\"a,b\"\n2,NA\n3,NA")
+  })
+}
+
 test "a reader that goes away ends the tool with 141" with scenarios {
   with_tool(() => {
     process = start_command("train loans.csv -l decision")
