@@ -3,6 +3,7 @@ import cli
 import io
 import system
 import ./columns { Cell, default_missing_words }
+import ./explain { explanation }
 import ./grow { Limits }
 import ./hold_out { Percent }
 import ./model { Model }
@@ -15,9 +16,10 @@ import ./train { Settings }
 
 // Grows a readable classification tree from a CSV file, and explains its predictions.
 type Command =
-  | train(rows: cli.FileOrDash, TrainOptions)       // grow a tree from labeled rows, and print it
-  | show(model: cli.File, ShowOptions)              // print a saved tree
+  | train(rows: cli.FileOrDash, TrainOptions)  // grow a tree from labeled rows, and print it
+  | show(model: cli.File, ShowOptions)  // print a saved tree
   | predict(model: cli.File, rows: cli.FileOrDash)  // print a label for each row, as CSV
+  | explain(model: cli.File, rows: cli.FileOrDash, ExplainOptions)  // print each row's path
 
 data TrainOptions {
   label: Text,            // the column to predict
@@ -36,7 +38,14 @@ data ShowOptions {
   brief: Bool,  // leave out what happens to missing values
 }
 
+data ExplainOptions {
+  row: RowNumber?,  // explain only this row, where 1 is the first below the header
+}
+
+type RowNumber = Int where it >= 1, "must be at least 1"
+
 Command is cli.Cli
+ExplainOptions is cli.Cli
 ShowOptions is cli.Cli
 
 TrainOptions is cli.Cli {
@@ -52,11 +61,14 @@ TrainOptions is cli.Cli {
 // A mistake in the contents of the named file.
 data BadFile { name: Text, message: Text }
 
-// Runs `work`, and blames any bad input that it finds on this file, or on standard input if none.
+// Here and below, a file that's none is standard input.
+fn bad_file(file: cli.File?, message: Str) -> BadFile {
+  BadFile { name: file?.text() else "standard input", message }
+}
+
+// Runs `work`, and blames this file for any bad input that it finds.
 fn blaming<T, E>(file: cli.File?, work: fn() -> T fails BadInput | E) -> T {
-  work() catch BadInput(bad) {
-    fail BadFile { name: file?.text() else "standard input", message: bad.message }
-  }
+  work() catch BadInput(bad) { fail bad_file(file, bad.message) }
 }
 
 fn read_sheet(file: cli.File?) -> Sheet {
@@ -74,7 +86,7 @@ fn read_cells(model: Model, file: cli.File?) -> List<List<Cell>> {
 
 fn check_not_an_input(out: cli.File, input: cli.File?) {
   if input is some(file) and io.is_same_file(out.path(), file.path()) {
-    fail BadFile { name: out.text(), message: "--out would overwrite this input" }
+    fail bad_file(out, "--out would overwrite this input")
   }
 }
 
@@ -110,6 +122,21 @@ fn run_predict(model: Model, file: cli.File?) {
   print(predict.predictions_csv(model, read_cells(model, file)))
 }
 
+fn run_explain(model: Model, file: cli.File?, only_row: RowNumber?) {
+  rows = read_cells(model, file)
+  if only_row is some(number) {
+    cells = rows.get(number - 1) else fail bad_file(file, "there's no row {number}")
+    return print(explanation(model, number, cells))
+  }
+
+  io.with_stdout(add => {
+    for at, cells in rows {
+      if at > 0 { add("\n") }
+      add(explanation(model, at + 1, cells))
+    }
+  })
+}
+
 fn print(text: Str) { io.with_stdout(add => add(text)) }
 
 fn run(command: Command) {
@@ -117,6 +144,7 @@ fn run(command: Command) {
     :train(rows, options) => run_train(rows.file(), options)
     :show(file, options) => print(show.model_text(read_model(file), is_brief: options.brief))
     :predict(file, rows) => run_predict(read_model(file), rows.file())
+    :explain(file, rows, options) => run_explain(read_model(file), rows.file(), options.row)
   }
 }
 

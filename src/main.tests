@@ -206,6 +206,52 @@ test "predict keeps the model's words for missing, and needs no unused column" w
   })
 }
 
+test "explain prints each question, each backup that was tried, and the leaf" with scenarios {
+  with_tool(() => {
+    _ = run_command(train_and_save)
+    expect run_command("explain model -", input: applicants) == printed("""
+      Row 1: decision = approve
+        1. Is years at most 4.5?  no (years is 9)
+        2. Is region "south"?  no (region is "west")
+        Predict approve, from this leaf  [4 rows: approve ×4]
+
+      Row 2: decision = review
+        1. Is years at most 4.5?  unknown (years is missing)
+           Backup: Is income at most 45?  no (income is 90)
+        2. Is region "south"?  unknown (region is missing)
+           Backup: Is income above 73?  yes (income is 90)
+        Predict review, from this leaf  [2 rows: review ×2]
+
+      Row 3: decision = approve
+        1. Is years at most 4.5?  unknown (years is missing)
+           Backup: Is income at most 45?  unknown (income is missing)
+           Take no, as at least half of the training rows that could answer did
+        2. Is region "south"?  unknown (region is missing)
+           Backup: Is income above 73?  unknown (income is missing)
+           Take no, as at least half of the training rows that could answer did
+        Predict approve, from this leaf  [4 rows: approve ×4]
+
+      Row 4: decision = deny
+        1. Is years at most 4.5?  yes (years is 2.5)
+        Predict deny, from this leaf  [4 rows: deny ×4]
+      """)
+  })
+}
+
+test "explain can pick one row" with scenarios {
+  with_tool(() => {
+    _ = run_command(train_and_save)
+    expect run_command("explain model - --row 4", input: applicants) == printed("""
+      Row 4: decision = deny
+        1. Is years at most 4.5?  yes (years is 2.5)
+        Predict deny, from this leaf  [4 rows: deny ×4]
+      """)
+    expect run_command("explain model loans.csv --row 11")
+      == refused(1, "loans.csv: there's no row 11")
+    expect run_command("explain model loans.csv --row 0").exit_code == 2
+  })
+}
+
 test "a reader that goes away ends the tool with 141" with scenarios {
   with_tool(() => {
     process = start_command("train loans.csv -l decision")

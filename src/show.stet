@@ -2,8 +2,8 @@
 import ./columns { Column, Kind }
 import ./model { Model }
 import ./rule { Rule }
-import ./tree { Node, Tally }
-import ./wording { add_line, backup_text, question_text, row_count, yes_or_no }
+import ./tree { Node }
+import ./wording { add_line, backup_text, question_text, row_count, tally_text, yes_or_no }
 
 // A brief tree leaves out what happens to missing values.
 pub fn model_text(model: Model, is_brief: Bool = false) -> Text {
@@ -50,11 +50,6 @@ fn add_node(edit out: Text, node: Node, columns: [Column], is_brief: Bool, lead:
 
   add_node(edit out, fork.yes, columns, is_brief, lead: "{indent}├─ yes: ", indent: "{indent}│  ")
   add_node(edit out, fork.no, columns, is_brief, lead: "{indent}└─ no: ", indent: "{indent}   ")
-}
-
-fn tally_text(tally: Tally) -> Text {
-  counts = tally.counts.map(each => "{each.label} ×{each.count.with_commas()}")
-  "[{row_count(tally.size)}: {counts.join(", ")}]"
 }
 
 fn add_backups(edit out: Text, rule: Rule, columns: [Column], indent: Str) {

@@ -3,6 +3,7 @@ import printf
 import ./columns { Column }
 import ./question { Question, Test }
 import ./rule { Backup }
+import ./tree { Tally }
 
 // Names and values come from files, so they mustn't be able to break a line or move the cursor.
 pub fn add_line(edit out: Text, line: Str) { out.add("{printf.replace_control_chars(line)}\n") }
@@ -32,4 +33,9 @@ pub fn backup_text(backup: Backup, columns: [Column]) -> Text {
     :at_most(limit) => "Is {name} above {limit}?"
     :equals(value) => "Is {name} other than \"{value}\"?"
   }
+}
+
+pub fn tally_text(tally: Tally) -> Text {
+  counts = tally.counts.map(each => "{each.label} ×{each.count.with_commas()}")
+  "[{row_count(tally.size)}: {counts.join(", ")}]"
 }
