@@ -42,8 +42,12 @@ pub fn learn_rule(
 // How many more rows a backup sends the right way than if they all took their commoner branch.
 fn rows_saved(division: Division) -> Fraction {
   alike = division.yes.by_class[yes_class] + division.no.by_class[no_class]
-  agreed = max(alike, division.all.size - alike)
-  Fraction.whole(agreed - max(division.all.by_class[yes_class], division.all.by_class[no_class]))
+  wrong_with = min(alike, division.all.size - alike)
+  wrong_without = min(division.all.by_class[yes_class], division.all.by_class[no_class])
+  saved = wrong_without - wrong_with
+
+  // An unrelated column can save about a square root by luck, and would mislead the reader.
+  Fraction.whole(if saved * saved >= wrong_without { saved } else { 0 })
 }
 
 fn measure(question: Question, sample: Classified) -> Backup {

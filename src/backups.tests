@@ -9,7 +9,7 @@ fn learned(lines: [Text], max_backups: Size = 9) -> Rule {
 
 const overlapping: List<Text> = [
   "1 a 9 x 1 L",
-  "2 b 8 x 2 L",
+  "2 ? 8 x 2 L",
   "3 b 3 x 3 L",
   "4 b 2 x 4 L",
   "5 b ? x 5 L",
@@ -34,7 +34,7 @@ test "backups are ranked by the rows that they save, and then by column" {
       question: Question { column: 1, test: :equals("a") },
       if_yes: true,
       agreed: 4,
-      compared: 5,
+      compared: 4,
     },
   ]
 }
@@ -47,4 +47,10 @@ test "only the best backups are kept" {
 test "a backup that's no better than following most rows is left out" {
   rule = learned(["1 a L", "3 a L", "4 b L", "5 b L"])
   expect rule.backups.is_empty() and not rule.fallback
+}
+
+test "a backup has to save more rows than luck would" {
+  rest: List<Text> = ["1 b L", "1 b L", "3 b L", "3 b L", "3 b L", "3 b L"]
+  expect learned(rest + ["1 a L", "1 b L"]).backups.is_empty()  // It saves 1 of 4.
+  expect learned(rest + ["1 a L", "1 a L"]).backups.size == 1   // It saves 2 of 4.
 }
