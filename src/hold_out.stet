@@ -2,7 +2,7 @@
 import random
 import ./columns { Example }
 
-pub type Percent = Int where 1 <= it <= 99, "must be from 1 to 99"
+pub type Percent = Int where 1 <= it <= 99
 
 // Returns the rows to grow on, and those held out. Each label gives its share, to within one row.
 pub fn divide(rows: [Example], percent: Percent) -> (List<read Example>, List<read Example>) {

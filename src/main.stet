@@ -42,7 +42,7 @@ data ExplainOptions {
   row: RowNumber?,  // explain only this row, where 1 is the first below the header
 }
 
-type RowNumber = Int where it >= 1, "must be at least 1"
+type RowNumber = Int where it >= 1
 
 Command is cli.Cli
 ExplainOptions is cli.Cli
@@ -109,7 +109,15 @@ fn run_train(rows: cli.File?, options: TrainOptions) {
 
   // This is read first, so that a wrong name is reported before the slow part.
   validation = options.validation.map(file => read_sheet(file))
-  var model = blaming(rows, () => train.train(read_sheet(rows), options.settings()))
+  var model = blaming(rows, () => {
+    training = read_sheet(rows)
+    for warning in train.warnings(training, options.settings()) {
+      Log.line("dtree: warning: {system.unquoted_line(warning)}")
+    }
+
+    train.train(training, options.settings())
+  })
+
   if validation is some(labeled) {
     blaming(options.validation, () => train.prune_on_sheet(edit model, labeled))
   }

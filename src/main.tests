@@ -59,6 +59,19 @@ test "options choose the columns, their kinds and the words for missing" with sc
   })
 }
 
+test "a stray word in a column of numbers is pointed out" with scenarios {
+  with_tool(() => {
+    rows = "x,y\n1,A\nn/a,A\n3,B\n"
+    result = run_command("train - -l y --min-leaf 1", input: rows)
+    expect result.exit_code == 0
+      and result.stderr
+        == "dtree: warning: x is read as categories, "
+          + "because line 3 has \"n/a\" (see --missing and --category)\n"
+    cure = each("--missing n/a", "--category x", "--ignore x")
+    expect run_command("train - -l y --min-leaf 1 {cure}", input: rows).stderr == ""
+  })
+}
+
 test "a file with only labels gives one leaf, and control characters aren't printed"
     with scenarios {
   with_tool(() => {

@@ -4,7 +4,7 @@ import ./columns { Example }
 import ./fraction { Fraction }
 import ./question { Question, limit_between }
 
-pub type MinRows = Size where it >= 1, "must be at least 1"
+pub type MinRows = Int where it >= 1
 
 // Rows, and the class of each, which is a number below `class_count`.
 pub data Classified { rows: List<read Example>, classes: List<Size>, class_count: Size }

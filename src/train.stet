@@ -1,5 +1,5 @@
 // Turns a sheet of labeled rows into a model.
-import ./columns { Column, Example, borrowed, infer_kind, is_missing, parse_cell }
+import ./columns { Cell, Column, Example, borrowed, infer_kind, is_missing, parse_cell }
 import ./grow { Limits }
 import ./hold_out { Percent }
 import ./model { Model, Pruning }
@@ -15,9 +15,34 @@ pub data Settings {
   hold_out: Percent? = none,
 }
 
+fn Settings.is_left_out(self, column: Str) -> Bool {
+  column == @label or @ignored.any(name => name == column)
+}
+
 pub fn train(take training: Sheet, settings: Settings) -> Model {
   check_labels(training, settings.label, settings.missing_words)
   learn(training.names, take training.rows, settings)
+}
+
+// One slip, such as "n/a" or "12kg", turns a column of numbers into categories. This returns a
+// warning for each column that's mostly numbers, so that the user can find the slip.
+pub fn warnings(training: Sheet, settings: Settings) -> List<Text> {
+  var found = List<Text>()
+  for at, name in training.names {
+    if settings.is_left_out(name) or settings.categories.has(name) { continue }
+    first = training.rows.find_where(row => as_number(row[at], settings) is none) else continue
+    numbers = training.rows.count(row => as_number(row[at], settings) is some(:number(_)))
+    if numbers > training.rows.count(row => as_number(row[at], settings) is none) {
+      slip = "line {training.lines[first]} has \"{training.rows[first][at]}\""
+      found.push("{name} is read as categories, because {slip} (see --missing and --category)")
+    }
+  }
+
+  found
+}
+
+fn as_number(text: Str, settings: Settings) -> Cell? {
+  parse_cell(text, :number, settings.missing_words)
 }
 
 pub fn prune_on_sheet(edit model: Model, validation: Sheet) {
@@ -102,7 +127,7 @@ fn choose_columns(names: [Text], rows: [List<Text>], settings: Settings) -> List
 
   var columns = List<Column>()
   for at, name in names {
-    if name == settings.label or settings.ignored.has(name) { continue }
+    if settings.is_left_out(name) { continue }
     if settings.categories.has(name) {
       columns.push(Column { name, kind: :category })
     } else {
