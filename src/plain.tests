@@ -1,0 +1,143 @@
+// A slow and obvious version of training, written from README.md. It shares no code with the real
+// one. Values are small whole numbers, and column 1 holds categories.
+
+pub data Row { values: List<Int?>, label: Text }
+pub data Options { min_leaf: Int, max_depth: Int, max_backups: Int }
+
+pub const column_count = 4
+pub const category_column = 1
+
+// A number is compared with half of `operand`, so that a midpoint is a whole number.
+data Ask { column: Int, operand: Int }
+data StandIn { ask: Ask, if_yes: Bool, saved: Int }
+data Split { ask: Ask, stand_ins: List<StandIn>, fallback: Bool }
+pub type Tree = leaf(List<Row>) | fork(List<Row>, Split, Tree, Tree)
+
+fn answer(ask: Ask, row: Row) -> Bool? {
+  value = try row.values[ask.column]
+  if ask.column == category_column { value == ask.operand } else { 2 * value <= ask.operand }
+}
+
+fn goes_yes(split: Split, row: Row) -> Bool {
+  if answer(split.ask, row) is some(yes) { return yes }
+  for stand_in in split.stand_ins {
+    if answer(stand_in.ask, row) is some(yes) { return yes == stand_in.if_yes }
+  }
+
+  split.fallback
+}
+
+fn answering(rows: [Row], ask: Ask, yes: Bool) -> List<Row> {
+  rows.filter(row => answer(ask, row) == yes)
+}
+
+// Every question about the column that gets each answer from enough rows, in the order for ties.
+fn asks(rows: [Row], column: Int, options: Options) -> List<Ask> {
+  values = Set.of(rows.filter_map(row => row.values[column])).keys().sorted()
+  var all = List<Ask>()
+  for at, value in values {
+    if column == category_column {
+      all.push(Ask { column, operand: value })
+    } else if at > 0 {
+      all.push(Ask { column, operand: values[at - 1] + value })
+    }
+  }
+
+  all.filter(ask => [true, false].all(yes => answering(rows, ask, yes).size >= options.min_leaf))
+}
+
+// The Gini impurity times the number of rows, scaled by a multiple of every size up to 40.
+fn impurity(rows: [Row]) -> Int {
+  unlike_pairs = rows.sum(a => rows.count(b => a.label != b.label))
+  unlike_pairs * (5_342_931_457_063_200 / rows.size)
+}
+
+fn best_ask(rows: [Row], options: Options) -> Ask? {
+  var best: Ask? = none, best_gain = 0
+  for column in 0..column_count {
+    for ask in asks(rows, column, options) {
+      (yes, no) = (answering(rows, ask, true), answering(rows, ask, false))
+      gain = impurity(yes + no) - impurity(yes) - impurity(no)
+      if gain > best_gain { (best, best_gain) = (ask, gain) }
+    }
+  }
+
+  best
+}
+
+fn best_stand_in(rows: [Row], main: Ask, column: Int, options: Options) -> StandIn? {
+  both = rows.filter(row => answer(main, row) is not none and row.values[column] is not none)
+  wrong_without = min(answering(both, main, true).size, answering(both, main, false).size)
+  var best: StandIn? = none
+  for ask in asks(both, column, options) {
+    for if_yes in [true, false] {
+      wrong = both.count(row => (answer(ask, row) == if_yes) != answer(main, row))
+      saved = wrong_without - wrong
+      if saved > (best?.saved else 0) and saved * saved >= wrong_without {
+        best = StandIn { ask, if_yes, saved }
+      }
+    }
+  }
+
+  best
+}
+
+pub fn grow(rows: [Row], options: Options, depth: Int = 0) -> Tree {
+  if depth == options.max_depth { return :leaf(rows) }
+  ask = best_ask(rows, options) else return :leaf(rows)
+  others = List.filled_by(column_count, column => column).filter(column => column != ask.column)
+  ranked = others
+    .filter_map(column => best_stand_in(rows, ask, column, options))
+    .sorted_by(stand_in => (-stand_in.saved, stand_in.ask.column))
+  fallback = answering(rows, ask, true).size >= answering(rows, ask, false).size
+  split = Split { ask, stand_ins: ranked.first_items(options.max_backups), fallback }
+  yes = grow(rows.filter(row => goes_yes(split, row)), options, depth + 1)
+  no = grow(rows.filter(row => not goes_yes(split, row)), options, depth + 1)
+  :fork(rows, split, yes, no)
+}
+
+fn commonest(rows: [Row]) -> Text {
+  labels = rows.map(row => row.label)
+  labels.sorted_by(label => (-labels.count(other => other == label), label[..]))[0]
+}
+
+pub fn predict(tree: Tree, row: Row) -> Text {
+  match tree {
+    :leaf(rows) => commonest(rows)
+    :fork(_, split, yes, no) => predict(if goes_yes(split, row) { yes } else { no }, row)
+  }
+}
+
+pub fn mistakes(tree: Tree, rows: [Row]) -> Int {
+  rows.count(row => predict(tree, row) != row.label)
+}
+
+pub fn prune(tree: Tree, validation: [Row]) -> Tree {
+  :fork(rows, split, yes, no) = tree else return tree
+  kept = Tree.fork(
+    rows,
+    split,
+    prune(yes, validation.filter(row => goes_yes(split, row))),
+    prune(no, validation.filter(row => not goes_yes(split, row))),
+  )
+
+  if mistakes(kept, validation) < mistakes(:leaf(rows), validation) { kept } else { :leaf(rows) }
+}
+
+fn ask_text(ask: Ask) -> Text {
+  if ask.column == category_column {
+    "{ask.column}=v{ask.operand}"
+  } else {
+    "{ask.column}<={F64(ask.operand) / 2.0}"
+  }
+}
+
+pub fn text(tree: Tree) -> Text {
+  match tree {
+    :leaf(rows) => "{commonest(rows)}{rows.size}"
+    :fork(rows, split, yes, no) => {
+      stand_ins = split.stand_ins.map(each => "{ask_text(each.ask)}:{each.if_yes}")
+      "({rows.size} {ask_text(split.ask)} {stand_ins} {split.fallback} {text(yes)} {text(no)})"
+    }
+  }
+}
