@@ -3,7 +3,7 @@ import ./backups { learn_rule }
 import ./columns { Example }
 import ./split
 import ./sweep { MinRows }
-import ./tree { Fork, Node, Tally, partition }
+import ./tree { Fork, Node, Tally, counts_rows, has_no_node_below, partition }
 
 pub data Limits {
   min_leaf: MinRows,
@@ -12,7 +12,10 @@ pub data Limits {
 }
 
 pub fn grow(take rows: List<read Example>, limits: Limits) -> Node {
+  // The search only offers questions that leave enough rows on each side. This checks that it did.
   require rows.size >= limits.min_leaf
+  claim counts_rows(result, old rows)
+  claim has_no_node_below(result, limits.min_leaf)
 
   tally = Tally.of(rows)
   if limits.max_depth == 0 { return Node.leaf(tally) }

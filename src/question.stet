@@ -4,8 +4,20 @@ import ./columns { Cell }
 pub type Test = at_most(F64) | equals(Text)
 pub data Question { column: Size, test: Test }
 
+// What a question means, for claims.
+pub spec fn answer_to(question: Question, cells: [Cell]) -> Bool? {
+  cell = cells.get(question.column) else return none
+  match question.test {
+    :at_most(limit) => if cell is :number(value) { value <= limit } else { none }
+    :equals(wanted) => if cell is :category(value) { value == wanted } else { none }
+  }
+}
+
 // Returns none if the cell is missing.
 pub fn Question.answer(self, cells: [Cell]) -> Bool? {
+  claim result == answer_to(self, cells)
+  claim (result is none) == (cells[@column] is :missing)
+
   match (@test, cells[@column]) {
     (_, :missing) => none
     (:at_most(limit), :number(value)) => value <= limit

@@ -1,6 +1,6 @@
 // Sends a row down the yes or the no branch of a question, even if the row can't answer it.
 import ./columns { Cell }
-import ./question { Question }
+import ./question { Question, answer_to }
 
 // A question about another column, which stands in for a rule's own.
 pub data Backup {
@@ -19,7 +19,29 @@ pub data Rule {
 pub type Source = question | backup(Size) | fallback
 pub data Decision { is_yes: Bool, source: Source }
 
+// Which branch a row takes, for claims.
+pub spec fn goes_yes(rule: Rule, cells: [Cell]) -> Bool {
+  if answer_to(rule.question, cells) is some(is_yes) { return is_yes }
+  first = rule.backups.find_where(backup => answer_to(backup.question, cells) is not none)
+    else return rule.fallback
+  answer_to(rule.backups[first].question, cells) == rule.backups[first].if_yes
+}
+
 pub fn Rule.decide(self, cells: [Cell]) -> Decision {
+  claim result.is_yes == goes_yes(self, cells)
+
+  // A value that's there is never passed over for a worse stand-in.
+  claim (result.source is :question) == (cells[@question.column] is not :missing)
+  claim if result.source is :backup(used) {
+    used < @backups.size
+      and cells[@backups[used].question.column] is not :missing
+      and every at in 0..used { cells[@backups[at].question.column] is :missing }
+  }
+
+  claim if result.source is :fallback {
+    every backup in @backups { cells[backup.question.column] is :missing }
+  }
+
   if @question.answer(cells) is some(is_yes) { return Decision { is_yes, source: :question } }
   for at, backup in @backups {
     if backup.question.answer(cells) is some(answer) {

@@ -1,6 +1,6 @@
 // A classification tree, with the counts of the training rows that reached each node.
 import ./columns { Example }
-import ./rule { Rule }
+import ./rule { Rule, goes_yes }
 
 pub data LabelCount { label: Text, count: Size }
 
@@ -36,6 +36,28 @@ pub type Node { pub readonly tally: Tally, pub readonly fork: Fork? }
   // A parent's count is the sum of its children's.
   claim if @fork is some(fork) { @tally.size == fork.yes.tally.size + fork.no.tally.size }
 
+pub spec fn yes_rows_of(rule: Rule, rows: [read Example]) -> [read Example] {
+  rows.filter(row => goes_yes(rule, row.cells))
+}
+
+pub spec fn no_rows_of(rule: Rule, rows: [read Example]) -> [read Example] {
+  rows.filter(row => not goes_yes(rule, row.cells))
+}
+
+// Each row goes down one branch of each question, and every node counts just those that reach it.
+pub spec fn counts_rows(node: Node, rows: [read Example]) -> Bool {
+  if node.tally.size != rows.size { return false }
+  fork = node.fork else return true
+  counts_rows(fork.yes, yes_rows_of(fork.rule, rows))
+    and counts_rows(fork.no, no_rows_of(fork.rule, rows))
+}
+
+pub spec fn has_no_node_below(node: Node, min_rows: Int) -> Bool {
+  if node.tally.size < min_rows { return false }
+  fork = node.fork else return true
+  has_no_node_below(fork.yes, min_rows) and has_no_node_below(fork.no, min_rows)
+}
+
 pub fn Node.leaf(take tally: Tally) -> Node { Node { tally, fork: none } }
 
 pub fn Node.branch(take tally: Tally, take fork: Fork) -> Node {
@@ -61,6 +83,7 @@ pub fn Node.mark_columns(self, edit is_asked: [Bool]) {
 // Returns the rows that take the yes branch, and those that take the no branch.
 pub fn partition(rule: Rule, rows: [read Example]) -> (List<read Example>, List<read Example>) {
   from rows
+  claim identical(result.0, yes_rows_of(rule, rows)) and identical(result.1, no_rows_of(rule, rows))
   claim result.0.size + result.1.size == rows.size
 
   var yes = List<read Example>(), no = List<read Example>()
