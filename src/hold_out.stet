@@ -6,6 +6,8 @@ pub type Percent = Int where 1 <= it <= 99
 
 // Returns the rows to grow on, and those held out. Each label gives its share, to within one row.
 pub fn divide(rows: [Example], percent: Percent) -> (List<read Example>, List<read Example>) {
+  claim result.0.size + result.1.size == rows.size
+
   // The rows come sorted, so without a shuffle every nth could share a value that the rest lack.
   // The seed is fixed, so that the same rows always give the same tree.
   var order = List.filled_by(rows.size, at => at), rng = random.new(1)

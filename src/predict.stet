@@ -2,18 +2,35 @@
 import csv
 import ./columns { Cell }
 import ./model { Model }
-import ./rule { Decision, Rule }
+import ./rule { Decision, Rule, goes_yes }
 import ./tree { Node, Tally }
 
 pub data Step { rule: read Rule, decision: Decision }
 pub data Walk { steps: List<Step>, leaf: read Tally }
 
+// Returns the node that these steps lead to, or none if one isn't what that node's rule says.
+spec fn follow(root: Node, steps: [Step], cells: [Cell]) -> read Node? {
+  step = steps.last() else return root
+  node = try follow(root, steps[..steps.size - 1], cells)
+  fork = try node.fork
+  if not identical(step.rule, fork.rule) or step.decision.is_yes != goes_yes(fork.rule, cells) {
+    return none
+  }
+
+  if step.decision.is_yes { fork.yes } else { fork.no }
+}
+
 pub fn walk(root: Node, cells: [Cell]) -> Walk {
   from root
+  claim follow(root, result.steps, cells) is some(end)
+    and end.fork is none
+    and end.tally == result.leaf
 
   var steps = List<Step>()
   var node: read Node = root
   while node.fork is some(fork) {
+    invariant follow(root, steps, cells) is some(reached) and identical(reached, node)
+
     decision = fork.rule.decide(cells)
     steps.push(Step { rule: fork.rule, decision })
     node = if decision.is_yes { fork.yes } else { fork.no }

@@ -1,11 +1,41 @@
 // Reduced-error pruning: a question stays only if it makes fewer mistakes than a leaf would.
 import ./columns { Example }
-import ./tree { Fork, Node, partition }
+import ./tree { Fork, Node, counts_rows, has_no_node_below, no_rows_of, partition, yes_rows_of }
 
 pub data Pruned { root: Node, mistakes_before: Size, mistakes_after: Size }
 
+spec fn mistakes_as_leaf(node: Node, rows: [read Example]) -> Int {
+  rows.count(row => not node.tally.predicts(row.label))
+}
+
+pub spec fn mistakes(node: Node, rows: [read Example]) -> Int {
+  fork = node.fork else return mistakes_as_leaf(node, rows)
+  mistakes(fork.yes, yes_rows_of(fork.rule, rows)) + mistakes(fork.no, no_rows_of(fork.rule, rows))
+}
+
+// Cutting any one question back to a leaf would add mistakes.
+pub spec fn earns_its_keep(node: Node, rows: [read Example]) -> Bool {
+  fork = node.fork else return true
+  mistakes(node, rows) < mistakes_as_leaf(node, rows)
+    and earns_its_keep(fork.yes, yes_rows_of(fork.rule, rows))
+    and earns_its_keep(fork.no, no_rows_of(fork.rule, rows))
+}
+
 pub fn prune(node: Node, take rows: List<read Example>) -> Pruned {
-  claim result.root.tally.size == node.tally.size
+  claim result.mistakes_before == mistakes(node, old rows)
+  claim result.mistakes_after == mistakes(result.root, old rows)
+  claim result.mistakes_after <= result.mistakes_before
+  claim earns_its_keep(result.root, old rows)
+
+  // Pruning keeps what growing guarantees.
+  claim result.root.tally == node.tally
+  claim every training: [read Example] {
+    if counts_rows(node, training) { counts_rows(result.root, training) }
+  }
+
+  claim every min_rows: Int {
+    if has_no_node_below(node, min_rows) { has_no_node_below(result.root, min_rows) }
+  }
 
   as_leaf = rows.count(row => row.label != node.tally.label())
   fork = node.fork

@@ -3,8 +3,9 @@ import ./columns { Cell, Column, Example, borrowed, infer_kind, is_missing, pars
 import ./grow { Limits }
 import ./hold_out { Percent }
 import ./model { Model, Pruning }
-import ./prune { prune }
+import ./prune { earns_its_keep, mistakes, prune }
 import ./sheet { BadInput, Sheet, bad_line, position }
+import ./tree { counts_rows, has_no_node_below }
 
 pub data Settings {
   label: Text,
@@ -19,7 +20,14 @@ fn Settings.is_left_out(self, column: Str) -> Bool {
   column == @label or @ignored.any(name => name == column)
 }
 
+spec fn rows_used(model: Model) -> Int { model.root.tally.size + (model.pruning?.rows else 0) }
+
 pub fn train(take training: Sheet, settings: Settings) -> Model {
+  claim if succeeds { has_no_node_below(result.root, settings.limits.min_leaf) }
+
+  // No row of the file is lost: each is counted by the root, or else was held out.
+  claim if succeeds { rows_used(result) == (old training).rows.size }
+
   check_labels(training, settings.label, settings.missing_words)
   learn(training.names, take training.rows, settings)
 }
@@ -46,6 +54,14 @@ fn as_number(text: Str, settings: Settings) -> Cell? {
 }
 
 pub fn prune_on_sheet(edit model: Model, validation: Sheet) {
+  claim every training: [read Example] {
+    if counts_rows(old model.root, training) { counts_rows(model.root, training) }
+  }
+
+  claim every min_rows: Int {
+    if has_no_node_below(old model.root, min_rows) { has_no_node_below(model.root, min_rows) }
+  }
+
   check_labels(validation, model.label, model.missing_words)
   if validation.rows.is_empty() { fail BadInput { message: "there are no validation rows" } }
 
@@ -59,6 +75,9 @@ pub fn prune_on_sheet(edit model: Model, validation: Sheet) {
 }
 
 fn prune_on_rows(edit model: Model, validation: List<read Example>) {
+  claim mistakes(model.root, validation) <= mistakes(old model.root, validation)
+  claim earns_its_keep(model.root, validation)
+
   pruned = prune(model.root, validation)
   model.pruning = Pruning {
     rows: validation.size,
@@ -81,11 +100,44 @@ fn check_labels(labeled: Sheet, label: Str, missing_words: [Text]) {
 
 // The rows are sorted before anything else sees them, so their order in the file can't matter.
 fn learn(names: [Text], take rows: List<List<Text>>, settings: Settings) -> Model {
+  claim if succeeds { rows_used(result) == (old rows).size }
+
   rows.sort()
   learn_sorted(names, rows, settings)
 }
 
+pub proof fn row_order_is_ignored(
+  names: [Text],
+  a: List<List<Text>>,
+  b: List<List<Text>>,
+  settings: Settings,
+) {
+  require is_permutation(a, b)
+  claim if learn(names, a, settings) returns first {
+    if learn(names, b, settings) returns second { identical(first, second) }
+  }
+
+  has_one_sorted_order(a.sorted(), b.sorted())
+}
+
+proof fn has_one_sorted_order(a: List<List<Text>>, b: List<List<Text>>) {
+  require is_permutation(a, b), a.is_sorted(), b.is_sorted()
+  claim identical(a, b)
+
+  prove every i in 1..b.size { b[i - 1] < b[i] or identical(b[i - 1], b[i]) } by {
+    different_rows_never_tie(b[i - 1], b[i])
+  }
+
+  permutation_sorted(a, b, (x, y) => x < y)
+}
+
+proof fn different_rows_never_tie(a: List<Text>, b: List<Text>) {
+  claim a < b or b < a or identical(a, b)
+}
+
 fn learn_sorted(names: [Text], take rows: List<List<Text>>, settings: Settings) -> Model {
+  claim if succeeds { rows_used(result) == (old rows).size }
+
   columns = choose_columns(names, rows, settings)
   examples = read_examples(names, rows, columns, settings)
   percent = settings.hold_out else return grow_model(columns, borrowed(examples), settings)
@@ -105,6 +157,11 @@ fn grow_model(
   growing: List<read Example>,
   settings: Settings,
 ) -> Model {
+  claim fails == (growing.size < settings.limits.min_leaf)
+  claim if succeeds {
+    counts_rows(result.root, growing) and has_no_node_below(result.root, settings.limits.min_leaf)
+  }
+
   if growing.size < settings.limits.min_leaf {
     have = growing.size.with_noun("training row", "training rows")
     fail BadInput { message: "{have} can't fill a leaf of {settings.limits.min_leaf} (--min-leaf)" }
@@ -144,6 +201,8 @@ fn read_examples(
   columns: [Column],
   settings: Settings,
 ) -> List<Example> {
+  claim if succeeds { result.size == (old rows).size }
+
   label_at = position(names, settings.label)
   positions = columns.map(column => position(names, column.name))
   var examples = List<Example>()

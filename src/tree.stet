@@ -30,6 +30,10 @@ fn commonest_first(counts: [LabelCount]) -> List<LabelCount> {
 // The label that a leaf with these rows predicts.
 pub fn Tally.label(self) -> Str { @counts[0].label }
 
+pub spec fn Tally.predicts(self, label: Str) -> Bool {
+  @counts.size > 0 and @counts[0].label == label
+}
+
 pub data Fork { rule: Rule, yes: Node, no: Node }
 
 pub type Node { pub readonly tally: Tally, pub readonly fork: Fork? }
