@@ -124,15 +124,9 @@ proof fn has_one_sorted_order(a: List<List<Text>>, b: List<List<Text>>) {
   require is_permutation(a, b), a.is_sorted(), b.is_sorted()
   claim identical(a, b)
 
-  prove every i in 1..b.size { b[i - 1] < b[i] or identical(b[i - 1], b[i]) } by {
-    different_rows_never_tie(b[i - 1], b[i])
-  }
+  prove every i in 1..b.size { b[i - 1] < b[i] or identical(b[i - 1], b[i]) }
 
   permutation_sorted(a, b, (x, y) => x < y)
-}
-
-proof fn different_rows_never_tie(a: List<Text>, b: List<Text>) {
-  claim a < b or b < a or identical(a, b)
 }
 
 fn learn_sorted(names: [Text], take rows: List<List<Text>>, settings: Settings) -> Model {
