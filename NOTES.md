@@ -12,3 +12,16 @@
 5. Pruning never adds mistakes on the validation rows, and every question that's left saves at least one.
 6. A backup is asked only when the question and every better backup can't be answered.
 7. The path that's printed for a row is the one that gave its prediction.
+
+## Other rules that a user would notice
+- Spaces around a cell or a column's name are dropped. Otherwise names, labels and categories are compared and sorted byte by byte, so `Red` isn't `red`.
+- Every column needs a name of its own, and every row a cell for each. Blank lines are skipped, except in a file with one column, where they're missing values.
+- A training or validation row whose label is missing is refused, with its line. So are fewer training rows than `--min-leaf`, and an empty set of validation rows.
+- Numbers are 64-bit floats, so those that differ only after about 15 digits are equal. `inf` and `nan` are words.
+- A column of mostly numbers with a stray word is read as categories, with a warning that gives the line.
+- A limit is a short number near the middle of the gap between two training values. It's printed exactly as it's used.
+- Rows to validate, predict or explain need every column that the tree or its backups ask about, in any order. Other columns are ignored. A word in a numeric column that's needed refuses the whole file.
+- A category that training never saw isn't missing. It answers no to `Is region "north"?`.
+- Rows are numbered from 1, below the header. `predict` writes labels as they are, while the tree and explanations replace control characters.
+- `--hold-out` rounds down, and picks the same rows every time.
+- `--out` replaces an existing file all at once, but refuses a file that the command names as an input.
