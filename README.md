@@ -81,7 +81,7 @@ A million rows of ten columns take about 25 seconds to train, and about 1 GB of 
 ## What's proved, and what's tested
 
 Proved, for every tree that training returns:
-- Each row of the file is either trained on or held out. Every node, pruned or not, counts exactly the training rows that its questions and backups send to it. So each lands in one leaf, and a parent's count is the sum of its children's. The counts by label are only tested.
+- Every node, pruned or not, counts exactly the training rows that its questions and backups send to it. So each lands in one leaf, and a parent's count is the sum of its children's. The rows trained on and held out add up to the file's. That they don't overlap, and the counts by label, are only tested.
 - Shuffling the training rows gives an identical model, with `--hold-out` too. Shuffling a `--validation` file is only tested.
 - Of the questions that the columns offer, the one with the highest score is chosen, and the first in a tie. Scores are compared exactly. Working out the scores and each column's offer is only tested.
 - Pruning never adds mistakes on the validation rows, and cutting any question that's left would add some.
