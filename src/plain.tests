@@ -1,21 +1,20 @@
 // A slow and obvious version of training, written from README.md. It shares no code with the real
-// one. Values are small whole numbers, and column 1 holds categories.
+// one. Numbers are counted in thousandths, so that its arithmetic is exact.
 
-pub data Row { values: List<Int?>, label: Text }
+pub type Value = number(Int) | category(Text)
+pub data Row { values: List<Value?>, label: Text }
 pub data Options { min_leaf: Int, max_depth: Int, max_backups: Int }
 
-pub const column_count = 4
-pub const category_column = 1
-
-// A number is compared with half of `operand`, so that a midpoint is a whole number.
-data Ask { column: Int, operand: Int }
-data StandIn { ask: Ask, if_yes: Bool, saved: Int }
+// Asks if a number is at most the operand, or if a category is the operand.
+data Ask { column: Int, operand: Value }
+data StandIn { ask: Ask, if_yes: Bool, saved: Int, agreed: Int, compared: Int }
 data Split { ask: Ask, stand_ins: List<StandIn>, fallback: Bool }
 pub type Tree = leaf(List<Row>) | fork(List<Row>, Split, Tree, Tree)
 
 fn answer(ask: Ask, row: Row) -> Bool? {
   value = try row.values[ask.column]
-  if ask.column == category_column { value == ask.operand } else { 2 * value <= ask.operand }
+  if value is :number(n) and ask.operand is :number(limit) { return n <= limit }
+  value == ask.operand
 }
 
 fn goes_yes(split: Split, row: Row) -> Bool {
@@ -31,16 +30,31 @@ fn answering(rows: [Row], ask: Ask, yes: Bool) -> List<Row> {
   rows.filter(row => answer(ask, row) == yes)
 }
 
+// The middle, rounded as far as it can be without moving by more than an eighth of the gap.
+fn limit(low: Int, high: Int) -> Int {
+  middle = (low + high) / 2
+  for unit in [1000, 100, 10] {
+    rounded = middle.sign() * ((middle.abs() + unit / 2) / unit * unit)
+    if 8 * (rounded - middle).abs() <= high - low { return rounded }
+  }
+
+  middle
+}
+
 // Every question about the column that gets each answer from enough rows, in the order for ties.
 fn asks(rows: [Row], column: Int, options: Options) -> List<Ask> {
-  values = Set.of(rows.filter_map(row => row.values[column])).keys().sorted()
-  var all = List<Ask>()
-  for at, value in values {
-    if column == category_column {
-      all.push(Ask { column, operand: value })
-    } else if at > 0 {
-      all.push(Ask { column, operand: values[at - 1] + value })
+  var numbers = Set<Int>(), categories = Set<Text>()
+  for value in rows.filter_map(row => row.values[column]) {
+    match value {
+      :number(n) => numbers.add(n)
+      :category(name) => categories.add(name)
     }
+  }
+
+  var all = categories.keys().sorted().map(name => Ask { column, operand: :category(name) })
+  rising = numbers.keys().sorted()
+  for at in 1..rising.size {
+    all.push(Ask { column, operand: :number(limit(rising[at - 1], rising[at])) })
   }
 
   all.filter(ask => [true, false].all(yes => answering(rows, ask, yes).size >= options.min_leaf))
@@ -54,7 +68,7 @@ fn impurity(rows: [Row]) -> Int {
 
 fn best_ask(rows: [Row], options: Options) -> Ask? {
   var best: Ask? = none, best_gain = 0
-  for column in 0..column_count {
+  for column in 0..rows[0].values.size {
     for ask in asks(rows, column, options) {
       (yes, no) = (answering(rows, ask, true), answering(rows, ask, false))
       gain = impurity(yes + no) - impurity(yes) - impurity(no)
@@ -74,7 +88,7 @@ fn best_stand_in(rows: [Row], main: Ask, column: Int, options: Options) -> Stand
       wrong = both.count(row => (answer(ask, row) == if_yes) != answer(main, row))
       saved = wrong_without - wrong
       if saved > (best?.saved else 0) and saved * saved >= wrong_without {
-        best = StandIn { ask, if_yes, saved }
+        best = StandIn { ask, if_yes, saved, agreed: both.size - wrong, compared: both.size }
       }
     }
   }
@@ -85,7 +99,7 @@ fn best_stand_in(rows: [Row], main: Ask, column: Int, options: Options) -> Stand
 pub fn grow(rows: [Row], options: Options, depth: Int = 0) -> Tree {
   if depth == options.max_depth { return :leaf(rows) }
   ask = best_ask(rows, options) else return :leaf(rows)
-  others = List.filled_by(column_count, column => column).filter(column => column != ask.column)
+  others = List.filled_by(rows[0].values.size, at => at).filter(column => column != ask.column)
   ranked = others
     .filter_map(column => best_stand_in(rows, ask, column, options))
     .sorted_by(stand_in => (-stand_in.saved, stand_in.ask.column))
@@ -96,14 +110,17 @@ pub fn grow(rows: [Row], options: Options, depth: Int = 0) -> Tree {
   :fork(rows, split, yes, no)
 }
 
-fn commonest(rows: [Row]) -> Text {
-  labels = rows.map(row => row.label)
-  labels.sorted_by(label => (-labels.count(other => other == label), label[..]))[0]
+// Each label with its number of rows, commonest first.
+fn label_counts(rows: [Row]) -> List<(Text, Int)> {
+  Set.of(rows.map(row => row.label))
+    .keys()
+    .map(label => (label, rows.count(row => row.label == label)))
+    .sorted_by(each => (-each.1, each.0[..]))
 }
 
 pub fn predict(tree: Tree, row: Row) -> Text {
   match tree {
-    :leaf(rows) => commonest(rows)
+    :leaf(rows) => label_counts(rows)[0].0
     :fork(_, split, yes, no) => predict(if goes_yes(split, row) { yes } else { no }, row)
   }
 }
@@ -124,20 +141,26 @@ pub fn prune(tree: Tree, validation: [Row]) -> Tree {
   if mistakes(kept, validation) < mistakes(:leaf(rows), validation) { kept } else { :leaf(rows) }
 }
 
-fn ask_text(ask: Ask) -> Text {
-  if ask.column == category_column {
-    "{ask.column}=v{ask.operand}"
-  } else {
-    "{ask.column}<={F64(ask.operand) / 2.0}"
+pub fn value_text(value: Value) -> Text {
+  match value {
+    :number(n) => "{F64(n) / 1000.0}"
+    :category(name) => name
   }
+}
+
+fn ask_text(ask: Ask) -> Text {
+  "{ask.column}{if ask.operand is :number(_) { "<=" } else { "=" }}{value_text(ask.operand)}"
 }
 
 pub fn text(tree: Tree) -> Text {
   match tree {
-    :leaf(rows) => "{commonest(rows)}{rows.size}"
+    :leaf(rows) => "{label_counts(rows)[0].0}{rows.size} {label_counts(rows)}"
     :fork(rows, split, yes, no) => {
-      stand_ins = split.stand_ins.map(each => "{ask_text(each.ask)}:{each.if_yes}")
-      "({rows.size} {ask_text(split.ask)} {stand_ins} {split.fallback} {text(yes)} {text(no)})"
+      stand_ins = split.stand_ins.map(
+        each => "{ask_text(each.ask)}:{each.if_yes} {each.agreed}/{each.compared}"
+      )
+      rule = "{ask_text(split.ask)} {stand_ins} {split.fallback}"
+      "({rows.size} {label_counts(rows)} {rule} {text(yes)} {text(no)})"
     }
   }
 }

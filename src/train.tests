@@ -1,65 +1,11 @@
-// Tests of the whole of training, on random tables that are full of ties and missing values.
+// Tests of the whole of training, on random tables.
 import random
-import ./plain { Row, category_column, column_count }
+import ./plain
 import ./predict { walk }
 import ./question { Question }
 import ./show
+import ./tables { Case, sheet_of }
 import ./tree { Node }
-
-type Small = Int where 0 <= it <= 3
-data Case { seed: u32, min_leaf: Small, max_depth: Small, max_backups: Small }
-
-// Each column and the label often follow one hidden value, so there's something to learn.
-fn random_rows(edit rng: random.Rng) -> List<Row> {
-  var rows = List<Row>()
-  for _ in 0..10 + rng.below(31) {
-    hidden = rng.below(4)
-    var values = List<Int?>()
-    for column in 0..column_count {
-      value = if rng.below(3) == 0 {
-        rng.below(4)
-      } else if column == 2 {
-        3 - hidden
-      } else {
-        hidden
-      }
-
-      values.push(if rng.below(5) == 0 { none } else { value })
-    }
-
-    label = if rng.below(4) == 0 { rng.below(3) } else { hidden % 3 }
-    rows.push(Row { values, label: ["A", "B", "C"][label] })
-  }
-
-  rows
-}
-
-fn sheet_of(rows: [Row]) -> Sheet {
-  var text = "a,b,c,d,y\n"
-  for row in rows {
-    for column, value in row.values {
-      if value is some(n) {
-        text.add(if column == category_column { "v{n}" } else { "{n}" })
-      }
-
-      text.add(",")
-    }
-
-    text.add("{row.label}\n")
-  }
-
-  sheet.parse(text)
-}
-
-fn Case.settings(self) -> Settings {
-  limits = Limits {
-    min_leaf: @min_leaf + 1,
-    max_depth: 2 * @max_depth + 1,
-    max_backups: @max_backups,
-  }
-
-  Settings { label: "y", missing_words: [], limits }
-}
 
 fn question_text(question: Question) -> Text {
   match question.test {
@@ -69,25 +15,29 @@ fn question_text(question: Question) -> Text {
 }
 
 fn text(node: Node) -> Text {
-  fork = node.fork else return "{node.tally.label()}{node.tally.size}"
-  backups = fork.rule.backups.map(each => "{question_text(each.question)}:{each.if_yes}")
+  counts = node.tally.counts.map(each => (each.label, each.count))
+  fork = node.fork else return "{node.tally.label()}{node.tally.size} {counts}"
+  backups = fork.rule.backups.map(
+    each => "{question_text(each.question)}:{each.if_yes} {each.agreed}/{each.compared}"
+  )
   rule = "{question_text(fork.rule.question)} {backups} {fork.rule.fallback}"
-  "({node.tally.size} {rule} {text(fork.yes)} {text(fork.no)})"
+  "({node.tally.size} {counts} {rule} {text(fork.yes)} {text(fork.no)})"
 }
 
 test "growing, pruning and predicting match the plain version" (case: Case) {
-  var rng = random.new(case.seed)
-  rows = random_rows(edit rng)
-  validation = random_rows(edit rng)
+  (rows, validation) = case.rows()
   Limits { min_leaf, max_depth, max_backups } = case.settings().limits
 
   var model = train(sheet_of(rows), case.settings())
   grown = plain.prune(plain.grow(rows, plain.Options { min_leaf, max_depth, max_backups }), rows)
   expect text(model.root) == plain.text(grown)
 
+  questions_before = model.root.question_count()
   prune_on_sheet(edit model, sheet_of(validation))
   pruned = plain.prune(grown, validation)
   expect text(model.root) == plain.text(pruned)
+  expect model.pruning?.rows == validation.size
+  expect model.pruning?.questions_before == questions_before
   expect model.pruning?.mistakes_before == plain.mistakes(grown, validation)
   expect model.pruning?.mistakes_after == plain.mistakes(pruned, validation)
 
@@ -99,8 +49,7 @@ test "growing, pruning and predicting match the plain version" (case: Case) {
 fn leaf_count(node: Node) -> Int { node.question_count() + 1 }
 
 test "the training rows, predicted again, fill each leaf just as it says" (case: Case) {
-  var rng = random.new(case.seed)
-  training = sheet_of(random_rows(edit rng))
+  training = sheet_of(case.rows().0)
   model = train(training, case.settings())
   walks = model.read_cells(training).map(cells => walk(model.root, cells))
   paths = walks.map(each => each.steps.map(step => step.decision.is_yes))
@@ -114,7 +63,7 @@ test "the training rows, predicted again, fill each leaf just as it says" (case:
 
 test "shuffling either file never changes what's printed" (case: Case, holds_out: Bool) {
   var rng = random.new(case.seed)
-  var rows = random_rows(edit rng), validation = random_rows(edit rng)
+  var (rows, validation) = case.rows()
   settings = Settings { ..case.settings(), hold_out: if holds_out { 30 } else { none } }
   var printed = Set<Text>()
   for _ in 0..3 {

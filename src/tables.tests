@@ -1,0 +1,81 @@
+// Random tables that are full of ties and missing values, for tests of the whole of training.
+import random
+import ./grow { Limits }
+import ./plain { Row, Value }
+import ./sheet { Sheet }
+import ./train { Settings }
+
+type Small = Int where 0 <= it <= 3
+pub data Case { seed: u32, min_leaf: Small, max_depth: Small, max_backups: Small }
+
+pub fn Case.settings(self) -> Settings {
+  limits = Limits {
+    min_leaf: @min_leaf + 1,
+    max_depth: 2 * @max_depth + 1,
+    max_backups: @max_backups,
+  }
+
+  Settings { label: "y", missing_words: [], limits }
+}
+
+// Returns training rows and validation rows, with the same columns.
+pub fn Case.rows(self) -> (List<Row>, List<Row>) {
+  var rng = random.new(@seed)
+  columns = List.filled_by(1 + rng.below(6), _ => random_column(edit rng))
+  labels = ["B", "A", "a", "C", "é"][..2 + rng.below(4)]
+  (random_rows(edit rng, columns, labels), random_rows(edit rng, columns, labels))
+}
+
+// A column's values fall in four bands, with `band_size` different values in each.
+data Bands { is_category: Bool, band_size: Int, first: Int, step: Int, missing_tenths: Int }
+
+// Numbers are whole quarters, which floats hold exactly, so the plain version rounds them alike.
+fn random_column(edit rng: random.Rng) -> Bands {
+  Bands {
+    is_category: rng.below(3) == 0,
+    band_size: [1, 1, 3, 50][rng.below(4)],
+    first: [0, -2000, -40_250, 1_000_000_500][rng.below(4)],
+    step: [1000, -1000, 250, -1750, 33_000][rng.below(5)],
+    missing_tenths: [0, 2, 2, 6][rng.below(4)],
+  }
+}
+
+fn Bands.draw(self, edit rng: random.Rng, band: Int) -> Value? {
+  if rng.below(10) < @missing_tenths { return none }
+  rank = band * @band_size + rng.below(@band_size)
+  if @is_category { :category("v{rank % 12}") } else { :number(@first + rank * @step) }
+}
+
+// Each column and the label often follow one hidden band, so there's something to learn.
+fn random_rows(edit rng: random.Rng, columns: [Bands], labels: [Str]) -> List<Row> {
+  var rows = List<Row>()
+  for _ in 0..10 + rng.below(31) {
+    hidden = rng.below(4)
+    var values = List<Value?>()
+    for column in columns {
+      band = if rng.below(3) == 0 { rng.below(4) } else { hidden }
+      values.push(column.draw(edit rng, band))
+    }
+
+    label = if rng.below(4) == 0 { rng.below(labels.size) } else { hidden % labels.size }
+    rows.push(Row { values, label: labels[label] })
+  }
+
+  rows
+}
+
+// The columns are named by their positions, and the label comes among them.
+pub fn sheet_of(rows: [Row]) -> Sheet {
+  var text = line_of(List.filled_by(rows[0].values.size, at => "{at}"), "y")
+  for row in rows {
+    cells = row.values.map(value => value.map(plain.value_text) else "")
+    text.add(line_of(cells, row.label))
+  }
+
+  sheet.parse(text)
+}
+
+fn line_of(take cells: List<Text>, label: Str) -> Text {
+  cells.insert(cells.size / 2, label)
+  "{cells.join(",")}\n"
+}
