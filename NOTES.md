@@ -12,6 +12,7 @@
 5. Pruning never adds mistakes on the validation rows, and every question that's left saves at least one.
 6. A backup is asked only when the question and every better backup can't be answered.
 7. The path that's printed for a row is the one that gave its prediction.
+8. A model that training saved reads back the same, and one whose numbers contradict each other is refused.
 
 ## Other rules that a user would notice
 - Spaces around a cell or a column's name are dropped. Otherwise names, labels and categories are compared and sorted byte by byte, so `Red` isn't `red`.
@@ -25,3 +26,4 @@
 - Rows are numbered from 1, below the header. `predict` writes labels as they are, while the tree and explanations replace control characters.
 - `--hold-out` rounds down, and picks the same rows every time.
 - `--out` replaces an existing file all at once, but refuses a file that the command names as an input.
+- A saved model is refused if a label's counts don't add up from children to parent, if a backup's or the pruning's counts couldn't have come from training, if a backup or a name repeats a column, or if the tree breaks the limits that it states. The training rows aren't saved, so an edit that contradicts nothing, such as a moved limit, is accepted.

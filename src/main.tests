@@ -159,6 +159,22 @@ test "show prints the tree that train saved" with scenarios {
   })
 }
 
+test "a model whose counts were edited is refused by every command" with scenarios {
+  (original, edited, reason) = each(
+    (`"review"`, `"deny"`, "a node's counts are impossible"),
+    (`"deny"`, `"maybe"`, "its counts don't add up"),
+    (`"agreed": 8`, `"agreed": 500`, "a backup's counts are impossible"),
+  )
+
+  with_tool(() => {
+    _ = run_command(train_and_save)
+    (before, some(after)) = (read_file("model") else "").cut_text(original) else panic("it's there")
+    write_file("model", "{before}{edited}{after}")
+    expect run_command(each("show model", "predict model loans.csv", "explain model loans.csv"))
+      == refused(1, "model: this isn't a valid model: {reason}")
+  })
+}
+
 test "a model is never saved over an input" with scenarios {
   with_tool(() => {
     inputs = each("loans.csv", "- --validation loans.csv")

@@ -50,38 +50,76 @@ pub fn decode(contents: [u8]) -> Model {
     fail damaged("{e}")
   }
 
+  check_names(file)
+  root = rebuild(file)
+  if file.pruning is some(pruning) { check_pruning(pruning, root) }
   Model {
     label: file.label,
     columns: file.columns,
     missing_words: file.missing_words,
     limits: file.limits,
     pruning: file.pruning,
-    root: rebuild(file),
+    root,
   }
 }
 
 fn damaged(reason: Str) -> BadInput { BadInput { message: "this isn't a valid model: {reason}" } }
 
+fn check_names(file: ModelFile) {
+  if has_repeat(file.columns.map(column => column.name) + [file.label]) {
+    fail damaged("two columns have the same name")
+  }
+}
+
+fn has_repeat<T: Key + Copy>(items: [T]) -> Bool { Set.of(items).size < items.size }
+
 // Works from the last node to the first, so that a question's branches are the last two built.
 fn rebuild(file: ModelFile) -> Node {
-  var built = List<Node>()
+  var built = List<(Node, Size)>()  // Each has its depth.
   for saved in reverse file.nodes {
     tally = Tally.from_counts(saved.counts) else fail damaged("a node's counts are impossible")
     if tally.size < file.limits.min_leaf { fail damaged("a node has fewer rows than the minimum") }
     if saved.rule is some(rule) {
-      check_question(rule.question, file.columns)
-      for backup in rule.backups { check_question(backup.question, file.columns) }
-      yes = built.pop() else fail damaged("a question lacks a branch")
-      no = built.pop() else fail damaged("a question lacks a branch")
-      if tally.size - yes.tally.size != no.tally.size { fail damaged("its counts don't add up") }
-      built.push(Node.branch(tally, Fork { rule, yes, no }))
+      check_rule(rule, tally.size, file)
+      (yes, yes_depth) = built.pop() else fail damaged("a question lacks a branch")
+      (no, no_depth) = built.pop() else fail damaged("a question lacks a branch")
+      if not tally.is_sum_of(yes.tally, no.tally) { fail damaged("its counts don't add up") }
+      depth = 1 + max(yes_depth, no_depth)
+      if depth > file.limits.max_depth { fail damaged("it's deeper than its maximum") }
+      built.push((Node.branch(tally, Fork { rule, yes, no }), depth))
     } else {
-      built.push(Node.leaf(tally))
+      built.push((Node.leaf(tally), 0))
     }
   }
 
   if built.size != 1 { fail damaged("its nodes don't make one tree") }
-  built.remove(0)
+  built.remove(0).0
+}
+
+fn check_rule(rule: Rule, row_count: Size, file: ModelFile) {
+  check_question(rule.question, file.columns)
+  for backup in rule.backups {
+    check_question(backup.question, file.columns)
+
+    // Training only keeps a backup that has the minimum for each answer, and is usually right.
+    has_enough_rows = file.limits.min_leaf <= backup.compared / 2
+    if not (has_enough_rows
+        and backup.compared / 2 < backup.agreed <= backup.compared <= row_count) {
+      fail damaged("a backup's counts are impossible")
+    }
+  }
+
+  if rule.backups.size > file.limits.max_backups { fail damaged("a question has too many backups") }
+  if has_repeat(rule.backups.map(backup => backup.question.column) + [rule.question.column]) {
+    fail damaged("a backup repeats a column")
+  }
+}
+
+fn check_pruning(pruning: Pruning, root: Node) {
+  is_possible = pruning.rows > 0
+    and pruning.mistakes_after <= pruning.mistakes_before <= pruning.rows
+    and root.question_count() <= pruning.questions_before
+  if not is_possible { fail damaged("its pruning counts are impossible") }
 }
 
 fn check_question(question: Question, columns: [Column]) {

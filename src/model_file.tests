@@ -1,14 +1,18 @@
 import ./samples { grown }
 import ./show
+import ./tables { Case, sheet_of }
+import ./train { Settings }
 
 fn model_of(lines: [Text], max_depth: Size = 9) -> Model {
+  root = grown(lines, max_depth: max_depth)
+  questions_before = root.question_count() + 1
   Model {
     label: "y",
     columns: [Column { name: "size", kind: :number }, Column { name: "color", kind: :category }],
     missing_words: ["?"],
     limits: Limits { min_leaf: 1, max_depth, max_backups: 3 },
-    root: grown(lines, max_depth: max_depth),
-    pruning: Pruning { rows: 4, questions_before: 3, mistakes_before: 2, mistakes_after: 1 },
+    root,
+    pruning: Pruning { rows: 4, questions_before, mistakes_before: 2, mistakes_after: 1 },
   }
 }
 
@@ -22,6 +26,22 @@ test "a tree that's deeper than JSON can nest reads back the same" {
   model = model_of(List.filled_by(600, at => "{at} red {at % 2}"), max_depth: 600)
   expect model.root.question_count() == 599
   expect decode(encode(model)) == model
+}
+
+test "whatever training makes is accepted, and reads back the same" (case: Case) {
+  (rows, validation) = case.rows()
+  var model = train.train(sheet_of(rows), case.settings())
+  expect decode(encode(model)) == model
+  train.prune_on_sheet(edit model, sheet_of(validation))
+  expect decode(encode(model)) == model
+  model = train.train(sheet_of(rows), Settings { ..case.settings(), hold_out: 30 })
+  expect decode(encode(model)) == model
+}
+
+test "a limit that needs every digit reads back the same" {
+  low = each(F64.min_value(), -1e-310, 0.1 + 0.2, 1e22, 1.7e308)
+  model = model_of(["{low} red A", "{low.nextafter(F64.infinity())} red B"])
+  expect model.root.question_count() == 1 and decode(encode(model)) == model
 }
 
 fn problem_after(change: fn(edit ModelFile)) -> Text {
@@ -45,6 +65,81 @@ test "a model that contradicts itself is refused" {
   expect problem_after(file => file.limits.min_leaf = 2) == "a node has fewer rows than the minimum"
   expect problem_after(file => file.columns.truncate(1)) == "a question doesn't fit its column"
   expect problem_after(file => file.columns.reverse()) == "a question doesn't fit its column"
+}
+
+test "a leaf can't be given another label than its parent counted" {
+  expect problem_after(file => file.nodes[1].counts[0].label = each("B", "new"))
+    == "its counts don't add up"
+  expect problem_after(file => file.nodes[0].counts[0].label = "new") == "its counts don't add up"
+}
+
+test "a label is counted once in a node, and only if it has rows" {
+  half = LabelCount { label: "A", count: 1 }
+  expect problem_after(file => file.nodes[1].counts = [half, half])
+    == "a node's counts are impossible"
+  expect problem_after(file => file.nodes[1].counts.push(LabelCount { label: "B", count: 0 }))
+    == "a node's counts are impossible"
+}
+
+fn problem_with_rule(change: fn(edit Rule)) -> Text {
+  problem_after(file => {
+    if edit file.nodes[0].rule is some(rule) { change(edit rule) }
+  })
+}
+
+// The root has four rows.
+fn is_possible_agreement(agreed: Size, compared: Size) -> Bool {
+  problem = problem_with_rule(rule => {
+    rule.backups[0].agreed = agreed
+    rule.backups[0].compared = compared
+  })
+
+  expect problem == "none" or problem == "a backup's counts are impossible"
+  problem == "none"
+}
+
+test is_possible_agreement {
+  4, 4     => true
+  3, 4     => true
+  2, 3     => true
+  2, 2     => true
+  500, 100 => false
+  4, 3     => false
+  5, 5     => false
+  2, 4     => false
+  1, 1     => false
+  0, 0     => false
+}
+
+test "a backup has a column of its own" {
+  expect problem_with_rule(rule => rule.backups.push(rule.backups[0]))
+    == "a backup repeats a column"
+  expect problem_with_rule(rule => rule.backups[0].question = rule.question)
+    == "a backup repeats a column"
+  expect problem_with_rule(rule => rule.backups[0].question.column = 2)
+    == "a question doesn't fit its column"
+}
+
+test "a model's summary has to fit its tree" {
+  expect problem_after(file => file.limits.max_depth = 2) == "none"
+  expect problem_after(file => file.limits.max_depth = 1) == "it's deeper than its maximum"
+  expect problem_after(file => file.limits.max_backups = 1) == "none"
+  expect problem_after(file => file.limits.max_backups = 0) == "a question has too many backups"
+  expect problem_after(file => file.columns[1].name = each("size", "y"))
+    == "two columns have the same name"
+}
+
+test "a model's pruning has to be possible" {
+  edge = Pruning { rows: 1, questions_before: 2, mistakes_before: 1, mistakes_after: 1 }
+  expect problem_after(file => file.pruning = edge) == "none"
+  impossible = each(
+    Pruning { ..edge, questions_before: 1 },
+    Pruning { ..edge, mistakes_before: 0 },
+    Pruning { ..edge, mistakes_before: 2 },
+    Pruning { ..edge, rows: 0, mistakes_before: 0, mistakes_after: 0 },
+  )
+
+  expect problem_after(file => file.pruning = impossible) == "its pruning counts are impossible"
 }
 
 test "a damaged model is refused, or can be printed" (position: u16, byte: u8) {

@@ -16,11 +16,25 @@ pub fn Tally.of(rows: [read Example]) -> Tally {
   Tally { counts: commonest_first(counts), size: rows.size }
 }
 
-// Returns none if the counts come to no rows, or to more than any list could hold.
+// Returns none unless each label is given once and has rows, and a list could hold them all.
 pub fn Tally.from_counts(counts: [LabelCount]) -> Tally? {
-  var size: Size = 0
-  for each in counts { size = try Size.of(size + each.count) }
+  var size: Size = 0, seen = Set<Str>()
+  for each in counts {
+    if each.count == 0 or seen.has(each.label) { return none }
+    seen.add(each.label)
+    size = try Size.of(size + each.count)
+  }
+
   if size == 0 { none } else { Tally { counts: commonest_first(counts), size } }
+}
+
+// Returns true if the two share out these rows, label by label.
+pub fn Tally.is_sum_of(self, yes: Tally, no: Tally) -> Bool {
+  var left = Map<Str, Int>()
+  for each in @counts { left.get_or_insert(each.label[..], 0) += each.count }
+  for each in yes.counts { left.get_or_insert(each.label[..], 0) -= each.count }
+  for each in no.counts { left.get_or_insert(each.label[..], 0) -= each.count }
+  @size == yes.size + no.size and left.all((_, count) => count == 0)
 }
 
 fn commonest_first(counts: [LabelCount]) -> List<LabelCount> {
