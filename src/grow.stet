@@ -3,7 +3,8 @@ import ./backups { learn_rule }
 import ./columns { Example }
 import ./split
 import ./sweep { MinRows }
-import ./tree { Fork, Node, Tally, counts_rows, has_no_node_below, partition }
+import ./tally { Tally }
+import ./tree { Fork, Node, counts_rows, has_no_node_below, partition }
 
 pub data Limits {
   min_leaf: MinRows,

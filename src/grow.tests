@@ -1,5 +1,5 @@
 import ./samples { grown, shape }
-import ./tree { LabelCount }
+import ./tally { LabelCount }
 
 const three_groups: List<Text> = ["1 A", "2 A", "3 A", "4 B", "5 B", "6 C"]
 

@@ -6,7 +6,8 @@ import ./model { Model, Pruning }
 import ./question { Question }
 import ./rule { Rule }
 import ./sheet { BadInput }
-import ./tree { Fork, LabelCount, Node, Tally }
+import ./tally { LabelCount, Tally }
+import ./tree { Fork, Node }
 
 data ModelFile {
   label: Text,

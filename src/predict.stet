@@ -3,7 +3,8 @@ import csv
 import ./columns { Cell }
 import ./model { Model }
 import ./rule { Decision, Rule, goes_yes }
-import ./tree { Node, Tally }
+import ./tally { Tally }
+import ./tree { Node }
 
 pub data Step { rule: read Rule, decision: Decision }
 pub data Walk { steps: List<Step>, leaf: read Tally }

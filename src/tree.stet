@@ -1,58 +1,13 @@
 // A classification tree, with the counts of the training rows that reached each node.
 import ./columns { Example }
 import ./rule { Rule, goes_yes }
-
-pub data LabelCount { label: Text, count: Size }
-
-// The commonest label comes first, and labels that tie are in sorted order.
-pub type Tally { pub readonly counts: List<LabelCount>, pub readonly size: Size }
-
-pub fn Tally.of(rows: [read Example]) -> Tally {
-  claim result.size == rows.size
-
-  var by_label = Map<Str, Int>()
-  for row in rows { by_label.increment(row.label[..]) }
-  counts = by_label.map((label, count) => LabelCount { label, count })
-  Tally { counts: commonest_first(counts), size: rows.size }
-}
-
-// Returns none unless each label is given once and has rows, and a list could hold them all.
-pub fn Tally.from_counts(counts: [LabelCount]) -> Tally? {
-  var size: Size = 0, seen = Set<Str>()
-  for each in counts {
-    if each.count == 0 or seen.has(each.label) { return none }
-    seen.add(each.label)
-    size = try Size.of(size + each.count)
-  }
-
-  if size == 0 { none } else { Tally { counts: commonest_first(counts), size } }
-}
-
-// Returns true if the two share out these rows, label by label.
-pub fn Tally.is_sum_of(self, yes: Tally, no: Tally) -> Bool {
-  var left = Map<Str, Int>()
-  for each in @counts { left.get_or_insert(each.label[..], 0) += each.count }
-  for each in yes.counts { left.get_or_insert(each.label[..], 0) -= each.count }
-  for each in no.counts { left.get_or_insert(each.label[..], 0) -= each.count }
-  @size == yes.size + no.size and left.all((_, count) => count == 0)
-}
-
-fn commonest_first(counts: [LabelCount]) -> List<LabelCount> {
-  counts.sorted_by(each => (-each.count, each.label[..]))
-}
-
-// The label that a leaf with these rows predicts.
-pub fn Tally.label(self) -> Str { @counts[0].label }
-
-pub spec fn Tally.predicts(self, label: Str) -> Bool {
-  @counts.size > 0 and @counts[0].label == label
-}
+import ./tally { Tally }
 
 pub data Fork { rule: Rule, yes: Node, no: Node }
 
 pub type Node { pub readonly tally: Tally, pub readonly fork: Fork? }
-  // A parent's count is the sum of its children's.
-  claim if @fork is some(fork) { @tally.size == fork.yes.tally.size + fork.no.tally.size }
+  // A parent's count is the sum of its children's, in all and for each label.
+  claim if @fork is some(fork) { @tally.adds_up(fork.yes.tally, fork.no.tally) }
 
 pub spec fn yes_rows_of(rule: Rule, rows: [read Example]) -> [read Example] {
   rows.filter(row => goes_yes(rule, row.cells))
@@ -64,7 +19,7 @@ pub spec fn no_rows_of(rule: Rule, rows: [read Example]) -> [read Example] {
 
 // Each row goes down one branch of each question, and every node counts just those that reach it.
 pub spec fn counts_rows(node: Node, rows: [read Example]) -> Bool {
-  if node.tally.size != rows.size { return false }
+  if not node.tally.describes(rows) { return false }
   fork = node.fork else return true
   counts_rows(fork.yes, yes_rows_of(fork.rule, rows))
     and counts_rows(fork.no, no_rows_of(fork.rule, rows))
@@ -79,7 +34,7 @@ pub spec fn has_no_node_below(node: Node, min_rows: Int) -> Bool {
 pub fn Node.leaf(take tally: Tally) -> Node { Node { tally, fork: none } }
 
 pub fn Node.branch(take tally: Tally, take fork: Fork) -> Node {
-  proved require tally.size == fork.yes.tally.size + fork.no.tally.size
+  proved require tally.adds_up(fork.yes.tally, fork.no.tally)
 
   Node { tally, fork }
 }

@@ -3,7 +3,7 @@ import printf
 import ./columns { Column }
 import ./question { Question, Test }
 import ./rule { Backup }
-import ./tree { Tally }
+import ./tally { Tally }
 
 // Names and values come from files, so they mustn't be able to break a line or move the cursor.
 pub fn add_line(edit out: Text, line: Str) { out.add("{printf.replace_control_chars(line)}\n") }
