@@ -16,6 +16,8 @@ pub fn learn_rule(
   min_rows: MinRows,
   max_backups: Size,
 ) -> Rule {
+  claim identical(result.question, question)
+
   var sample = Classified { rows: [], classes: [], class_count: 2 }
   for row in rows {
     is_yes = question.answer(row.cells) else continue

@@ -2,7 +2,8 @@
 
 pub type Kind = number | category
 pub data Column { name: Text, kind: Kind }
-pub type Cell = missing | number(F64) | category(Text)
+pub type Number = F64 where not it.is_nan()
+pub type Cell = missing | number(Number) | category(Text)
 
 // A row whose label is known. It has a cell for each column that questions may ask about.
 pub data Example { cells: List<Cell>, label: Text }

@@ -13,8 +13,7 @@ pub data Limits {
 }
 
 pub fn grow(take rows: List<read Example>, limits: Limits) -> Node {
-  // The search only offers questions that leave enough rows on each side. This checks that it did.
-  require rows.size >= limits.min_leaf
+  proved require rows.size >= limits.min_leaf
   claim counts_rows(result, old rows)
   claim has_no_node_below(result, limits.min_leaf)
 

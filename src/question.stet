@@ -1,5 +1,5 @@
 // A question about one cell of a row.
-import ./columns { Cell }
+import ./columns { Cell, Example }
 
 pub type Test = at_most(F64) | equals(Text)
 pub data Question { column: Size, test: Test }
@@ -11,6 +11,16 @@ pub spec fn answer_to(question: Question, cells: [Cell]) -> Bool? {
     :at_most(limit) => if cell is :number(value) { value <= limit } else { none }
     :equals(wanted) => if cell is :category(value) { value == wanted } else { none }
   }
+}
+
+pub spec fn count_answering(question: Question, rows: [read Example], is_yes: Bool) -> Int {
+  rows.count(row => answer_to(question, row.cells) == is_yes)
+}
+
+// Each answer comes from at least `min_rows` rows, not counting those that need a backup.
+pub spec fn is_allowed(question: Question, rows: [read Example], min_rows: Int) -> Bool {
+  count_answering(question, rows, true) >= min_rows
+    and count_answering(question, rows, false) >= min_rows
 }
 
 // Returns none if the cell is missing.

@@ -1,16 +1,20 @@
 // Picks the question that best separates the labels of some rows.
 import ./columns { Example }
 import ./fraction { Fraction, is_greater }
-import ./question { Question }
+import ./question { Question, is_allowed }
 import ./sweep { Candidate, Classified, Division, MinRows }
 
 // Returns none if no question that leaves `min_rows` rows on each side separates the labels at all.
 pub fn best_question(rows: [read Example], column_count: Size, min_rows: MinRows) -> Question? {
+  claim if result is some(question) { is_allowed(question, rows, min_rows) }
+
   sample = classify_by_label(rows)
   if sample.class_count < 2 { return none }
 
   var candidates = List<Candidate>()
   for column in 0..column_count {
+    invariant every each in candidates { is_allowed(each.question, rows, min_rows) }
+
     if sweep.best_in_column(sample, column, min_rows, gini_gain) is some(candidate) {
       candidates.push(candidate)
     }

@@ -1,7 +1,8 @@
 // A classification tree, with the counts of the training rows that reached each node.
 import ./columns { Example }
+import ./question { count_answering }
 import ./rule { Rule, goes_yes }
-import ./tally { Tally }
+import ./tally { Tally, count_labeled }
 
 pub data Fork { rule: Rule, yes: Node, no: Node }
 
@@ -58,6 +59,11 @@ pub fn partition(rule: Rule, rows: [read Example]) -> (List<read Example>, List<
   from rows
   claim identical(result.0, yes_rows_of(rule, rows)) and identical(result.1, no_rows_of(rule, rows))
   claim result.0.size + result.1.size == rows.size
+  claim result.0.size >= count_answering(rule.question, rows, true)
+  claim result.1.size >= count_answering(rule.question, rows, false)
+  claim every label: Str {
+    count_labeled(result.0, label) + count_labeled(result.1, label) == count_labeled(rows, label)
+  }
 
   var yes = List<read Example>(), no = List<read Example>()
   for row in rows {
