@@ -1,9 +1,10 @@
 // Learns where to send the rows that can't answer a question.
 import ./columns { Example }
-import ./fraction { Fraction }
+import ./division { Division }
+import ./fraction { Fraction, Ratio }
 import ./question { Question }
 import ./rule { Backup, Rule }
-import ./sweep { Classified, Division, MinRows }
+import ./sweep { Classified, MinRows, Scorer, Search }
 
 const yes_class = 0
 const no_class = 1
@@ -31,7 +32,7 @@ pub fn learn_rule(
   var candidates = List<sweep.Candidate>()
   for column in 0..rows[0].cells.size {
     if column == question.column { continue }
-    if sweep.best_in_column(sample, column, min_rows, rows_saved) is some(candidate) {
+    if (Search { sample, column, min_rows, scorer: RowsSaved {} }).best() is some(candidate) {
       candidates.push(candidate)
     }
   }
@@ -42,14 +43,26 @@ pub fn learn_rule(
 }
 
 // How many more rows a backup sends the right way than if they all took their commoner branch.
-fn rows_saved(division: Division) -> Fraction {
-  alike = division.yes.by_class[yes_class] + division.no.by_class[no_class]
-  wrong_with = min(alike, division.all.size - alike)
-  wrong_without = min(division.all.by_class[yes_class], division.all.by_class[no_class])
-  saved = wrong_without - wrong_with
+data RowsSaved {}
 
-  // An unrelated column can save about a square root by luck, and would mislead the reader.
-  Fraction.whole(if saved * saved >= wrong_without { saved } else { 0 })
+RowsSaved is Scorer {
+  spec fn exact(self, yes: [Int], no: [Int]) -> Ratio {
+    if yes.size < 2 or no.size < 2 { return Ratio.zero() }
+    alike = yes[yes_class] + no[no_class]
+    wrong_without = min(yes[yes_class] + no[yes_class], yes[no_class] + no[no_class])
+    saved = wrong_without - min(alike, yes.sum() + no.sum() - alike)
+    Ratio { top: if saved * saved >= wrong_without { saved } else { 0 }, bottom: 1 }
+  }
+
+  fn score(self, division: Division) -> Fraction {
+    alike = division.yes.by_class[yes_class] + division.no.by_class[no_class]
+    wrong_with = min(alike, division.all.size - alike)
+    wrong_without = min(division.all.by_class[yes_class], division.all.by_class[no_class])
+    saved = wrong_without - wrong_with
+
+    // An unrelated column can save about a square root by luck, and would mislead the reader.
+    Fraction.whole(if saved * saved >= wrong_without { saved } else { 0 })
+  }
 }
 
 fn measure(question: Question, sample: Classified) -> Backup {

@@ -1,92 +1,81 @@
 // Tries every question about one column. The caller says what class each row is in and how to score
 // a question, so the same search finds both main questions and their backups.
+part proofs/sweep
+
 import ./columns { Example, Number }
-import ./fraction { Fraction }
-import ./question { Question, count_answering, is_allowed, limit_between }
+import ./division { Counts, Division }
+import ./fraction { Fraction, Ratio, is_greater }
+import ./question { Question, answer_to, count_answering, is_allowed, limit_between }
 
 pub type MinRows = Int where it >= 1
 
 // Rows, and the class of each, which is a number below `class_count`.
 pub data Classified { rows: List<read Example>, classes: List<Size>, class_count: Size }
 
-// The number of rows of each class, with their total and the sum of their squares.
-pub type Counts {
-  pub readonly by_class: List<Int>,
-  pub readonly size: Int = 0,
-  pub readonly squares: Int = 0,
+// Of the rows before `end`, the number that are in this class and give this answer.
+pub spec fn Classified.count(self, question: Question, is_yes: Bool, class: Int, end: Int) -> Int {
+  require 0 <= end <= @rows.size
+
+  range_list(0, end)
+    .count(at => @classes.get(at) == class and answer_to(question, @rows[at].cells) == is_yes)
 }
 
-fn Counts.change(edit self, class: Size, change: Int) {
-  before = @by_class[class]
-  after = before + change
-  @by_class[class] = after
-  @size += change
-  @squares += after * after - before * before
+pub spec fn Classified.by_class(self, question: Question, is_yes: Bool) -> [Int] {
+  range_list(0, @class_count).map(class => @count(question, is_yes, class, @rows.size))
 }
 
-// How a question divides the rows that can answer it.
-pub type Division { pub readonly all: Counts, pub readonly yes: Counts, pub readonly no: Counts }
+pub trait Scorer {
+  // What the score means, given the number of rows of each class that give each answer.
+  spec exact(self, yes: [Int], no: [Int]) -> Ratio
 
-fn Division.all_no(all: Counts) -> Division {
-  Division { all, yes: Counts { by_class: List.filled(all.by_class.size, 0) }, no: all }
-}
-
-fn Division.move_to_yes(edit self, class: Size, count: Int) {
-  @yes.change(class, count)
-  @no.change(class, -count)
-}
-
-// A count of -1 moves them back.
-fn Division.move_all_to_yes(edit self, classes: [Size], count: Int) {
-  claim @yes.size == old @yes.size + count * classes.size
-  claim @no.size == old @no.size - count * classes.size
-
-  for at, class in classes {
-    invariant @yes.size == old @yes.size + count * at and @no.size == old @no.size - count * at
-
-    @move_to_yes(class, count)
-  }
-}
-
-fn Division.is_allowed(self, min_rows: MinRows) -> Bool {
-  @yes.size >= min_rows and @no.size >= min_rows
+  score(self, division: Division) -> Fraction
+    claim result.exact() == @exact(division.yes.by_class, division.no.by_class)
 }
 
 pub data Candidate { question: Question, score: Fraction }
 
-// Returns the question with the highest score above zero, of those that get each answer from at
-// least `min_rows` rows. A tie goes to the lowest limit, or to the category that sorts first.
-pub fn best_in_column(
-  sample: Classified,
-  column: Size,
-  min_rows: MinRows,
-  score: fn(Division) -> Fraction,
-) -> Candidate? {
-  claim if result is some(best) {
-    best.question.column == column and is_allowed(best.question, sample.rows, min_rows)
-  }
+// Which questions to try: those about `column` that get each answer from at least `min_rows` rows.
+pub data Search<S: Scorer> { sample: read Classified, column: Size, min_rows: MinRows, scorer: S }
 
-  var all = Counts { by_class: List.filled(sample.class_count, 0) }
+pub spec fn Search.allows(self, question: Question) -> Bool {
+  question.column == @column and is_allowed(question, @sample.rows, @min_rows)
+}
+
+pub spec fn Search.score_of(self, question: Question) -> Ratio {
+  @scorer.exact(@sample.by_class(question, true), @sample.by_class(question, false))
+}
+
+pub spec fn Search.gives(self, question: Question, score: Fraction) -> Bool {
+  @allows(question) and @score_of(question) == score.exact()
+}
+
+pub spec fn Search.beats(self, question: Question, score: Ratio) -> Bool {
+  @allows(question) and is_greater(@score_of(question), score)
+}
+
+// No question at all beats the one that was found, or scores above zero if none was.
+pub spec fn Search.is_answered_by(self, found: Candidate?) -> Bool {
+  best = found else return every other: Question { not @beats(other, Ratio.zero()) }
+  @gives(best.question, best.score)
+    and best.score.top > 0
+    and every other: Question { not @beats(other, best.score.exact()) }
+}
+
+// Returns the question with the highest score above zero. A tie goes to the lowest limit, or to the
+// category that sorts first.
+pub fn Search.best(self) -> Candidate? {
+  claim @is_answered_by(result)
+
+  var all = Counts.new(@sample.class_count)
   var numbers = List<(Number, Size)>(), categories = Map<Str, List<Size>>()
-  for at, row in sample.rows {
-    invariant if categories.is_empty() { all.size == numbers.size }
-    invariant every limit: F64, is_yes: Bool {
-      count_numbers(numbers, limit, is_yes)
-        == count_answering(Question { column, test: :at_most(limit) }, sample.rows[..at], is_yes)
-    }
+  for at, row in @sample.rows {
+    invariant all.by_class.size == @sample.class_count
+    invariant @has_numbers(numbers, at)
+    invariant @has_categories(categories, all, numbers, at)
+    invariant if categories.is_empty() { is_total_of(all, numbers) }
 
-    invariant every name: Text {
-      (categories.get(name)?.size else 0)
-        == count_answering(Question { column, test: :equals(name) }, sample.rows[..at], true)
-    }
-
-    invariant every name: Text {
-      all.size - numbers.size - (categories.get(name)?.size else 0)
-        == count_answering(Question { column, test: :equals(name) }, sample.rows[..at], false)
-    }
-
-    class = sample.classes[at]
-    match row.cells[column] {
+    class = @sample.classes[at]
+    match row.cells[@column] {
       :missing => continue
       :number(value) => numbers.push((value, class))
       :category(value) => categories.get_or_insert(value, []).push(class)
@@ -96,21 +85,11 @@ pub fn best_in_column(
   }
 
   if categories.is_empty() {
-    best_limit(numbers, Division.all_no(all), column, min_rows, score)
+    @best_limit(numbers, Division.all_no(all))
   } else if numbers.is_empty() {
-    best_category(categories, Division.all_no(all), column, min_rows, score)
+    @best_category(categories, Division.all_no(all))
   } else {
     panic("a column holds numbers or categories, but not both")
-  }
-}
-
-spec fn count_numbers(numbers: [(Number, Size)], limit: F64, is_yes: Bool) -> Int {
-  numbers.count(each => (each.0 <= limit) == is_yes)
-}
-
-spec fn is_rising(numbers: [(Number, Size)]) -> Bool {
-  every j in 0..numbers.size {
-    every i in 0..j { numbers[i].0 <= numbers[j].0 }
   }
 }
 
@@ -120,85 +99,96 @@ fn sort_numbers(edit numbers: List<(Number, Size)>) {
   numbers.sort_by_int(((value, _)) => Int(i128(value.ordered_bits()) + Int.min_value()))
 }
 
-// A limit between two neighbors says yes to the numbers before it, and no to the rest.
-proof fn limit_cuts_at(numbers: [(Number, Size)], at: Int, limit: F64) {
-  require is_rising(numbers), 0 < at < numbers.size, numbers[at - 1].0 <= limit < numbers[at].0
-  claim count_numbers(numbers, limit, true) == at
-    and count_numbers(numbers, limit, false) == numbers.size - at
-
-  prove every i, each in numbers { (each.0 <= limit) == (i < at) }
-  prove count_numbers(numbers[..at], limit, true) == at
-    and count_numbers(numbers[..at], limit, false) == 0
-  prove count_numbers(numbers[at..], limit, true) == 0
-    and count_numbers(numbers[at..], limit, false) == numbers.size - at
-}
-
-fn best_limit(
+fn Search.best_limit(
+  self,
   take numbers: List<(Number, Size)>,
   take division: Division,
-  column: Size,
-  min_rows: MinRows,
-  score: fn(Division) -> Fraction,
 ) -> Candidate? {
-  proved require division.yes.size == 0 and division.no.size == numbers.size
-  claim if result is some(best) {
-    best.question.column == column
-      and best.question.test is :at_most(limit)
-      and count_numbers(old numbers, limit, true) >= min_rows
-      and count_numbers(old numbers, limit, false) >= min_rows
-  }
+  proved require @has_numbers(numbers, @sample.rows.size)
+  proved require every name: Text { not @allows(@equals(name)) }
+  proved require division.all.by_class.size == @sample.class_count
+  proved require is_total_of(division.all, numbers), is_total_of(division.yes, [])
+  claim @is_answered_by(result)
 
   sort_numbers(edit numbers)
-  var best_score = Fraction.whole(0), best_cut: Size? = none
+  proof order_is_ignored(self, old numbers, numbers)
+  var best_score = Fraction.whole(0), best_gap: (F64, F64)? = none
   for at in 1..numbers.size {
-    invariant division.yes.size == at - 1 and division.no.size == numbers.size - (at - 1)
-    invariant if best_cut is some(cut) { min_rows <= cut <= numbers.size - min_rows }
+    invariant division.all == (old division).all and is_total_of(division.yes, numbers[..at - 1])
+    invariant if best_gap is some((low, high)) {
+      best_score.top > 0 and @gap_gives(low, high, best_score)
+    } else {
+      best_score.exact() == Ratio.zero()
+    }
+
+    invariant numbers.size == 0 or @is_unbeaten_below(numbers[at - 1].0, best_score)
 
     (low, class) = numbers[at - 1]
     (high, _) = numbers[at]
     division.move_to_yes(class, 1)
-    if not (low < high and division.is_allowed(min_rows)) { continue }
+    prove is_total_of(division.yes, numbers[..at])
+    prove every limit: F64 {
+      if low <= limit < high { @is_divided_as(@at_most(limit), division) }
+    } by {
+      limit_divides(self, numbers, at, limit, division)
+    }
 
-    scored = score(division)
-    if scored.exceeds(best_score) { (best_score, best_cut) = (scored, at) }
+    if not (low < high and division.is_allowed(@min_rows)) { continue }
+
+    scored = @scorer.score(division)
+    prove @gap_gives(low, high, scored)
+    if scored.exceeds(best_score) { (best_score, best_gap) = (scored, (low, high)) }
   }
 
-  cut = try best_cut
-  limit = limit_between(numbers[cut - 1].0, numbers[cut].0)
-  proof limit_cuts_at(numbers, cut, limit)
-  Candidate { question: Question { column, test: :at_most(limit) }, score: best_score }
+  proof no_limit_is_left(self, numbers, best_score)
+  proof no_question_is_left(self, best_score.exact())
+  (low, high) = try best_gap
+  question = Question { column: @column, test: :at_most(limit_between(low, high)) }
+  Candidate { question, score: best_score }
 }
 
-fn best_category(
+fn Search.best_category(
+  self,
   categories: Map<Str, List<Size>>,
   take division: Division,
-  column: Size,
-  min_rows: MinRows,
-  score: fn(Division) -> Fraction,
 ) -> Candidate? {
-  proved require division.yes.size == 0
-  claim if result is some(best) {
-    best.question.column == column
-      and best.question.test is :equals(name)
-      and min_rows <= (categories.get(name)?.size else 0) <= (old division).no.size - min_rows
-  }
+  proved require @has_categories(categories, division.all, [], @sample.rows.size)
+  proved require every limit: F64 { not @allows(@at_most(limit)) }
+  proved require division.all.by_class.size == @sample.class_count, is_total_of(division.yes, [])
+  claim @is_answered_by(result)
 
+  names = categories.keys().sorted()
   var best_score = Fraction.whole(0), best_name: Str? = none
-  for name in categories.keys().sorted() {
-    invariant division.yes.size == 0 and division.no.size == (old division).no.size
+  for at, name in names {
+    invariant division.all == (old division).all and is_total_of(division.yes, [])
     invariant if best_name is some(best) {
-      min_rows <= (categories.get(best)?.size else 0) <= division.no.size - min_rows
+      best_score.top > 0 and @gives(@equals(best), best_score)
+    } else {
+      best_score.exact() == Ratio.zero()
     }
+
+    invariant every tried in names[..at] { not @beats(@equals(tried), best_score.exact()) }
 
     classes = categories.get(name) else panic("the name is one of the keys")
     division.move_all_to_yes(classes, 1)
-    if division.is_allowed(min_rows) {
-      scored = score(division)
+    prove @is_divided_as(@equals(name), division) by {
+      category_divides(self, categories, name, division)
+    }
+
+    if division.is_allowed(@min_rows) {
+      scored = @scorer.score(division)
       if scored.exceeds(best_score) { (best_score, best_name) = (scored, name) }
     }
 
     division.move_all_to_yes(classes, -1)
   }
 
-  Candidate { question: Question { column, test: :equals(try best_name) }, score: best_score }
+  prove every name: Text {
+    if @allows(@equals(name)) { categories.has(name) and names.has(name) }
+  }
+
+  prove every name: Text { not @beats(@equals(name), best_score.exact()) }
+  proof no_question_is_left(self, best_score.exact())
+  question = Question { column: @column, test: :equals(try best_name) }
+  Candidate { question, score: best_score }
 }
