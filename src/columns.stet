@@ -8,8 +8,12 @@ pub type Cell = missing | number(Number) | category(Text)
 // A row whose label is known. It has a cell for each column that questions may ask about.
 pub data Example { cells: List<Cell>, label: Text }
 
+pub spec fn as_borrowed(rows: [Example]) -> [read Example] { rows.map(row => row) }
+
 // Growing and pruning pass around lists of these, so that no row is copied.
 pub fn borrowed(rows: [Example]) -> List<read Example> {
+  claim identical(result[..], as_borrowed(rows))
+
   var all = List<read Example>()
   for row in rows { all.push(row) }
   all

@@ -1,12 +1,15 @@
 // Sets aside a share of the labeled rows for validation.
 import random
-import ./columns { Example }
+import ./columns { Example, as_borrowed }
 
 pub type Percent = Int where 1 <= it <= 99
 
 // Returns the rows to grow on, and those held out. Each label gives its share, to within one row.
 pub fn divide(rows: [Example], percent: Percent) -> (List<read Example>, List<read Example>) {
   claim result.0.size + result.1.size == rows.size
+
+  // No row is both grown on and held out, and none is lost.
+  claim is_permutation(result.0 + result.1, as_borrowed(rows))
 
   // The rows come sorted, so without a shuffle every nth could share a value that the rest lack.
   // The seed is fixed, so that the same rows always give the same tree.
@@ -21,6 +24,8 @@ pub fn divide(rows: [Example], percent: Percent) -> (List<read Example>, List<re
 
   var growing = List<read Example>(), held = List<read Example>()
   for at, row in rows {
+    invariant is_permutation(growing + held, as_borrowed(rows)[..at])
+
     if is_held[at] { held.push(row) } else { growing.push(row) }
   }
 
