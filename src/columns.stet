@@ -8,6 +8,10 @@ pub type Cell = missing | number(Number) | category(Text)
 // A row whose label is known. It has a cell for each column that questions may ask about.
 pub data Example { cells: List<Cell>, label: Text }
 
+pub spec fn have_width(rows: [read Example], width: Int) -> Bool {
+  every row in rows { row.cells.size == width }
+}
+
 pub spec fn as_borrowed(rows: [Example]) -> [read Example] { rows.map(row => row) }
 
 // Growing and pruning pass around lists of these, so that no row is copied.

@@ -1,6 +1,6 @@
 // Grows a tree by asking the best question of each group of rows, until none is left to ask.
 import ./backups { learn_rule }
-import ./columns { Example }
+import ./columns { Example, have_width }
 import ./split
 import ./sweep { MinRows }
 import ./tally { Tally }
@@ -13,7 +13,7 @@ pub data Limits {
 }
 
 pub fn grow(take rows: List<read Example>, limits: Limits) -> Node {
-  proved require rows.size >= limits.min_leaf
+  proved require rows.size >= limits.min_leaf, have_width(rows, rows[0].cells.size)
   claim counts_rows(result, old rows)
   claim has_no_node_below(result, limits.min_leaf)
 

@@ -1,5 +1,5 @@
 // Turns a sheet of labeled rows into a model.
-import ./columns { Cell, Column, Example, borrowed, infer_kind, is_missing, parse_cell }
+import ./columns { Cell, Column, Example, borrowed, have_width, infer_kind, is_missing, parse_cell }
 import ./grow { Limits }
 import ./hold_out { Percent }
 import ./model { Model, Pruning }
@@ -151,6 +151,7 @@ fn grow_model(
   growing: List<read Example>,
   settings: Settings,
 ) -> Model {
+  proved require have_width(growing, columns.size)
   claim fails == (growing.size < settings.limits.min_leaf)
   claim if succeeds {
     counts_rows(result.root, growing) and has_no_node_below(result.root, settings.limits.min_leaf)
@@ -196,6 +197,9 @@ fn read_examples(
   settings: Settings,
 ) -> List<Example> {
   claim if succeeds { result.size == (old rows).size }
+  claim if succeeds {
+    every each in result { each.cells.size == columns.size }
+  }
 
   label_at = position(names, settings.label)
   positions = columns.map(column => position(names, column.name))
