@@ -1,10 +1,11 @@
 // Grows a tree by asking the best question of each group of rows, until none is left to ask.
 import ./backups { learn_rule }
 import ./columns { Example, have_width }
-import ./split
+import ./question { Question }
+import ./split { is_best, is_useful }
 import ./sweep { MinRows }
 import ./tally { Tally }
-import ./tree { Fork, Node, counts_rows, has_no_node_below, partition }
+import ./tree { Fork, Node, counts_rows, has_no_node_below, no_rows_of, partition, yes_rows_of }
 
 pub data Limits {
   min_leaf: MinRows,
@@ -12,10 +13,29 @@ pub data Limits {
   max_backups: Size,  // For each question.
 }
 
+// Each question is the best for the rows that reach it.
+pub spec fn asks_best_questions(node: Node, rows: [read Example], min_leaf: Int) -> Bool {
+  fork = node.fork else return true
+  is_best(fork.rule.question, rows, min_leaf)
+    and asks_best_questions(fork.yes, yes_rows_of(fork.rule, rows), min_leaf)
+    and asks_best_questions(fork.no, no_rows_of(fork.rule, rows), min_leaf)
+}
+
+// A branch ends only at the maximum depth, or where no question would help.
+spec fn is_fully_grown(node: Node, rows: [read Example], min_leaf: Int, max_depth: Int) -> Bool {
+  fork = node.fork
+    else return max_depth == 0 or every other: Question { not is_useful(other, rows, min_leaf) }
+  is_fully_grown(fork.yes, yes_rows_of(fork.rule, rows), min_leaf, max_depth - 1)
+    and is_fully_grown(fork.no, no_rows_of(fork.rule, rows), min_leaf, max_depth - 1)
+}
+
 pub fn grow(take rows: List<read Example>, limits: Limits) -> Node {
   proved require rows.size >= limits.min_leaf, have_width(rows, rows[0].cells.size)
   claim counts_rows(result, old rows)
   claim has_no_node_below(result, limits.min_leaf)
+  claim asks_best_questions(result, old rows, limits.min_leaf)
+  claim result.depth() <= limits.max_depth
+  claim is_fully_grown(result, old rows, limits.min_leaf, limits.max_depth)
 
   tally = Tally.of(rows)
   if limits.max_depth == 0 { return Node.leaf(tally) }

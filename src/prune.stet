@@ -1,5 +1,6 @@
 // Reduced-error pruning: a question stays only if it makes fewer mistakes than a leaf would.
 import ./columns { Example }
+import ./grow { asks_best_questions }
 import ./tree { Fork, Node, counts_rows, has_no_node_below, no_rows_of, partition, yes_rows_of }
 
 pub data Pruned { root: Node, mistakes_before: Size, mistakes_after: Size }
@@ -36,6 +37,14 @@ pub fn prune(node: Node, take rows: List<read Example>) -> Pruned {
   claim every min_rows: Int {
     if has_no_node_below(node, min_rows) { has_no_node_below(result.root, min_rows) }
   }
+
+  claim every training: [read Example], min_rows: Int {
+    if asks_best_questions(node, training, min_rows) {
+      asks_best_questions(result.root, training, min_rows)
+    }
+  }
+
+  claim result.root.depth() <= node.depth()
 
   as_leaf = rows.count(row => row.label != node.tally.label())
   fork = node.fork

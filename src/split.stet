@@ -25,12 +25,18 @@ spec fn gain(question: Question, rows: [read Example]) -> Ratio {
 }
 
 pub spec fn is_useful(question: Question, rows: [read Example], min_rows: Int) -> Bool {
+  opaque
+
   is_allowed(question, rows, min_rows) and is_greater(gain(question, rows), Ratio.zero())
 }
 
 // No other question gains more, whatever its column, limit or category, and none about an earlier
 // column gains as much.
 pub spec fn is_best(question: Question, rows: [read Example], min_rows: Int) -> Bool {
+  opaque
+
+  claim if result { is_allowed(question, rows, min_rows) }
+
   is_useful(question, rows, min_rows) and every other: Question {
     if is_allowed(other, rows, min_rows) {
       not is_greater(gain(other, rows), gain(question, rows))

@@ -32,6 +32,13 @@ pub spec fn has_no_node_below(node: Node, min_rows: Int) -> Bool {
   has_no_node_below(fork.yes, min_rows) and has_no_node_below(fork.no, min_rows)
 }
 
+pub spec fn Node.depth(self) -> Int {
+  claim result >= 0
+
+  fork = @fork else return 0
+  1 + max(fork.yes.depth(), fork.no.depth())
+}
+
 pub fn Node.leaf(take tally: Tally) -> Node { Node { tally, fork: none } }
 
 pub fn Node.branch(take tally: Tally, take fork: Fork) -> Node {
