@@ -2,12 +2,40 @@
 import ./columns { Example }
 import ./division { Division }
 import ./fraction { Fraction, Ratio }
-import ./question { Question }
+import ./question { Question, answer_to, count_answering }
 import ./rule { Backup, Rule }
 import ./sweep { Classified, MinRows, Scorer, Search }
 
 const yes_class = 0
 const no_class = 1
+
+// The rows that answer both questions alike, or else those that answer them in opposite ways.
+spec fn count_matching(a: Question, b: Question, is_alike: Bool, rows: [read Example]) -> Int {
+  rows.count(
+    row => answer_to(a, row.cells) is some(answer)
+      and answer_to(b, row.cells) == (answer == is_alike)
+  )
+}
+
+// "Agrees on X of Y rows" is true of these rows.
+spec fn is_measured_on(backup: Backup, question: Question, rows: [read Example]) -> Bool {
+  backup.agreed == count_matching(question, backup.question, backup.if_yes, rows)
+    and backup.compared - backup.agreed
+      == count_matching(question, backup.question, not backup.if_yes, rows)
+}
+
+// All that's printed about where missing values go is true of these rows.
+pub spec fn is_true_of(rule: Rule, rows: [read Example]) -> Bool {
+  rule.fallback
+      == (count_answering(rule.question, rows, true) >= count_answering(rule.question, rows, false))
+    and every backup in rule.backups { is_measured_on(backup, rule.question, rows) }
+}
+
+spec fn is_classed_by(question: Question, sample: Classified) -> Bool {
+  sample.classes.size == sample.rows.size and every at, row in sample.rows {
+    answer_to(question, row.cells) == (sample.classes[at] == yes_class)
+  }
+}
 
 // Each other column offers the question that best imitates this one, and the best of those are
 // kept.
@@ -17,15 +45,10 @@ pub fn learn_rule(
   min_rows: MinRows,
   max_backups: Size,
 ) -> Rule {
-  claim identical(result.question, question)
+  claim identical(result.question, question) and is_true_of(result, rows)
+  claim result.backups.size <= max_backups
 
-  var sample = Classified { rows: [], classes: [], class_count: 2 }
-  for row in rows {
-    is_yes = question.answer(row.cells) else continue
-    sample.rows.push(row)
-    sample.classes.push(if is_yes { yes_class } else { no_class })
-  }
-
+  sample = classify_by_answer(question, rows)
   fallback = 2 * sample.classes.count(class => class == yes_class) >= sample.classes.size
   if max_backups == 0 { return Rule { question, backups: [], fallback } }
 
@@ -38,8 +61,33 @@ pub fn learn_rule(
   }
 
   candidates.sort_with((a, b) => a.score.exceeds(b.score))  // Ties stay in column order.
-  backups = candidates.first_items(max_backups).map(each => measure(each.question, sample))
+  var backups = List<Backup>()
+  for each in candidates.first_items(max_backups) {
+    invariant every backup in backups { is_measured_on(backup, question, rows) }
+
+    backups.push(measure(each.question, sample, proof_only(question)))
+  }
+
   Rule { question, backups, fallback }
+}
+
+// Leaves out the rows that can't answer.
+fn classify_by_answer(question: Question, rows: [read Example]) -> Classified {
+  from rows
+  claim identical(result.rows[..], rows.filter(row => answer_to(question, row.cells) is not none))
+  claim is_classed_by(question, result)
+  claim result.classes.count(class => class == yes_class) == count_answering(question, rows, true)
+  claim result.classes.size
+    == count_answering(question, rows, true) + count_answering(question, rows, false)
+
+  var sample = Classified { rows: [], classes: [], class_count: 2 }
+  for row in rows {
+    is_yes = question.answer(row.cells) else continue
+    sample.rows.push(row)
+    sample.classes.push(if is_yes { yes_class } else { no_class })
+  }
+
+  sample
 }
 
 // How many more rows a backup sends the right way than if they all took their commoner branch.
@@ -65,9 +113,15 @@ RowsSaved is Scorer {
   }
 }
 
-fn measure(question: Question, sample: Classified) -> Backup {
+fn measure(question: Question, sample: Classified, imitated: ProofOnly<Question>) -> Backup {
+  proved require is_classed_by(imitated, sample)
+  claim is_measured_on(result, imitated, sample.rows)
+
   var alike = 0, opposite = 0
   for at, row in sample.rows {
+    invariant alike == count_matching(imitated, question, true, sample.rows[..at])
+    invariant opposite == count_matching(imitated, question, false, sample.rows[..at])
+
     is_yes = question.answer(row.cells) else continue
     if is_yes == (sample.classes[at] == yes_class) { alike += 1 } else { opposite += 1 }
   }

@@ -1,5 +1,5 @@
 // Grows a tree by asking the best question of each group of rows, until none is left to ask.
-import ./backups { learn_rule }
+import ./backups { is_true_of, learn_rule }
 import ./columns { Example, have_width }
 import ./question { Question }
 import ./split { is_best, is_useful }
@@ -13,12 +13,13 @@ pub data Limits {
   max_backups: Size,  // For each question.
 }
 
-// Each question is the best for the rows that reach it.
-pub spec fn asks_best_questions(node: Node, rows: [read Example], min_leaf: Int) -> Bool {
+// Each question is the best for the rows that reach it, and its backups were measured on them.
+pub spec fn has_rules_from(node: Node, rows: [read Example], min_leaf: Int) -> Bool {
   fork = node.fork else return true
   is_best(fork.rule.question, rows, min_leaf)
-    and asks_best_questions(fork.yes, yes_rows_of(fork.rule, rows), min_leaf)
-    and asks_best_questions(fork.no, no_rows_of(fork.rule, rows), min_leaf)
+    and is_true_of(fork.rule, rows)
+    and has_rules_from(fork.yes, yes_rows_of(fork.rule, rows), min_leaf)
+    and has_rules_from(fork.no, no_rows_of(fork.rule, rows), min_leaf)
 }
 
 // A branch ends only at the maximum depth, or where no question would help.
@@ -33,7 +34,7 @@ pub fn grow(take rows: List<read Example>, limits: Limits) -> Node {
   proved require rows.size >= limits.min_leaf, have_width(rows, rows[0].cells.size)
   claim counts_rows(result, old rows)
   claim has_no_node_below(result, limits.min_leaf)
-  claim asks_best_questions(result, old rows, limits.min_leaf)
+  claim has_rules_from(result, old rows, limits.min_leaf)
   claim result.depth() <= limits.max_depth
   claim is_fully_grown(result, old rows, limits.min_leaf, limits.max_depth)
 

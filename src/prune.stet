@@ -1,6 +1,6 @@
 // Reduced-error pruning: a question stays only if it makes fewer mistakes than a leaf would.
 import ./columns { Example }
-import ./grow { asks_best_questions }
+import ./grow { has_rules_from }
 import ./tree { Fork, Node, counts_rows, has_no_node_below, no_rows_of, partition, yes_rows_of }
 
 pub data Pruned { root: Node, mistakes_before: Size, mistakes_after: Size }
@@ -39,9 +39,7 @@ pub fn prune(node: Node, take rows: List<read Example>) -> Pruned {
   }
 
   claim every training: [read Example], min_rows: Int {
-    if asks_best_questions(node, training, min_rows) {
-      asks_best_questions(result.root, training, min_rows)
-    }
+    if has_rules_from(node, training, min_rows) { has_rules_from(result.root, training, min_rows) }
   }
 
   claim result.root.depth() <= node.depth()

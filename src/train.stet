@@ -1,6 +1,6 @@
 // Turns a sheet of labeled rows into a model.
 import ./columns { Cell, Column, Example, borrowed, have_width, infer_kind, is_missing, parse_cell }
-import ./grow { Limits, asks_best_questions }
+import ./grow { Limits, has_rules_from }
 import ./hold_out { Percent }
 import ./model { Model, Pruning }
 import ./prune { earns_its_keep, mistakes, prune }
@@ -156,7 +156,7 @@ fn grow_model(
   claim if succeeds {
     counts_rows(result.root, growing)
       and has_no_node_below(result.root, settings.limits.min_leaf)
-      and asks_best_questions(result.root, growing, settings.limits.min_leaf)
+      and has_rules_from(result.root, growing, settings.limits.min_leaf)
       and result.root.depth() <= settings.limits.max_depth
   }
 
