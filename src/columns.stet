@@ -25,7 +25,13 @@ pub fn borrowed(rows: [Example]) -> List<read Example> {
 
 pub const default_missing_words: List<Text> = ["?", "NA"]
 
+pub spec fn means_missing(text: Str, missing_words: [Text]) -> Bool {
+  text.size == 0 or any word in missing_words { word == text }
+}
+
 pub fn is_missing(text: Str, missing_words: [Text]) -> Bool {
+  claim result == means_missing(text, missing_words)
+
   text.is_empty() or missing_words.any(word => word == text)
 }
 
@@ -38,8 +44,18 @@ pub fn infer_kind(rows: [List<Text>], position: Size, missing_words: [Text]) -> 
   if is_numeric { :number } else { :category }
 }
 
+// What a cell's text stands for, for claims.
+pub spec fn cell_for(text: Str, kind: Kind, missing_words: [Text]) -> Cell? {
+  if means_missing(text, missing_words) { return :missing }
+  if text.size > Size.max_items() { return none }  // No real text is this long.
+  if kind is :category { return :category(text) }
+  :number(try Number.of((try text.to_float()) + 0.0))
+}
+
 // Returns none if the column holds numbers and the text isn't one.
 pub fn parse_cell(text: Str, kind: Kind, missing_words: [Text]) -> Cell? {
+  claim identical(result, cell_for(text, kind, missing_words))
+
   if is_missing(text, missing_words) { return :missing }
   match kind {
     :number => :number((try text.to_float()) + 0.0)  // The sum turns -0 into 0, so they sort alike.

@@ -50,7 +50,16 @@ fn check_names(names: [Text], line: Int) {
   }
 }
 
+// What a row has under this name, for claims.
+pub spec fn text_under(name: Str, names: [Text], row: [Text]) -> Text {
+  at = names.find_where(each => each == name) else return ""
+  row.get(at) else ""
+}
+
 pub fn position(names: [Text], name: Str) -> Size {
+  claim fails == not names.has(name)
+  claim if succeeds { names.find_where(each => each == name) == result }
+
   names.find_where(each => each == name)
     else fail BadInput { message: "there's no column named \"{name}\"" }
 }

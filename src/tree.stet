@@ -52,11 +52,34 @@ pub fn Node.question_count(self) -> Size {
   1 + fork.yes.question_count() + fork.no.question_count()
 }
 
+pub spec fn Node.asks_about(self, column: Int) -> Bool {
+  fork = @fork else return false
+  fork.rule.question.column == column
+    or fork.rule.backups.any(backup => backup.question.column == column)
+    or fork.yes.asks_about(column)
+    or fork.no.asks_about(column)
+}
+
 // Sets `is_asked` for each column that a question or a backup asks about.
 pub fn Node.mark_columns(self, edit is_asked: [Bool]) {
+  claim is_asked.size == (old is_asked).size
+  claim every column, is_set in is_asked {
+    is_set == ((old is_asked)[column] or @asks_about(column))
+  }
+
   fork = @fork else return
   is_asked[fork.rule.question.column] = true
-  for backup in fork.rule.backups { is_asked[backup.question.column] = true }
+  for at, backup in fork.rule.backups {
+    invariant every column, is_set in is_asked {
+      is_set
+        == ((old is_asked)[column]
+          or fork.rule.question.column == column
+          or fork.rule.backups[..at].any(each => each.question.column == column))
+    }
+
+    is_asked[backup.question.column] = true
+  }
+
   fork.yes.mark_columns(edit is_asked)
   fork.no.mark_columns(edit is_asked)
 }
