@@ -46,8 +46,9 @@ pub fn infer_kind(rows: [List<Text>], position: Size, missing_words: [Text]) -> 
 
 // What a cell's text stands for, for claims.
 pub spec fn cell_for(text: Str, kind: Kind, missing_words: [Text]) -> Cell? {
+  require text.size <= Size.max_items()
+
   if means_missing(text, missing_words) { return :missing }
-  if text.size > Size.max_items() { return none }  // No real text is this long.
   if kind is :category { return :category(text) }
   :number(try Number.of((try text.to_float()) + 0.0))
 }

@@ -1,5 +1,5 @@
 // A trained tree, with all that's needed to describe it and to read new rows for it.
-import ./columns { Cell, Column, cell_for, parse_cell }
+import ./columns { Cell, Column, Example, cell_for, parse_cell }
 import ./grow { Limits }
 import ./sheet { Sheet, bad_line, position, text_under }
 import ./tree { Node }
@@ -27,6 +27,10 @@ pub spec fn Model.cells_of(self, names: [Text], row: [Text]) -> [Cell] {
   claim result.size == @columns.size
 
   range_list(0, @columns.size).map(at => @cell_at(at, names, row) else :missing)
+}
+
+pub spec fn Model.example_of(self, names: [Text], row: [Text]) -> Example {
+  Example { cells: @cells_of(names, row), label: text_under(@label, names, row) }
 }
 
 spec fn Model.can_read_row(self, names: [Text], row: [Text]) -> Bool {

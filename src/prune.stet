@@ -22,7 +22,19 @@ pub spec fn earns_its_keep(node: Node, rows: [read Example]) -> Bool {
     and earns_its_keep(fork.no, no_rows_of(fork.rule, rows))
 }
 
+// Works up from the leaves, and cuts just the questions that save no mistake.
+pub spec fn pruned(node: Node, rows: [read Example]) -> Node {
+  claim identical(result.tally, node.tally)
+
+  fork = node.fork else return node
+  yes = pruned(fork.yes, yes_rows_of(fork.rule, rows))
+  no = pruned(fork.no, no_rows_of(fork.rule, rows))
+  kept = node.with_branches(yes, no)
+  if mistakes(kept, rows) < mistakes_as_leaf(node, rows) { kept } else { node.as_leaf() }
+}
+
 pub fn prune(node: Node, take rows: List<read Example>) -> Pruned {
+  claim identical(result.root, pruned(node, old rows))
   claim result.mistakes_before == mistakes(node, old rows)
   claim result.mistakes_after == mistakes(result.root, old rows)
   claim result.mistakes_after <= result.mistakes_before

@@ -52,8 +52,11 @@ fn check_names(names: [Text], line: Int) {
 
 // What a row has under this name, for claims.
 pub spec fn text_under(name: Str, names: [Text], row: [Text]) -> Text {
+  claim result.size <= Size.max_items()
+
   at = names.find_where(each => each == name) else return ""
-  row.get(at) else ""
+  text = row.get(at) else return ""
+  if text.size <= Size.max_items() { text } else { "" }  // No real text is longer.
 }
 
 pub fn position(names: [Text], name: Str) -> Size {

@@ -1,10 +1,13 @@
 // Turns a sheet of labeled rows into a model.
-import ./columns { Cell, Column, Example, borrowed, have_width, infer_kind, is_missing, parse_cell }
+import ./columns {
+  Cell, Column, Example, as_borrowed, borrowed, have_width, infer_kind, is_missing, means_missing,
+  parse_cell,
+}
 import ./grow { Limits, has_rules_from }
 import ./hold_out { Percent }
 import ./model { Model, Pruning }
-import ./prune { earns_its_keep, mistakes, prune }
-import ./sheet { BadInput, Sheet, bad_line, position }
+import ./prune { earns_its_keep, mistakes, prune, pruned }
+import ./sheet { BadInput, Sheet, bad_line, position, text_under }
 import ./tree { counts_rows, has_no_node_below }
 
 pub data Settings {
@@ -53,7 +56,53 @@ fn as_number(text: Str, settings: Settings) -> Cell? {
   parse_cell(text, :number, settings.missing_words)
 }
 
+spec fn has_labels(labeled: Sheet, label: Text, missing_words: [Text]) -> Bool {
+  labeled.names.has(label) and every row in labeled.rows {
+    not means_missing(text_under(label, labeled.names, row), missing_words)
+  }
+}
+
+// All that's promised about a tree and the rows that it was grown on. It's still true after
+// pruning.
+spec fn is_grown_on(model: Model, rows: [read Example]) -> Bool {
+  counts_rows(model.root, rows)
+    and has_no_node_below(model.root, model.limits.min_leaf)
+    and has_rules_from(model.root, rows, model.limits.min_leaf)
+    and model.root.depth() <= model.limits.max_depth
+}
+
+// Pruning added no mistakes, left no question that saves none, and reports its mistakes truly.
+spec fn is_pruned_on(after: Model, before: Model, validation: [read Example]) -> Bool {
+  identical(after, Model {
+    ..before,
+    root: pruned(before.root, validation),
+    pruning: after.pruning,
+  })
+    and mistakes(after.root, validation) <= mistakes(before.root, validation)
+    and earns_its_keep(after.root, validation)
+    and after.pruning is some(report)
+    and report.rows == validation.size
+    and report.questions_before == before.root.questions()
+    and report.mistakes_before == mistakes(before.root, validation)
+    and report.mistakes_after == mistakes(after.root, validation)
+}
+
+spec fn validation_rows(model: Model, validation: Sheet) -> [read Example] {
+  as_borrowed(validation.rows.map(row => model.example_of(validation.names, row)))
+}
+
+spec fn can_validate(model: Model, validation: Sheet) -> Bool {
+  validation.rows.size > 0
+    and has_labels(validation, model.label, model.missing_words)
+    and model.can_read(validation.names, validation.rows)
+}
+
 pub fn prune_on_sheet(edit model: Model, validation: Sheet) {
+  claim succeeds == can_validate(old model, validation)
+  claim if succeeds {
+    is_pruned_on(model, old model, validation_rows(old model, validation))
+  }
+
   claim every training: [read Example] {
     if counts_rows(old model.root, training) { counts_rows(model.root, training) }
   }
@@ -62,34 +111,47 @@ pub fn prune_on_sheet(edit model: Model, validation: Sheet) {
     if has_no_node_below(old model.root, min_rows) { has_no_node_below(model.root, min_rows) }
   }
 
+  claim every training: [read Example] {
+    if is_grown_on(old model, training) { is_grown_on(model, training) }
+  }
+
   check_labels(validation, model.label, model.missing_words)
   if validation.rows.is_empty() { fail BadInput { message: "there are no validation rows" } }
 
   label_at = position(validation.names, model.label)
   var examples = List<Example>()
   for at, cells in model.read_cells(validation) {
+    invariant examples.size == at and every done, each in examples {
+      identical(each, model.example_of(validation.names, validation.rows[done]))
+    }
+
     examples.push(Example { cells, label: validation.rows[at][label_at] })
   }
 
+  prove identical(examples[..], validation.rows.map(row => model.example_of(validation.names, row)))
   prune_on_rows(edit model, borrowed(examples))
 }
 
 fn prune_on_rows(edit model: Model, validation: List<read Example>) {
-  claim mistakes(model.root, validation) <= mistakes(old model.root, validation)
-  claim earns_its_keep(model.root, validation)
+  claim is_pruned_on(model, old model, validation)
+  claim every training: [read Example] {
+    if is_grown_on(old model, training) { is_grown_on(model, training) }
+  }
 
-  pruned = prune(model.root, validation)
+  cut = prune(model.root, validation)
   model.pruning = Pruning {
     rows: validation.size,
     questions_before: model.root.question_count(),
-    mistakes_before: pruned.mistakes_before,
-    mistakes_after: pruned.mistakes_after,
+    mistakes_before: cut.mistakes_before,
+    mistakes_after: cut.mistakes_after,
   }
 
-  model.root = pruned.root
+  model.root = cut.root
 }
 
 fn check_labels(labeled: Sheet, label: Str, missing_words: [Text]) {
+  claim succeeds == has_labels(labeled, label, missing_words)
+
   label_at = position(labeled.names, label)
   for at, row in labeled.rows {
     if is_missing(row[label_at], missing_words) {

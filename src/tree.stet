@@ -39,6 +39,17 @@ pub spec fn Node.depth(self) -> Int {
   1 + max(fork.yes.depth(), fork.no.depth())
 }
 
+pub spec fn Node.as_leaf(self) -> Node { Node { tally: @tally, fork: none } }
+
+pub spec fn Node.with_branches(self, yes: Node, no: Node) -> Node {
+  require @fork is some(fork)
+    and identical(yes.tally, fork.yes.tally)
+    and identical(no.tally, fork.no.tally)
+
+  fork = @fork else return self
+  Node { tally: @tally, fork: Fork { rule: fork.rule, yes, no } }
+}
+
 pub fn Node.leaf(take tally: Tally) -> Node { Node { tally, fork: none } }
 
 pub fn Node.branch(take tally: Tally, take fork: Fork) -> Node {
@@ -47,7 +58,14 @@ pub fn Node.branch(take tally: Tally, take fork: Fork) -> Node {
   Node { tally, fork }
 }
 
+pub spec fn Node.questions(self) -> Int {
+  fork = @fork else return 0
+  1 + fork.yes.questions() + fork.no.questions()
+}
+
 pub fn Node.question_count(self) -> Size {
+  claim result == @questions()
+
   fork = @fork else return 0
   1 + fork.yes.question_count() + fork.no.question_count()
 }
