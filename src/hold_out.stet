@@ -7,6 +7,7 @@ pub type Percent = Int where 1 <= it <= 99
 // Returns the rows to grow on, and those held out. Each label gives its share, to within one row.
 pub fn divide(rows: [Example], percent: Percent) -> (List<read Example>, List<read Example>) {
   claim result.0.size + result.1.size == rows.size
+  claim result.1.size == rows.size * percent / 100
 
   // No row is both grown on and held out, and none is lost.
   claim is_permutation(result.0 + result.1, as_borrowed(rows))
@@ -17,14 +18,19 @@ pub fn divide(rows: [Example], percent: Percent) -> (List<read Example>, List<re
   rng.shuffle(edit order)
   order.sort_by(at => rows[at].label[..])
 
+  prove order.size == rows.size and order.all_distinct(at => at)
   var is_held = List.filled(rows.size, false)
   for rank, at in order {
+    invariant is_held.size == rows.size and is_held.count(each => each) == rank * percent / 100
+    invariant every later in rank..order.size { not (is_held.get(order[later]) else false) }
+
     is_held[at] = (rank + 1) * percent / 100 > rank * percent / 100
   }
 
   var growing = List<read Example>(), held = List<read Example>()
   for at, row in rows {
     invariant is_permutation(growing + held, as_borrowed(rows)[..at])
+    invariant held.size == is_held[..at].count(each => each)
 
     if is_held[at] { held.push(row) } else { growing.push(row) }
   }

@@ -1,7 +1,7 @@
 // Turns a sheet of labeled rows into a model.
 import ./columns {
-  Cell, Column, Example, as_borrowed, borrowed, have_width, infer_kind, is_missing, means_missing,
-  parse_cell,
+  Cell, Column, Example, as_borrowed, borrowed, cell_for, have_width, infer_kind, is_missing,
+  means_missing, parse_cell,
 }
 import ./grow { Limits, has_rules_from }
 import ./hold_out { Percent }
@@ -23,16 +23,57 @@ fn Settings.is_left_out(self, column: Str) -> Bool {
   column == @label or @ignored.any(name => name == column)
 }
 
+spec fn Settings.fits(self, names: [Text]) -> Bool {
+  names.has(@label) and every name in @categories + @ignored { names.has(name) }
+}
+
+spec fn Settings.is_enough(self, row_count: Int) -> Bool {
+  percent = @hold_out else return row_count >= @limits.min_leaf
+  held = row_count * percent / 100
+  held > 0 and row_count - held >= @limits.min_leaf
+}
+
 spec fn rows_used(model: Model) -> Int { model.root.tally.size + (model.pruning?.rows else 0) }
 
 pub fn train(take training: Sheet, settings: Settings) -> Model {
+  claim succeeds
+    == (settings.fits((old training).names)
+      and has_labels(old training, settings.label, settings.missing_words)
+      and settings.is_enough((old training).rows.size))
   claim if succeeds { has_no_node_below(result.root, settings.limits.min_leaf) }
 
   // No row of the file is lost: each is counted by the root, or else was held out.
   claim if succeeds { rows_used(result) == (old training).rows.size }
 
+  // The tree keeps every rule on the file's rows, and those that are held out only prune it.
+  claim if succeeds {
+    dataset = read_dataset((old training).names, (old training).rows, settings)
+    result.columns == dataset.columns
+      and result.limits == settings.limits
+      and if settings.hold_out is some(percent) {
+        (growing, held) = hold_out.divide(dataset.examples, percent)
+        is_grown_on(result, growing)
+          and is_pruned_on(result, grow_model(dataset.columns, growing, settings), held)
+      } else {
+        growing = borrowed(dataset.examples)
+        is_grown_on(result, growing)
+          and identical(result, grow_model(dataset.columns, growing, settings))
+      }
+  }
+
   check_labels(training, settings.label, settings.missing_words)
-  learn(training.names, take training.rows, settings)
+  dataset = read_dataset(training.names, take training.rows, settings)
+  percent =
+    settings.hold_out else return grow_model(dataset.columns, borrowed(dataset.examples), settings)
+
+  (growing, held) = hold_out.divide(dataset.examples, percent)
+  if held.is_empty() {
+    fail BadInput { message: "there are too few rows to hold out {percent}% of them" }
+  }
+
+  var model = grow_model(dataset.columns, growing, settings)
+  prune_on_rows(edit model, held)
+  model
 }
 
 // One slip, such as "n/a" or "12kg", turns a column of numbers into categories. This returns a
@@ -160,26 +201,72 @@ fn check_labels(labeled: Sheet, label: Str, missing_words: [Text]) {
   }
 }
 
-// The rows are sorted before anything else sees them, so their order in the file can't matter.
-fn learn(names: [Text], take rows: List<List<Text>>, settings: Settings) -> Model {
-  claim if succeeds { rows_used(result) == (old rows).size }
+// The columns that questions may ask about, and the rows' cells in those.
+data Dataset { columns: List<Column>, examples: List<Example> }
 
-  rows.sort()
-  learn_sorted(names, rows, settings)
+spec fn is_read_from(
+  example: Example,
+  row: [Text],
+  names: [Text],
+  columns: [Column],
+  settings: Settings,
+) -> Bool {
+  example.label == text_under(settings.label, names, row)
+    and example.cells.size == columns.size
+    and every at, column in columns {
+      text = text_under(column.name, names, row)
+      cell_for(text, column.kind, settings.missing_words) is some(cell)
+        and identical(cell, example.cells[at])
+    }
 }
 
-pub proof fn row_order_is_ignored(
-  names: [Text],
-  a: List<List<Text>>,
-  b: List<List<Text>>,
-  settings: Settings,
-) {
-  require is_permutation(a, b)
-  claim if learn(names, a, settings) returns first {
-    if learn(names, b, settings) returns second { identical(first, second) }
+spec fn are_in_file_order(columns: [Column], names: [Text], settings: Settings) -> Bool {
+  columns.map(column => column.name)
+    == names.filter(name => name != settings.label and not settings.ignored.has(name))
+}
+
+// The rows are sorted before anything else sees them, so their order in the file can't matter.
+fn read_dataset(names: [Text], take rows: List<List<Text>>, settings: Settings) -> Dataset {
+  claim succeeds == settings.fits(names)
+  claim if succeeds {
+    are_in_file_order(result.columns, names, settings)
+      and result.examples.size == (old rows).size
+      and every at, row in (old rows).sorted() {
+        is_read_from(result.examples[at], row, names, result.columns, settings)
+      }
   }
 
-  has_one_sorted_order(a.sorted(), b.sorted())
+  claim if succeeds {
+    have_width(as_borrowed(result.examples), result.columns.size)
+  }
+
+  rows.sort()
+  columns = choose_columns(names, rows, settings)
+  examples = read_examples(names, rows, columns, settings)
+  Dataset { columns, examples }
+}
+
+pub proof fn row_order_is_ignored(a: Sheet, b: Sheet, settings: Settings) {
+  require identical(a.names, b.names), is_permutation(a.rows, b.rows)
+
+  // Both orders give the same model, or both are refused.
+  claim if train(a, settings) fails _ { not (train(b, settings) returns _) }
+  claim if train(a, settings) returns first {
+    if train(b, settings) returns second { identical(first, second) }
+  }
+
+  has_one_sorted_order(a.rows.sorted(), b.rows.sorted())
+  labels_are_found_in_any_order(a, b, settings.label, settings.missing_words)
+  prove if read_dataset(a.names, a.rows, settings) returns first {
+    identical(read_dataset(b.names, b.rows, settings), first)
+  }
+}
+
+proof fn labels_are_found_in_any_order(a: Sheet, b: Sheet, label: Text, missing_words: [Text]) {
+  require identical(a.names, b.names), is_permutation(a.rows, b.rows)
+  claim has_labels(a, label, missing_words) == has_labels(b, label, missing_words)
+
+  permutation_has_same_items(a.rows, b.rows)
 }
 
 proof fn has_one_sorted_order(a: List<List<Text>>, b: List<List<Text>>) {
@@ -191,23 +278,6 @@ proof fn has_one_sorted_order(a: List<List<Text>>, b: List<List<Text>>) {
   permutation_sorted(a, b, (x, y) => x < y)
 }
 
-fn learn_sorted(names: [Text], take rows: List<List<Text>>, settings: Settings) -> Model {
-  claim if succeeds { rows_used(result) == (old rows).size }
-
-  columns = choose_columns(names, rows, settings)
-  examples = read_examples(names, rows, columns, settings)
-  percent = settings.hold_out else return grow_model(columns, borrowed(examples), settings)
-
-  (growing, held) = hold_out.divide(examples, percent)
-  if held.is_empty() {
-    fail BadInput { message: "there are too few rows to hold out {percent}% of them" }
-  }
-
-  var model = grow_model(columns, growing, settings)
-  prune_on_rows(edit model, held)
-  model
-}
-
 fn grow_model(
   take columns: List<Column>,
   growing: List<read Example>,
@@ -215,11 +285,12 @@ fn grow_model(
 ) -> Model {
   proved require have_width(growing, columns.size)
   claim fails == (growing.size < settings.limits.min_leaf)
+  claim if succeeds { is_grown_on(result, growing) }
   claim if succeeds {
-    counts_rows(result.root, growing)
-      and has_no_node_below(result.root, settings.limits.min_leaf)
-      and has_rules_from(result.root, growing, settings.limits.min_leaf)
-      and result.root.depth() <= settings.limits.max_depth
+    identical(result.root, pruned(grow.grow(growing, settings.limits), growing))
+      and result.columns == old columns
+      and result.limits == settings.limits
+      and result.pruning is none
   }
 
   if growing.size < settings.limits.min_leaf {
@@ -240,10 +311,19 @@ fn grow_model(
 
 // Returns the columns that questions may ask about, in the file's order.
 fn choose_columns(names: [Text], rows: [List<Text>], settings: Settings) -> List<Column> {
+  claim succeeds == every name in settings.categories + settings.ignored { names.has(name) }
+  claim if succeeds { are_in_file_order(result, names, settings) }
+  claim if succeeds {
+    every column in result { names.has(column.name) }
+  }
+
   for name in settings.categories + settings.ignored { _ = position(names, name) }
 
   var columns = List<Column>()
   for at, name in names {
+    invariant are_in_file_order(columns, names[..at], settings)
+    invariant every column in columns { names.has(column.name) }
+
     if settings.is_left_out(name) { continue }
     if settings.categories.has(name) {
       columns.push(Column { name, kind: :category })
@@ -261,15 +341,23 @@ fn read_examples(
   columns: [Column],
   settings: Settings,
 ) -> List<Example> {
+  proved require every column in columns { names.has(column.name) }
+  claim succeeds == names.has(settings.label)
   claim if succeeds { result.size == (old rows).size }
   claim if succeeds {
-    every each in result { each.cells.size == columns.size }
+    every at, example in result {
+      is_read_from(example, (old rows)[at], names, columns, settings)
+    }
   }
 
   label_at = position(names, settings.label)
   positions = columns.map(column => position(names, column.name))
   var examples = List<Example>()
-  for row in take rows {
+  for row_at, row in take rows {
+    invariant examples.size == row_at and every done, example in examples {
+      is_read_from(example, (old rows)[done], names, columns, settings)
+    }
+
     cells = List.filled_by(columns.size, at => {
       parse_cell(row[positions[at]], columns[at].kind, settings.missing_words)
         else panic("the column's kind was inferred from these rows")
