@@ -6,7 +6,9 @@ import ./columns {
 import ./grow { Limits, has_rules_from }
 import ./hold_out { Percent }
 import ./model { Model, Pruning }
-import ./prune { earns_its_keep, mistakes, prune, pruned }
+import ./prune {
+  earns_its_keep, mistakes, mistakes_ignore_order, prune, pruned, pruning_ignores_order,
+}
 import ./sheet { BadInput, Sheet, bad_line, position, text_under }
 import ./tree { counts_rows, has_no_node_below }
 
@@ -260,6 +262,31 @@ pub proof fn row_order_is_ignored(a: Sheet, b: Sheet, settings: Settings) {
   prove if read_dataset(a.names, a.rows, settings) returns first {
     identical(read_dataset(b.names, b.rows, settings), first)
   }
+}
+
+// By prune_on_sheet's claims, both orders give the same model, or both are refused.
+pub proof fn validation_order_is_ignored(
+  model: Model,
+  a: Sheet,
+  b: Sheet,
+  first: Model,
+  second: Model,
+) {
+  require identical(a.names, b.names), is_permutation(a.rows, b.rows)
+  claim can_validate(model, a) == can_validate(model, b)
+  claim if is_pruned_on(first, model, validation_rows(model, a))
+      and is_pruned_on(second, model, validation_rows(model, b)) {
+    identical(first, second)
+  }
+
+  labels_are_found_in_any_order(a, b, model.label, model.missing_words)
+  permutation_has_same_items(a.rows, b.rows)
+  permutation_map(a.rows, b.rows, row => model.example_of(a.names, row))
+  (rows_a, rows_b) = (validation_rows(model, a), validation_rows(model, b))
+  prove is_permutation(rows_a, rows_b)
+  pruning_ignores_order(model.root, rows_a, rows_b)
+  mistakes_ignore_order(model.root, rows_a, rows_b)
+  mistakes_ignore_order(first.root, rows_a, rows_b)
 }
 
 proof fn labels_are_found_in_any_order(a: Sheet, b: Sheet, label: Text, missing_words: [Text]) {
