@@ -3,6 +3,8 @@ import server/scenarios {
   CommandResult, check_all_or_nothing, check_concurrent, read_file, run_command, start_command,
   write_file,
 }
+import ./plain
+import ./tables { Case, csv_of }
 
 const loans = """
   income,years,region,decision
@@ -278,6 +280,33 @@ test "explain can pick one row" with scenarios {
     expect run_command("explain model loans.csv --row 11")
       == refused(1, "loans.csv: there's no row 11")
     expect run_command("explain model loans.csv --row 0").exit_code == 2
+  })
+}
+
+test "a saved model predicts and explains as the plain version does" (case: Case, validates: Bool)
+    with scenarios {
+  (rows, others) = case.rows()
+  Limits { min_leaf, max_depth, max_backups } = case.settings().limits
+  grown = plain.prune(plain.grow(rows, plain.Options { min_leaf, max_depth, max_backups }), rows)
+  tree = if validates { plain.prune(grown, others) } else { grown }
+  var predictions = "row,prediction", lines = List<Text>()
+  for at, row in others {
+    predictions.add("\n{at + 1},{plain.predict(tree, row)}")
+    if at > 0 { lines.push("") }
+    lines.push("Row {at + 1}: y = {plain.predict(tree, row)}")
+    lines.append(plain.path(tree, row))
+  }
+
+  with_tool(() => {
+    write_file("others.csv", csv_of(others))
+    limits = "--min-leaf {min_leaf} --max-depth {max_depth} --backups {max_backups}"
+    pruning = if validates { " --validation others.csv" } else { "" }
+    trained = run_command("train - -l y -o model {limits}{pruning}", input: csv_of(rows))
+    expect trained.exit_code == 0 and run_command("show model") == trained
+    expect run_command("predict model others.csv") == printed(predictions)
+    explained = run_command("explain model others.csv")
+    expect explained.exit_code == 0
+    expect explained.stdout.lines().map(line => copy line.trim()) == lines
   })
 }
 

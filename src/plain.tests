@@ -164,3 +164,52 @@ pub fn text(tree: Tree) -> Text {
     }
   }
 }
+
+fn question_words(ask: Ask, if_yes: Bool) -> Text {
+  words = match ask.operand {
+    :number(_) => if if_yes { "at most " } else { "above " }
+    :category(_) => if if_yes { "" } else { "other than " }
+  }
+
+  "Is {ask.column} {words}{quoted(ask.operand)}?"
+}
+
+fn quoted(value: Value) -> Text {
+  if value is :category(name) { "\"{name}\"" } else { value_text(value) }
+}
+
+// Each line's answer is worked out from its own question, as a reader would.
+fn asked_line(ask: Ask, if_yes: Bool, row: Row) -> Text {
+  value = row.values[ask.column]
+    else return "{question_words(ask, if_yes)}  unknown ({ask.column} is missing)"
+  said = if answer(ask, row) == if_yes { "yes" } else { "no" }
+  "{question_words(ask, if_yes)}  {said} ({ask.column} is {quoted(value)})"
+}
+
+// The lines of an explanation below its first, without their indents.
+pub fn path(tree: Tree, row: Row, step: Int = 1) -> List<Text> {
+  match tree {
+    :leaf(rows) => {
+      counts = label_counts(rows).map(each => "{each.0} ×{each.1}").join(", ")
+      [
+        "Predict {predict(tree, row)}, from this leaf  [{rows.size.with_noun("row", "rows")}: {counts}]",
+      ]
+    }
+    :fork(_, split, yes, no) => {
+      var lines: List<Text> = ["{step}. {asked_line(split.ask, true, row)}"]
+      var is_answered = answer(split.ask, row) is not none
+      for stand_in in split.stand_ins {
+        if is_answered { break }
+        lines.push("Backup: {asked_line(stand_in.ask, stand_in.if_yes, row)}")
+        is_answered = answer(stand_in.ask, row) is not none
+      }
+
+      if not is_answered {
+        taken = if split.fallback { "yes" } else { "no" }
+        lines.push("Take {taken}, as at least half of the training rows that could answer did")
+      }
+
+      lines + path(if goes_yes(split, row) { yes } else { no }, row, step + 1)
+    }
+  }
+}

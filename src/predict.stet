@@ -2,7 +2,7 @@
 import csv
 import ./columns { Cell }
 import ./model { Model }
-import ./rule { Decision, Rule, goes_yes }
+import ./rule { Decision, Rule, goes_yes, is_decided_by }
 import ./tally { Tally }
 import ./tree { Node }
 
@@ -18,6 +18,7 @@ spec fn follow(root: Node, steps: [Step], cells: [Cell]) -> read Node? {
     return none
   }
 
+  if not is_decided_by(fork.rule, cells, step.decision.source) { return none }
   if step.decision.is_yes { fork.yes } else { fork.no }
 }
 

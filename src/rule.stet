@@ -27,7 +27,17 @@ pub spec fn goes_yes(rule: Rule, cells: [Cell]) -> Bool {
   answer_to(rule.backups[first].question, cells) == rule.backups[first].if_yes
 }
 
+// The first of the question, the backups and the fallback that has an answer is the one that
+// decides.
+pub spec fn is_decided_by(rule: Rule, cells: [Cell], source: Source) -> Bool {
+  if answer_to(rule.question, cells) is not none { return source is :question }
+  first = rule.backups.find_where(backup => answer_to(backup.question, cells) is not none)
+    else return source is :fallback
+  source is :backup(used) and used == first
+}
+
 pub fn Rule.decide(self, cells: [Cell]) -> Decision {
+  claim is_decided_by(self, cells, result.source)
   claim result.is_yes == goes_yes(self, cells)
 
   // A value that's there is never passed over for a worse stand-in.

@@ -65,15 +65,17 @@ fn random_rows(edit rng: random.Rng, columns: [Bands], labels: [Str]) -> List<Ro
 }
 
 // The columns are named by their positions, and the label comes among them.
-pub fn sheet_of(rows: [Row]) -> Sheet {
+pub fn csv_of(rows: [Row]) -> Text {
   var text = line_of(List.filled_by(rows[0].values.size, at => "{at}"), "y")
   for row in rows {
     cells = row.values.map(value => value.map(plain.value_text) else "")
     text.add(line_of(cells, row.label))
   }
 
-  sheet.parse(text)
+  text
 }
+
+pub fn sheet_of(rows: [Row]) -> Sheet { sheet.parse(csv_of(rows)) }
 
 fn line_of(take cells: List<Text>, label: Str) -> Text {
   cells.insert(cells.size / 2, label)
