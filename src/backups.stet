@@ -119,9 +119,6 @@ fn measure(question: Question, sample: Classified, imitated: ProofOnly<Question>
 
   var alike = 0, opposite = 0
   for at, row in sample.rows {
-    invariant alike == count_matching(imitated, question, true, sample.rows[..at])
-    invariant opposite == count_matching(imitated, question, false, sample.rows[..at])
-
     is_yes = question.answer(row.cells) else continue
     if is_yes == (sample.classes[at] == yes_class) { alike += 1 } else { opposite += 1 }
   }

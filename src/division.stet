@@ -60,14 +60,7 @@ pub fn Division.move_all_to_yes(edit self, classes: [Size], count: Int) {
     now == (old @yes).by_class[class] + count * classes.count(each => each == class)
   }
 
-  for at, moved in classes {
-    invariant @all == old @all and @yes.size == old @yes.size + count * at
-    invariant every class, now in @yes.by_class {
-      now == (old @yes).by_class[class] + count * classes[..at].count(each => each == class)
-    }
-
-    @move_to_yes(moved, count)
-  }
+  for moved in classes { @move_to_yes(moved, count) }
 }
 
 pub fn Division.is_allowed(self, min_rows: Int) -> Bool {

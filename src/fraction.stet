@@ -12,12 +12,6 @@ pub spec fn Ratio.zero() -> Ratio { Ratio { top: 0, bottom: 1 } }
 pub spec fn Fraction.exact(self) -> Ratio { Ratio { top: @top, bottom: @bottom } }
 pub spec fn is_greater(a: Ratio, b: Ratio) -> Bool { a.top * b.bottom > b.top * a.bottom }
 
-pub proof fn order_is_transitive(a: Ratio, b: Ratio, c: Ratio) {
-  require not is_greater(a, b), not is_greater(b, c)
-  claim not is_greater(a, c)
-  claim if is_greater(b, a) or is_greater(c, b) { is_greater(c, a) }
-}
-
 pub fn Fraction.exceeds(self, other: Fraction) -> Bool {
   claim result == is_greater(@exact(), other.exact())
 

@@ -1,7 +1,6 @@
 // Reduced-error pruning: a question stays only if it makes fewer mistakes than a leaf would.
 import ./columns { Example }
 import ./grow { has_rules_from }
-import ./rule { Rule, goes_yes }
 import ./tree { Fork, Node, counts_rows, has_no_node_below, no_rows_of, partition, yes_rows_of }
 
 pub data Pruned { root: Node, mistakes_before: Size, mistakes_after: Size }
@@ -79,7 +78,6 @@ pub proof fn mistakes_ignore_order(node: Node, a: [read Example], b: [read Examp
   claim mistakes(node, a) == mistakes(node, b)
 
   if node.fork is some(fork) {
-    branches_ignore_order(fork.rule, a, b)
     mistakes_ignore_order(fork.yes, yes_rows_of(fork.rule, a), yes_rows_of(fork.rule, b))
     mistakes_ignore_order(fork.no, no_rows_of(fork.rule, a), no_rows_of(fork.rule, b))
   }
@@ -90,21 +88,10 @@ pub proof fn pruning_ignores_order(node: Node, a: [read Example], b: [read Examp
   claim identical(pruned(node, a), pruned(node, b))
 
   if node.fork is some(fork) {
-    branches_ignore_order(fork.rule, a, b)
     pruning_ignores_order(fork.yes, yes_rows_of(fork.rule, a), yes_rows_of(fork.rule, b))
     pruning_ignores_order(fork.no, no_rows_of(fork.rule, a), no_rows_of(fork.rule, b))
     yes = pruned(fork.yes, yes_rows_of(fork.rule, a))
     no = pruned(fork.no, no_rows_of(fork.rule, a))
     mistakes_ignore_order(node.with_branches(yes, no), a, b)
-    prove mistakes_as_leaf(node, a) == mistakes_as_leaf(node, b)
   }
-}
-
-proof fn branches_ignore_order(rule: Rule, a: [read Example], b: [read Example]) {
-  require is_permutation(a, b)
-  claim is_permutation(yes_rows_of(rule, a), yes_rows_of(rule, b))
-  claim is_permutation(no_rows_of(rule, a), no_rows_of(rule, b))
-
-  permutation_filter(a, b, row => goes_yes(rule, row.cells))
-  permutation_filter(a, b, row => not goes_yes(rule, row.cells))
 }

@@ -114,6 +114,7 @@ fn Search.best_limit(
   proof order_is_ignored(self, old numbers, numbers)
   var best_score = Fraction.whole(0), best_gap: (F64, F64)? = none
   for at in 1..numbers.size {
+    // The numbers that the sweep has passed are the ones that say yes.
     invariant division.all == (old division).all and is_total_of(division.yes, numbers[..at - 1])
     invariant if best_gap is some((low, high)) {
       best_score.top > 0 and @gap_gives(low, high, best_score)
@@ -136,7 +137,6 @@ fn Search.best_limit(
     if not (low < high and division.is_allowed(@min_rows)) { continue }
 
     scored = @scorer.score(division)
-    prove @gap_gives(low, high, scored)
     if scored.exceeds(best_score) { (best_score, best_gap) = (scored, (low, high)) }
   }
 
@@ -187,7 +187,6 @@ fn Search.best_category(
     if @allows(@equals(name)) { categories.has(name) and names.has(name) }
   }
 
-  prove every name: Text { not @beats(@equals(name), best_score.exact()) }
   proof no_question_is_left(self, best_score.exact())
   question = Question { column: @column, test: :equals(try best_name) }
   Candidate { question, score: best_score }

@@ -54,10 +54,7 @@ pub fn Tally.of(rows: [read Example]) -> Tally {
 
   counts = by_label.map((label, count) => LabelCount { label, count })
   prove counts.all_distinct(each => each.label)
-  prove every each in counts { each.count > 0 and by_label.get(each.label) == each.count }
-  prove every label: Str { total_for(counts, label) == (by_label.get(label) else 0) } by {
-    total_is_its_entry(counts, label)
-  }
+  prove every label: Str { total_for(counts, label) == (by_label.get(label) else 0) }
 
   Tally { counts: commonest_first(counts), size: rows.size }
 }
@@ -124,10 +121,8 @@ pub proof fn predicts_the_commonest_label(tally: Tally, rows: [read Example], ot
   }
 
   prove count_labeled(rows, rows[0].label) > 0
-  prove tally.rows_with(rows[0].label) > 0
 
   total_is_its_entry(tally.counts, other)
-  total_is_its_entry(tally.counts, tally.counts[0].label)
 }
 
 proof fn total_is_its_entry(counts: [LabelCount], label: Str) {

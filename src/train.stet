@@ -258,10 +258,6 @@ pub proof fn row_order_is_ignored(a: Sheet, b: Sheet, settings: Settings) {
   }
 
   has_one_sorted_order(a.rows.sorted(), b.rows.sorted())
-  labels_are_found_in_any_order(a, b, settings.label, settings.missing_words)
-  prove if read_dataset(a.names, a.rows, settings) returns first {
-    identical(read_dataset(b.names, b.rows, settings), first)
-  }
 }
 
 // By prune_on_sheet's claims, both orders give the same model, or both are refused.
@@ -279,21 +275,9 @@ pub proof fn validation_order_is_ignored(
     identical(first, second)
   }
 
-  labels_are_found_in_any_order(a, b, model.label, model.missing_words)
-  permutation_has_same_items(a.rows, b.rows)
-  permutation_map(a.rows, b.rows, row => model.example_of(a.names, row))
   (rows_a, rows_b) = (validation_rows(model, a), validation_rows(model, b))
-  prove is_permutation(rows_a, rows_b)
   pruning_ignores_order(model.root, rows_a, rows_b)
   mistakes_ignore_order(model.root, rows_a, rows_b)
-  mistakes_ignore_order(first.root, rows_a, rows_b)
-}
-
-proof fn labels_are_found_in_any_order(a: Sheet, b: Sheet, label: Text, missing_words: [Text]) {
-  require identical(a.names, b.names), is_permutation(a.rows, b.rows)
-  claim has_labels(a, label, missing_words) == has_labels(b, label, missing_words)
-
-  permutation_has_same_items(a.rows, b.rows)
 }
 
 proof fn has_one_sorted_order(a: List<List<Text>>, b: List<List<Text>>) {
@@ -349,7 +333,6 @@ fn choose_columns(names: [Text], rows: [List<Text>], settings: Settings) -> List
   var columns = List<Column>()
   for at, name in names {
     invariant are_in_file_order(columns, names[..at], settings)
-    invariant every column in columns { names.has(column.name) }
 
     if settings.is_left_out(name) { continue }
     if settings.categories.has(name) {

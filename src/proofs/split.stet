@@ -37,14 +37,6 @@ spec fn lists_each_once(labels: [Str], rows: [read Example]) -> Bool {
   labels.all_distinct(label => label) and every row in rows { labels.has(row.label) }
 }
 
-proof fn sum_picks_one(labels: [Str], wanted: Str, weight: fn(Str) -> Int) {
-  require labels.all_distinct(label => label)
-  claim labels.sum(label => if label == wanted { weight(label) } else { 0 })
-    == if labels.has(wanted) { weight(wanted) } else { 0 }
-
-  if labels.size > 0 { sum_picks_one(labels[..labels.size - 1], wanted, weight) }
-}
-
 proof fn sum_by_labels(rows: [read Example], labels: [Str], weight: fn(Str) -> Int) {
   require lists_each_once(labels, rows)
   claim rows.sum(row => weight(row.label))
@@ -53,7 +45,6 @@ proof fn sum_by_labels(rows: [read Example], labels: [Str], weight: fn(Str) -> I
   if rows.last() is some(last) {
     before = rows[..rows.size - 1]
     sum_by_labels(before, labels, weight)
-    sum_picks_one(labels, last.label, weight)
     prove every label in labels {
       count_labeled(rows, label) * weight(label)
         == count_labeled(before, label) * weight(label)
@@ -71,25 +62,6 @@ proof fn squares_count_pairs(rows: [read Example], labels: [Str]) {
   sum_by_labels(rows, labels, label => count_labeled(rows, label))
 }
 
-proof fn class_count_is_label_count(
-  sample: Classified,
-  labels: [Str],
-  question: Question,
-  is_yes: Bool,
-  class: Int,
-  end: Int,
-) {
-  require are_classes_of(labels, sample), 0 <= class < labels.size, 0 <= end <= sample.rows.size
-  decreases end
-  claim sample.count(question, is_yes, class, end)
-    == count_labeled(answering(question, sample.rows[..end], is_yes), labels[class])
-
-  if end > 0 {
-    class_count_is_label_count(sample, labels, question, is_yes, class, end - 1)
-    prove (sample.classes[end - 1] == class) == (sample.rows[end - 1].label == labels[class])
-  }
-}
-
 proof fn classes_count_labels(sample: Classified, labels: [Str], question: Question, is_yes: Bool) {
   require are_classes_of(labels, sample)
   claim identical(
@@ -97,15 +69,6 @@ proof fn classes_count_labels(sample: Classified, labels: [Str], question: Quest
     label_counts(answering(question, sample.rows, is_yes), labels),
   )
   claim lists_each_once(labels, answering(question, sample.rows, is_yes))
-
-  prove every at, row in sample.rows { labels[sample.classes[at]] == row.label }
-  prove every row in sample.rows { labels.has(row.label) }
-  prove every class, label in labels {
-    sample.count(question, is_yes, class, sample.rows.size)
-      == count_labeled(answering(question, sample.rows, is_yes), label)
-  } by {
-    class_count_is_label_count(sample, labels, question, is_yes, class, sample.rows.size)
-  }
 }
 
 proof fn score_is_gain(search: Search<GiniGain>, labels: [Str], question: Question) {
@@ -142,8 +105,6 @@ proof fn one_label_gains_nothing(sample: Classified, labels: [Str], question: Qu
 
   yes = answering(question, sample.rows, true)
   no = answering(question, sample.rows, false)
-  classes_count_labels(sample, labels, question, true)
-  classes_count_labels(sample, labels, question, false)
   one_label_is_pure(yes, labels)
   one_label_is_pure(no, labels)
   one_label_is_pure(yes + no, labels)
@@ -152,9 +113,6 @@ proof fn one_label_gains_nothing(sample: Classified, labels: [Str], question: Qu
 proof fn one_label_is_pure(rows: [read Example], labels: [Str]) {
   require lists_each_once(labels, rows), labels.size < 2
   claim unlike_pairs(rows) == 0
-
-  prove every row in rows { row.label == labels[0] }
-  prove every row in rows { count_labeled(rows, row.label) == rows.size }
 }
 
 spec fn score_or_zero(found: Candidate?) -> Ratio {
@@ -218,21 +176,6 @@ proof fn better_offer_wins(
     is_best_before(column + 1, offer, rows, min_rows)
   } else {
     is_best_before(column + 1, best, rows, min_rows)
-  }
-
-  (earlier, later) = (score_or_zero(best), score_or_zero(offer))
-  if is_greater(later, earlier) {
-    prove every other: Question {
-      if not is_greater(gain(other, rows), earlier) { is_greater(later, gain(other, rows)) }
-    } by {
-      fraction.order_is_transitive(gain(other, rows), earlier, later)
-    }
-  } else {
-    prove every other: Question {
-      if not is_greater(gain(other, rows), later) { not is_greater(gain(other, rows), earlier) }
-    } by {
-      fraction.order_is_transitive(gain(other, rows), later, earlier)
-    }
   }
 }
 

@@ -140,8 +140,6 @@ proof fn limit_cuts_at(numbers: [(Number, Size)], at: Int, limit: F64) {
   prove every i, each in numbers { (each.0 <= limit) == (i < at) }
   prove count_numbers(numbers[..at], limit, true) == at
     and count_numbers(numbers[..at], limit, false) == 0
-  prove count_numbers(numbers[at..], limit, true) == 0
-    and count_numbers(numbers[at..], limit, false) == numbers.size - at
   prove every class: Size {
     count_numbers_in_class(numbers[..at], limit, true, class)
         == count_in_class(numbers[..at], class)
@@ -205,6 +203,7 @@ proof fn no_question_is_left<S: Scorer>(search: Search<S>, score: Ratio) {
   require every limit: F64 { not search.beats(search.at_most(limit), score) }
   require every name: Text { not search.beats(search.equals(name), score) }
   claim every other: Question { not search.beats(other, score) } by {
+    // Every question about the column is of one of these two forms.
     match other.test {
       :at_most(limit) => { prove not search.beats(search.at_most(limit), score) }
       :equals(name) => { prove not search.beats(search.equals(name), score) }
