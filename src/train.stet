@@ -301,6 +301,8 @@ fn grow_model(
     identical(result.root, pruned(grow.grow(growing, settings.limits), growing))
       and result.columns == old columns
       and result.limits == settings.limits
+      and result.label == settings.label
+      and result.missing_words == settings.missing_words
       and result.pruning is none
   }
 
