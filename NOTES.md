@@ -5,14 +5,15 @@
 - The spec doesn't say what a question about a category looks like. Each names one value (`Is region "north"?`), and never a set, so that it fits on a line of a checklist.
 
 ## Rules that must always hold
-1. Every training row lands in exactly one leaf, even if it has missing values, and a parent's count is the sum of its children's.
+1. Every training row lands in exactly one leaf, even if it has missing values, and a parent's count is the sum of its children's, for each label too. A held-out row isn't a training row.
 2. No leaf holds fewer training rows than the minimum.
 3. Each question is the one that best separates the labels, and the earlier column wins a tie.
-4. Shuffling the rows never changes the tree.
+4. Shuffling the training or validation rows never changes the tree, or whether the file is refused.
 5. Pruning never adds mistakes on the validation rows, and every question that's left saves at least one.
 6. A backup is asked only when the question and every better backup can't be answered.
 7. The path that's printed for a row is the one that gave its prediction.
-8. A model that training saved reads back the same, and one whose numbers contradict each other is refused.
+8. A leaf predicts its commonest label, and every count that training prints is true of its rows.
+9. A model that training saved reads back the same, and one whose counts don't add up is refused.
 
 ## Other rules that a user would notice
 - Spaces around a cell or a column's name are dropped. Otherwise names, labels and categories are compared and sorted byte by byte, so `Red` isn't `red`.
@@ -26,4 +27,4 @@
 - Rows are numbered from 1, below the header. `predict` writes labels as they are, while the tree and explanations replace control characters.
 - `--hold-out` rounds down, and picks the same rows every time.
 - `--out` replaces an existing file all at once, but refuses a file that the command names as an input.
-- A saved model is refused if a label's counts don't add up from children to parent, if a backup's or the pruning's counts couldn't have come from training, if a backup or a name repeats a column, or if the tree breaks the limits that it states. The training rows aren't saved, so an edit that contradicts nothing, such as a moved limit, is accepted.
+- A saved model is refused if a label's counts don't add up from children to parent, if a backup's or the pruning's counts couldn't have come from training, if a backup or a name repeats a column, or if the tree breaks the limits that it states.

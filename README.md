@@ -80,14 +80,24 @@ A million rows of ten columns take about 25 seconds to train, and about 1 GB of 
 
 ## What's proved, and what's tested
 
-Proved, for every tree that training returns:
-- Every node, pruned or not, counts exactly the training rows that its questions and backups send to it. So each lands in one leaf, and a parent's count is the sum of its children's. The rows trained on and held out add up to the file's. That they don't overlap, and the counts by label, are only tested.
-- Shuffling the training rows gives an identical model, with `--hold-out` too. Shuffling a `--validation` file is only tested.
-- Of the questions that the columns offer, the one with the highest score is chosen, and the first in a tie. Scores are compared exactly. Working out the scores and each column's offer is only tested.
-- Pruning never adds mistakes on the validation rows, and cutting any question that's left would add some.
-- A backup is used only if the values for the question and for every backup above it are missing, and the last resort only if all of them are. Choosing and ranking the backups is only tested.
-- The steps found for a row follow the tree's rules from the root to the leaf that gives its prediction. Their wording is only tested.
+The proofs start from a file's names and cells, and end at the model or at a row's path through it. They cover calls that return, so it's only tested that nothing crashes or runs forever.
 
-Checked on every split: no leaf holds fewer rows than the minimum. It's proved that no tree gets past that check, and only tested that the search never trips it. A saved model's counts and minimum are checked again when it's read.
+Proved, for every tree that training returns, with or without `--hold-out` or `--validation`:
+- **Rows.** Each row of the file is either grown on or held out, and never both. The number held out is the share, rounded down. That each label gives its share is only tested.
+- **Counts.** Every node counts exactly the training rows that its questions and backups send to it, in all and for each label. So each row lands in one leaf, and a parent's counts are the sums of its children's. A leaf predicts its commonest label, or in a tie the one that sorts first.
+- **Limits.** No leaf holds fewer rows than `--min-leaf`, or is deeper than `--max-depth`.
+- **Questions.** Of all the questions that get each answer from `--min-leaf` of a node's rows, whatever their column, limit or category, none lowers the impurity more than the node's own. None about an earlier column of the file lowers it as much. Before pruning, a branch ends only at the maximum depth or where no such question lowers it. Ties within one column, and where a limit falls in its gap, are only tested.
+- **Backups.** Each "agrees on X of Y rows" is true of the node's training rows, and the last resort is the answer that most of them gave. Choosing and ranking the backups is only tested.
+- **Pruning** cuts just the questions that save no mistake, working up from the leaves. So it never adds mistakes on the validation rows, and cutting any question that's left would add some. The summary's numbers of validation rows, questions and mistakes are the true ones.
+- **Shuffling** the rows of the training file or the validation file gives an identical model, or else both orders are refused. The line that a message names may differ.
+- **Refusals.** Once it's read as CSV, a training file is refused only if it lacks a column that an option names, or a row's label, or has too few rows. A validation file is refused only if it has no rows, lacks a label or a needed column, or has a word for a needed number. Deciding whether a column holds numbers or categories is only tested.
 
-Growing, backups, pruning and predictions are also compared with a slow, plain version, on random tables. Reading CSV, saving models and all printing are only tested.
+Proved, for any model, including one that's read from a file:
+- A parent's counts are the sums of its children's, for each label.
+- Each cell that the tree asks about comes from the column of that name.
+- A backup is used only if the values for the question and for every backup above it are missing, and the last resort only if all of them are.
+- The steps found for a row follow the tree's rules from the root to a leaf, and each names the question, backup or last resort that decided it. Printing those steps and that leaf's label is only tested.
+
+Checked whenever a model is read: its counts add up, its backups' and its pruning's counts are possible, and it keeps the limits that it states. The training rows aren't saved, so an edit that contradicts nothing, such as a moved limit, isn't noticed.
+
+Only tested: reading CSV and options, passing them on to training, saving and loading models, and all printing. Trees, counts, backups, pruning, predictions and explanations are compared with a slow, plain version on random tables of up to 40 rows, both directly and through the commands. A script runs the built program on half a million rows.
