@@ -283,11 +283,54 @@ test "explain can pick one row" with scenarios {
   })
 }
 
+fn plain_tree(rows: [plain.Row], limits: Limits) -> plain.Tree {
+  Limits { min_leaf, max_depth, max_backups } = limits
+  plain.prune(plain.grow(rows, plain.Options { min_leaf, max_depth, max_backups }), rows)
+}
+
+// Saves the model as "model", and the case's other rows as "others.csv".
+fn train_on(case: Case, validates: Bool) -> CommandResult {
+  (rows, others) = case.rows()
+  Limits { min_leaf, max_depth, max_backups } = case.settings().limits
+  write_file("others.csv", csv_of(others))
+  limits = "--min-leaf {min_leaf} --max-depth {max_depth} --backups {max_backups}"
+  pruning = if validates { " --validation others.csv" } else { "" }
+  run_command("train - -l y -o model {limits}{pruning}", input: csv_of(rows))
+}
+
+test "train prints the plain version's tree, and the true numbers above it" (
+  case: Case,
+  validates: Bool,
+) with scenarios {
+  (rows, others) = case.rows()
+  grown = plain_tree(rows, case.settings().limits)
+  tree = if validates { plain.prune(grown, others) } else { grown }
+
+  Limits { min_leaf, max_depth, .. } = case.settings().limits
+  leaf = "at least {min_leaf.with_noun("row", "rows")} in a leaf"
+  depth = "at most {max_depth.with_noun("question", "questions")} deep"
+  questions = "questions {plain.question_count(grown)} → {plain.question_count(tree)}"
+  mistakes = "mistakes {plain.mistakes(grown, others)} → {plain.mistakes(tree, others)}"
+  report = "{others.size} validation rows ({questions}, {mistakes})"
+  summary: List<Text> = [
+    "Grown on:    {rows.size} rows, {leaf}, {depth}",
+    "Pruned on:   {if validates { report } else { "no validation rows" }}",
+    "",
+  ]
+
+  with_tool(() => {
+    trained = train_on(case, validates)
+    expect trained.exit_code == 0
+
+    // The first three lines only name the columns.
+    expect trained.stdout.lines()[3..].map(line => copy line) == summary + plain.checklist(tree)
+  })
+}
+
 test "a saved model predicts and explains as the plain version does" (case: Case, validates: Bool)
     with scenarios {
   (rows, others) = case.rows()
-  Limits { min_leaf, max_depth, max_backups } = case.settings().limits
-  grown = plain.prune(plain.grow(rows, plain.Options { min_leaf, max_depth, max_backups }), rows)
+  grown = plain_tree(rows, case.settings().limits)
   tree = if validates { plain.prune(grown, others) } else { grown }
   var predictions = "row,prediction", lines = List<Text>()
   for at, row in others {
@@ -298,10 +341,7 @@ test "a saved model predicts and explains as the plain version does" (case: Case
   }
 
   with_tool(() => {
-    write_file("others.csv", csv_of(others))
-    limits = "--min-leaf {min_leaf} --max-depth {max_depth} --backups {max_backups}"
-    pruning = if validates { " --validation others.csv" } else { "" }
-    trained = run_command("train - -l y -o model {limits}{pruning}", input: csv_of(rows))
+    trained = train_on(case, validates)
     expect trained.exit_code == 0 and run_command("show model") == trained
     expect run_command("predict model others.csv") == printed(predictions)
     explained = run_command("explain model others.csv")

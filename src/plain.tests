@@ -178,6 +178,11 @@ fn quoted(value: Value) -> Text {
   if value is :category(name) { "\"{name}\"" } else { value_text(value) }
 }
 
+fn counts_words(rows: [Row]) -> Text {
+  counts = label_counts(rows).map(each => "{each.0} ×{each.1}").join(", ")
+  "[{rows.size.with_noun("row", "rows")}: {counts}]"
+}
+
 // Each line's answer is worked out from its own question, as a reader would.
 fn asked_line(ask: Ask, if_yes: Bool, row: Row) -> Text {
   value = row.values[ask.column]
@@ -189,12 +194,7 @@ fn asked_line(ask: Ask, if_yes: Bool, row: Row) -> Text {
 // The lines of an explanation below its first, without their indents.
 pub fn path(tree: Tree, row: Row, step: Int = 1) -> List<Text> {
   match tree {
-    :leaf(rows) => {
-      counts = label_counts(rows).map(each => "{each.0} ×{each.1}").join(", ")
-      [
-        "Predict {predict(tree, row)}, from this leaf  [{rows.size.with_noun("row", "rows")}: {counts}]",
-      ]
-    }
+    :leaf(rows) => ["Predict {predict(tree, row)}, from this leaf  {counts_words(rows)}"]
     :fork(_, split, yes, no) => {
       var lines: List<Text> = ["{step}. {asked_line(split.ask, true, row)}"]
       var is_answered = answer(split.ask, row) is not none
@@ -210,6 +210,38 @@ pub fn path(tree: Tree, row: Row, step: Int = 1) -> List<Text> {
       }
 
       lines + path(if goes_yes(split, row) { yes } else { no }, row, step + 1)
+    }
+  }
+}
+
+pub fn question_count(tree: Tree) -> Int {
+  :fork(_, _, yes, no) = tree else return 0
+  1 + question_count(yes) + question_count(no)
+}
+
+// The lines of a printed tree, below its summary.
+pub fn checklist(tree: Tree) -> List<Text> {
+  match tree {
+    :leaf(rows) => ["predict {label_counts(rows)[0].0}  {counts_words(rows)}"]
+    :fork(rows, split, yes, no) => {
+      var lines: List<Text> = ["{question_words(split.ask, true)}  {counts_words(rows)}"]
+      for at, each in split.stand_ins {
+        lead = if at == 0 { "if missing" } else { "  then try" }
+        agreement = "agrees on {each.agreed} of {each.compared} rows"
+        lines.push("│  {lead}: {question_words(each.ask, each.if_yes)}  ({agreement})")
+      }
+
+      lead = if split.stand_ins.is_empty() { "if missing" } else { " otherwise" }
+      lines.push("│  {lead}: take {if split.fallback { "yes" } else { "no" }}")
+      for at, line in checklist(yes) {
+        lines.push("{if at == 0 { "├─ yes: " } else { "│  " }}{line}")
+      }
+
+      for at, line in checklist(no) {
+        lines.push("{if at == 0 { "└─ no: " } else { "   " }}{line}")
+      }
+
+      lines
     }
   }
 }
