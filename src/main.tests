@@ -61,6 +61,24 @@ test "options choose the columns, their kinds and the words for missing" with sc
   })
 }
 
+test "every value of a repeated option is used" with scenarios {
+  with_tool(() => {
+    rows = "a,b,c,d,e,f,y\n1,1,1,1,1,1,A\n2,2,2,2,lost,gone,B\n"
+    options = "--ignore a --ignore b --category c --category d --missing lost --missing gone"
+    expect run_command("train - -l y --min-leaf 1 {options}", input: rows).stdout
+      .starts_with("Predicts:    y\nNumbers:     e, f\nCategories:  c, d\n")
+  })
+}
+
+test "without options, the limits and the words for missing are the README's" with scenarios {
+  with_tool(() => {
+    expect run_command("train loans.csv -l decision -o model").exit_code == 0
+    model = model_file.decode(read_file("model") else "")
+    expect model.limits == Limits { min_leaf: 5, max_depth: 30, max_backups: 3 }
+    expect model.missing_words == ["?", "NA"]
+  })
+}
+
 test "a stray word in a column of numbers is pointed out" with scenarios {
   with_tool(() => {
     rows = "x,y\n1,A\nn/a,A\n3,B\n"
