@@ -76,7 +76,7 @@ Without `--row`, every row is explained. The exit code is 1 for a mistake in the
 - **Leaves** predict their commonest label, or in a tie the one that sorts first.
 - **Pruning** works up from the leaves, and keeps a question only if it and those below it make fewer mistakes than one leaf would. That's always done on the training rows, which just removes clutter, and then on the validation rows, if there are any. Since those rows chose the tree, its mistakes on them flatter it a little.
 
-A million rows of ten columns take about 25 seconds to train, and about 1 GB of memory to train or predict.
+A million rows of ten columns take about 20 to 40 seconds to train, and about 1 GB of memory to train or predict.
 
 ## What's proved, and what's tested
 
@@ -100,4 +100,4 @@ Proved, for any model, including one that's read from a file:
 
 Checked whenever a model is read: its counts add up, its backups' and its pruning's counts are possible, and it keeps the limits that it states. The training rows aren't saved, so an edit that contradicts nothing, such as a moved limit, isn't noticed.
 
-Only tested: reading CSV and options, passing them on to training, saving and loading models, and all printing. Trees, counts, backups, pruning, predictions and explanations are compared with a slow, plain version on random tables of up to 40 rows, both directly and through the commands. A script runs the built program on half a million rows.
+Only tested: reading CSV and options, passing them on to training, saving and loading models, and all printing. Trees, counts, backups, pruning and predictions are compared with a slow, plain version on random tables of up to 40 rows, and so are the printed tree, predictions and explanations. That comparison leaves out `--hold-out`. A script runs the built program on half a million rows.
