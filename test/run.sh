@@ -17,3 +17,11 @@ code=0
 "$PROGRAM" train rows.csv --label shape 2> error || code=$?
 test "$code" = 1
 grep -qF 'no column named "shape"' error
+
+# Rows that come through standard input aren't overwritten either.
+cp rows.csv only.csv
+code=0
+"$PROGRAM" train - --label kind --min-leaf 2 --out only.csv < only.csv > tree 2> error || code=$?
+cmp rows.csv only.csv
+test "$code" = 1
+grep -qF 'only.csv: --out would overwrite this input' error
