@@ -204,6 +204,27 @@ test "a model is never saved over an input" with scenarios {
   })
 }
 
+test "however its rows reach training, a file keeps them" (case: Case) with scenarios {
+  (rows, others) = case.rows()
+  (training, validation) = (csv_of(rows), csv_of(others))
+  (source, out) = (each("rows.csv", "./rows.csv", "-"), each("rows.csv", "others.csv"))
+  with_tool(() => {
+    write_file("rows.csv", training)
+    write_file("others.csv", validation)
+    result = run_command("train {source} -l y --validation others.csv -o {out}", input: training)
+    expect read_file("rows.csv") == training and read_file("others.csv") == validation
+    expect result == refused(1, "{out}: --out would overwrite this input")
+  })
+}
+
+test "a file that isn't an input is replaced, even if it's just as long" with scenarios {
+  with_tool(() => {
+    write_file("model", "x".repeat(loans.size))
+    trained = run_command("train {each("-", "loans.csv")} -l decision -o model", input: loans)
+    expect trained.exit_code == 0 and run_command("show model") == trained
+  })
+}
+
 test "whatever fails, the saved model is the old one or the new one" with scenarios {
   with_tool(() => {
     expect run_command("train loans.csv -l region -o model").exit_code == 0
