@@ -26,5 +26,5 @@
 - A category that training never saw isn't missing. It answers no to `Is region "north"?`.
 - Rows are numbered from 1, below the header. `predict` writes labels as they are, while the tree and explanations replace control characters.
 - `--hold-out` rounds down, and picks the same rows every time.
-- `--out` replaces an existing file all at once, but refuses a file that the command names as an input.
+- `--out` replaces an existing file all at once, but refuses an input, or a file with exactly the bytes of one, as when its rows are piped in.
 - A saved model is refused if a label's counts don't add up from children to parent, if a backup's or the pruning's counts couldn't have come from training, if a backup or a name repeats a column, or if the tree breaks the limits that it states.

@@ -71,8 +71,13 @@ fn blaming<T, E>(file: cli.File?, work: fn() -> T fails BadInput | E) -> T {
   work() catch BadInput(bad) { fail bad_file(file, bad.message) }
 }
 
-fn read_sheet(file: cli.File?) -> Sheet {
+// Refuses rows that saving to `out` would destroy.
+fn read_sheet(file: cli.File?, out: cli.File?) -> Sheet {
   contents = io.reader_or_stdin(file?.path()).read_all()
+  if out is some(target) and holds_input(target, file, contents) {
+    fail bad_file(target, "--out would overwrite this input")
+  }
+
   blaming(file, () => sheet.parse(contents.utf8() else fail BadInput { message: "it isn't UTF-8" }))
 }
 
@@ -81,13 +86,15 @@ fn read_model(file: cli.File) -> Model {
 }
 
 fn read_cells(model: Model, file: cli.File?) -> List<List<Cell>> {
-  blaming(file, () => model.read_cells(read_sheet(file)))
+  blaming(file, () => model.read_cells(read_sheet(file, out: none)))
 }
 
-fn check_not_an_input(out: cli.File, input: cli.File?) {
-  if input is some(file) and io.is_same_file(out.path(), file.path()) {
-    fail bad_file(out, "--out would overwrite this input")
-  }
+fn holds_input(out: cli.File, input: cli.File?, contents: [u8]) -> Bool {
+  if input is some(file) and io.is_same_file(out.path(), file.path()) { return true }
+
+  // Rows that came through a pipe or standard input have no name, so only their bytes can tell.
+  found = io.stat(out.path()) else return false
+  found.kind is :file and found.size == contents.size and io.read(out.path()) == contents
 }
 
 fn TrainOptions.settings(self) -> Settings {
@@ -102,15 +109,10 @@ fn TrainOptions.settings(self) -> Settings {
 }
 
 fn run_train(rows: cli.File?, options: TrainOptions) {
-  if options.out is some(out) {
-    check_not_an_input(out, rows)
-    check_not_an_input(out, options.validation)
-  }
-
   // This is read first, so that a wrong name is reported before the slow part.
-  validation = options.validation.map(file => read_sheet(file))
+  validation = options.validation.map(file => read_sheet(file, options.out))
   var model = blaming(rows, () => {
-    training = read_sheet(rows)
+    training = read_sheet(rows, options.out)
     for warning in train.warnings(training, options.settings()) {
       Log.line("dtree: warning: {system.unquoted_line(warning)}")
     }
