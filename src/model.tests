@@ -1,5 +1,7 @@
+import sim
 import tasks
 import ./predict { predictions_csv }
+import ./tables { Case, sheet_of }
 import ./train { Settings }
 
 // Adds columns that the tree doesn't ask about.
@@ -19,4 +21,26 @@ test "a model with thousands of columns predicts a file of one column in little 
   )
 
   expect predicted.ends_with("\n2000,B\n")
+}
+
+fn bytes_to_use(take model: Model, rows: Sheet, validates: Bool) -> Int {
+  sim.bytes_allocated(() => {
+    if validates {
+      train.prune_on_sheet(edit model, rows)
+    } else {
+      _ = predictions_csv(model, model.read_cells(rows))
+    }
+  })
+}
+
+test "what a model's unused columns cost doesn't grow with the rows" (case: Case) {
+  (rows, others) = case.rows()
+  model = train.train(sheet_of(rows), case.settings())
+  validates = each(false, true)
+  costs = [sheet_of(others), sheet_of(others + others)].map(
+    file => bytes_to_use(widened(model, 100), file, validates)
+      - bytes_to_use(model, file, validates)
+  )
+
+  expect costs[0] == costs[1]
 }
