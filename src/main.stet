@@ -2,11 +2,11 @@
 import cli
 import io
 import system
-import ./columns { Cell, default_missing_words }
+import ./columns { default_missing_words }
 import ./explain { explanation }
 import ./grow { Limits }
 import ./hold_out { Percent }
-import ./model { Model }
+import ./model { Model, Rows }
 import ./model_file
 import ./predict
 import ./sheet { BadInput, Sheet }
@@ -85,7 +85,7 @@ fn read_model(file: cli.File) -> Model {
   blaming(file, () => model_file.decode(io.read(file.path())))
 }
 
-fn read_cells(model: Model, file: cli.File?) -> List<List<Cell>> {
+fn read_cells(model: Model, file: cli.File?) -> Rows {
   blaming(file, () => model.read_cells(read_sheet(file, out: none)))
 }
 
@@ -133,16 +133,18 @@ fn run_predict(model: Model, file: cli.File?) {
 }
 
 fn run_explain(model: Model, file: cli.File?, only_row: RowNumber?) {
-  rows = read_cells(model, file)
+  var rows = read_cells(model, file)
   if only_row is some(number) {
-    cells = rows.get(number - 1) else fail bad_file(file, "there's no row {number}")
-    return print(explanation(model, number, cells))
+    if number > rows.count() { fail bad_file(file, "there's no row {number}") }
+    rows.select(number - 1)
+    return print(explanation(model, number, rows.cells))
   }
 
   io.with_stdout(add => {
-    for at, cells in rows {
+    for at in 0..rows.count() {
       if at > 0 { add("\n") }
-      add(explanation(model, at + 1, cells))
+      rows.select(at)
+      add(explanation(model, at + 1, rows.cells))
     }
   })
 }

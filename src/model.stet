@@ -42,69 +42,121 @@ pub spec fn Model.can_read(self, names: [Text], rows: [List<Text>]) -> Bool {
     and every row in rows { @can_read_row(names, row) }
 }
 
-// Returns each row's cells, in the order of the model's columns. The sheet needs only the columns
-// that the tree asks about, in any order, and the others come back as missing.
-pub fn Model.read_cells(self, rows: Sheet) -> List<List<Cell>> {
+// A column that the tree asks about, and its position in a sheet.
+data Place { column: Size, position: Size }
+
+// Rows to take through a tree. It may ask about few of its model's columns, so only those are kept.
+pub type Rows {
+  places: List<Place>,
+  kept: List<List<Cell>>,  // Each row has a cell for each place.
+  // The selected row, in the order of the model's columns. Those that aren't kept are missing.
+  pub readonly cells: List<Cell>,
+  pub readonly in_full: ProofOnly<List<List<Cell>>>,
+}
+  claim @kept.size == @in_full.size and every at, row in @in_full {
+    is_kept_from(row, @kept[at], @places) and is_same_elsewhere(row, @cells, @places)
+  }
+
+spec fn is_kept_from(row: [Cell], kept: [Cell], places: [Place]) -> Bool {
+  kept.size == places.size and every at, place in places {
+    place.column < row.size and identical(kept[at], row[place.column])
+  }
+}
+
+spec fn is_same_elsewhere(row: [Cell], other: [Cell], places: [Place]) -> Bool {
+  row.size == other.size and every column, cell in row {
+    identical(cell, other[column]) or any place in places { place.column == column }
+  }
+}
+
+pub fn Rows.count(self) -> Size {
+  claim result == @in_full.size
+
+  @kept.size
+}
+
+pub fn Rows.select(edit self, row: Size) {
+  require row < @count()
+  claim identical(@in_full, old @in_full)
+  claim identical(@cells, @in_full[row])
+
+  for at, place in @places { @cells[place.column] = @kept[row][at] }
+}
+
+// The sheet needs only the columns that the tree asks about, in any order.
+pub fn Model.read_cells(self, rows: Sheet) -> Rows {
   claim succeeds == @can_read(rows.names, rows.rows)
   claim if succeeds {
-    result.size == rows.rows.size
-      and every at, cells in result { identical(cells[..], @cells_of(rows.names, rows.rows[at])) }
+    result.in_full.size == rows.rows.size and every at, cells in result.in_full {
+      identical(cells[..], @cells_of(rows.names, rows.rows[at]))
+    }
   }
 
-  positions = @find_columns(rows.names)
-  var all = List<List<Cell>>()
+  places = @find_columns(rows.names)
+  var kept = List<List<Cell>>()
   for at, row in rows.rows {
-    invariant all.size == at
-    invariant every done, cells in all {
+    invariant kept.size == at
+    invariant every done, cells in kept {
       @can_read_row(rows.names, rows.rows[done])
-        and identical(cells[..], @cells_of(rows.names, rows.rows[done]))
+        and is_kept_from(@cells_of(rows.names, rows.rows[done]), cells, places)
     }
 
-    all.push(@read_row(row, rows.lines[at], positions, proof_only(rows.names)))
+    kept.push(@read_row(row, rows.lines[at], places, proof_only(rows.names)))
   }
 
-  all
-}
-
-spec fn Model.has_columns_at(self, positions: [Size?], names: [Text]) -> Bool {
-  positions.size == @columns.size and every at, found in positions {
-    if @root.asks_about(at) {
-      found is not none and found == names.find_where(name => name == @columns[at].name)
-    } else {
-      found is none
-    }
+  Rows {
+    places,
+    kept,
+    cells: List.filled(@columns.size, Cell.missing),
+    in_full: proof_only(rows.rows.map(row => @example_of(rows.names, row).cells)),
   }
 }
 
-// Returns where each column is among the names, or none for one that the tree doesn't ask about.
-fn Model.find_columns(self, names: [Text]) -> List<Size?> {
+// The places are those of the columns before `end` that the tree asks about.
+spec fn Model.has_columns_at(self, places: [Place], names: [Text], end: Int) -> Bool {
+  (every place in places {
+    place.column < @columns.size
+      and @root.asks_about(place.column)
+      and names.find_where(name => name == @columns[place.column].name) == place.position
+  })
+    and every column in 0..end {
+      not @root.asks_about(column) or any place in places { place.column == column }
+    }
+}
+
+fn Model.find_columns(self, names: [Text]) -> List<Place> {
   claim succeeds == @can_read(names, [])
-  claim if succeeds { @has_columns_at(result, names) }
+  claim if succeeds { @has_columns_at(result, names, @columns.size) }
 
   var is_asked = List.filled(@columns.size, false)
   @root.mark_columns(edit is_asked)
-  var positions = List<Size?>()
+  var places = List<Place>()
   for at, column in @columns {
-    positions.push(if is_asked[at] { position(names, column.name) } else { none })
+    invariant @has_columns_at(places, names, at)
+
+    if is_asked[at] {
+      places.push(Place { column: at, position: position(names, column.name) })
+    }
   }
 
-  positions
+  places
 }
 
 fn Model.read_row(
   self,
   row: [Text],
   line: Size,
-  positions: [Size?],
+  places: [Place],
   names: ProofOnly<List<Text>>,
 ) -> List<Cell> {
-  proved require @has_columns_at(positions, names)
+  proved require @has_columns_at(places, names, @columns.size)
   claim succeeds == @can_read_row(names, row)
-  claim if succeeds { identical(result[..], @cells_of(names, row)) }
+  claim if succeeds { is_kept_from(@cells_of(names, row), result, places) }
 
-  List.filled_by(@columns.size, at => {
-    text = row[positions[at] else return Cell.missing]
-    parse_cell(text, @columns[at].kind, @missing_words)
-      else fail bad_line(line, "{@columns[at].name} is \"{text}\", not a number")
+  places.map(place => {
+    text = row[place.position]
+    column = @columns[place.column]
+    parse_cell(text, column.kind, @missing_words)
+      else fail bad_line(line, "{column.name} is \"{text}\", not a number")
   })
 }

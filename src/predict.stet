@@ -1,7 +1,7 @@
 // Takes rows through a tree. Predictions and their explanations both come from `walk`.
 import csv
 import ./columns { Cell }
-import ./model { Model }
+import ./model { Model, Rows }
 import ./rule { Decision, Rule, goes_yes, is_decided_by }
 import ./tally { Tally }
 import ./tree { Node }
@@ -41,11 +41,12 @@ pub fn walk(root: Node, cells: [Cell]) -> Walk {
   Walk { steps, leaf: node.tally }
 }
 
-pub fn predictions_csv(model: Model, rows: [List<Cell>]) -> Text {
+pub fn predictions_csv(model: Model, take rows: Rows) -> Text {
   var out = csv.Writer.for_programs(',', line_ending: :lf)
   out.write_row(["row", "prediction"])
-  for at, cells in rows {
-    out.write_row(["{at + 1}", walk(model.root, cells).leaf.label()])
+  for at in 0..rows.count() {
+    rows.select(at)
+    out.write_row(["{at + 1}", walk(model.root, rows.cells).leaf.label()])
   }
 
   out.take_text()

@@ -1,7 +1,7 @@
 // Reduced-error pruning: a question stays only if it makes fewer mistakes than a leaf would.
-import ./columns { Example }
+import ./columns { Cell, Example }
 import ./grow { has_rules_from }
-import ./tree { Fork, Node, counts_rows, has_no_node_below, no_rows_of, partition, yes_rows_of }
+import ./tree { Fork, Node, counts_rows, has_no_node_below, no_rows_of, yes_rows_of }
 
 pub data Pruned { root: Node, mistakes_before: Size, mistakes_after: Size }
 
@@ -33,12 +33,66 @@ pub spec fn pruned(node: Node, rows: [read Example]) -> Node {
   if mistakes(kept, rows) < mistakes_as_leaf(node, rows) { kept } else { node.as_leaf() }
 }
 
-pub fn prune(node: Node, take rows: List<read Example>) -> Pruned {
-  claim identical(result.root, pruned(node, old rows))
-  claim result.mistakes_before == mistakes(node, old rows)
-  claim result.mistakes_after == mistakes(result.root, old rows)
+// For each node of a tree, the mistakes that it would make as a leaf. That's all that pruning needs
+// to know of its rows, so they can be counted one at a time.
+pub data Mistakes { as_leaf: Size, below: Branches? }
+pub data Branches { yes: Mistakes, no: Mistakes }
+
+pub spec fn Mistakes.are_for(self, node: Node, rows: [read Example]) -> Bool {
+  if @as_leaf != mistakes_as_leaf(node, rows) { return false }
+  fork = node.fork else return true
+  @below is some(below)
+    and below.yes.are_for(fork.yes, yes_rows_of(fork.rule, rows))
+    and below.no.are_for(fork.no, no_rows_of(fork.rule, rows))
+}
+
+pub fn Mistakes.new(node: Node) -> Mistakes {
+  claim result.are_for(node, [])
+
+  fork = node.fork else return Mistakes { as_leaf: 0, below: none }
+  Mistakes {
+    as_leaf: 0,
+    below: Branches { yes: Mistakes.new(fork.yes), no: Mistakes.new(fork.no) },
+  }
+}
+
+pub fn Mistakes.add_row(edit self, node: Node, cells: [Cell], label: Str) {
+  claim every before: [read Example], row: read Example {
+    if (old self).are_for(node, before) and identical(row.cells[..], cells) and row.label == label {
+      @are_for(node, before + [row])
+    }
+  }
+
+  if label != node.tally.label() { @as_leaf += 1 }
+  fork = node.fork else return
+  edit below = @below else panic("the counts have the tree's shape")
+  if fork.rule.decide(cells).is_yes {
+    below.yes.add_row(fork.yes, cells, label)
+  } else {
+    below.no.add_row(fork.no, cells, label)
+  }
+}
+
+pub fn Mistakes.on(node: Node, rows: [read Example]) -> Mistakes {
+  claim result.are_for(node, rows)
+
+  var counted = Mistakes.new(node)
+  for at, row in rows {
+    invariant counted.are_for(node, rows[..at])
+
+    counted.add_row(node, row.cells, row.label)
+  }
+
+  counted
+}
+
+pub fn prune(node: Node, counted: Mistakes, rows: ProofOnly<List<read Example>>) -> Pruned {
+  proved require counted.are_for(node, rows)
+  claim identical(result.root, pruned(node, rows))
+  claim result.mistakes_before == mistakes(node, rows)
+  claim result.mistakes_after == mistakes(result.root, rows)
   claim result.mistakes_after <= result.mistakes_before
-  claim earns_its_keep(result.root, old rows)
+  claim earns_its_keep(result.root, rows)
 
   // Pruning keeps what growing guarantees.
   claim result.root.tally == node.tally
@@ -56,13 +110,13 @@ pub fn prune(node: Node, take rows: List<read Example>) -> Pruned {
 
   claim result.root.depth() <= node.depth()
 
-  as_leaf = rows.count(row => row.label != node.tally.label())
+  as_leaf = counted.as_leaf
   fork = node.fork
     else return Pruned { root: node, mistakes_before: as_leaf, mistakes_after: as_leaf }
 
-  (yes_rows, no_rows) = partition(fork.rule, rows)
-  rows = []  // Otherwise a deep tree would keep a list of its rows for every level.
-  var yes = prune(fork.yes, yes_rows), no = prune(fork.no, no_rows)
+  below = counted.below else panic("the counts have the tree's shape")
+  var yes = prune(fork.yes, below.yes, proof_only(yes_rows_of(fork.rule, rows)))
+  var no = prune(fork.no, below.no, proof_only(no_rows_of(fork.rule, rows)))
   mistakes_before = yes.mistakes_before + no.mistakes_before
   as_question = yes.mistakes_after + no.mistakes_after
   if as_leaf <= as_question {

@@ -4,7 +4,8 @@ import ./samples { examples, grown, shape }
 // Prunes the tree (A3 (B2 C1)), and gives its shape and its mistakes before and after.
 fn pruned(validation: [Text]) -> (Text, Size, Size) {
   rows = examples(validation)
-  result = prune(grown(["1 A", "2 A", "3 A", "4 B", "5 B", "6 C"]), borrowed(rows))
+  root = grown(["1 A", "2 A", "3 A", "4 B", "5 B", "6 C"])
+  result = prune(root, Mistakes.on(root, borrowed(rows)), proof_only(borrowed(rows)))
   (shape(result.root), result.mistakes_before, result.mistakes_after)
 }
 

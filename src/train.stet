@@ -7,7 +7,7 @@ import ./grow { Limits, has_rules_from }
 import ./hold_out { Percent }
 import ./model { Model, Pruning }
 import ./prune {
-  earns_its_keep, mistakes, mistakes_ignore_order, prune, pruned, pruning_ignores_order,
+  Mistakes, earns_its_keep, mistakes, mistakes_ignore_order, prune, pruned, pruning_ignores_order,
 }
 import ./sheet { BadInput, Sheet, bad_line, position, text_under }
 import ./tree { counts_rows, has_no_node_below }
@@ -74,7 +74,7 @@ pub fn train(take training: Sheet, settings: Settings) -> Model {
   }
 
   var model = grow_model(dataset.columns, growing, settings)
-  prune_on_rows(edit model, held)
+  prune_model(edit model, Mistakes.on(model.root, held), held.size, proof_only(held))
   model
 }
 
@@ -162,28 +162,34 @@ pub fn prune_on_sheet(edit model: Model, validation: Sheet) {
   if validation.rows.is_empty() { fail BadInput { message: "there are no validation rows" } }
 
   label_at = position(validation.names, model.label)
-  var examples = List<Example>()
-  for at, cells in model.read_cells(validation) {
-    invariant examples.size == at and every done, each in examples {
-      identical(each, model.example_of(validation.names, validation.rows[done]))
-    }
+  spec examples = validation_rows(model, validation)
+  var rows = model.read_cells(validation), counted = Mistakes.new(model.root)
+  spec in_full = rows.in_full
+  for at, row in validation.rows {
+    invariant identical(rows.in_full, in_full) and counted.are_for(model.root, examples[..at])
 
-    examples.push(Example { cells, label: validation.rows[at][label_at] })
+    rows.select(at)
+    counted.add_row(model.root, rows.cells, row[label_at])
   }
 
-  prove identical(examples[..], validation.rows.map(row => model.example_of(validation.names, row)))
-  prune_on_rows(edit model, borrowed(examples))
+  prune_model(edit model, counted, validation.rows.size, proof_only(examples))
 }
 
-fn prune_on_rows(edit model: Model, validation: List<read Example>) {
+fn prune_model(
+  edit model: Model,
+  counted: Mistakes,
+  row_count: Size,
+  validation: ProofOnly<List<read Example>>,
+) {
+  proved require counted.are_for(model.root, validation), row_count == validation.size
   claim is_pruned_on(model, old model, validation)
   claim every training: [read Example] {
     if is_grown_on(old model, training) { is_grown_on(model, training) }
   }
 
-  cut = prune(model.root, validation)
+  cut = prune(model.root, counted, validation)
   model.pruning = Pruning {
-    rows: validation.size,
+    rows: row_count,
     questions_before: model.root.question_count(),
     mistakes_before: cut.mistakes_before,
     mistakes_after: cut.mistakes_after,
@@ -312,7 +318,8 @@ fn grow_model(
   }
 
   // A question can make its branches purer and yet correct no prediction. Those are just clutter.
-  root = prune(grow.grow(growing, settings.limits), growing).root
+  grown = grow.grow(growing, settings.limits)
+  root = prune(grown, Mistakes.on(grown, growing), proof_only(growing)).root
   Model {
     label: settings.label,
     columns,

@@ -41,8 +41,11 @@ test "growing, pruning and predicting match the plain version" (case: Case) {
   expect model.pruning?.mistakes_before == plain.mistakes(grown, validation)
   expect model.pruning?.mistakes_after == plain.mistakes(pruned, validation)
 
-  for at, cells in model.read_cells(sheet_of(validation)) {
-    expect walk(model.root, cells).leaf.label() == plain.predict(pruned, validation[at])
+  var unseen = model.read_cells(sheet_of(validation))
+  expect unseen.count() == validation.size
+  for at, row in validation {
+    unseen.select(at)
+    expect walk(model.root, unseen.cells).leaf.label() == plain.predict(pruned, row)
   }
 }
 
@@ -51,7 +54,12 @@ fn leaf_count(node: Node) -> Int { node.question_count() + 1 }
 test "the training rows, predicted again, fill each leaf just as it says" (case: Case) {
   training = sheet_of(case.rows().0)
   model = train(training, case.settings())
-  walks = model.read_cells(training).map(cells => walk(model.root, cells))
+  var rows = model.read_cells(training)
+  walks = List.filled_by(rows.count(), at => {
+    rows.select(at)
+    walk(model.root, rows.cells)
+  })
+
   paths = walks.map(each => each.steps.map(step => step.decision.is_yes))
   expect Set.of(paths).size == leaf_count(model.root)
   for at, path in paths {
