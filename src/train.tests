@@ -1,5 +1,6 @@
 // Tests of the whole of training, on random tables.
 import random
+import tasks
 import ./plain
 import ./predict { walk }
 import ./question { Question }
@@ -83,4 +84,19 @@ test "shuffling either file never changes what's printed" (case: Case, holds_out
   }
 
   expect printed.size == 1
+}
+
+// Anything that searches the columns once for each column goes far over the limit.
+test "work grows in step with the columns, even if all are named by an option or asked about" {
+  names = List.filled_by(20_000, at => "column {at}")
+  rows = List.filled_by(2, value => List.filled_by(names.size + 1, _ => "{value}"))
+  file = Sheet { names: names + ["y"], rows, lines: [2, 3] }
+  limits = Limits { min_leaf: 1, max_depth: 1, max_backups: names.size }
+  base = Settings { label: "y", missing_words: [], limits }
+  settings = each(base, Settings { ..base, categories: names }, Settings { ..base, ignored: names })
+  tasks.isolated(limits: tasks.Limits { cpu: :total(1s) }, () => {
+    expect warnings(file, settings).is_empty()
+    var model = train(file, settings)
+    prune_on_sheet(edit model, file)
+  })
 }
