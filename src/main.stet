@@ -100,8 +100,8 @@ fn holds_input(out: cli.File, input: cli.File?, contents: [u8]) -> Bool {
 fn TrainOptions.settings(self) -> Settings {
   Settings {
     label: @label,
-    categories: @category,
-    ignored: @ignore,
+    categories: Set.of(@category),
+    ignored: Set.of(@ignore),
     missing_words: if @missing.is_empty() { default_missing_words } else { @missing },
     limits: Limits { min_leaf: @min_leaf, max_depth: @max_depth, max_backups: @backups },
     hold_out: @hold_out,

@@ -1,7 +1,7 @@
 // A trained tree, with all that's needed to describe it and to read new rows for it.
 import ./columns { Cell, Column, Example, cell_for, parse_cell }
 import ./grow { Limits }
-import ./sheet { Sheet, bad_line, position, text_under }
+import ./sheet { Sheet, bad_line, positions, text_under }
 import ./tree { Node }
 
 pub data Model {
@@ -112,34 +112,27 @@ pub fn Model.read_cells(self, rows: Sheet) -> Rows {
   }
 }
 
-// The places are those of the columns before `end` that the tree asks about.
-spec fn Model.has_columns_at(self, places: [Place], names: [Text], end: Int) -> Bool {
+// The places are those of the columns that the tree asks about.
+spec fn Model.has_columns_at(self, places: [Place], names: [Text]) -> Bool {
   (every place in places {
     place.column < @columns.size
       and @root.asks_about(place.column)
       and names.find_where(name => name == @columns[place.column].name) == place.position
   })
-    and every column in 0..end {
+    and every column in 0..@columns.size {
       not @root.asks_about(column) or any place in places { place.column == column }
     }
 }
 
 fn Model.find_columns(self, names: [Text]) -> List<Place> {
   claim succeeds == @can_read(names, [])
-  claim if succeeds { @has_columns_at(result, names, @columns.size) }
+  claim if succeeds { @has_columns_at(result, names) }
 
   var is_asked = List.filled(@columns.size, false)
   @root.mark_columns(edit is_asked)
-  var places = List<Place>()
-  for at, column in @columns {
-    invariant @has_columns_at(places, names, at)
-
-    if is_asked[at] {
-      places.push(Place { column: at, position: position(names, column.name) })
-    }
-  }
-
-  places
+  asked = List.filled_by(@columns.size, at => at).filter(at => is_asked[at])
+  found_at = positions(names, asked.map(at => @columns[at].name))
+  List.filled_by(asked.size, at => Place { column: asked[at], position: found_at[at] })
 }
 
 fn Model.read_row(
@@ -149,7 +142,7 @@ fn Model.read_row(
   places: [Place],
   names: ProofOnly<List<Text>>,
 ) -> List<Cell> {
-  proved require @has_columns_at(places, names, @columns.size)
+  proved require @has_columns_at(places, names)
   claim succeeds == @can_read_row(names, row)
   claim if succeeds { is_kept_from(@cells_of(names, row), result, places) }
 

@@ -63,6 +63,29 @@ pub fn position(names: [Text], name: Str) -> Size {
   claim fails == not names.has(name)
   claim if succeeds { names.find_where(each => each == name) == result }
 
-  names.find_where(each => each == name)
-    else fail BadInput { message: "there's no column named \"{name}\"" }
+  names.find_where(each => each == name) else fail no_such_column(name)
+}
+
+// Finds many names without searching for each, since a file may have a great many columns.
+pub fn positions(names: [Text], wanted: [Text]) -> List<Size> {
+  claim succeeds == every name in wanted { names.has(name) }
+  claim if succeeds {
+    result.size == wanted.size
+      and every at, name in wanted { names.find_where(each => each == name) == result[at] }
+  }
+
+  var by_name = Map<Str, Size>()
+  for at, name in names {
+    invariant every key: Str {
+      by_name.get(key) == names[..at].find_where(each => each == key)
+    }
+
+    if not by_name.has(name) { by_name[name] = at }
+  }
+
+  wanted.map(name => by_name.get(name) else fail no_such_column(name))
+}
+
+fn no_such_column(name: Str) -> BadInput {
+  BadInput { message: "there's no column named \"{name}\"" }
 }

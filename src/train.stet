@@ -9,24 +9,22 @@ import ./model { Model, Pruning }
 import ./prune {
   Mistakes, earns_its_keep, mistakes, mistakes_ignore_order, prune, pruned, pruning_ignores_order,
 }
-import ./sheet { BadInput, Sheet, bad_line, position, text_under }
+import ./sheet { BadInput, Sheet, bad_line, position, positions, text_under }
 import ./tree { counts_rows, has_no_node_below }
 
 pub data Settings {
   label: Text,
-  categories: List<Text> = [],  // Columns that are categories even if they look like numbers.
-  ignored: List<Text> = [],
+  categories: Set<Text> = Set(),  // Columns that are categories even if they look like numbers.
+  ignored: Set<Text> = Set(),
   missing_words: List<Text>,
   limits: Limits,
   hold_out: Percent? = none,
 }
 
-fn Settings.is_left_out(self, column: Str) -> Bool {
-  column == @label or @ignored.any(name => name == column)
-}
+fn Settings.is_left_out(self, column: Str) -> Bool { column == @label or @ignored.has(column) }
 
 spec fn Settings.fits(self, names: [Text]) -> Bool {
-  names.has(@label) and every name in @categories + @ignored { names.has(name) }
+  names.has(@label) and every name in @categories.keys() + @ignored.keys() { names.has(name) }
 }
 
 spec fn Settings.is_enough(self, row_count: Int) -> Bool {
@@ -331,13 +329,14 @@ fn grow_model(
 
 // Returns the columns that questions may ask about, in the file's order.
 fn choose_columns(names: [Text], rows: [List<Text>], settings: Settings) -> List<Column> {
-  claim succeeds == every name in settings.categories + settings.ignored { names.has(name) }
+  claim succeeds
+    == every name in settings.categories.keys() + settings.ignored.keys() { names.has(name) }
   claim if succeeds { are_in_file_order(result, names, settings) }
   claim if succeeds {
     every column in result { names.has(column.name) }
   }
 
-  for name in settings.categories + settings.ignored { _ = position(names, name) }
+  _ = positions(names, settings.categories.keys() + settings.ignored.keys())
 
   var columns = List<Column>()
   for at, name in names {
@@ -370,7 +369,7 @@ fn read_examples(
   }
 
   label_at = position(names, settings.label)
-  positions = columns.map(column => position(names, column.name))
+  found_at = positions(names, columns.map(column => column.name))
   var examples = List<Example>()
   for row_at, row in take rows {
     invariant examples.size == row_at and every done, example in examples {
@@ -378,7 +377,7 @@ fn read_examples(
     }
 
     cells = List.filled_by(columns.size, at => {
-      parse_cell(row[positions[at]], columns[at].kind, settings.missing_words)
+      parse_cell(row[found_at[at]], columns[at].kind, settings.missing_words)
         else panic("the column's kind was inferred from these rows")
     })
 

@@ -93,7 +93,8 @@ test "work grows in step with the columns, even if all are named by an option or
   file = Sheet { names: names + ["y"], rows, lines: [2, 3] }
   limits = Limits { min_leaf: 1, max_depth: 1, max_backups: names.size }
   base = Settings { label: "y", missing_words: [], limits }
-  settings = each(base, Settings { ..base, categories: names }, Settings { ..base, ignored: names })
+  all = Set.of(names)
+  settings = each(base, Settings { ..base, categories: all }, Settings { ..base, ignored: all })
   tasks.isolated(limits: tasks.Limits { cpu: :total(1s) }, () => {
     expect warnings(file, settings).is_empty()
     var model = train(file, settings)
