@@ -22,3 +22,8 @@ test "a limit separates even neighboring and extreme numbers" {
   high = each(low.nextafter(F64.infinity()), F64.max_value())
   expect low <= limit_between(low, high) < high
 }
+
+test "a limit between tiny or huge numbers is short too" {
+  expect limit_between(1e-20, 2e-20) == 1.5e-20
+  expect limit_between(1_999_999.0, 1.1e22) == 6e21
+}
