@@ -27,3 +27,18 @@ test "a limit between tiny or huge numbers is short too" {
   expect limit_between(1e-20, 2e-20) == 1.5e-20
   expect limit_between(1_999_999.0, 1.1e22) == 6e21
 }
+
+type TwoDigits = Int where -99 <= it <= 99
+
+test "at any scale, a limit is near the middle, with at most one digit more than its neighbors" (
+  a: TwoDigits,
+  b: TwoDigits,
+) {
+  if a == b { return }
+  for power in -300..=300 {
+    (low, high) = (F64.from_decimal(min(a, b), power), F64.from_decimal(max(a, b), power))
+    limit = limit_between(low, high)
+    expect limit.decimal_digits() is some((digits, _)) and digits.abs() < 1000
+    expect 0.37 < (limit - low) / (high - low) < 0.63  // It may move by an eighth of the gap.
+  }
+}
