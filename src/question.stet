@@ -37,17 +37,34 @@ pub fn Question.answer(self, cells: [Cell]) -> Bool? {
 }
 
 // Returns a limit that `low` is within and `high` isn't. It's near the middle, where it's fairest
-// to new rows, and has few decimal places, so that it's easy to read.
+// to new rows, and has few digits, so that it's easy to read.
 pub fn limit_between(low: F64, high: F64) -> F64 {
   require low < high
   claim low <= result < high
 
   middle = low / 2.0 + high / 2.0  // Halving first can't overflow.
   slack = high / 8.0 - low / 8.0
-  for places in 0..=15 {
-    rounded = middle.round_to(places) + 0.0  // The sum turns -0 into 0.
+  for rounded in roundings(middle) {
     if (rounded - middle).abs() <= slack and low <= rounded < high { return rounded }
   }
 
   if low <= middle < high { middle } else { low }
+}
+
+// Rounds to more and more decimal places, and then to more and more significant digits, which is
+// the only way to shorten a tiny or a huge number.
+fn roundings(number: F64) -> List<F64> {
+  var found = List<F64>()
+  if number.abs() < 1e15 {
+    // The sum turns -0 into 0.
+    for places in 0..=15 { found.push(number.round_to(places) + 0.0) }
+  }
+
+  (digits, exponent) = number.decimal_digits() else panic("cells hold finite numbers")
+  for dropped in reverse 1..=16 {
+    unit = Int(10).pow(dropped)
+    found.push(F64.from_decimal((digits + unit / 2).floor_div(unit), exponent + dropped))
+  }
+
+  found
 }
