@@ -136,6 +136,7 @@ test "a model's pruning has to be possible" {
     Pruning { ..edge, questions_before: 1 },
     Pruning { ..edge, mistakes_before: 0 },
     Pruning { ..edge, mistakes_before: 2 },
+    Pruning { ..edge, rows: 40, mistakes_before: 30 },  // No question was cut.
     Pruning { ..edge, rows: 0, mistakes_before: 0, mistakes_after: 0 },
   )
 
