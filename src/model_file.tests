@@ -143,6 +143,43 @@ test "a model's pruning has to be possible" {
   expect problem_after(file => file.pruning = impossible) == "its pruning counts are impossible"
 }
 
+// Prunes each model on every file of one or two rows. Gives the questions left, with each summary.
+fn real_summaries(models: [Model]) -> Set<(Size, Pruning)> {
+  lines = [1, 2, 3].flat_map(size => ["A", "B", "C", "D"].map(label => "{size},red,{label}\n"))
+  var found = Set<(Size, Pruning)>()
+  for rows in lines + lines.flat_map(first => lines.map(second => first + second)) {
+    for model in models {
+      var cut = copy model
+      train.prune_on_sheet(edit cut, sheet.parse("size,color,y\n{rows}"))
+      found.add((cut.root.question_count(), cut.pruning else panic("it was just pruned")))
+    }
+  }
+
+  found
+}
+
+test "a small summary of pruning is accepted just if pruning can give it" {
+  rows: List<Text> = ["1 red A", "2 red B", "3 red C"]
+  models = List.filled_by(3, questions => model_of(rows[..questions + 1]))
+  real = real_summaries(models)
+  left = each(0..=2)
+  for row_count in 0..=2 {
+    for questions_before in 0..=2 {
+      for mistakes_before in 0..=3 {
+        for mistakes_after in 0..=3 {
+          pruning = Pruning { rows: row_count, questions_before, mistakes_before, mistakes_after }
+          saved = encode(Model { ..models[left], pruning })
+          if real.has((left, pruning)) {
+            expect decode(saved).pruning == pruning
+          } else {
+            expect decode(saved) fails BadInput { .. }
+          }
+        }
+      }
+    }
+  }
+}
+
 test "a damaged model is refused, or can be printed" (position: u16, byte: u8) {
   var contents = json.encode(json.decode<ModelFile>(encode(model_of(small)))).into_bytes()
   at = Int(position) % contents.size
