@@ -130,12 +130,13 @@ test "a model's summary has to fit its tree" {
 }
 
 test "a model's pruning has to be possible" {
-  edge = Pruning { rows: 1, questions_before: 2, mistakes_before: 1, mistakes_after: 1 }
+  edge = Pruning { rows: 2, questions_before: 2, mistakes_before: 1, mistakes_after: 1 }
   expect problem_after(file => file.pruning = edge) == "none"
   impossible = each(
     Pruning { ..edge, questions_before: 1 },
-    Pruning { ..edge, mistakes_before: 0 },
-    Pruning { ..edge, mistakes_before: 2 },
+    Pruning { ..edge, questions_before: 3, mistakes_before: 0 },
+    Pruning { ..edge, questions_before: 3, mistakes_before: 3 },
+    Pruning { ..edge, rows: 1 },  // The questions that are left get no row right.
     Pruning { ..edge, rows: 40, mistakes_before: 30 },  // No question was cut.
     Pruning { ..edge, rows: 0, mistakes_before: 0, mistakes_after: 0 },
   )
