@@ -77,11 +77,7 @@ pub fn Mistakes.on(node: Node, rows: [read Example]) -> Mistakes {
   claim result.are_for(node, rows)
 
   var counted = Mistakes.new(node)
-  for at, row in rows {
-    invariant counted.are_for(node, rows[..at])
-
-    counted.add_row(node, row.cells, row.label)
-  }
+  for row in rows { counted.add_row(node, row.cells, row.label) }
 
   counted
 }

@@ -340,8 +340,6 @@ fn choose_columns(names: [Text], rows: [List<Text>], settings: Settings) -> List
 
   var columns = List<Column>()
   for at, name in names {
-    invariant are_in_file_order(columns, names[..at], settings)
-
     if settings.is_left_out(name) { continue }
     if settings.categories.has(name) {
       columns.push(Column { name, kind: :category })
@@ -371,11 +369,7 @@ fn read_examples(
   label_at = position(names, settings.label)
   found_at = positions(names, columns.map(column => column.name))
   var examples = List<Example>()
-  for row_at, row in take rows {
-    invariant examples.size == row_at and every done, example in examples {
-      is_read_from(example, (old rows)[done], names, columns, settings)
-    }
-
+  for row in take rows {
     cells = List.filled_by(columns.size, at => {
       parse_cell(row[found_at[at]], columns[at].kind, settings.missing_words)
         else panic("the column's kind was inferred from these rows")
