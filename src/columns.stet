@@ -14,7 +14,7 @@ pub spec fn have_width(rows: [read Example], width: Int) -> Bool {
 
 pub spec fn as_borrowed(rows: [Example]) -> [read Example] { rows.map(row => row) }
 
-// Growing and pruning pass around lists of these, so that no row is copied.
+// Growing passes around lists of these, so that no row is copied.
 pub fn borrowed(rows: [Example]) -> List<read Example> {
   claim identical(result[..], as_borrowed(rows))
 

@@ -51,7 +51,7 @@ pub type Rows {
   kept: List<List<Cell>>,  // Each row has a cell for each place.
   // The selected row, in the order of the model's columns. Those that aren't kept are missing.
   pub readonly cells: List<Cell>,
-  pub readonly in_full: ProofOnly<List<List<Cell>>>,
+  pub readonly in_full: ProofOnly<List<List<Cell>>>,  // Every row in that form, for claims.
 }
   claim @kept.size == @in_full.size and every at, row in @in_full {
     is_kept_from(row, @kept[at], @places) and is_same_elsewhere(row, @cells, @places)
