@@ -76,7 +76,7 @@ Without `--row`, every row is explained. The exit code is 1 for a mistake in the
 - **Leaves** predict their commonest label, or in a tie the one that sorts first.
 - **Pruning** works up from the leaves, and keeps a question only if it and those below it make fewer mistakes than one leaf would. That's always done on the training rows, which just removes clutter, and then on the validation rows, if there are any. Since those rows chose the tree, its mistakes on them flatter it a little.
 
-A million rows of ten columns take about 20 to 40 seconds to train, and about 1 GB of memory to train or predict.
+A million rows of ten columns take about 20 to 90 seconds to train, depending on the data, and about 1 GB of memory to train or predict.
 
 ## What's proved, and what's tested
 
@@ -87,17 +87,17 @@ Proved, for every tree that training returns, with or without `--hold-out` or `-
 - **Counts.** Every node counts exactly the training rows that its questions and backups send to it, in all and for each label. So each row lands in one leaf, and a parent's counts are the sums of its children's. A leaf predicts its commonest label, or in a tie the one that sorts first.
 - **Limits.** No leaf holds fewer rows than `--min-leaf`, or is deeper than `--max-depth`.
 - **Questions.** Of all the questions that get each answer from `--min-leaf` of a node's rows, whatever their column, limit or category, none lowers the impurity more than the node's own. None about an earlier column of the file lowers it as much. Before pruning, a branch ends only at the maximum depth or where no such question lowers it. Ties within one column, and where a limit falls in its gap, are only tested.
-- **Backups.** Each "agrees on X of Y rows" is true of the node's training rows, and the last resort is the answer that most of them gave. Choosing and ranking the backups is only tested.
-- **Pruning** cuts just the questions that save no mistake, working up from the leaves. So it never adds mistakes on the validation rows, and cutting any question that's left would add some. The summary's numbers of validation rows, questions and mistakes are the true ones.
+- **Backups.** Each "agrees on X of Y rows" is true of the node's training rows, and the last resort is the answer that most of them gave. That a question gets the best backups, or any at all, is only tested.
+- **Pruning** cuts just the questions that save no mistake, working up from the leaves. So it never adds mistakes on the validation rows, and cutting any question that's left would add some. The summary's numbers of validation rows, questions and mistakes are the true ones, where "before" is the tree that was already pruned on its training rows.
 - **Shuffling** the rows of the training file or the validation file gives an identical model, or else both orders are refused. The line that a message names may differ.
-- **Refusals.** Once it's read as CSV, a training file is refused only if it lacks a column that an option names, or a row's label, or has too few rows. A validation file is refused only if it has no rows, lacks a label or a needed column, or has a word for a needed number. Deciding whether a column holds numbers or categories is only tested.
+- **Refusals.** Once a file has passed the checks on its CSV, its header and `--out`, training refuses it only if it lacks a column that an option names, or a row's label, or has too few rows. A validation file is refused only if it has no rows, lacks a label or a needed column, or has a word for a needed number. Deciding whether a column holds numbers or categories is only tested.
 
 Proved, for any model, including one that's read from a file:
-- A parent's counts are the sums of its children's, for each label.
+- A parent's counts are the sums of its children's, for each label, or else the file is refused.
 - Each cell that the tree asks about comes from the column of that name.
 - A backup is used only if the values for the question and for every backup above it are missing, and the last resort only if all of them are.
-- The steps found for a row follow the tree's rules from the root to a leaf, and each names the question, backup or last resort that decided it. Printing those steps and that leaf's label is only tested.
+- The steps found for a row follow the tree's rules from the root to a leaf, and each names the question, backup or last resort that decided it. Printing those steps and that leaf's label, under the right row's number, is only tested.
 
-Checked whenever a model is read: its counts add up, its backups' and its pruning's counts are possible, and it keeps the limits that it states. The training rows aren't saved, so an edit that contradicts nothing, such as a moved limit, isn't noticed.
+Checked whenever a model is read: its counts add up, its backups' and its pruning's counts are within the bounds in NOTES.md, and it keeps the limits that it states. That doesn't show that training made it. The rows aren't saved, so an edit such as a moved limit, a reversed backup or another "agrees on" can go unnoticed.
 
-Only tested: reading CSV and options, passing them on to training, saving and loading models, and all printing. Trees, counts, backups, pruning and predictions are compared with a slow, plain version on random tables of up to 40 rows, and so are the printed tree, predictions and explanations. That comparison leaves out `--hold-out`. A script runs the built program on half a million rows.
+Only tested: reading CSV and options, passing them on to training, saving and loading models, keeping `--out` off an input, time and memory, and all printing. Trees, counts, backups, pruning and predictions are compared with a slow, plain version on random tables of up to 40 rows, and so are the printed tree, predictions and explanations. That comparison leaves out `--hold-out`. Scripts run the built program on half a million rows, and on 450,000 columns.
