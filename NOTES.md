@@ -3,6 +3,12 @@
 ## Open questions
 - The spec doesn't say where validation rows come from. They're a second file, or a share of the training file that the user asks to hold out. No row is held out unasked.
 - The spec doesn't say what a question about a category looks like. Each names one value (`Is region "north"?`), and never a set, so that it fits on a line of a checklist.
+- Should `--out` replace only a file that's a model? It replaces any file but an input, so `grep north rows.csv | dtree train - --out rows.csv` still loses the rows.
+- Should an ignored column have a say in which rows `--hold-out` picks? It has, so renumbering an ignored id can change the tree. Leaving it out would change today's trees once.
+- Should `--hold-out` always leave a row of each label to grow on? A rare label's only row may be held out, and the tree then never mentions that label.
+- Should every column with both numbers and words give a warning? If half or more of its values are a word such as `N/A`, it's read as categories, and only the summary says so.
+- Should `--missing -999` also match `-999.0`? It matches by spelling, so that one is a number.
+- Should a model carry a checksum? It would catch edits that change predictions, such as a moved limit, but would also stop a user from adjusting a tree by hand.
 
 ## Rules that must always hold
 1. Every training row lands in exactly one leaf, even if it has missing values, and a parent's count is the sum of its children's, for each label too. A held-out row isn't a training row.
@@ -27,4 +33,6 @@
 - Rows are numbered from 1, below the header. `predict` writes labels as they are, while the tree and explanations replace control characters.
 - `--hold-out` rounds down, and picks the same rows every time.
 - `--out` replaces an existing file all at once, but refuses an input, or a file with exactly the bytes of one, as when its rows are piped in.
-- A saved model is refused if a label's counts don't add up from children to parent, if a backup's or the pruning's counts couldn't have come from training, if a backup or a name repeats a column, or if the tree breaks the limits that it states.
+- A saved model is refused if a label's counts don't add up from children to parent, if a backup or a name repeats a column, or if the tree breaks the limits that it states.
+- A saved backup has to agree on over half of its rows, which number from twice the minimum leaf up to its node's rows.
+- A saved pruning needs a row, and can't add questions or mistakes, make more mistakes than it has rows, change the mistakes without cutting a question, or keep a question while getting every row wrong.
