@@ -217,6 +217,22 @@ test "however its rows reach training, a file keeps them" (case: Case) with scen
   })
 }
 
+const four_rows = "income,decision\n10,deny\n20,deny\n60,approve\n70,approve\n"
+
+fn not_a_model(name: Str) -> CommandResult {
+  refused(1, "{name}: --out won't replace a file that isn't a model")
+}
+
+test "a file keeps its rows when only some of them are piped in" with scenarios {
+  with_tool(() => {
+    write_file("rows.csv", four_rows)
+    filtered = "income,decision\n10,deny\n70,approve\n"
+    result = run_command("train - -l decision --min-leaf 1 -o rows.csv", input: filtered)
+    expect read_file("rows.csv") == four_rows
+    expect result == not_a_model("rows.csv")
+  })
+}
+
 test "a file that isn't an input is replaced, even if it's just as long" with scenarios {
   with_tool(() => {
     write_file("model", "x".repeat(loans.size))
