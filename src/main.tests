@@ -3,6 +3,7 @@ import server/scenarios {
   CommandResult, check_all_or_nothing, check_concurrent, read_file, run_command, start_command,
   write_file,
 }
+import sim
 import ./plain
 import ./tables { Case, csv_of }
 
@@ -230,6 +231,85 @@ test "a file keeps its rows when only some of them are piped in" with scenarios 
     result = run_command("train - -l decision --min-leaf 1 -o rows.csv", input: filtered)
     expect read_file("rows.csv") == four_rows
     expect result == not_a_model("rows.csv")
+  })
+}
+
+// What --out may find in its file.
+type Found =
+  | nothing
+  | model
+  | indented_model(u16)
+  | cut_model(u16)
+  | edited_model(u16, u8)
+  | model_and_more(Text)
+  | rows(Case)
+  | anything(List<u8>)
+
+fn Found.contents(self, model: [u8]) -> List<u8> {
+  match self {
+    :nothing => []
+    :model => model
+    :indented_model(width) => concat(["\u{feff}\r\n\t", " ".repeat(width), model])
+    :cut_model(size) => model[..size % model.size]
+    :edited_model(at, byte) =>
+      concat([model[..at % model.size], [byte], model[at % model.size + 1..]])
+    :model_and_more(text) => concat([model, text])
+    :rows(case) => csv_of(case.rows().0).into_bytes()
+    :anything(bytes) => bytes
+  }
+}
+
+test "a file is replaced just if it's empty or show accepts it" (found: Found) with scenarios {
+  with_tool(() => {
+    expect run_command("train loans.csv -l region --min-leaf 2 -o earlier").exit_code == 0
+    contents = found.contents(read_file("earlier") else panic("it was just saved"))
+    write_file("model", contents)
+    may_be_replaced = contents.is_empty() or run_command("show model").exit_code == 0
+
+    result = run_command(train_and_save)
+    if may_be_replaced {
+      expect result.exit_code == 0 and run_command("show model") == result
+    } else {
+      expect scenarios.read_file_bytes("model") == contents
+      expect result == not_a_model("model")
+    }
+  })
+}
+
+// These give a warning as training starts.
+const stray_word = "x,y\n1,A\n2,A\nn/a,B\n"
+
+test "a file that isn't a model is refused before training starts" with scenarios {
+  with_tool(() => {
+    // Training would warn, and then find too few rows.
+    expect run_command("train - -l y -o loans.csv", input: stray_word) == not_a_model("loans.csv")
+  })
+}
+
+test "a file that's written while training runs isn't replaced either" with scenarios {
+  with_tool(() => {
+    // This looks for the first file operation after the warning, and writes just before it.
+    for operation in 1..=30 {
+      process =
+        start_command("train - -l y --min-leaf 1 -o out{operation}", piped_input: stray_word)
+      (exit_code, has_written) = sim.pause_at_file_operation(
+        operation,
+        1m,
+        () => process.wait_for_exit(1m),
+        _ => {
+          has_started = process.stderr() != ""
+          if has_started { write_file("out{operation}", "notes") }
+          has_started
+        },
+      )
+
+      if has_written == true {
+        expect read_file("out{operation}") == "notes" and exit_code == 1
+        return
+      }
+    }
+
+    panic("training never started")
   })
 }
 
