@@ -33,7 +33,7 @@ Is income at most 39?  [120 rows: approve ×55, review ×37, deny ×28]
 | Option | |
 |-|-|
 | `-l`, `--label COLUMN` | The column to predict. |
-| `-o`, `--out MODEL` | Save the model, as JSON. |
+| `-o`, `--out MODEL` | Save the model, as JSON. An ordinary file is replaced only if it's empty, or is a model that `show` accepts. Any other is refused before training starts. |
 | `--validation FILE` | Prune on these labeled rows. |
 | `--hold-out PERCENT` | Or prune on this share of each label's rows, and grow on the rest. |
 | `--min-leaf N` | The fewest training rows in a leaf (5). |

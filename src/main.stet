@@ -14,6 +14,9 @@ import ./show
 import ./sweep { MinRows }
 import ./train { Settings }
 
+// Only `save_model` can change a file, so nothing can get around its check.
+claim never uses files except [files.read, save_model]
+
 // Grows a readable classification tree from a CSV file, and explains its predictions.
 type Command =
   | train(rows: cli.FileOrDash, TrainOptions)  // grow a tree from labeled rows, and print it
@@ -97,6 +100,34 @@ fn holds_input(out: cli.File, input: cli.File?, contents: [u8]) -> Bool {
   found.kind is :file and found.size == contents.size and io.read(out.path()) == contents
 }
 
+// These lead to an ordinary file after `>> log`, but saving adds to the stream and replaces
+// nothing.
+const output_streams: List<Text> = ["/dev/stdout", "/dev/stderr", "/dev/fd/1", "/dev/fd/2"]
+
+// Refuses an ordinary file that holds anything but a model.
+fn check_replaceable(out: cli.File) {
+  found = io.stat(out.path()) else return
+  if found.kind is not :file or found.size == 0 or output_streams.has(out.text()) { return }
+  if not holds_model(out) {
+    fail bad_file(out, "--out won't replace a file that isn't a model")
+  }
+}
+
+fn holds_model(file: cli.File) -> Bool {
+  // A file of rows may be larger than memory, so its start is looked at first.
+  var reader = io.reader(file.path())
+  _ = reader.fill(1)
+  if not model_file.may_start_with(reader.buffered()) { return false }
+  _ = read_model(file) catch BadFile(_) { return false }
+  true
+}
+
+fn save_model(model: Model, out: cli.File) {
+  contents = model_file.encode(model)
+  check_replaceable(out)  // Training can take minutes, in which the file may have been written.
+  io.save(out.path(), contents)
+}
+
 fn TrainOptions.settings(self) -> Settings {
   Settings {
     label: @label,
@@ -113,6 +144,7 @@ fn run_train(rows: cli.File?, options: TrainOptions) {
   validation = options.validation.map(file => read_sheet(file, options.out))
   var model = blaming(rows, () => {
     training = read_sheet(rows, options.out)
+    if options.out is some(out) { check_replaceable(out) }
     for warning in train.warnings(training, options.settings()) {
       Log.line("dtree: warning: {system.unquoted_line(warning)}")
     }
@@ -124,7 +156,7 @@ fn run_train(rows: cli.File?, options: TrainOptions) {
     blaming(options.validation, () => train.prune_on_sheet(edit model, labeled))
   }
 
-  if options.out is some(out) { io.save(out.path(), model_file.encode(model)) }
+  if options.out is some(out) { save_model(model, out) }
   print(show.model_text(model))
 }
 

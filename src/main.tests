@@ -313,11 +313,35 @@ test "a file that's written while training runs isn't replaced either" with scen
   })
 }
 
-test "a file that isn't an input is replaced, even if it's just as long" with scenarios {
+test "a model is replaced, even if it's just as long as an input" with scenarios {
   with_tool(() => {
-    write_file("model", "x".repeat(loans.size))
-    trained = run_command("train {each("-", "loans.csv")} -l decision -o model", input: loans)
+    _ = run_command("train loans.csv -l region -o model")
+    rows = loans.pad_end((read_file("model") else "").size, '\n')
+    expect read_file("model")?.size == rows.size
+    write_file("loans.csv", rows)
+    trained = run_command("train {each("-", "loans.csv")} -l decision -o model", input: rows)
     expect trained.exit_code == 0 and run_command("show model") == trained
+  })
+}
+
+test "an empty file is replaced" with scenarios {
+  with_tool(() => {
+    write_file("rows.csv", four_rows)
+    write_file("m.json", "")
+    trained = run_command("train rows.csv -l decision --min-leaf 1 -o m.json")
+    expect trained == printed("""
+      Predicts:    decision
+      Numbers:     income
+      Categories:  (none)
+      Grown on:    4 rows, at least 1 row in a leaf, at most 30 questions deep
+      Pruned on:   no validation rows
+
+      Is income at most 40?  [4 rows: approve ×2, deny ×2]
+      │  if missing: take yes
+      ├─ yes: predict deny  [2 rows: deny ×2]
+      └─ no: predict approve  [2 rows: approve ×2]
+      """)
+    expect run_command("show m.json") == trained
   })
 }
 

@@ -64,6 +64,12 @@ pub fn decode(contents: [u8]) -> Model {
   }
 }
 
+// Returns false only if `decode` refuses every file that starts with these bytes.
+pub fn may_start_with(start: [u8]) -> Bool {
+  // JSON may follow a byte-order mark and white space.
+  start.first_where(byte => not "\u{feff} \t\r\n".bytes.has(byte)) is none | some('{')
+}
+
 fn damaged(reason: Str) -> BadInput { BadInput { message: "this isn't a valid model: {reason}" } }
 
 fn check_names(file: ModelFile) {

@@ -25,3 +25,30 @@ code=0
 cmp rows.csv only.csv
 test "$code" = 1
 grep -qF 'only.csv: --out would overwrite this input' error
+
+# Trains with --out $1, and expects the exit code $2 and the message $3.
+refuses() {
+  code=0
+  "$PROGRAM" train rows.csv --label kind --min-leaf 2 --out "$1" > tree 2> error || code=$?
+  test "$code" = "$2"
+  test ! -s tree
+  grep -qF "$3" error
+}
+
+# A file that isn't a model is kept, by whatever name it's reached, and however large it is.
+echo mine > notes
+ln -s notes link
+refuses link 1 "isn't a model"
+refuses /dev/fd/3 1 "isn't a model" 3>> notes
+test "$(cat notes)" = mine
+truncate -s 100G notes  # This takes no room on the disk.
+refuses notes 1 "isn't a model"
+rm notes
+
+# A folder can't be written, and a device can, even if the shell has sent it to a file.
+mkdir folder
+refuses folder 2 "it's a folder"
+"$PROGRAM" train rows.csv --label kind --min-leaf 2 --validation rows.csv --out /dev/null > tree
+echo earlier > log
+"$PROGRAM" train rows.csv --label kind --min-leaf 2 --validation rows.csv --out /dev/stdout >> log
+echo earlier | cat - model.json tree | diff - log
