@@ -139,6 +139,26 @@ test "held-out rows prune the tree, and aren't grown on" with scenarios {
   })
 }
 
+test "an ignored id has no say in which rows are held out" with scenarios {
+  rows = "id,income,decision\n1,20,deny\n2,100,approve\n3,90,approve\n4,60,deny\n5,110,approve\n"
+    + "6,30,deny\n7,40,deny\n8,80,approve\n9,50,deny\n10,10,deny\n11,120,approve\n12,70,approve\n"
+  with_tool(() => {
+    trained = run_command("train - -l decision --min-leaf 1 --hold-out 50 --ignore id", input: rows)
+    expect trained == printed("""
+      Predicts:    decision
+      Numbers:     income
+      Categories:  (none)
+      Grown on:    6 rows, at least 1 row in a leaf, at most 30 questions deep
+      Pruned on:   6 validation rows (questions 1 → 1, mistakes 1 → 1)
+
+      Is income at most 75?  [6 rows: approve ×3, deny ×3]
+      │  if missing: take yes
+      ├─ yes: predict deny  [3 rows: deny ×3]
+      └─ no: predict approve  [3 rows: approve ×3]
+      """)
+  })
+}
+
 test "a question that corrects no training row is dropped" with scenarios {
   with_tool(() => {
     tree = run_command("train - -l y --min-leaf 1", input: "x,y\n1,A\n2,A\n2,A\n2,B\n").stdout
