@@ -1,6 +1,7 @@
 // Tests of the whole of training, on random tables.
 import random
 import tasks
+import ./model_file
 import ./plain
 import ./predict { walk }
 import ./question { Question }
@@ -84,6 +85,47 @@ test "shuffling either file never changes what's printed" (case: Case, holds_out
   }
 
   expect printed.size == 1
+}
+
+// Adds a column of numbers, words and missing values, at any position.
+fn add_noise(edit file: Sheet, name: Str, edit rng: random.Rng) {
+  at = rng.below(file.names.size + 1)
+  file.names.insert(at, name)
+  for edit row in file.rows {
+    choices: List<Text> = ["", "word", "{rng.below(3)}", "{rng.below(1000)}"]
+    row.insert(at, choices[rng.below(choices.size)])
+  }
+}
+
+type PrunedOn = nothing | held_rows | file
+
+fn printed_and_saved(
+  training: Sheet,
+  validation: Sheet,
+  take settings: Settings,
+  how: PrunedOn,
+) -> (Text, Text) {
+  if how is :held_rows { settings.hold_out = 30 }
+  var model = train(training, settings)
+  if how is :file { prune_on_sheet(edit model, validation) }
+  (show.model_text(model), model_file.encode(model))
+}
+
+test "ignoring columns gives the model of a file without them" (case: Case) {
+  var rng = random.new(case.seed)
+  (training, validation) = (sheet_of(case.rows().0), sheet_of(case.rows().1))
+  var (wide_training, wide_validation, ignoring) = (copy training, copy validation, case.settings())
+  for name in ["id", "note", "0 too"][..1 + rng.below(3)] {
+    add_noise(edit wide_training, name, edit rng)
+    add_noise(edit wide_validation, name, edit rng)
+    ignoring.ignored.add(name)
+    if rng.below(4) == 0 { ignoring.categories.add(name) }
+  }
+
+  for how in PrunedOn.all {
+    expect printed_and_saved(wide_training, wide_validation, ignoring, how)
+      == printed_and_saved(training, validation, case.settings(), how)
+  }
 }
 
 // Anything that searches the columns once for each column goes far over the limit.
