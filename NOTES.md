@@ -3,7 +3,6 @@
 ## Open questions
 - The spec doesn't say where validation rows come from. They're a second file, or a share of the training file that the user asks to hold out. No row is held out unasked.
 - The spec doesn't say what a question about a category looks like. Each names one value (`Is region "north"?`), and never a set, so that it fits on a line of a checklist.
-- Should an ignored column have a say in which rows `--hold-out` picks? It has, so renumbering an ignored id can change the tree. Leaving it out would change today's trees once.
 - Should `--hold-out` always leave a row of each label to grow on? A rare label's only row may be held out, and the tree then never mentions that label.
 - Should every column with both numbers and words give a warning? If half or more of its values are a word such as `N/A`, it's read as categories, and only the summary says so.
 - Should `--missing -999` also match `-999.0`? It matches by spelling, so that one is a number.
@@ -20,6 +19,7 @@
 8. A leaf predicts its commonest label, and every count that training prints is true of its rows.
 9. A model that training saved reads back the same, and one whose counts don't add up is refused.
 10. Training never destroys a file that holds anything but a model.
+11. An ignored column has no effect on the model, whatever its values and wherever it stands.
 
 ## Other rules that a user would notice
 - Spaces around a cell or a column's name are dropped. Otherwise names, labels and categories are compared and sorted byte by byte, so `Red` isn't `red`.
@@ -31,6 +31,7 @@
 - Rows to validate, predict or explain need every column that the tree or its backups ask about, in any order. Other columns are ignored. A word in a numeric column that's needed refuses the whole file.
 - A category that training never saw isn't missing. It answers no to `Is region "north"?`.
 - Rows are numbered from 1, below the header. `predict` writes labels as they are, while the tree and explanations replace control characters.
+- An `--ignore` that names the label changes nothing, as the label is never asked about.
 - `--hold-out` rounds down, and picks the same rows every time.
 - `--out` replaces a file all at once. An input, or a file with exactly the bytes of one, is refused as an input, and not for being no model. A file that can't be read is kept, with exit code 2.
 - `--out` is checked once the rows are read, and again just before the save. `/dev/stdout` and `/dev/stderr` count as devices, even if the shell has sent them to a file.

@@ -40,7 +40,7 @@ Is income at most 39?  [120 rows: approve ×55, review ×37, deny ×28]
 | `--max-depth N` | The most questions on the way to a leaf (30). |
 | `--backups N` | The most backups for each question (3). |
 | `--category COLUMN` | Treat a column of numbers, such as postal codes, as categories. |
-| `--ignore COLUMN` | Never ask about a column, such as an id. |
+| `--ignore COLUMN` | Train as if the file didn't have this column, such as an id. |
 | `--missing WORD` | A word that means "missing", in place of `?` and `NA`. An empty cell always does. |
 
 The last three can be repeated. Rows are UTF-8 CSV with a header, and `-` in place of their file reads standard input. A column holds numbers if all of its known values are numbers, and otherwise categories.
@@ -90,6 +90,7 @@ Proved, for every tree that training returns, with or without `--hold-out` or `-
 - **Backups.** Each "agrees on X of Y rows" is true of the node's training rows, and the last resort is the answer that most of them gave. That a question gets the best backups, or any at all, is only tested.
 - **Pruning** cuts just the questions that save no mistake, working up from the leaves. So it never adds mistakes on the validation rows, and cutting any question that's left would add some. The summary's numbers of validation rows, questions and mistakes are the true ones, where "before" is the tree that was already pruned on its training rows.
 - **Shuffling** the rows of the training file or the validation file gives an identical model, or else both orders are refused. The line that a message names may differ.
+- **Ignoring** columns gives the same model as a training file without them, if both are accepted. That ignored columns of a validation file change nothing is only tested.
 - **Refusals.** Once a file has passed the checks on its CSV, its header and `--out`, training refuses it only if it lacks a column that an option names, or a row's label, or has too few rows. A validation file is refused only if it has no rows, lacks a label or a needed column, or has a word for a needed number. Deciding whether a column holds numbers or categories is only tested.
 
 Proved, for any model, including one that's read from a file:

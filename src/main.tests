@@ -159,6 +159,14 @@ test "an ignored id has no say in which rows are held out" with scenarios {
   })
 }
 
+test "ignoring the label changes nothing" with scenarios {
+  with_tool(() => {
+    command = "train loans.csv -l decision --min-leaf 1 --hold-out 30"
+    trained = run_command(command)
+    expect trained.exit_code == 0 and run_command("{command} --ignore decision") == trained
+  })
+}
+
 test "a question that corrects no training row is dropped" with scenarios {
   with_tool(() => {
     tree = run_command("train - -l y --min-leaf 1", input: "x,y\n1,A\n2,A\n2,A\n2,B\n").stdout

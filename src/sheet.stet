@@ -59,6 +59,10 @@ pub spec fn text_under(name: Str, names: [Text], row: [Text]) -> Text {
   if text.size <= Size.max_items() { text } else { "" }  // No real text is longer.
 }
 
+pub spec fn texts_under(wanted: List<Text>, names: [Text], row: [Text]) -> List<Text> {
+  wanted.map(name => text_under(name, names, row))
+}
+
 pub fn position(names: [Text], name: Str) -> Size {
   claim fails == not names.has(name)
   claim if succeeds { names.find_where(each => each == name) == result }

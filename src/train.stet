@@ -9,7 +9,7 @@ import ./model { Model, Pruning }
 import ./prune {
   Mistakes, earns_its_keep, mistakes, mistakes_ignore_order, prune, pruned, pruning_ignores_order,
 }
-import ./sheet { BadInput, Sheet, bad_line, position, positions, text_under }
+import ./sheet { BadInput, Sheet, bad_line, position, positions, text_under, texts_under }
 import ./tree { counts_rows, has_no_node_below }
 
 pub data Settings {
@@ -22,6 +22,26 @@ pub data Settings {
 }
 
 fn Settings.is_left_out(self, column: Str) -> Bool { column == @label or @ignored.has(column) }
+
+// The label is never asked about, so --ignore doesn't take it out.
+fn Settings.kept_names(self, names: [Text]) -> List<Text> {
+  names.filter(name => name == @label or not @ignored.has(name))
+}
+
+fn Settings.kept_rows(self, names: [Text], take rows: List<List<Text>>) -> List<List<Text>> {
+  claim if @ignored.is_empty() {
+    identical(result, old rows)
+  } else {
+    identical(result, (old rows).map(row => texts_under(@kept_names(names), names, row)))
+  }
+
+  if @ignored.is_empty() { return rows }
+  found_at = positions(names, @kept_names(names)) catch _ { panic("these are among the names") }
+  for edit row in rows { row = found_at.map(at => row[at]) }
+  rows
+}
+
+fn Settings.ignoring_nothing(self) -> Settings { Settings { ..self, ignored: Set() } }
 
 spec fn Settings.fits(self, names: [Text]) -> Bool {
   names.has(@label) and every name in @categories.keys() + @ignored.keys() { names.has(name) }
@@ -232,12 +252,36 @@ spec fn are_in_file_order(columns: [Column], names: [Text], settings: Settings) 
 }
 
 // The rows are sorted before anything else sees them, so their order in the file can't matter.
+// Ignored columns are taken out first, or they'd sway the sort, and so which rows are held out.
 fn read_dataset(names: [Text], take rows: List<List<Text>>, settings: Settings) -> Dataset {
   claim succeeds == settings.fits(names)
   claim if succeeds {
     are_in_file_order(result.columns, names, settings)
       and result.examples.size == (old rows).size
-      and every at, row in (old rows).sorted() {
+      and have_width(as_borrowed(result.examples), result.columns.size)
+  }
+
+  claim if succeeds {
+    (header, sorted) = (settings.kept_names(names), settings.kept_rows(names, old rows).sorted())
+    settings.kept_rows(names, old rows) returns _
+      and read_rows(header, sorted, settings.ignoring_nothing()) returns _
+      and identical(result, read_rows(header, sorted, settings.ignoring_nothing()))
+  }
+
+  _ = positions(names, settings.categories.keys() + settings.ignored.keys())
+
+  proof keeps_askable_names(names, settings)
+  var kept = settings.kept_rows(names, rows)
+  kept.sort()
+  read_rows(settings.kept_names(names), kept, settings.ignoring_nothing())
+}
+
+fn read_rows(names: [Text], take rows: List<List<Text>>, settings: Settings) -> Dataset {
+  claim succeeds == names.has(settings.label)
+  claim if succeeds {
+    are_in_file_order(result.columns, names, settings)
+      and result.examples.size == (old rows).size
+      and every at, row in old rows {
         is_read_from(result.examples[at], row, names, result.columns, settings)
       }
   }
@@ -246,7 +290,6 @@ fn read_dataset(names: [Text], take rows: List<List<Text>>, settings: Settings) 
     have_width(as_borrowed(result.examples), result.columns.size)
   }
 
-  rows.sort()
   columns = choose_columns(names, rows, settings)
   examples = read_examples(names, rows, columns, settings)
   Dataset { columns, examples }
@@ -261,7 +304,39 @@ pub proof fn row_order_is_ignored(a: Sheet, b: Sheet, settings: Settings) {
     if train(b, settings) returns second { identical(first, second) }
   }
 
-  has_one_sorted_order(a.rows.sorted(), b.rows.sorted())
+  if settings.kept_rows(a.names, a.rows) returns rows_a {
+    if settings.kept_rows(b.names, b.rows) returns rows_b {
+      has_one_sorted_order(rows_a.sorted(), rows_b.sorted())
+      prove if read_dataset(a.names, a.rows, settings) returns first {
+        if read_dataset(b.names, b.rows, settings) returns second { identical(first, second) }
+      }
+    }
+  }
+
+  prove if read_dataset(a.names, a.rows, settings) returns first {
+    if read_dataset(b.names, b.rows, settings) returns second { identical(first, second) }
+  }
+}
+
+// The model is that of the same file with the ignored columns taken out.
+pub proof fn ignored_columns_have_no_effect(full: Sheet, bare: Sheet, settings: Settings) {
+  require not settings.ignored.is_empty(), not settings.ignored.has(settings.label)
+  require identical(bare.names, full.names.filter(name => not settings.ignored.has(name)))
+  require identical(bare.rows, full.rows.map(row => texts_under(bare.names, full.names, row)))
+  claim if train(full, settings) returns first {
+    if train(bare, Settings { ..settings, ignored: Set() }) returns second {
+      identical(first, second)
+    }
+  }
+
+  prove identical(settings.kept_names(full.names), bare.names)
+  prove identical(settings.ignoring_nothing().kept_names(bare.names), bare.names)
+  prove if settings.kept_rows(full.names, full.rows) returns kept { identical(kept, bare.rows) }
+  prove if read_dataset(full.names, full.rows, settings) returns first {
+    if read_dataset(bare.names, bare.rows, settings.ignoring_nothing()) returns second {
+      identical(first, second)
+    }
+  }
 }
 
 // By prune_on_sheet's claims, both orders give the same model, or both are refused.
@@ -282,6 +357,15 @@ pub proof fn validation_order_is_ignored(
   (rows_a, rows_b) = (validation_rows(model, a), validation_rows(model, b))
   pruning_ignores_order(model.root, rows_a, rows_b)
   mistakes_ignore_order(model.root, rows_a, rows_b)
+}
+
+proof fn keeps_askable_names(names: [Text], settings: Settings) {
+  claim names
+      .filter(name => name == settings.label or not settings.ignored.has(name))
+      .filter(name => name != settings.label)
+    == names.filter(name => name != settings.label and not settings.ignored.has(name))
+
+  if names.size > 0 { keeps_askable_names(names[..names.size - 1], settings) }
 }
 
 proof fn has_one_sorted_order(a: List<List<Text>>, b: List<List<Text>>) {
@@ -329,14 +413,8 @@ fn grow_model(
 
 // Returns the columns that questions may ask about, in the file's order.
 fn choose_columns(names: [Text], rows: [List<Text>], settings: Settings) -> List<Column> {
-  claim succeeds
-    == every name in settings.categories.keys() + settings.ignored.keys() { names.has(name) }
-  claim if succeeds { are_in_file_order(result, names, settings) }
-  claim if succeeds {
-    every column in result { names.has(column.name) }
-  }
-
-  _ = positions(names, settings.categories.keys() + settings.ignored.keys())
+  claim are_in_file_order(result, names, settings)
+  claim every column in result { names.has(column.name) }
 
   var columns = List<Column>()
   for at, name in names {
