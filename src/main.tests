@@ -470,6 +470,46 @@ test "explain can pick one row" with scenarios {
   })
 }
 
+test "a missing word that's a number matches an export's spelling of it" with scenarios {
+  rows = "income,rent,decision\n10,300,deny\n20,400,deny\n60,900,approve\n70,1000,approve\n"
+    + "-999.0,950,approve\n-999,350,deny\n30,,deny\n50,,approve\n15,,deny\n80,,approve\n"
+  with_tool(() => {
+    trained = run_command("train - -l decision --min-leaf 1 --missing -999 -o m.json", input: rows)
+    expect trained == printed("""
+      Predicts:    decision
+      Numbers:     income, rent
+      Categories:  (none)
+      Grown on:    10 rows, at least 1 row in a leaf, at most 30 questions deep
+      Pruned on:   no validation rows
+
+      Is income at most 40?  [10 rows: approve ×5, deny ×5]
+      │  if missing: Is rent at most 650?  (agrees on 4 of 4 rows)
+      │   otherwise: take yes
+      ├─ yes: predict deny  [5 rows: deny ×5]
+      └─ no: predict approve  [5 rows: approve ×5]
+      """)
+    expect run_command("show m.json") == trained
+
+    unseen = "income,rent\n-999.0,1100\n-9.99e2,-999.00\n-998,1100\n"
+    expect run_command("explain m.json -", input: unseen) == printed("""
+      Row 1: decision = approve
+        1. Is income at most 40?  unknown (income is missing)
+           Backup: Is rent at most 650?  no (rent is 1100)
+        Predict approve, from this leaf  [5 rows: approve ×5]
+
+      Row 2: decision = deny
+        1. Is income at most 40?  unknown (income is missing)
+           Backup: Is rent at most 650?  unknown (rent is missing)
+           Take yes, as at least half of the training rows that could answer did
+        Predict deny, from this leaf  [5 rows: deny ×5]
+
+      Row 3: decision = deny
+        1. Is income at most 40?  yes (income is -998)
+        Predict deny, from this leaf  [5 rows: deny ×5]
+      """)
+  })
+}
+
 fn plain_tree(rows: [plain.Row], limits: Limits) -> plain.Tree {
   Limits { min_leaf, max_depth, max_backups } = limits
   plain.prune(plain.grow(rows, plain.Options { min_leaf, max_depth, max_backups }), rows)
