@@ -3,6 +3,7 @@ import server/scenarios {
   CommandResult, check_all_or_nothing, check_concurrent, read_file, run_command, start_command,
   write_file,
 }
+import random
 import sim
 import ./plain
 import ./tables { Case, csv_of }
@@ -507,6 +508,63 @@ test "a missing word that's a number matches an export's spelling of it" with sc
         1. Is income at most 40?  yes (income is -998)
         Predict deny, from this leaf  [5 rows: deny ×5]
       """)
+  })
+}
+
+// Writes each missing number as some spelling of `whole`.1, which no random table has as a value.
+fn with_marks(take rows: List<plain.Row>, whole: i16, edit rng: random.Rng) -> List<plain.Row> {
+  for column in 0..rows[0].values.size {
+    if not rows.any(row => row.values[column] is some(:number(_))) { continue }
+    for edit row in rows {
+      ending = [".1", ".10", ".1E0", "1e-1", "10.0e-2"][rng.below(5)]
+      if row.values[column] is none { row.values[column] = :category("{whole}{ending}") }
+    }
+  }
+
+  rows
+}
+
+test "a missing number acts as an empty cell, however it's spelled" (case: Case, whole: i16)
+    with scenarios {
+  var rng = random.new(case.seed)
+  (rows, others) = case.rows()
+  marked = (with_marks(rows, whole, edit rng), with_marks(others, whole, edit rng))
+  options = "--missing none --missing {whole}{[".1", ".100"][rng.below(2)]} --missing 0.3"
+  with_tool(() => {
+    var results = List<List<CommandResult>>()
+    for (training, unseen) in [(rows, others), marked] {
+      write_file("rows.csv", csv_of(training))
+      write_file("others.csv", csv_of(unseen))
+      results.push([
+        run_command("train rows.csv -l y --min-leaf 1 {options} --validation others.csv"),
+        run_command("train rows.csv -l y --min-leaf 1 {options} -o model"),
+        run_command("predict model others.csv"),
+        run_command("explain model others.csv"),
+      ])
+    }
+
+    expect results[0].all(result => result.exit_code == 0) and results[1] == results[0]
+  })
+}
+
+test "labels and categories match a missing word only by its spelling" with scenarios {
+  rows = "zone,y\n00,0.0\n00,0.0\n01,b\n01,b\n01,b\n0,b\n"
+  with_tool(() => {
+    command = "train - -l y --min-leaf 1 --missing 0 --category zone -o model"
+    expect run_command(command, input: rows) == printed("""
+      Predicts:    y
+      Numbers:     (none)
+      Categories:  zone
+      Grown on:    6 rows, at least 1 row in a leaf, at most 30 questions deep
+      Pruned on:   no validation rows
+
+      Is zone "00"?  [6 rows: b ×4, 0.0 ×2]
+      │  if missing: take no
+      ├─ yes: predict 0.0  [2 rows: 0.0 ×2]
+      └─ no: predict b  [4 rows: b ×4]
+      """)
+    expect run_command("predict model -", input: "zone\n00\n0\n")
+      == printed("row,prediction\n1,0.0\n2,b")
   })
 }
 
