@@ -5,7 +5,6 @@
 - The spec doesn't say what a question about a category looks like. Each names one value (`Is region "north"?`), and never a set, so that it fits on a line of a checklist.
 - Should `--hold-out` always leave a row of each label to grow on? A rare label's only row may be held out, and the tree then never mentions that label.
 - Should every column with both numbers and words give a warning? If half or more of its values are a word such as `N/A`, it's read as categories, and only the summary says so.
-- Should `--missing -999` also match `-999.0`? It matches by spelling, so that one is a number.
 - Should a model carry a checksum? It would catch edits that change predictions, such as a moved limit, but would also stop a user from adjusting a tree by hand.
 
 ## Rules that must always hold
@@ -32,7 +31,7 @@
 - A category that training never saw isn't missing. It answers no to `Is region "north"?`.
 - Rows are numbered from 1, below the header. `predict` writes labels as they are, while the tree and explanations replace control characters.
 - An `--ignore` that names the label changes nothing, as the label is never asked about.
-- `--hold-out` rounds down, and picks the same rows every time.
+- `--hold-out` rounds down, and picks the same rows every time. It goes by how cells are spelled, so rewriting `-999` as `-999.0`, or `1` as `1.0`, can change its pick.
 - `--out` replaces a file all at once. An input, or a file with exactly the bytes of one, is refused as an input, and not for being no model. A file that can't be read is kept, with exit code 2.
 - `--out` is checked once the rows are read, and again just before the save. `/dev/stdout` and `/dev/stderr` count as devices, even if the shell has sent them to a file.
 - A saved model is refused if a label's counts don't add up from children to parent, if a backup or a name repeats a column, or if the tree breaks the limits that it states.

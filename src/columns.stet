@@ -29,6 +29,7 @@ pub spec fn means_missing(text: Str, missing_words: [Text]) -> Bool {
   text.size == 0 or any word in missing_words { word == text }
 }
 
+// This goes by spelling alone. In a column of numbers, `parse_cell` also matches by value.
 pub fn is_missing(text: Str, missing_words: [Text]) -> Bool {
   claim result == means_missing(text, missing_words)
 
@@ -50,16 +51,34 @@ pub spec fn cell_for(text: Str, kind: Kind, missing_words: [Text]) -> Cell? {
 
   if means_missing(text, missing_words) { return :missing }
   if kind is :category { return :category(text) }
-  :number(try Number.of((try text.to_float()) + 0.0))
+  value = try text.to_float()
+  if any word in missing_words { word.to_float() == value } { return :missing }
+  :number(try Number.of(value + 0.0))
+}
+
+// The missing words, and the values of those that are numbers, so that no cell parses them again.
+pub type Missing { pub readonly words: List<Text>, numbers: List<F64> }
+  claim identical(@numbers, @words.filter_map(word => word.to_float()))
+
+pub fn Missing.new(words: [Text]) -> Missing {
+  claim identical(result.words[..], words)
+
+  Missing { words, numbers: words.filter_map(word => word.to_float()) }
 }
 
 // Returns none if the column holds numbers and the text isn't one.
-pub fn parse_cell(text: Str, kind: Kind, missing_words: [Text]) -> Cell? {
-  claim identical(result, cell_for(text, kind, missing_words))
+pub fn parse_cell(text: Str, kind: Kind, missing: Missing) -> Cell? {
+  claim identical(result, cell_for(text, kind, missing.words))
 
-  if is_missing(text, missing_words) { return :missing }
+  if is_missing(text, missing.words) { return :missing }
   match kind {
-    :number => :number((try text.to_float()) + 0.0)  // The sum turns -0 into 0, so they sort alike.
+    :number => {
+      value = try text.to_float()
+
+      // An export may write -999 as -999.0.
+      if missing.numbers.any(number => number == value) { return :missing }
+      :number(value + 0.0)  // The sum turns -0 into 0, so they sort alike.
+    }
     :category => :category(text)
   }
 }

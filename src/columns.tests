@@ -7,13 +7,22 @@ test "a column holds numbers only if every known value is one" {
 }
 
 test "cells take their column's kind" {
-  expect parse_cell("07", :number, []) == :number(7.0)
-  expect parse_cell("07", :category, []) == :category("07")
-  expect parse_cell("seven", :number, []) is none
-  expect parse_cell(each("", "?", "NA"), each(Kind.all), default_missing_words) == :missing
-  expect parse_cell("NA", :category, []) == :category("NA")
+  expect parse_cell("07", :number, Missing([])) == :number(7.0)
+  expect parse_cell("07", :category, Missing([])) == :category("07")
+  expect parse_cell("seven", :number, Missing([])) is none
+  expect parse_cell(each("", "?", "NA"), each(Kind.all), Missing(default_missing_words)) == :missing
+  expect parse_cell("NA", :category, Missing([])) == :category("NA")
+}
+
+test "a missing word matches numbers of equal value, and no others" {
+  expect parse_cell(each("-0", "+0.0", "00", "0e5"), :number, Missing(["?", each("0", "-0.0")]))
+    == :missing
+  expect parse_cell(each("999", "-999.0000001", "-9990"), :number, Missing(["-999"]))
+    is some(:number(_))
+  expect parse_cell("-999.0", :category, Missing(["-999"])) == :category("-999.0")
+  expect parse_cell("seven", :number, Missing(["none"])) is none
 }
 
 test "zero has one sign" {
-  expect parse_cell("-0", :number, []) is some(:number(zero)) and zero.bits() == 0
+  expect parse_cell("-0", :number, Missing([])) is some(:number(zero)) and zero.bits() == 0
 }

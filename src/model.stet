@@ -1,5 +1,5 @@
 // A trained tree, with all that's needed to describe it and to read new rows for it.
-import ./columns { Cell, Column, Example, cell_for, parse_cell }
+import ./columns { Cell, Column, Example, Missing, cell_for, parse_cell }
 import ./grow { Limits }
 import ./sheet { Sheet, bad_line, positions, text_under }
 import ./tree { Node }
@@ -93,6 +93,7 @@ pub fn Model.read_cells(self, rows: Sheet) -> Rows {
   }
 
   places = @find_columns(rows.names)
+  missing = Missing(@missing_words)
   var kept = List<List<Cell>>()
   for at, row in rows.rows {
     invariant kept.size == at
@@ -101,7 +102,7 @@ pub fn Model.read_cells(self, rows: Sheet) -> Rows {
         and is_kept_from(@cells_of(rows.names, rows.rows[done]), cells, places)
     }
 
-    kept.push(@read_row(row, rows.lines[at], places, proof_only(rows.names)))
+    kept.push(@read_row(row, rows.lines[at], places, missing, proof_only(rows.names)))
   }
 
   Rows {
@@ -140,16 +141,17 @@ fn Model.read_row(
   row: [Text],
   line: Size,
   places: [Place],
+  missing: Missing,
   names: ProofOnly<List<Text>>,
 ) -> List<Cell> {
-  proved require @has_columns_at(places, names)
+  proved require @has_columns_at(places, names), identical(missing.words, @missing_words)
   claim succeeds == @can_read_row(names, row)
   claim if succeeds { is_kept_from(@cells_of(names, row), result, places) }
 
   places.map(place => {
     text = row[place.position]
     column = @columns[place.column]
-    parse_cell(text, column.kind, @missing_words)
+    parse_cell(text, column.kind, missing)
       else fail bad_line(line, "{column.name} is \"{text}\", not a number")
   })
 }

@@ -1,5 +1,5 @@
 // Rows for the tests of several modules.
-import ./columns { Cell, Example, borrowed, parse_cell }
+import ./columns { Cell, Example, Missing, borrowed, parse_cell }
 import ./grow { Limits }
 import ./sweep { MinRows }
 import ./tree { Node }
@@ -12,7 +12,9 @@ pub fn examples(lines: [Text]) -> List<Example> {
   })
 }
 
-pub fn cell(word: Str) -> Cell { parse_cell(word, :number, ["?"]) else :category(word) }
+pub fn cell(word: Str) -> Cell {
+  parse_cell(word, :number, Missing(["?"])) else :category(word)
+}
 
 pub fn grown(lines: [Text], min_leaf: MinRows = 1, max_depth: Size = 9) -> Node {
   rows = examples(lines)

@@ -1,7 +1,7 @@
 // Turns a sheet of labeled rows into a model.
 import ./columns {
-  Cell, Column, Example, as_borrowed, borrowed, cell_for, have_width, infer_kind, is_missing,
-  means_missing, parse_cell,
+  Column, Example, Kind, Missing, as_borrowed, borrowed, cell_for, have_width, infer_kind,
+  is_missing, means_missing, parse_cell,
 }
 import ./grow { Limits, has_rules_from }
 import ./hold_out { Percent }
@@ -102,9 +102,10 @@ pub fn warnings(training: Sheet, settings: Settings) -> List<Text> {
   var found = List<Text>()
   for at, name in training.names {
     if settings.is_left_out(name) or settings.categories.has(name) { continue }
-    first = training.rows.find_where(row => as_number(row[at], settings) is none) else continue
-    numbers = training.rows.count(row => as_number(row[at], settings) is some(:number(_)))
-    if numbers > training.rows.count(row => as_number(row[at], settings) is none) {
+    first =
+      training.rows.find_where(row => looks_like(row[at], settings) == :category) else continue
+    numbers = training.rows.count(row => looks_like(row[at], settings) == :number)
+    if numbers > training.rows.count(row => looks_like(row[at], settings) == :category) {
       slip = "line {training.lines[first]} has \"{training.rows[first][at]}\""
       found.push("{name} is read as categories, because {slip} (see --missing and --category)")
     }
@@ -113,8 +114,11 @@ pub fn warnings(training: Sheet, settings: Settings) -> List<Text> {
   found
 }
 
-fn as_number(text: Str, settings: Settings) -> Cell? {
-  parse_cell(text, :number, settings.missing_words)
+// Returns none for a missing value. A column with a word in it holds categories, so there they
+// match only by spelling.
+fn looks_like(text: Str, settings: Settings) -> Kind? {
+  if is_missing(text, settings.missing_words) { return none }
+  if text.to_float() is none { :category } else { :number }
 }
 
 spec fn has_labels(labeled: Sheet, label: Text, missing_words: [Text]) -> Bool {
@@ -446,10 +450,11 @@ fn read_examples(
 
   label_at = position(names, settings.label)
   found_at = positions(names, columns.map(column => column.name))
+  missing = Missing(settings.missing_words)
   var examples = List<Example>()
   for row in take rows {
     cells = List.filled_by(columns.size, at => {
-      parse_cell(row[found_at[at]], columns[at].kind, settings.missing_words)
+      parse_cell(row[found_at[at]], columns[at].kind, missing)
         else panic("the column's kind was inferred from these rows")
     })
 
