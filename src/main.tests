@@ -94,6 +94,27 @@ test "a stray word in a column of numbers is pointed out" with scenarios {
   })
 }
 
+test "a column with more words than numbers is pointed out too" with scenarios {
+  with_tool(() => {
+    result = run_command("train - -l y --min-leaf 1", input: "x,y\n1,a\n2,a\nN/A,b\nN/A,b\nN/A,b\n")
+    expect result.stderr
+      == "dtree: warning: x is read as categories, "
+        + "because line 4 has \"N/A\" (see --missing and --category)\n"
+    expect CommandResult { ..result, stderr: "" } == printed("""
+      Predicts:    y
+      Numbers:     (none)
+      Categories:  x
+      Grown on:    5 rows, at least 1 row in a leaf, at most 30 questions deep
+      Pruned on:   no validation rows
+
+      Is x "N/A"?  [5 rows: b ×3, a ×2]
+      │  if missing: take yes
+      ├─ yes: predict b  [3 rows: b ×3]
+      └─ no: predict a  [2 rows: a ×2]
+      """)
+  })
+}
+
 test "a file with only labels gives one leaf, and control characters aren't printed"
     with scenarios {
   with_tool(() => {
