@@ -128,6 +128,45 @@ test "ignoring columns gives the model of a file without them" (case: Case) {
   }
 }
 
+// With "?" and "-999" for missing. Beside a word, -999.0 is a category, and so isn't missing.
+table Entry      | text: Str | is_number: Bool | is_word: Bool {
+  whole          | "1"       | true            | false
+  decimal        | "-2.5e3"  | true            | false
+  respelled_mark | "-999.0"  | true            | false
+  slip           | "N/A"     | false           | true
+  with_unit      | "12kg"    | false           | true
+  empty          | ""        | false           | false
+  missing_word   | "?"       | false           | false
+  missing_number | "-999"    | false           | false
+}
+
+test "a column gets a warning just if it has a number and a word, and no option names it" (
+  entries: List<Entry>,
+) {
+  file = Sheet {
+    names: ["id", "x", "zone", "y"],
+    rows: entries.map(entry => List.filled(4, copy entry.text)),
+    lines: List.filled_by(entries.size, at => at + 2),
+  }
+
+  settings = Settings {
+    label: "y",
+    categories: Set.of(["zone"]),
+    ignored: Set.of(["id"]),
+    missing_words: ["?", "-999"],
+    limits: Limits { min_leaf: 1, max_depth: 1, max_backups: 0 },
+  }
+
+  found = warnings(file, settings)
+  if entries.any(entry => entry.is_number)
+      and entries.find_where(entry => entry.is_word) is some(at) {
+    reason = "because line {at + 2} has \"{entries[at].text}\""
+    expect found == ["x is read as categories, {reason} (see --missing and --category)"]
+  } else {
+    expect found.is_empty()
+  }
+}
+
 // Anything that searches the columns once for each column goes far over the limit.
 test "work grows in step with the columns, even if all are named by an option or asked about" {
   names = List.filled_by(20_000, at => "column {at}")
