@@ -4,7 +4,6 @@
 - The spec doesn't say where validation rows come from. They're a second file, or a share of the training file that the user asks to hold out. No row is held out unasked.
 - The spec doesn't say what a question about a category looks like. Each names one value (`Is region "north"?`), and never a set, so that it fits on a line of a checklist.
 - Should `--hold-out` always leave a row of each label to grow on? A rare label's only row may be held out, and the tree then never mentions that label.
-- Should every column with both numbers and words give a warning? If half or more of its values are a word such as `N/A`, it's read as categories, and only the summary says so.
 - Should a model carry a checksum? It would catch edits that change predictions, such as a moved limit, but would also stop a user from adjusting a tree by hand.
 
 ## Rules that must always hold
@@ -25,7 +24,7 @@
 - Every column needs a name of its own, and every row a cell for each. Blank lines are skipped, except in a file with one column, where they're missing values.
 - A training or validation row whose label is missing is refused, with its line. So are fewer training rows than `--min-leaf`, and an empty set of validation rows.
 - Numbers are 64-bit floats, so those that differ only after about 15 digits are equal. `inf` and `nan` are words.
-- A column of mostly numbers with a stray word is read as categories, with a warning that gives the line.
+- A column with a word in it holds categories, so its missing values match by spelling. With `--missing -999`, a `-999.0` there counts as a number for the warning.
 - A limit is a short number near the middle of the gap between two training values. It's printed exactly as it's used.
 - Rows to validate, predict or explain need every column that the tree or its backups ask about, in any order. Other columns are ignored. A word in a numeric column that's needed refuses the whole file.
 - A category that training never saw isn't missing. It answers no to `Is region "north"?`.

@@ -43,7 +43,7 @@ Is income at most 39?  [120 rows: approve ×55, review ×37, deny ×28]
 | `--ignore COLUMN` | Train as if the file didn't have this column, such as an id. |
 | `--missing WORD` | A word that means "missing", in place of `?` and `NA`. An empty cell always does. |
 
-The last three can be repeated. Rows are UTF-8 CSV with a header, and `-` in place of their file reads standard input. A column holds numbers if all of its known values are numbers, and otherwise categories.
+The last three can be repeated. Rows are UTF-8 CSV with a header, and `-` in place of their file reads standard input. A column holds numbers if all of its known values are numbers, and otherwise categories. One that has both a number and a word gets a warning with the first word's line, unless it's the label or is named by `--category` or `--ignore`.
 
 In a column of numbers, a missing word that's a number matches every cell of equal value, so `--missing -999` covers `-999.0` and `-9.99e2`. Labels and categories match by spelling, so `--missing 0` leaves the zone `00` alone. A model keeps its missing words, for `predict` and `explain`.
 

@@ -97,15 +97,14 @@ pub fn train(take training: Sheet, settings: Settings) -> Model {
 }
 
 // One slip, such as "n/a" or "12kg", turns a column of numbers into categories. This returns a
-// warning for each column that's mostly numbers, so that the user can find the slip.
+// warning for each column that has both a number and a word, so that the user can find the slip.
 pub fn warnings(training: Sheet, settings: Settings) -> List<Text> {
   var found = List<Text>()
   for at, name in training.names {
     if settings.is_left_out(name) or settings.categories.has(name) { continue }
     first =
       training.rows.find_where(row => looks_like(row[at], settings) == :category) else continue
-    numbers = training.rows.count(row => looks_like(row[at], settings) == :number)
-    if numbers > training.rows.count(row => looks_like(row[at], settings) == :category) {
+    if training.rows.any(row => looks_like(row[at], settings) == :number) {
       slip = "line {training.lines[first]} has \"{training.rows[first][at]}\""
       found.push("{name} is read as categories, because {slip} (see --missing and --category)")
     }
