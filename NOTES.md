@@ -1,10 +1,7 @@
 # Notes
 
 ## Open questions
-- The spec doesn't say where validation rows come from. They're a second file, or a share of the training file that the user asks to hold out. No row is held out unasked.
-- The spec doesn't say what a question about a category looks like. Each names one value (`Is region "north"?`), and never a set, so that it fits on a line of a checklist.
-- Should `--hold-out` always leave a row of each label to grow on? A rare label's only row may be held out, and the tree then never mentions that label.
-- Should a model carry a checksum? It would catch edits that change predictions, such as a moved limit, but would also stop a user from adjusting a tree by hand.
+None.
 
 ## Rules that must always hold
 1. Every training row lands in exactly one leaf, even if it has missing values, and a parent's count is the sum of its children's, for each label too. A held-out row isn't a training row.
@@ -32,7 +29,7 @@
 - An `--ignore` that names the label changes nothing, as the label is never asked about.
 - `--hold-out` rounds down, and picks the same rows every time. It goes by how cells are spelled, so rewriting `-999` as `-999.0`, or `1` as `1.0`, can change its pick.
 - `--out` replaces a file all at once. An input, or a file with exactly the bytes of one, is refused as an input, and not for being no model. A file that can't be read is kept, with exit code 2.
-- `--out` is checked once the rows are read, and again just before the save. `/dev/stdout` and `/dev/stderr` count as devices, even if the shell has sent them to a file.
+- `--out` is checked once the rows are read, and again just before the save. What another program writes there during the save itself can still be lost. `/dev/stdout` and `/dev/stderr` count as devices, even if the shell has sent them to a file.
 - A saved model is refused if a label's counts don't add up from children to parent, if a backup or a name repeats a column, or if the tree breaks the limits that it states.
 - A saved backup has to agree on over half of its rows, which number from twice the minimum leaf up to its node's rows.
 - A saved pruning needs a row, and can't add questions or mistakes, make more mistakes than it has rows, change the mistakes without cutting a question, or keep a question while getting every row wrong.

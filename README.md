@@ -35,7 +35,7 @@ Is income at most 39?  [120 rows: approve ×55, review ×37, deny ×28]
 | `-l`, `--label COLUMN` | The column to predict. |
 | `-o`, `--out MODEL` | Save the model, as JSON. An ordinary file is replaced only if it's empty, or is a model that `show` accepts. Any other is refused before training starts. |
 | `--validation FILE` | Prune on these labeled rows. |
-| `--hold-out PERCENT` | Or prune on this share of each label's rows, and grow on the rest. |
+| `--hold-out PERCENT` | Or prune on this share of each label's rows, and grow on the rest. It may take a label's only row, and the tree then never predicts that label. Without it, no row is held out. |
 | `--min-leaf N` | The fewest training rows in a leaf (5). |
 | `--max-depth N` | The most questions on the way to a leaf (30). |
 | `--backups N` | The most backups for each question (3). |
@@ -92,15 +92,16 @@ Proved, for every tree that training returns, with or without `--hold-out` or `-
 - **Backups.** Each "agrees on X of Y rows" is true of the node's training rows, and the last resort is the answer that most of them gave. That a question gets the best backups, or any at all, is only tested.
 - **Pruning** cuts just the questions that save no mistake, working up from the leaves. So it never adds mistakes on the validation rows, and cutting any question that's left would add some. The summary's numbers of validation rows, questions and mistakes are the true ones, where "before" is the tree that was already pruned on its training rows.
 - **Shuffling** the rows of the training file or the validation file gives an identical model, or else both orders are refused. The line that a message names may differ.
+- **Missing values.** A cell is read as missing just if it's empty, is a missing word, or is in a column of numbers and has a missing word's value.
 - **Ignoring** columns gives the same model as a training file without them, if both are accepted. That ignored columns of a validation file change nothing is only tested.
 - **Refusals.** Once a file has passed the checks on its CSV, its header and `--out`, training refuses it only if it lacks a column that an option names, or a row's label, or has too few rows. A validation file is refused only if it has no rows, lacks a label or a needed column, or has a word for a needed number. Deciding whether a column holds numbers or categories is only tested.
 
 Proved, for any model, including one that's read from a file:
 - A parent's counts are the sums of its children's, for each label, or else the file is refused.
-- Each cell that the tree asks about comes from the column of that name.
+- Each cell that the tree asks about comes from the column of that name, and is missing by the same rule as in training.
 - A backup is used only if the values for the question and for every backup above it are missing, and the last resort only if all of them are.
 - The steps found for a row follow the tree's rules from the root to a leaf, and each names the question, backup or last resort that decided it. Printing those steps and that leaf's label, under the right row's number, is only tested.
 
-Checked whenever a model is read: its counts add up, its backups' and its pruning's counts are within the bounds in NOTES.md, and it keeps the limits that it states. That doesn't show that training made it. The rows aren't saved, so an edit such as a moved limit, a reversed backup or another "agrees on" can go unnoticed.
+Checked whenever a model is read: its counts add up, its backups' and its pruning's counts are within the bounds in NOTES.md, and it keeps the limits that it states. That doesn't show that training made it. A model has no checksum, so that you can adjust a tree by hand. The rows aren't saved either, so an edit such as a moved limit, a reversed backup or another "agrees on" can go unnoticed.
 
-Only tested: reading CSV and options, passing them on to training, saving and loading models, keeping `--out` off an input, time and memory, and all printing. Trees, counts, backups, pruning and predictions are compared with a slow, plain version on random tables of up to 40 rows, and so are the printed tree, predictions and explanations. That comparison leaves out `--hold-out`. Scripts run the built program on half a million rows, and on 450,000 columns.
+Only tested: reading CSV and options, passing them on to training, saving and loading models, which files `--out` replaces, warnings, time and memory, and all printing. Trees, counts, backups, pruning and predictions are compared with a slow, plain version on random tables of up to 40 rows, and so are the printed tree, predictions and explanations. That comparison leaves out `--hold-out`. Scripts run the built program on half a million rows, and on 450,000 columns.
