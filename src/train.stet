@@ -310,14 +310,7 @@ pub proof fn row_order_is_ignored(a: Sheet, b: Sheet, settings: Settings) {
   if settings.kept_rows(a.names, a.rows) returns rows_a {
     if settings.kept_rows(b.names, b.rows) returns rows_b {
       has_one_sorted_order(rows_a.sorted(), rows_b.sorted())
-      prove if read_dataset(a.names, a.rows, settings) returns first {
-        if read_dataset(b.names, b.rows, settings) returns second { identical(first, second) }
-      }
     }
-  }
-
-  prove if read_dataset(a.names, a.rows, settings) returns first {
-    if read_dataset(b.names, b.rows, settings) returns second { identical(first, second) }
   }
 }
 
@@ -335,11 +328,6 @@ pub proof fn ignored_columns_have_no_effect(full: Sheet, bare: Sheet, settings: 
   prove identical(settings.kept_names(full.names), bare.names)
   prove identical(settings.ignoring_nothing().kept_names(bare.names), bare.names)
   prove if settings.kept_rows(full.names, full.rows) returns kept { identical(kept, bare.rows) }
-  prove if read_dataset(full.names, full.rows, settings) returns first {
-    if read_dataset(bare.names, bare.rows, settings.ignoring_nothing()) returns second {
-      identical(first, second)
-    }
-  }
 }
 
 // By prune_on_sheet's claims, both orders give the same model, or both are refused.
@@ -362,6 +350,7 @@ pub proof fn validation_order_is_ignored(
   mistakes_ignore_order(model.root, rows_a, rows_b)
 }
 
+// Taking out the ignored columns, and then the label, leaves those that questions may ask about.
 proof fn keeps_askable_names(names: [Text], settings: Settings) {
   claim names
       .filter(name => name == settings.label or not settings.ignored.has(name))

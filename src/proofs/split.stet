@@ -45,6 +45,8 @@ proof fn sum_by_labels(rows: [read Example], labels: [Str], weight: fn(Str) -> I
   if rows.last() is some(last) {
     before = rows[..rows.size - 1]
     sum_by_labels(before, labels, weight)
+
+    // The last row adds its weight to its own label's term, and to no other.
     prove every label in labels {
       count_labeled(rows, label) * weight(label)
         == count_labeled(before, label) * weight(label)
