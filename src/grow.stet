@@ -1,11 +1,14 @@
 // Grows a tree by asking the best question of each group of rows, until none is left to ask.
 import ./backups { is_true_of, learn_rule }
 import ./columns { Example, have_width }
+import ./costs { Costs }
 import ./question { Question }
 import ./split { is_best, is_useful }
 import ./sweep { MinRows }
 import ./tally { Tally }
-import ./tree { Fork, Node, counts_rows, has_no_node_below, no_rows_of, partition, yes_rows_of }
+import ./tree {
+  Fork, Node, counts_rows, has_no_node_below, no_rows_of, partition, predicts_by, yes_rows_of,
+}
 
 pub data Limits {
   min_leaf: MinRows,
@@ -30,15 +33,16 @@ spec fn is_fully_grown(node: Node, rows: [read Example], min_leaf: Int, max_dept
     and is_fully_grown(fork.no, no_rows_of(fork.rule, rows), min_leaf, max_depth - 1)
 }
 
-pub fn grow(take rows: List<read Example>, limits: Limits) -> Node {
+pub fn grow(take rows: List<read Example>, limits: Limits, costs: Costs) -> Node {
   proved require rows.size >= limits.min_leaf, have_width(rows, rows[0].cells.size)
   claim counts_rows(result, old rows)
+  claim predicts_by(result, costs)
   claim has_no_node_below(result, limits.min_leaf)
   claim has_rules_from(result, old rows, limits.min_leaf)
   claim result.depth() <= limits.max_depth
   claim is_fully_grown(result, old rows, limits.min_leaf, limits.max_depth)
 
-  tally = Tally.of(rows)
+  tally = Tally.of(rows, costs)
   if limits.max_depth == 0 { return Node.leaf(tally) }
   question =
     split.best_question(rows, rows[0].cells.size, limits.min_leaf) else return Node.leaf(tally)
@@ -47,5 +51,9 @@ pub fn grow(take rows: List<read Example>, limits: Limits) -> Node {
   (yes_rows, no_rows) = partition(rule, rows)
   rows = []  // Otherwise a deep tree would keep a list of its rows for every level.
   below = Limits { ..limits, max_depth: limits.max_depth - 1 }
-  Node.branch(tally, Fork { rule, yes: grow(yes_rows, below), no: grow(no_rows, below) })
+  Node.branch(tally, Fork {
+    rule,
+    yes: grow(yes_rows, below, costs),
+    no: grow(no_rows, below, costs),
+  })
 }

@@ -1,4 +1,4 @@
-import ./samples { grown, shape }
+import ./samples { costing, grown, shape }
 import ./tally { LabelCount }
 
 const three_groups: List<Text> = ["1 A", "2 A", "3 A", "4 B", "5 B", "6 C"]
@@ -29,4 +29,17 @@ test "the commonest label is predicted, and a tie goes to the one that sorts fir
     LabelCount { label: "C", count: 2 },
     LabelCount { label: "A", count: 1 },
   ]
+}
+
+test "a leaf predicts the greatest count times cost, and a tie goes to the label that sorts first" {
+  rows: List<Text> = ["1 A", "1 B", "1 B", "1 B", "1 C"]
+  expect shape(grown(rows, costs: costing([("A", 2), ("C", 2)]))) == "B5"
+  expect shape(grown(rows, costs: costing([("A", 3), ("C", 3)]))) == "A5"
+  expect shape(grown(rows, costs: costing([("C", 3)]))) == "B5"
+  expect shape(grown(rows, costs: costing([("C", 4), ("unseen", 1000)]))) == "C5"
+}
+
+test "costs change neither the counts nor their order" {
+  costs = costing([("B", 7), ("C", 1000)])
+  expect grown(three_groups, costs: costs).tally.counts == grown(three_groups).tally.counts
 }

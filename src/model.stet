@@ -1,5 +1,6 @@
 // A trained tree, with all that's needed to describe it and to read new rows for it.
 import ./columns { Cell, Column, Example, Missing, cell_for, parse_cell }
+import ./costs { Costs }
 import ./grow { Limits }
 import ./sheet { Sheet, bad_line, positions, text_under }
 import ./tree { Node }
@@ -9,6 +10,7 @@ pub data Model {
   columns: List<Column>,  // A question's `column` is a position in this list.
   missing_words: List<Text>,
   limits: Limits,
+  costs: Costs = Costs(),
   root: Node,
   pruning: Pruning? = none,
 }

@@ -1,6 +1,7 @@
 // Saves a model as JSON, and checks one that's read back.
 import json { Json }
 import ./columns { Column, Kind }
+import ./costs { Costs }
 import ./grow { Limits }
 import ./model { Model, Pruning }
 import ./question { Question }
@@ -84,7 +85,8 @@ fn has_repeat<T: Key + Copy>(items: [T]) -> Bool { Set.of(items).size < items.si
 fn rebuild(file: ModelFile) -> Node {
   var built = List<(Node, Size)>()  // Each has its depth.
   for saved in reverse file.nodes {
-    tally = Tally.from_counts(saved.counts) else fail damaged("a node's counts are impossible")
+    tally =
+      Tally.from_counts(saved.counts, Costs()) else fail damaged("a node's counts are impossible")
     if tally.size < file.limits.min_leaf { fail damaged("a node has fewer rows than the minimum") }
     if saved.rule is some(rule) {
       check_rule(rule, tally.size, file)

@@ -1,7 +1,8 @@
 // Reduced-error pruning: a question stays only if it makes fewer mistakes than a leaf would.
 import ./columns { Cell, Example }
+import ./costs { Costs }
 import ./grow { has_rules_from }
-import ./tree { Fork, Node, counts_rows, has_no_node_below, no_rows_of, yes_rows_of }
+import ./tree { Fork, Node, counts_rows, has_no_node_below, no_rows_of, predicts_by, yes_rows_of }
 
 pub data Pruned { root: Node, mistakes_before: Size, mistakes_after: Size }
 
@@ -94,6 +95,10 @@ pub fn prune(node: Node, counted: Mistakes, rows: ProofOnly<List<read Example>>)
   claim result.root.tally == node.tally
   claim every training: [read Example] {
     if counts_rows(node, training) { counts_rows(result.root, training) }
+  }
+
+  claim every costs: Costs {
+    if predicts_by(node, costs) { predicts_by(result.root, costs) }
   }
 
   claim every min_rows: Int {

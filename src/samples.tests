@@ -1,5 +1,6 @@
 // Rows for the tests of several modules.
 import ./columns { Cell, Example, Missing, borrowed, parse_cell }
+import ./costs { Cost, Costs, LabelCost }
 import ./grow { Limits }
 import ./sweep { MinRows }
 import ./tree { Node }
@@ -16,9 +17,19 @@ pub fn cell(word: Str) -> Cell {
   parse_cell(word, :number, Missing(["?"])) else :category(word)
 }
 
-pub fn grown(lines: [Text], min_leaf: MinRows = 1, max_depth: Size = 9) -> Node {
+pub fn costing(given: [(Text, Cost)]) -> Costs {
+  Costs.from_list(given.map(((label, cost)) => LabelCost { label, cost }))
+    else panic("each label is given once")
+}
+
+pub fn grown(
+  lines: [Text],
+  min_leaf: MinRows = 1,
+  max_depth: Size = 9,
+  costs: Costs = Costs(),
+) -> Node {
   rows = examples(lines)
-  grow.grow(borrowed(rows), Limits { min_leaf, max_depth, max_backups: 3 })
+  grow.grow(borrowed(rows), Limits { min_leaf, max_depth, max_backups: 3 }, costs)
 }
 
 // Writes each leaf as its label and its number of rows.

@@ -1,9 +1,14 @@
-// Counts rows by their labels.
+// Counts rows by their labels, and picks the label that's cheapest to predict for them.
 import ./columns { Example }
+import ./costs { Costs }
 
 pub data LabelCount { label: Text, count: Size }
 
-pub type Tally { pub readonly counts: List<LabelCount>, pub readonly size: Size }
+pub type Tally {
+  pub readonly counts: List<LabelCount>,
+  pub readonly size: Size,
+  predicted: Size,  // A position in `counts`. It's kept so that no row has to search for it.
+}
   claim @counts.all_distinct(each => each.label) and every each in @counts { each.count > 0 }
   // The commonest label comes first, and labels that tie are in sorted order.
   claim is_commonest_first(@counts)
@@ -38,8 +43,21 @@ pub spec fn Tally.adds_up(self, yes: Tally, no: Tally) -> Bool {
   }
 }
 
-pub fn Tally.of(rows: [read Example]) -> Tally {
-  claim result.describes(rows)
+// The predicted label has the greatest count times cost, and sorts before any that ties.
+pub spec fn Tally.predicts_by(self, costs: Costs) -> Bool {
+  is_weightiest(@predicted, @counts, costs)
+}
+
+spec fn is_weightiest(at: Int, counts: [LabelCount], costs: Costs) -> Bool {
+  best = counts.get(at) else return counts.size == 0
+  every other in counts {
+    lead = best.count * costs.of(best.label) - other.count * costs.of(other.label)
+    lead > 0 or (lead == 0 and best.label <= other.label)
+  }
+}
+
+pub fn Tally.of(rows: [read Example], costs: Costs) -> Tally {
+  claim result.describes(rows) and result.predicts_by(costs)
 
   var by_label = Map<Str, Int>()
   for at, row in rows {
@@ -56,11 +74,13 @@ pub fn Tally.of(rows: [read Example]) -> Tally {
   prove counts.all_distinct(each => each.label)
   prove every label: Str { total_for(counts, label) == (by_label.get(label) else 0) }
 
-  Tally { counts: commonest_first(counts), size: rows.size }
+  Tally.new(counts, rows.size, costs)
 }
 
 // Returns none unless each label is given once and has rows, and a list could hold them all.
-pub fn Tally.from_counts(counts: [LabelCount]) -> Tally? {
+pub fn Tally.from_counts(counts: [LabelCount], costs: Costs) -> Tally? {
+  claim if result is some(tally) { tally.predicts_by(costs) }
+
   var size: Size = 0, seen = Set<Str>()
   for each in counts {
     if each.count == 0 or seen.has(each.label) { return none }
@@ -68,8 +88,22 @@ pub fn Tally.from_counts(counts: [LabelCount]) -> Tally? {
     size = try Size.of(size + each.count)
   }
 
-  if size == 0 { none } else { Tally { counts: commonest_first(counts), size } }
+  if size == 0 { none } else { Tally.new(counts, size, costs) }
 }
+
+fn Tally.new(counts: [LabelCount], size: Size, costs: Costs) -> Tally {
+  proved require counts.all_distinct(each => each.label), every each in counts { each.count > 0 }
+  claim result.size == size and result.predicts_by(costs)
+  claim every label: Str { result.rows_with(label) == total_for(counts, label) }
+
+  sorted = commonest_first(counts)
+  predicted = sorted.find_min_by(each => (-each.weight(costs), each.label[..]))
+  Tally { counts: sorted, size, predicted: predicted else 0 }
+}
+
+// What it costs to get all of these rows wrong. A saved model's counts can be too large for an Int
+// to hold that.
+fn LabelCount.weight(self, costs: Costs) -> i128 { i128(@count) * costs.of(@label) }
 
 // Returns true if the two share out these rows, label by label.
 pub fn Tally.is_sum_of(self, yes: Tally, no: Tally) -> Bool {
@@ -105,18 +139,29 @@ fn commonest_first(counts: [LabelCount]) -> List<LabelCount> {
 }
 
 // The label that a leaf with these rows predicts.
-pub fn Tally.label(self) -> Str { @counts[0].label }
+pub fn Tally.label(self) -> Str { @counts[@predicted].label }
 
 pub spec fn Tally.predicts(self, label: Str) -> Bool {
-  @counts.size > 0 and @counts[0].label == label
+  @predicted < @counts.size and @counts[@predicted].label == label
 }
 
-// No label has more rows than the one that's predicted, and none that ties sorts before it.
-pub proof fn predicts_the_commonest_label(tally: Tally, rows: [read Example], other: Str) {
-  require tally.describes(rows), rows.size > 0
-  claim tally.counts.size > 0
-  claim count_labeled(rows, other) <= count_labeled(rows, tally.label())
-  claim if count_labeled(rows, other) == count_labeled(rows, tally.label()) {
+// What the mistakes cost, if all of these rows are given this label.
+pub spec fn cost_of_predicting(label: Str, rows: [read Example], costs: Costs) -> Int {
+  rows.sum(row => if row.label == label { 0 } else { costs.of(row.label) })
+}
+
+// No label would cost less than the one that's predicted, and none that ties sorts before it.
+pub proof fn predicts_the_cheapest_label(
+  tally: Tally,
+  rows: [read Example],
+  costs: Costs,
+  other: Str,
+) {
+  require tally.describes(rows), tally.predicts_by(costs), rows.size > 0
+  claim tally.predicted < tally.counts.size
+  claim cost_of_predicting(tally.label(), rows, costs) <= cost_of_predicting(other, rows, costs)
+  claim if cost_of_predicting(tally.label(), rows, costs)
+      == cost_of_predicting(other, rows, costs) {
     tally.label() <= other
   }
 

@@ -3,6 +3,7 @@ import ./columns {
   Column, Example, Kind, Missing, as_borrowed, borrowed, cell_for, have_width, infer_kind,
   is_missing, means_missing, parse_cell,
 }
+import ./costs { Costs }
 import ./grow { Limits, has_rules_from }
 import ./hold_out { Percent }
 import ./model { Model, Pruning }
@@ -10,7 +11,7 @@ import ./prune {
   Mistakes, earns_its_keep, mistakes, mistakes_ignore_order, prune, pruned, pruning_ignores_order,
 }
 import ./sheet { BadInput, Sheet, bad_line, position, positions, text_under, texts_under }
-import ./tree { counts_rows, has_no_node_below }
+import ./tree { counts_rows, has_no_node_below, predicts_by }
 
 pub data Settings {
   label: Text,
@@ -18,6 +19,7 @@ pub data Settings {
   ignored: Set<Text> = Set(),
   missing_words: List<Text>,
   limits: Limits,
+  costs: Costs = Costs(),
   hold_out: Percent? = none,
 }
 
@@ -70,6 +72,7 @@ pub fn train(take training: Sheet, settings: Settings) -> Model {
     dataset = read_dataset((old training).names, (old training).rows, settings)
     result.columns == dataset.columns
       and result.limits == settings.limits
+      and identical(result.costs, settings.costs)
       and if settings.hold_out is some(percent) {
         (growing, held) = hold_out.divide(dataset.examples, percent)
         is_grown_on(result, growing)
@@ -130,6 +133,7 @@ spec fn has_labels(labeled: Sheet, label: Text, missing_words: [Text]) -> Bool {
 // pruning.
 spec fn is_grown_on(model: Model, rows: [read Example]) -> Bool {
   counts_rows(model.root, rows)
+    and predicts_by(model.root, model.costs)
     and has_no_node_below(model.root, model.limits.min_leaf)
     and has_rules_from(model.root, rows, model.limits.min_leaf)
     and model.root.depth() <= model.limits.max_depth
@@ -378,9 +382,10 @@ fn grow_model(
   claim fails == (growing.size < settings.limits.min_leaf)
   claim if succeeds { is_grown_on(result, growing) }
   claim if succeeds {
-    identical(result.root, pruned(grow.grow(growing, settings.limits), growing))
+    identical(result.root, pruned(grow.grow(growing, settings.limits, settings.costs), growing))
       and result.columns == old columns
       and result.limits == settings.limits
+      and identical(result.costs, settings.costs)
       and result.label == settings.label
       and result.missing_words == settings.missing_words
       and result.pruning is none
@@ -392,13 +397,14 @@ fn grow_model(
   }
 
   // A question can make its branches purer and yet correct no prediction. Those are just clutter.
-  grown = grow.grow(growing, settings.limits)
+  grown = grow.grow(growing, settings.limits, settings.costs)
   root = prune(grown, Mistakes.on(grown, growing), proof_only(growing)).root
   Model {
     label: settings.label,
     columns,
     missing_words: settings.missing_words,
     limits: settings.limits,
+    costs: settings.costs,
     root,
   }
 }

@@ -1,5 +1,6 @@
 // A classification tree, with the counts of the training rows that reached each node.
 import ./columns { Example }
+import ./costs { Costs }
 import ./question { count_answering }
 import ./rule { Rule, goes_yes }
 import ./tally { Tally, count_labeled }
@@ -24,6 +25,13 @@ pub spec fn counts_rows(node: Node, rows: [read Example]) -> Bool {
   fork = node.fork else return true
   counts_rows(fork.yes, yes_rows_of(fork.rule, rows))
     and counts_rows(fork.no, no_rows_of(fork.rule, rows))
+}
+
+// Every node would predict its cheapest label, if it were a leaf.
+pub spec fn predicts_by(node: Node, costs: Costs) -> Bool {
+  if not node.tally.predicts_by(costs) { return false }
+  fork = node.fork else return true
+  predicts_by(fork.yes, costs) and predicts_by(fork.no, costs)
 }
 
 pub spec fn has_no_node_below(node: Node, min_rows: Int) -> Bool {
