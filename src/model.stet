@@ -1,4 +1,5 @@
 // A trained tree, with all that's needed to describe it and to read new rows for it.
+import json { Json }
 import ./columns { Cell, Column, Example, Missing, cell_for, parse_cell }
 import ./costs { Costs }
 import ./grow { Limits }
@@ -16,7 +17,13 @@ pub data Model {
 }
 
 // What pruning on validation rows did.
-pub data Pruning { rows: Size, questions_before: Size, mistakes_before: Size, mistakes_after: Size }
+pub data Pruning { rows: Size, questions_before: Size, cost_before: Size, cost_after: Size }
+
+// Models were saved before there were costs, when every mistake cost 1.
+pub Pruning is Json {
+  cost_before as "mistakes_before"
+  cost_after as "mistakes_after"
+}
 
 // Is none if the tree needs a number there, and the row has a word.
 spec fn Model.cell_at(self, at: Int, names: [Text], row: [Text]) -> Cell? {

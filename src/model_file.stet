@@ -127,11 +127,11 @@ fn check_rule(rule: Rule, row_count: Size, file: ModelFile) {
 fn check_pruning(pruning: Pruning, root: Node) {
   questions = root.question_count()
   is_possible = pruning.rows > 0
-    and pruning.mistakes_after <= pruning.mistakes_before <= pruning.rows
+    and pruning.cost_after <= pruning.cost_before <= pruning.rows
     and questions <= pruning.questions_before
     // Only a cut changes the mistakes, and a question is only kept if it gets a row right.
-    and (questions < pruning.questions_before or pruning.mistakes_after == pruning.mistakes_before)
-    and (questions == 0 or pruning.mistakes_after < pruning.rows)
+    and (questions < pruning.questions_before or pruning.cost_after == pruning.cost_before)
+    and (questions == 0 or pruning.cost_after < pruning.rows)
   if not is_possible { fail damaged("its pruning counts are impossible") }
 }
 

@@ -12,7 +12,7 @@ fn model_of(lines: [Text], max_depth: Size = 9) -> Model {
     missing_words: ["?"],
     limits: Limits { min_leaf: 1, max_depth, max_backups: 3 },
     root,
-    pruning: Pruning { rows: 4, questions_before, mistakes_before: 2, mistakes_after: 1 },
+    pruning: Pruning { rows: 4, questions_before, cost_before: 2, cost_after: 1 },
   }
 }
 
@@ -130,15 +130,15 @@ test "a model's summary has to fit its tree" {
 }
 
 test "a model's pruning has to be possible" {
-  edge = Pruning { rows: 2, questions_before: 2, mistakes_before: 1, mistakes_after: 1 }
+  edge = Pruning { rows: 2, questions_before: 2, cost_before: 1, cost_after: 1 }
   expect problem_after(file => file.pruning = edge) == "none"
   impossible = each(
     Pruning { ..edge, questions_before: 1 },
-    Pruning { ..edge, questions_before: 3, mistakes_before: 0 },
-    Pruning { ..edge, questions_before: 3, mistakes_before: 3 },
-    Pruning { ..edge, rows: 1 },  // The questions that are left get no row right.
-    Pruning { ..edge, rows: 40, mistakes_before: 30 },  // No question was cut.
-    Pruning { ..edge, rows: 0, mistakes_before: 0, mistakes_after: 0 },
+    Pruning { ..edge, questions_before: 3, cost_before: 0 },
+    Pruning { ..edge, questions_before: 3, cost_before: 3 },
+    Pruning { ..edge, rows: 1 },                    // The questions that are left get no row right.
+    Pruning { ..edge, rows: 40, cost_before: 30 },  // No question was cut.
+    Pruning { ..edge, rows: 0, cost_before: 0, cost_after: 0 },
   )
 
   expect problem_after(file => file.pruning = impossible) == "its pruning counts are impossible"
@@ -166,9 +166,9 @@ test "a small summary of pruning is accepted just if pruning can give it" {
   left = each(0..=2)
   for row_count in 0..=2 {
     for questions_before in 0..=2 {
-      for mistakes_before in 0..=3 {
-        for mistakes_after in 0..=3 {
-          pruning = Pruning { rows: row_count, questions_before, mistakes_before, mistakes_after }
+      for cost_before in 0..=3 {
+        for cost_after in 0..=3 {
+          pruning = Pruning { rows: row_count, questions_before, cost_before, cost_after }
           saved = encode(Model { ..models[left], pruning })
           if real.has((left, pruning)) {
             expect decode(saved).pruning == pruning

@@ -1,54 +1,55 @@
-// Reduced-error pruning: a question stays only if it makes fewer mistakes than a leaf would.
+// Reduced-error pruning: a question stays only if its mistakes cost less than a leaf's would.
 import ./columns { Cell, Example }
-import ./costs { Costs }
+import ./costs { Cost, Costs }
 import ./grow { has_rules_from }
 import ./tree { Fork, Node, counts_rows, has_no_node_below, no_rows_of, predicts_by, yes_rows_of }
 
-pub data Pruned { root: Node, mistakes_before: Size, mistakes_after: Size }
+pub data Pruned { root: Node, cost_before: Size, cost_after: Size }
 
-spec fn mistakes_as_leaf(node: Node, rows: [read Example]) -> Int {
-  rows.count(row => not node.tally.predicts(row.label))
+spec fn cost_as_leaf(node: Node, rows: [read Example], costs: Costs) -> Int {
+  rows.sum(row => if node.tally.predicts(row.label) { 0 } else { costs.of(row.label) })
 }
 
-pub spec fn mistakes(node: Node, rows: [read Example]) -> Int {
-  fork = node.fork else return mistakes_as_leaf(node, rows)
-  mistakes(fork.yes, yes_rows_of(fork.rule, rows)) + mistakes(fork.no, no_rows_of(fork.rule, rows))
+pub spec fn cost_of(node: Node, rows: [read Example], costs: Costs) -> Int {
+  fork = node.fork else return cost_as_leaf(node, rows, costs)
+  cost_of(fork.yes, yes_rows_of(fork.rule, rows), costs)
+    + cost_of(fork.no, no_rows_of(fork.rule, rows), costs)
 }
 
-// Cutting any one question back to a leaf would add mistakes.
-pub spec fn earns_its_keep(node: Node, rows: [read Example]) -> Bool {
+// Cutting any one question back to a leaf would add cost.
+pub spec fn earns_its_keep(node: Node, rows: [read Example], costs: Costs) -> Bool {
   fork = node.fork else return true
-  mistakes(node, rows) < mistakes_as_leaf(node, rows)
-    and earns_its_keep(fork.yes, yes_rows_of(fork.rule, rows))
-    and earns_its_keep(fork.no, no_rows_of(fork.rule, rows))
+  cost_of(node, rows, costs) < cost_as_leaf(node, rows, costs)
+    and earns_its_keep(fork.yes, yes_rows_of(fork.rule, rows), costs)
+    and earns_its_keep(fork.no, no_rows_of(fork.rule, rows), costs)
 }
 
-// Works up from the leaves, and cuts just the questions that save no mistake.
-pub spec fn pruned(node: Node, rows: [read Example]) -> Node {
+// Works up from the leaves, and cuts just the questions that save nothing.
+pub spec fn pruned(node: Node, rows: [read Example], costs: Costs) -> Node {
   claim identical(result.tally, node.tally)
 
   fork = node.fork else return node
-  yes = pruned(fork.yes, yes_rows_of(fork.rule, rows))
-  no = pruned(fork.no, no_rows_of(fork.rule, rows))
+  yes = pruned(fork.yes, yes_rows_of(fork.rule, rows), costs)
+  no = pruned(fork.no, no_rows_of(fork.rule, rows), costs)
   kept = node.with_branches(yes, no)
-  if mistakes(kept, rows) < mistakes_as_leaf(node, rows) { kept } else { node.as_leaf() }
+  if cost_of(kept, rows, costs) < cost_as_leaf(node, rows, costs) { kept } else { node.as_leaf() }
 }
 
-// For each node of a tree, the mistakes that it would make as a leaf. That's all that pruning needs
-// to know of its rows, so they can be counted one at a time.
+// For each node of a tree, what its mistakes would cost if it were a leaf. That's all that pruning
+// needs to know of its rows, so they can be counted one at a time.
 pub data Mistakes { as_leaf: Size, below: Branches? }
 pub data Branches { yes: Mistakes, no: Mistakes }
 
-pub spec fn Mistakes.are_for(self, node: Node, rows: [read Example]) -> Bool {
-  if @as_leaf != mistakes_as_leaf(node, rows) { return false }
+pub spec fn Mistakes.are_for(self, node: Node, rows: [read Example], costs: Costs) -> Bool {
+  if @as_leaf != cost_as_leaf(node, rows, costs) { return false }
   fork = node.fork else return true
   @below is some(below)
-    and below.yes.are_for(fork.yes, yes_rows_of(fork.rule, rows))
-    and below.no.are_for(fork.no, no_rows_of(fork.rule, rows))
+    and below.yes.are_for(fork.yes, yes_rows_of(fork.rule, rows), costs)
+    and below.no.are_for(fork.no, no_rows_of(fork.rule, rows), costs)
 }
 
 pub fn Mistakes.new(node: Node) -> Mistakes {
-  claim result.are_for(node, [])
+  claim every costs: Costs { result.are_for(node, [], costs) }
 
   fork = node.fork else return Mistakes { as_leaf: 0, below: none }
   Mistakes {
@@ -57,39 +58,49 @@ pub fn Mistakes.new(node: Node) -> Mistakes {
   }
 }
 
-pub fn Mistakes.add_row(edit self, node: Node, cells: [Cell], label: Str) {
-  claim every before: [read Example], row: read Example {
-    if (old self).are_for(node, before) and identical(row.cells[..], cells) and row.label == label {
-      @are_for(node, before + [row])
+pub fn Mistakes.add_row(edit self, node: Node, cells: [Cell], label: Str, cost: Cost) {
+  claim every before: [read Example], row: read Example, costs: Costs {
+    if (old self).are_for(node, before, costs)
+        and identical(row.cells[..], cells)
+        and row.label == label
+        and costs.of(label) == cost {
+      @are_for(node, before + [row], costs)
     }
   }
 
-  if label != node.tally.label() { @as_leaf += 1 }
+  if label != node.tally.label() { @as_leaf += cost }
   fork = node.fork else return
   edit below = @below else panic("the counts have the tree's shape")
   if fork.rule.decide(cells).is_yes {
-    below.yes.add_row(fork.yes, cells, label)
+    below.yes.add_row(fork.yes, cells, label, cost)
   } else {
-    below.no.add_row(fork.no, cells, label)
+    below.no.add_row(fork.no, cells, label, cost)
   }
 }
 
-pub fn Mistakes.on(node: Node, rows: [read Example]) -> Mistakes {
-  claim result.are_for(node, rows)
+pub fn Mistakes.on(node: Node, rows: [read Example], costs: Costs) -> Mistakes {
+  claim result.are_for(node, rows, costs)
 
   var counted = Mistakes.new(node)
-  for row in rows { counted.add_row(node, row.cells, row.label) }
+  for row in rows {
+    counted.add_row(node, row.cells, row.label, costs.of(row.label))
+  }
 
   counted
 }
 
-pub fn prune(node: Node, counted: Mistakes, rows: ProofOnly<List<read Example>>) -> Pruned {
-  proved require counted.are_for(node, rows)
-  claim identical(result.root, pruned(node, rows))
-  claim result.mistakes_before == mistakes(node, rows)
-  claim result.mistakes_after == mistakes(result.root, rows)
-  claim result.mistakes_after <= result.mistakes_before
-  claim earns_its_keep(result.root, rows)
+pub fn prune(
+  node: Node,
+  counted: Mistakes,
+  rows: ProofOnly<List<read Example>>,
+  costs: ProofOnly<Costs>,
+) -> Pruned {
+  proved require counted.are_for(node, rows, costs)
+  claim identical(result.root, pruned(node, rows, costs))
+  claim result.cost_before == cost_of(node, rows, costs)
+  claim result.cost_after == cost_of(result.root, rows, costs)
+  claim result.cost_after <= result.cost_before
+  claim earns_its_keep(result.root, rows, costs)
 
   // Pruning keeps what growing guarantees.
   claim result.root.tally == node.tally
@@ -97,9 +108,7 @@ pub fn prune(node: Node, counted: Mistakes, rows: ProofOnly<List<read Example>>)
     if counts_rows(node, training) { counts_rows(result.root, training) }
   }
 
-  claim every costs: Costs {
-    if predicts_by(node, costs) { predicts_by(result.root, costs) }
-  }
+  claim if predicts_by(node, costs) { predicts_by(result.root, costs) }
 
   claim every min_rows: Int {
     if has_no_node_below(node, min_rows) { has_no_node_below(result.root, min_rows) }
@@ -112,41 +121,40 @@ pub fn prune(node: Node, counted: Mistakes, rows: ProofOnly<List<read Example>>)
   claim result.root.depth() <= node.depth()
 
   as_leaf = counted.as_leaf
-  fork = node.fork
-    else return Pruned { root: node, mistakes_before: as_leaf, mistakes_after: as_leaf }
+  fork = node.fork else return Pruned { root: node, cost_before: as_leaf, cost_after: as_leaf }
 
   below = counted.below else panic("the counts have the tree's shape")
-  var yes = prune(fork.yes, below.yes, proof_only(yes_rows_of(fork.rule, rows)))
-  var no = prune(fork.no, below.no, proof_only(no_rows_of(fork.rule, rows)))
-  mistakes_before = yes.mistakes_before + no.mistakes_before
-  as_question = yes.mistakes_after + no.mistakes_after
+  var yes = prune(fork.yes, below.yes, proof_only(yes_rows_of(fork.rule, rows)), costs)
+  var no = prune(fork.no, below.no, proof_only(no_rows_of(fork.rule, rows)), costs)
+  cost_before = yes.cost_before + no.cost_before
+  as_question = yes.cost_after + no.cost_after
   if as_leaf <= as_question {
-    return Pruned { root: Node.leaf(node.tally), mistakes_before, mistakes_after: as_leaf }
+    return Pruned { root: Node.leaf(node.tally), cost_before, cost_after: as_leaf }
   }
 
   root = Node.branch(node.tally, Fork { rule: fork.rule, yes: take yes.root, no: take no.root })
-  Pruned { root, mistakes_before, mistakes_after: as_question }
+  Pruned { root, cost_before, cost_after: as_question }
 }
 
-pub proof fn mistakes_ignore_order(node: Node, a: [read Example], b: [read Example]) {
+pub proof fn cost_ignores_order(node: Node, a: [read Example], b: [read Example], costs: Costs) {
   require is_permutation(a, b)
-  claim mistakes(node, a) == mistakes(node, b)
+  claim cost_of(node, a, costs) == cost_of(node, b, costs)
 
   if node.fork is some(fork) {
-    mistakes_ignore_order(fork.yes, yes_rows_of(fork.rule, a), yes_rows_of(fork.rule, b))
-    mistakes_ignore_order(fork.no, no_rows_of(fork.rule, a), no_rows_of(fork.rule, b))
+    cost_ignores_order(fork.yes, yes_rows_of(fork.rule, a), yes_rows_of(fork.rule, b), costs)
+    cost_ignores_order(fork.no, no_rows_of(fork.rule, a), no_rows_of(fork.rule, b), costs)
   }
 }
 
-pub proof fn pruning_ignores_order(node: Node, a: [read Example], b: [read Example]) {
+pub proof fn pruning_ignores_order(node: Node, a: [read Example], b: [read Example], costs: Costs) {
   require is_permutation(a, b)
-  claim identical(pruned(node, a), pruned(node, b))
+  claim identical(pruned(node, a, costs), pruned(node, b, costs))
 
   if node.fork is some(fork) {
-    pruning_ignores_order(fork.yes, yes_rows_of(fork.rule, a), yes_rows_of(fork.rule, b))
-    pruning_ignores_order(fork.no, no_rows_of(fork.rule, a), no_rows_of(fork.rule, b))
-    yes = pruned(fork.yes, yes_rows_of(fork.rule, a))
-    no = pruned(fork.no, no_rows_of(fork.rule, a))
-    mistakes_ignore_order(node.with_branches(yes, no), a, b)
+    pruning_ignores_order(fork.yes, yes_rows_of(fork.rule, a), yes_rows_of(fork.rule, b), costs)
+    pruning_ignores_order(fork.no, no_rows_of(fork.rule, a), no_rows_of(fork.rule, b), costs)
+    yes = pruned(fork.yes, yes_rows_of(fork.rule, a), costs)
+    no = pruned(fork.no, no_rows_of(fork.rule, a), costs)
+    cost_ignores_order(node.with_branches(yes, no), a, b, costs)
   }
 }

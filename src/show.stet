@@ -24,7 +24,7 @@ fn add_summary(edit out: Text, model: Model) {
 
   pruning = model.pruning else return add_line(edit out, "Pruned on:   no validation rows")
   questions = change_text(pruning.questions_before, model.root.question_count())
-  mistakes = change_text(pruning.mistakes_before, pruning.mistakes_after)
+  mistakes = change_text(pruning.cost_before, pruning.cost_after)
   rows = pruning.rows.with_noun("validation row", "validation rows")
   add_line(edit out, "Pruned on:   {rows} (questions {questions}, mistakes {mistakes})")
 }

@@ -8,7 +8,7 @@ import ./grow { Limits, has_rules_from }
 import ./hold_out { Percent }
 import ./model { Model, Pruning }
 import ./prune {
-  Mistakes, earns_its_keep, mistakes, mistakes_ignore_order, prune, pruned, pruning_ignores_order,
+  Mistakes, cost_ignores_order, cost_of, earns_its_keep, prune, pruned, pruning_ignores_order,
 }
 import ./sheet { BadInput, Sheet, bad_line, position, positions, text_under, texts_under }
 import ./tree { counts_rows, has_no_node_below, predicts_by }
@@ -95,7 +95,7 @@ pub fn train(take training: Sheet, settings: Settings) -> Model {
   }
 
   var model = grow_model(dataset.columns, growing, settings)
-  prune_model(edit model, Mistakes.on(model.root, held), held.size, proof_only(held))
+  prune_model(edit model, Mistakes.on(model.root, held, model.costs), held.size, proof_only(held))
   model
 }
 
@@ -139,20 +139,21 @@ spec fn is_grown_on(model: Model, rows: [read Example]) -> Bool {
     and model.root.depth() <= model.limits.max_depth
 }
 
-// Pruning added no mistakes, left no question that saves none, and reports its mistakes truly.
+// Pruning added no cost, left no question that saves none, and reports its costs truly.
 spec fn is_pruned_on(after: Model, before: Model, validation: [read Example]) -> Bool {
   identical(after, Model {
     ..before,
-    root: pruned(before.root, validation),
+    root: pruned(before.root, validation, before.costs),
     pruning: after.pruning,
   })
-    and mistakes(after.root, validation) <= mistakes(before.root, validation)
-    and earns_its_keep(after.root, validation)
+    and cost_of(after.root, validation, before.costs)
+      <= cost_of(before.root, validation, before.costs)
+    and earns_its_keep(after.root, validation, before.costs)
     and after.pruning is some(report)
     and report.rows == validation.size
     and report.questions_before == before.root.questions()
-    and report.mistakes_before == mistakes(before.root, validation)
-    and report.mistakes_after == mistakes(after.root, validation)
+    and report.cost_before == cost_of(before.root, validation, before.costs)
+    and report.cost_after == cost_of(after.root, validation, before.costs)
 }
 
 spec fn validation_rows(model: Model, validation: Sheet) -> [read Example] {
@@ -191,10 +192,11 @@ pub fn prune_on_sheet(edit model: Model, validation: Sheet) {
   var rows = model.read_cells(validation), counted = Mistakes.new(model.root)
   spec in_full = rows.in_full
   for at, row in validation.rows {
-    invariant identical(rows.in_full, in_full) and counted.are_for(model.root, examples[..at])
+    invariant identical(rows.in_full, in_full)
+      and counted.are_for(model.root, examples[..at], model.costs)
 
     rows.select(at)
-    counted.add_row(model.root, rows.cells, row[label_at])
+    counted.add_row(model.root, rows.cells, row[label_at], model.costs.of(row[label_at]))
   }
 
   prune_model(edit model, counted, validation.rows.size, proof_only(examples))
@@ -206,18 +208,18 @@ fn prune_model(
   row_count: Size,
   validation: ProofOnly<List<read Example>>,
 ) {
-  proved require counted.are_for(model.root, validation), row_count == validation.size
+  proved require counted.are_for(model.root, validation, model.costs), row_count == validation.size
   claim is_pruned_on(model, old model, validation)
   claim every training: [read Example] {
     if is_grown_on(old model, training) { is_grown_on(model, training) }
   }
 
-  cut = prune(model.root, counted, validation)
+  cut = prune(model.root, counted, validation, proof_only(model.costs))
   model.pruning = Pruning {
     rows: row_count,
     questions_before: model.root.question_count(),
-    mistakes_before: cut.mistakes_before,
-    mistakes_after: cut.mistakes_after,
+    cost_before: cut.cost_before,
+    cost_after: cut.cost_after,
   }
 
   model.root = cut.root
@@ -350,8 +352,8 @@ pub proof fn validation_order_is_ignored(
   }
 
   (rows_a, rows_b) = (validation_rows(model, a), validation_rows(model, b))
-  pruning_ignores_order(model.root, rows_a, rows_b)
-  mistakes_ignore_order(model.root, rows_a, rows_b)
+  pruning_ignores_order(model.root, rows_a, rows_b, model.costs)
+  cost_ignores_order(model.root, rows_a, rows_b, model.costs)
 }
 
 // Taking out the ignored columns, and then the label, leaves those that questions may ask about.
@@ -382,7 +384,10 @@ fn grow_model(
   claim fails == (growing.size < settings.limits.min_leaf)
   claim if succeeds { is_grown_on(result, growing) }
   claim if succeeds {
-    identical(result.root, pruned(grow.grow(growing, settings.limits, settings.costs), growing))
+    identical(
+      result.root,
+      pruned(grow.grow(growing, settings.limits, settings.costs), growing, settings.costs),
+    )
       and result.columns == old columns
       and result.limits == settings.limits
       and identical(result.costs, settings.costs)
@@ -396,9 +401,10 @@ fn grow_model(
     fail BadInput { message: "{have} can't fill a leaf of {settings.limits.min_leaf} (--min-leaf)" }
   }
 
-  // A question can make its branches purer and yet correct no prediction. Those are just clutter.
+  // A question can make its branches purer and yet save no cost. Those are just clutter.
   grown = grow.grow(growing, settings.limits, settings.costs)
-  root = prune(grown, Mistakes.on(grown, growing), proof_only(growing)).root
+  counted = Mistakes.on(grown, growing, settings.costs)
+  root = prune(grown, counted, proof_only(growing), proof_only(settings.costs)).root
   Model {
     label: settings.label,
     columns,
