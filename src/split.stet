@@ -115,8 +115,7 @@ GiniGain is Scorer {
     prove identical(division.all.by_class[..], both(division.yes.by_class, division.no.by_class))
 
     (all, yes, no) = (i128(division.all.size), i128(division.yes.size), i128(division.no.size))
-    top = (division.yes.squares * no + division.no.squares * yes) * all
-      - division.all.squares * yes * no
-    Fraction { top, bottom: yes * no * all }
+    apart = Fraction(division.yes.squares * no + division.no.squares * yes, yes * no)
+    apart.minus(Fraction(division.all.squares, all))
   }
 }

@@ -57,7 +57,7 @@ pub spec fn Search.beats(self, question: Question, score: Ratio) -> Bool {
 pub spec fn Search.is_answered_by(self, found: Candidate?) -> Bool {
   best = found else return every other: Question { not @beats(other, Ratio.zero()) }
   @gives(best.question, best.score)
-    and best.score.top > 0
+    and best.score.exact().top > 0
     and every other: Question { not @beats(other, best.score.exact()) }
 }
 
@@ -117,7 +117,7 @@ fn Search.best_limit(
     // The numbers that the sweep has passed are the ones that say yes.
     invariant division.all == (old division).all and is_total_of(division.yes, numbers[..at - 1])
     invariant if best_gap is some((low, high)) {
-      best_score.top > 0 and @gap_gives(low, high, best_score)
+      best_score.exact().top > 0 and @gap_gives(low, high, best_score)
     } else {
       best_score.exact() == Ratio.zero()
     }
@@ -162,7 +162,7 @@ fn Search.best_category(
   for at, name in names {
     invariant division.all == (old division).all and is_total_of(division.yes, [])
     invariant if best_name is some(best) {
-      best_score.top > 0 and @gives(@equals(best), best_score)
+      best_score.exact().top > 0 and @gives(@equals(best), best_score)
     } else {
       best_score.exact() == Ratio.zero()
     }

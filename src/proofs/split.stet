@@ -123,7 +123,7 @@ spec fn score_or_zero(found: Candidate?) -> Ratio {
 
 spec fn is_scored(candidate: Candidate, rows: [read Example], min_rows: Int) -> Bool {
   is_allowed(candidate.question, rows, min_rows)
-    and candidate.score.top > 0
+    and candidate.score.exact().top > 0
     and gain(candidate.question, rows) == candidate.score.exact()
 }
 
