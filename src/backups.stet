@@ -1,5 +1,6 @@
 // Learns where to send the rows that can't answer a question.
 import ./columns { Example }
+import ./costs { Cost }
 import ./division { Division }
 import ./fraction { Fraction, Ratio }
 import ./question { Question, answer_to, count_answering }
@@ -80,7 +81,7 @@ fn classify_by_answer(question: Question, rows: [read Example]) -> Classified {
   claim result.classes.size
     == count_answering(question, rows, true) + count_answering(question, rows, false)
 
-  var sample = Classified { rows: [], classes: [], class_count: 2 }
+  var sample = Classified { rows: [], classes: [], weights: [1, 1] }
   for row in rows {
     is_yes = question.answer(row.cells) else continue
     sample.rows.push(row)
@@ -94,7 +95,7 @@ fn classify_by_answer(question: Question, rows: [read Example]) -> Classified {
 data RowsSaved {}
 
 RowsSaved is Scorer {
-  spec fn exact(self, yes: [Int], no: [Int]) -> Ratio {
+  spec fn exact(self, yes: [Int], no: [Int], _weights: [Cost]) -> Ratio {
     if yes.size < 2 or no.size < 2 { return Ratio.zero() }
     alike = yes[yes_class] + no[no_class]
     wrong_without = min(yes[yes_class] + no[yes_class], yes[no_class] + no[no_class])

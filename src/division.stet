@@ -1,36 +1,49 @@
 // Keeps count of how a question divides some rows, class by class.
+import ./costs { Cost }
 
-// The number of rows of each class, with their total and the sum of their squares.
+// The number of rows of each class, and their total. `weight` and `squares` are the sum of those
+// numbers and of their squares, if each row stood there as many times as its class weighs.
 pub type Counts {
+  pub readonly weights: [Cost],
   pub readonly by_class: List<Int>,
   pub readonly size: Int = 0,
-  pub readonly squares: Int = 0,
+  pub readonly weight: Int = 0,
+  pub readonly squares: i128 = 0,
 }
-  claim @size == @by_class.sum() and @squares == sum_of_squares(@by_class)
+  claim @weights.size == @by_class.size and @size == @by_class.sum()
+  claim @weight == weighed(@by_class, @weights).sum()
+  claim @squares == sum_of_squares(weighed(@by_class, @weights))
+
+pub spec fn weighed(counts: [Int], weights: [Cost]) -> [Int] {
+  range_list(0, min(counts.size, weights.size)).map(class => counts[class] * weights[class])
+}
 
 pub spec fn sum_of_squares(counts: [Int]) -> Int { counts.sum(count => count * count) }
 
-pub fn Counts.new(class_count: Size) -> Counts {
-  claim result.size == 0 and result.by_class.size == class_count
+pub fn Counts.new(weights: [Cost]) -> Counts {
+  claim result.size == 0 and identical(result.weights, weights)
   claim every count in result.by_class { count == 0 }
 
-  Counts { by_class: List.filled(class_count, 0) }
+  Counts { weights, by_class: List.filled(weights.size, 0) }
 }
 
 pub fn Counts.change(edit self, class: Size, change: Int) {
   claim class < @by_class.size and @size == old @size + change
   claim @by_class == (old @by_class).with_item_at(class, (old @by_class)[class] + change)
+  claim identical(@weights, old @weights)
 
-  before = @by_class[class]
-  after = before + change
-  @by_class[class] = after
+  before = @by_class[class] * @weights[class]
+  added = change * @weights[class]
+  @by_class[class] += change
   @size += change
-  @squares += after * after - before * before
+  @weight += added
+  @squares += i128(added) * (2 * before + added)
 }
 
 // How a question divides the rows that can answer it.
 pub type Division { pub readonly all: Counts, pub readonly yes: Counts, pub readonly no: Counts }
   claim @all.size == @yes.size + @no.size
+  claim identical(@yes.weights, @all.weights) and identical(@no.weights, @all.weights)
   claim @yes.by_class.size == @all.by_class.size
     and @no.by_class.size == @all.by_class.size
     and every class, count in @all.by_class { count == @yes.by_class[class] + @no.by_class[class] }
@@ -40,7 +53,7 @@ pub fn Division.all_no(all: Counts) -> Division {
     and result.yes.size == 0
     and every count in result.yes.by_class { count == 0 }
 
-  Division { all, yes: Counts.new(all.by_class.size), no: all }
+  Division { all, yes: Counts.new(all.weights), no: all }
 }
 
 pub fn Division.move_to_yes(edit self, class: Size, count: Int) {

@@ -17,20 +17,27 @@ pub data Limits {
 }
 
 // Each question is the best for the rows that reach it, and its backups were measured on them.
-pub spec fn has_rules_from(node: Node, rows: [read Example], min_leaf: Int) -> Bool {
+pub spec fn has_rules_from(node: Node, rows: [read Example], min_leaf: Int, costs: Costs) -> Bool {
   fork = node.fork else return true
-  is_best(fork.rule.question, rows, min_leaf)
+  is_best(fork.rule.question, rows, min_leaf, costs)
     and is_true_of(fork.rule, rows)
-    and has_rules_from(fork.yes, yes_rows_of(fork.rule, rows), min_leaf)
-    and has_rules_from(fork.no, no_rows_of(fork.rule, rows), min_leaf)
+    and has_rules_from(fork.yes, yes_rows_of(fork.rule, rows), min_leaf, costs)
+    and has_rules_from(fork.no, no_rows_of(fork.rule, rows), min_leaf, costs)
 }
 
 // A branch ends only at the maximum depth, or where no question would help.
-spec fn is_fully_grown(node: Node, rows: [read Example], min_leaf: Int, max_depth: Int) -> Bool {
+spec fn is_fully_grown(
+  node: Node,
+  rows: [read Example],
+  min_leaf: Int,
+  max_depth: Int,
+  costs: Costs,
+) -> Bool {
   fork = node.fork
-    else return max_depth == 0 or every other: Question { not is_useful(other, rows, min_leaf) }
-  is_fully_grown(fork.yes, yes_rows_of(fork.rule, rows), min_leaf, max_depth - 1)
-    and is_fully_grown(fork.no, no_rows_of(fork.rule, rows), min_leaf, max_depth - 1)
+    else return max_depth == 0
+      or every other: Question { not is_useful(other, rows, min_leaf, costs) }
+  is_fully_grown(fork.yes, yes_rows_of(fork.rule, rows), min_leaf, max_depth - 1, costs)
+    and is_fully_grown(fork.no, no_rows_of(fork.rule, rows), min_leaf, max_depth - 1, costs)
 }
 
 pub fn grow(take rows: List<read Example>, limits: Limits, costs: Costs) -> Node {
@@ -38,14 +45,14 @@ pub fn grow(take rows: List<read Example>, limits: Limits, costs: Costs) -> Node
   claim counts_rows(result, old rows)
   claim predicts_by(result, costs)
   claim has_no_node_below(result, limits.min_leaf)
-  claim has_rules_from(result, old rows, limits.min_leaf)
+  claim has_rules_from(result, old rows, limits.min_leaf, costs)
   claim result.depth() <= limits.max_depth
-  claim is_fully_grown(result, old rows, limits.min_leaf, limits.max_depth)
+  claim is_fully_grown(result, old rows, limits.min_leaf, limits.max_depth, costs)
 
   tally = Tally.of(rows, costs)
   if limits.max_depth == 0 { return Node.leaf(tally) }
-  question =
-    split.best_question(rows, rows[0].cells.size, limits.min_leaf) else return Node.leaf(tally)
+  question = split.best_question(rows, rows[0].cells.size, limits.min_leaf, costs)
+    else return Node.leaf(tally)
 
   rule = learn_rule(question, rows, limits.min_leaf, limits.max_backups)
   (yes_rows, no_rows) = partition(rule, rows)

@@ -115,7 +115,9 @@ pub fn prune(
   }
 
   claim every training: [read Example], min_rows: Int {
-    if has_rules_from(node, training, min_rows) { has_rules_from(result.root, training, min_rows) }
+    if has_rules_from(node, training, min_rows, costs) {
+      has_rules_from(result.root, training, min_rows, costs)
+    }
   }
 
   claim result.root.depth() <= node.depth()

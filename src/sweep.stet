@@ -3,14 +3,16 @@
 part proofs/sweep
 
 import ./columns { Example, Number }
+import ./costs { Cost }
 import ./division { Counts, Division }
 import ./fraction { Fraction, Ratio, is_greater }
 import ./question { Question, answer_to, count_answering, is_allowed, limit_between }
 
 pub type MinRows = Int where it >= 1
 
-// Rows, and the class of each, which is a number below `class_count`.
-pub data Classified { rows: List<read Example>, classes: List<Size>, class_count: Size }
+// Rows, and the class of each, which is a position in `weights`. A class's weight is for the
+// scorer alone, so `min_rows` counts each row once.
+pub data Classified { rows: List<read Example>, classes: List<Size>, weights: List<Cost> }
 
 // Of the rows before `end`, the number that are in this class and give this answer.
 pub spec fn Classified.count(self, question: Question, is_yes: Bool, class: Int, end: Int) -> Int {
@@ -21,15 +23,16 @@ pub spec fn Classified.count(self, question: Question, is_yes: Bool, class: Int,
 }
 
 pub spec fn Classified.by_class(self, question: Question, is_yes: Bool) -> [Int] {
-  range_list(0, @class_count).map(class => @count(question, is_yes, class, @rows.size))
+  range_list(0, @weights.size).map(class => @count(question, is_yes, class, @rows.size))
 }
 
 pub trait Scorer {
   // What the score means, given the number of rows of each class that give each answer.
-  spec exact(self, yes: [Int], no: [Int]) -> Ratio
+  spec exact(self, yes: [Int], no: [Int], weights: [Cost]) -> Ratio
 
   score(self, division: Division) -> Fraction
-    claim result.exact() == @exact(division.yes.by_class, division.no.by_class)
+    claim result.exact()
+      == @exact(division.yes.by_class, division.no.by_class, division.all.weights)
 }
 
 pub data Candidate { question: Question, score: Fraction }
@@ -42,7 +45,11 @@ pub spec fn Search.allows(self, question: Question) -> Bool {
 }
 
 pub spec fn Search.score_of(self, question: Question) -> Ratio {
-  @scorer.exact(@sample.by_class(question, true), @sample.by_class(question, false))
+  @scorer.exact(
+    @sample.by_class(question, true),
+    @sample.by_class(question, false),
+    @sample.weights,
+  )
 }
 
 pub spec fn Search.gives(self, question: Question, score: Fraction) -> Bool {
@@ -66,10 +73,10 @@ pub spec fn Search.is_answered_by(self, found: Candidate?) -> Bool {
 pub fn Search.best(self) -> Candidate? {
   claim @is_answered_by(result)
 
-  var all = Counts.new(@sample.class_count)
+  var all = Counts.new(@sample.weights)
   var numbers = List<(Number, Size)>(), categories = Map<Str, List<Size>>()
   for at, row in @sample.rows {
-    invariant all.by_class.size == @sample.class_count
+    invariant identical(all.weights, @sample.weights[..])
     invariant @has_numbers(numbers, at)
     invariant @has_categories(categories, all, numbers, at)
     invariant if categories.is_empty() { is_total_of(all, numbers) }
@@ -106,7 +113,7 @@ fn Search.best_limit(
 ) -> Candidate? {
   proved require @has_numbers(numbers, @sample.rows.size)
   proved require every name: Text { not @allows(@equals(name)) }
-  proved require division.all.by_class.size == @sample.class_count
+  proved require identical(division.all.weights, @sample.weights[..])
   proved require is_total_of(division.all, numbers), is_total_of(division.yes, [])
   claim @is_answered_by(result)
 
@@ -154,7 +161,7 @@ fn Search.best_category(
 ) -> Candidate? {
   proved require @has_categories(categories, division.all, [], @sample.rows.size)
   proved require every limit: F64 { not @allows(@at_most(limit)) }
-  proved require division.all.by_class.size == @sample.class_count, is_total_of(division.yes, [])
+  proved require identical(division.all.weights, @sample.weights[..]), is_total_of(division.yes, [])
   claim @is_answered_by(result)
 
   names = categories.keys().sorted()

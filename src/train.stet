@@ -135,7 +135,7 @@ spec fn is_grown_on(model: Model, rows: [read Example]) -> Bool {
   counts_rows(model.root, rows)
     and predicts_by(model.root, model.costs)
     and has_no_node_below(model.root, model.limits.min_leaf)
-    and has_rules_from(model.root, rows, model.limits.min_leaf)
+    and has_rules_from(model.root, rows, model.limits.min_leaf, model.costs)
     and model.root.depth() <= model.limits.max_depth
 }
 

@@ -159,7 +159,7 @@ proof fn limit_divides<S: Scorer>(
 ) {
   require is_rising(numbers), 0 < at < numbers.size, numbers[at - 1].0 <= limit < numbers[at].0
   require search.has_numbers(numbers, search.sample.rows.size)
-  require division.all.by_class.size == search.sample.class_count
+  require division.all.by_class.size == search.sample.weights.size
   require is_total_of(division.all, numbers), is_total_of(division.yes, numbers[..at])
   claim search.is_divided_as(search.at_most(limit), division)
 
@@ -190,7 +190,7 @@ proof fn category_divides<S: Scorer>(
   division: Division,
 ) {
   require search.has_categories(categories, division.all, [], search.sample.rows.size)
-  require division.all.by_class.size == search.sample.class_count
+  require division.all.by_class.size == search.sample.weights.size
   require division.yes.size == classes_of(categories, name).size
   require every class, count in division.yes.by_class {
     count == classes_of(categories, name).count(each => each == class)
