@@ -25,3 +25,19 @@ pub fn Costs.from_list(given: [LabelCost]) -> Costs? {
 }
 
 pub fn Costs.of(self, label: Str) -> Cost { @by_label.get(label) else 1 }
+
+pub fn Costs.is_empty(self) -> Bool { @by_label.is_empty() }
+
+pub fn Costs.highest(self) -> Cost { @by_label.values().max() else 1 }
+
+// In the order of their labels.
+pub fn Costs.list(self) -> List<LabelCost> {
+  @by_label.map((label, cost) => LabelCost { label, cost }).sorted_by(each => each.label[..])
+}
+
+// A model keeps only these, so that a cost of 1 leaves no trace in what's printed or saved.
+pub fn Costs.above_one(self) -> Costs {
+  claim every label: Str { result.of(label) == @of(label) }
+
+  Costs { by_label: @by_label.filter((_, cost) => cost > 1) }
+}

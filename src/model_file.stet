@@ -1,20 +1,21 @@
 // Saves a model as JSON, and checks one that's read back.
 import json { Json }
 import ./columns { Column, Kind }
-import ./costs { Costs }
+import ./costs { Cost, Costs, LabelCost }
 import ./grow { Limits }
 import ./model { Model, Pruning }
 import ./question { Question }
 import ./rule { Rule }
 import ./sheet { BadInput }
 import ./tally { LabelCount, Tally }
-import ./tree { Fork, Node }
+import ./tree { Fork, Node, predicts_by }
 
 data ModelFile {
   label: Text,
   columns: List<Column>,
   missing_words: List<Text>,
   limits: Limits,
+  costs: List<LabelCost>?,  // This is left out if every label costs 1.
   pruning: Pruning?,
   // Each node is followed by its yes branch, and then its no branch. Nesting them instead would
   // limit the tree to the depth that JSON readers accept.
@@ -33,6 +34,7 @@ pub fn encode(model: Model) -> Text {
     columns: model.columns,
     missing_words: model.missing_words,
     limits: model.limits,
+    costs: if model.costs.is_empty() { none } else { model.costs.list() },
     pruning: model.pruning,
     nodes,
   }
@@ -48,18 +50,23 @@ fn flatten(node: Node, edit nodes: List<SavedNode>) {
 }
 
 pub fn decode(contents: [u8]) -> Model {
+  claim if succeeds { predicts_by(result.root, result.costs) }
+
   file = json.decode_strict<ModelFile>(contents, accepts_non_finite: false) catch e {
     fail damaged("{e}")
   }
 
   check_names(file)
-  root = rebuild(file)
-  if file.pruning is some(pruning) { check_pruning(pruning, root) }
+  given = Costs.from_list(file.costs else []) else fail damaged("a label has two costs")
+  costs = given.above_one()
+  root = rebuild(file, costs)
+  if file.pruning is some(pruning) { check_pruning(pruning, root, costs.highest()) }
   Model {
     label: file.label,
     columns: file.columns,
     missing_words: file.missing_words,
     limits: file.limits,
+    costs,
     pruning: file.pruning,
     root,
   }
@@ -82,11 +89,15 @@ fn check_names(file: ModelFile) {
 fn has_repeat<T: Key + Copy>(items: [T]) -> Bool { Set.of(items).size < items.size }
 
 // Works from the last node to the first, so that a question's branches are the last two built.
-fn rebuild(file: ModelFile) -> Node {
+fn rebuild(file: ModelFile, costs: Costs) -> Node {
+  claim if succeeds { predicts_by(result, costs) }
+
   var built = List<(Node, Size)>()  // Each has its depth.
   for saved in reverse file.nodes {
+    invariant every each in built { predicts_by(each.0, costs) }
+
     tally =
-      Tally.from_counts(saved.counts, Costs()) else fail damaged("a node's counts are impossible")
+      Tally.from_counts(saved.counts, costs) else fail damaged("a node's counts are impossible")
     if tally.size < file.limits.min_leaf { fail damaged("a node has fewer rows than the minimum") }
     if saved.rule is some(rule) {
       check_rule(rule, tally.size, file)
@@ -124,14 +135,15 @@ fn check_rule(rule: Rule, row_count: Size, file: ModelFile) {
   }
 }
 
-fn check_pruning(pruning: Pruning, root: Node) {
+fn check_pruning(pruning: Pruning, root: Node, highest_cost: Cost) {
   questions = root.question_count()
+  worst = i128(pruning.rows) * highest_cost
   is_possible = pruning.rows > 0
-    and pruning.cost_after <= pruning.cost_before <= pruning.rows
+    and pruning.cost_after <= pruning.cost_before <= worst
     and questions <= pruning.questions_before
-    // Only a cut changes the mistakes, and a question is only kept if it gets a row right.
+    // Only a cut changes the cost, and a question is only kept if it gets a row right.
     and (questions < pruning.questions_before or pruning.cost_after == pruning.cost_before)
-    and (questions == 0 or pruning.cost_after < pruning.rows)
+    and (questions == 0 or pruning.cost_after < worst)
   if not is_possible { fail damaged("its pruning counts are impossible") }
 }
 

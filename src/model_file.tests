@@ -1,16 +1,17 @@
-import ./samples { grown }
+import ./samples { costing, grown }
 import ./show
 import ./tables { Case, sheet_of }
 import ./train { Settings }
 
-fn model_of(lines: [Text], max_depth: Size = 9) -> Model {
-  root = grown(lines, max_depth: max_depth)
+fn model_of(lines: [Text], max_depth: Size = 9, costs: Costs = Costs()) -> Model {
+  root = grown(lines, max_depth: max_depth, costs: costs)
   questions_before = root.question_count() + 1
   Model {
     label: "y",
     columns: [Column { name: "size", kind: :number }, Column { name: "color", kind: :category }],
     missing_words: ["?"],
     limits: Limits { min_leaf: 1, max_depth, max_backups: 3 },
+    costs,
     root,
     pruning: Pruning { rows: 4, questions_before, cost_before: 2, cost_after: 1 },
   }
@@ -187,4 +188,50 @@ test "a damaged model is refused, or can be printed" (position: u16, byte: u8) {
   contents[at] = byte
   model = decode(contents) catch BadInput(_) { return }
   expect show.model_text(model).starts_with("Predicts:")
+}
+
+test "a model keeps its costs, and the labels that they pick" {
+  costs = costing([("held out", 1000), ("C", 3)])
+  model = model_of(small, max_depth: 0, costs: costs)
+  expect model.root.tally.label() == "C" and decode(encode(model)) == model
+}
+
+test "a cost has to be in range, and a label has only one" {
+  saved = json.encode(json.decode<ModelFile>(encode(model_of(small, costs: costing([("C", 777)])))))
+  expect decode(saved.replace("777", "1000")).costs == costing([("C", 1000)])
+  expect decode(saved.replace("777", "1")).costs.is_empty()
+  expect decode(saved.replace("777", each("0", "-5", "1001", "2.5"))) fails BadInput { .. }
+
+  first = LabelCost { label: "C", cost: each(1, 5) }
+  expect problem_after(file => file.costs = [first, LabelCost { label: "C", cost: each(1, 5) }])
+    == "a label has two costs"
+}
+
+// The tree has two questions, and its highest cost is 5.
+fn is_possible_pruning(rows: Size, cost_before: Size, cost_after: Size) -> Bool {
+  problem = problem_after(file => {
+    file.costs = costing([("A", 2), ("B", 5), ("C", 3)]).list()
+    file.pruning = Pruning { rows, questions_before: 3, cost_before, cost_after }
+  })
+
+  expect problem == "none" or problem == "its pruning counts are impossible"
+  problem == "none"
+}
+
+test is_possible_pruning {
+  2, 10, 9      => true
+  2, 11, 9      => false
+  2, 10, 10     => false
+  2, 8, 9       => false
+  1 << 56, 9, 8 => true
+}
+
+test "a model from before there were costs is read, and written back the same" {
+  earlier = `{"label":"y","columns":[],"missing_words":["?","NA"],`
+    + `"limits":{"min_leaf":1,"max_depth":30,"max_backups":3},`
+    + `"pruning":{"rows":3,"questions_before":1,"mistakes_before":2,"mistakes_after":1},`
+    + `"nodes":[{"counts":[{"label":"B","count":2},{"label":"A","count":1}]}]}`
+  model = decode(earlier)
+  expect model.root.tally.label() == "B" and model.pruning?.cost_after == 1
+  expect encode(model) == json.pretty(earlier) + "\n"
 }

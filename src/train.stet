@@ -72,7 +72,7 @@ pub fn train(take training: Sheet, settings: Settings) -> Model {
     dataset = read_dataset((old training).names, (old training).rows, settings)
     result.columns == dataset.columns
       and result.limits == settings.limits
-      and identical(result.costs, settings.costs)
+      and (every label: Str { result.costs.of(label) == settings.costs.of(label) })
       and if settings.hold_out is some(percent) {
         (growing, held) = hold_out.divide(dataset.examples, percent)
         is_grown_on(result, growing)
@@ -386,11 +386,11 @@ fn grow_model(
   claim if succeeds {
     identical(
       result.root,
-      pruned(grow.grow(growing, settings.limits, settings.costs), growing, settings.costs),
+      pruned(grow.grow(growing, settings.limits, result.costs), growing, result.costs),
     )
       and result.columns == old columns
       and result.limits == settings.limits
-      and identical(result.costs, settings.costs)
+      and (every label: Str { result.costs.of(label) == settings.costs.of(label) })
       and result.label == settings.label
       and result.missing_words == settings.missing_words
       and result.pruning is none
@@ -401,16 +401,18 @@ fn grow_model(
     fail BadInput { message: "{have} can't fill a leaf of {settings.limits.min_leaf} (--min-leaf)" }
   }
 
+  costs = settings.costs.above_one()
+
   // A question can make its branches purer and yet save no cost. Those are just clutter.
-  grown = grow.grow(growing, settings.limits, settings.costs)
-  counted = Mistakes.on(grown, growing, settings.costs)
-  root = prune(grown, counted, proof_only(growing), proof_only(settings.costs)).root
+  grown = grow.grow(growing, settings.limits, costs)
+  counted = Mistakes.on(grown, growing, costs)
+  root = prune(grown, counted, proof_only(growing), proof_only(costs)).root
   Model {
     label: settings.label,
     columns,
     missing_words: settings.missing_words,
     limits: settings.limits,
-    costs: settings.costs,
+    costs,
     root,
   }
 }
