@@ -4,6 +4,13 @@ pub type Cost = Int where 1 <= it <= 1000
 pub data LabelCost { label: Text, cost: Cost }
 pub type Costs { by_label: Map<Text, Cost> }
 
+// Reads LABEL=N. A label may have an = of its own, as <=50K does.
+pub fn LabelCost.parse(text: Str) -> LabelCost? {
+  (label, number) = text.cut_last('=')
+  if label.is_empty() { return none }
+  LabelCost { label, cost: try Cost.of(try (try number).to_int()) }
+}
+
 // Every label costs 1.
 pub fn Costs.new() -> Costs { Costs { by_label: Map() } }
 
@@ -25,6 +32,8 @@ pub fn Costs.from_list(given: [LabelCost]) -> Costs? {
 }
 
 pub fn Costs.of(self, label: Str) -> Cost { @by_label.get(label) else 1 }
+
+pub fn Costs.labels(self) -> List<Text> { @by_label.keys() }
 
 pub fn Costs.is_empty(self) -> Bool { @by_label.is_empty() }
 

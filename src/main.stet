@@ -3,6 +3,7 @@ import cli
 import io
 import system
 import ./columns { default_missing_words }
+import ./costs { Costs, LabelCost }
 import ./explain { explanation }
 import ./grow { Limits }
 import ./hold_out { Percent }
@@ -25,16 +26,17 @@ type Command =
   | explain(model: cli.File, rows: cli.FileOrDash, ExplainOptions)  // print each row's path
 
 data TrainOptions {
-  label: Text,            // the column to predict
-  out: cli.File?,         // where to save the model
-  validation: cli.File?,  // labeled rows to prune on
-  hold_out: Percent?,     // prune on this share of the rows, and grow on the rest
-  min_leaf: MinRows = 5,  // the fewest training rows in a leaf
-  max_depth: Size = 30,   // the most questions on the way to a leaf
-  backups: Size = 3,      // the most backups for each question
-  category: List<Text>,   // treat a column of numbers as categories
-  ignore: List<Text>,     // never ask about a column
-  missing: List<Text>,    // a word that means "missing", in place of ? and NA
+  label: Text,              // the column to predict
+  out: cli.File?,           // where to save the model
+  validation: cli.File?,    // labeled rows to prune on
+  hold_out: Percent?,       // prune on this share of the rows, and grow on the rest
+  min_leaf: MinRows = 5,    // the fewest training rows in a leaf
+  max_depth: Size = 30,     // the most questions on the way to a leaf
+  backups: Size = 3,        // the most backups for each question
+  category: List<Text>,     // treat a column of numbers as categories
+  ignore: List<Text>,       // never ask about a column
+  missing: List<Text>,      // a word that means "missing", in place of ? and NA
+  cost: List<cli.AnyText>,  // getting a row with this label wrong costs N, from 1 to 1000
 } where validation is none or hold_out is none, "give --validation or --hold-out, but not both"
 
 data ShowOptions {
@@ -59,6 +61,7 @@ TrainOptions is cli.Cli {
   category as "--category COLUMN"
   ignore as "--ignore COLUMN"
   missing as "--missing WORD"
+  cost as "--cost LABEL=N"
 }
 
 // A mistake in the contents of the named file.
@@ -128,6 +131,17 @@ fn save_model(model: Model, out: cli.File) {
   io.save(out.path(), contents)
 }
 
+fn TrainOptions.costs(self) -> Costs {
+  given = @cost.map(each => {
+    LabelCost.parse(each.text()) else fail cli.invalid(
+      "dtree",
+      "--cost takes LABEL=N, where N is a whole number from 1 to 1000",
+    )
+  })
+
+  Costs.from_list(given) else fail cli.invalid("dtree", "--cost gives the same label twice")
+}
+
 fn TrainOptions.settings(self) -> Settings {
   Settings {
     label: @label,
@@ -135,21 +149,24 @@ fn TrainOptions.settings(self) -> Settings {
     ignored: Set.of(@ignore),
     missing_words: if @missing.is_empty() { default_missing_words } else { @missing },
     limits: Limits { min_leaf: @min_leaf, max_depth: @max_depth, max_backups: @backups },
+    costs: @costs(),
     hold_out: @hold_out,
   }
 }
 
 fn run_train(rows: cli.File?, options: TrainOptions) {
+  settings = options.settings()
+
   // This is read first, so that a wrong name is reported before the slow part.
   validation = options.validation.map(file => read_sheet(file, options.out))
   var model = blaming(rows, () => {
     training = read_sheet(rows, options.out)
     if options.out is some(out) { check_replaceable(out) }
-    for warning in train.warnings(training, options.settings()) {
+    for warning in train.warnings(training, settings) {
       Log.line("dtree: warning: {system.unquoted_line(warning)}")
     }
 
-    train.train(training, options.settings())
+    train.train(training, settings)
   })
 
   if validation is some(labeled) {
@@ -197,6 +214,7 @@ fn main() -> u8 {
   run(command) catch e {
     return match e {
       BadFile(bad) => io.report(1, "dtree: {system.unquoted_line("{bad.name}: {bad.message}")}")
+      cli.Error(wrong) => cli.report(wrong)
       io.Error(problem) => io.report(2, "dtree: {problem}")
     }
   }

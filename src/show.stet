@@ -18,15 +18,21 @@ fn add_summary(edit out: Text, model: Model) {
   add_line(edit out, "Predicts:    {model.label}")
   add_line(edit out, "Numbers:     {column_names(model.columns, :number)}")
   add_line(edit out, "Categories:  {column_names(model.columns, :category)}")
+  if not model.costs.is_empty() {
+    costs = model.costs.list().map(each => "{each.label}={each.cost}")
+    add_line(edit out, "Costs:       {costs.join(", ")}")
+  }
+
   leaf = "at least {row_count(model.limits.min_leaf)} in a leaf"
   depth = "at most {model.limits.max_depth.with_noun("question", "questions")} deep"
   add_line(edit out, "Grown on:    {row_count(model.root.tally.size)}, {leaf}, {depth}")
 
   pruning = model.pruning else return add_line(edit out, "Pruned on:   no validation rows")
   questions = change_text(pruning.questions_before, model.root.question_count())
-  mistakes = change_text(pruning.cost_before, pruning.cost_after)
+  measure = if model.costs.is_empty() { "mistakes" } else { "cost" }
+  cost = change_text(pruning.cost_before, pruning.cost_after)
   rows = pruning.rows.with_noun("validation row", "validation rows")
-  add_line(edit out, "Pruned on:   {rows} (questions {questions}, mistakes {mistakes})")
+  add_line(edit out, "Pruned on:   {rows} (questions {questions}, {measure} {cost})")
 }
 
 fn change_text(before: Size, after: Size) -> Text {

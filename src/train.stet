@@ -61,6 +61,7 @@ pub fn train(take training: Sheet, settings: Settings) -> Model {
   claim succeeds
     == (settings.fits((old training).names)
       and has_labels(old training, settings.label, settings.missing_words)
+      and has_costed_labels(old training, settings)
       and settings.is_enough((old training).rows.size))
   claim if succeeds { has_no_node_below(result.root, settings.limits.min_leaf) }
 
@@ -85,6 +86,7 @@ pub fn train(take training: Sheet, settings: Settings) -> Model {
   }
 
   check_labels(training, settings.label, settings.missing_words)
+  check_costs(training, settings)
   dataset = read_dataset(training.names, take training.rows, settings)
   percent =
     settings.hold_out else return grow_model(dataset.columns, borrowed(dataset.examples), settings)
@@ -126,6 +128,12 @@ fn looks_like(text: Str, settings: Settings) -> Kind? {
 spec fn has_labels(labeled: Sheet, label: Text, missing_words: [Text]) -> Bool {
   labeled.names.has(label) and every row in labeled.rows {
     not means_missing(text_under(label, labeled.names, row), missing_words)
+  }
+}
+
+spec fn has_costed_labels(training: Sheet, settings: Settings) -> Bool {
+  every label in settings.costs.labels() {
+    any row in training.rows { text_under(settings.label, training.names, row) == label }
   }
 }
 
@@ -232,6 +240,21 @@ fn check_labels(labeled: Sheet, label: Str, missing_words: [Text]) {
   for at, row in labeled.rows {
     if is_missing(row[label_at], missing_words) {
       fail bad_line(labeled.lines[at], "the label is missing")
+    }
+  }
+}
+
+// A misspelled label would otherwise leave the real one at a cost of 1.
+fn check_costs(training: Sheet, settings: Settings) {
+  proved require training.names.has(settings.label)
+  claim succeeds == has_costed_labels(training, settings)
+
+  if settings.costs.is_empty() { return }
+  label_at = position(training.names, settings.label)
+  found = Set.of(training.rows.map(row => row[label_at][..]))
+  for label in settings.costs.labels() {
+    if not found.has(label) {
+      fail BadInput { message: "no row has the label \"{label}\" (--cost)" }
     }
   }
 }
