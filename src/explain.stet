@@ -1,8 +1,10 @@
 // Words the path behind a prediction.
 import ./columns { Cell, Column }
+import ./costs { Costs }
 import ./model { Model }
 import ./predict { Step, walk }
 import ./question { Question }
+import ./tally { Tally }
 import ./wording { add_line, backup_text, question_text, tally_text, yes_or_no }
 
 pub fn explanation(model: Model, row_number: Int, cells: [Cell]) -> Text {
@@ -11,7 +13,22 @@ pub fn explanation(model: Model, row_number: Int, cells: [Cell]) -> Text {
   add_line(edit out, "Row {row_number}: {model.label} = {path.leaf.label()}")
   for at, step in path.steps { add_step(edit out, at + 1, step, model.columns, cells) }
   add_line(edit out, "  Predict {path.leaf.label()}, from this leaf  {tally_text(path.leaf)}")
+  add_reason(edit out, path.leaf, model.costs)
   out
+}
+
+// A reader expects the first label in the counts, so any other needs a reason.
+fn add_reason(edit out: Text, leaf: Tally, costs: Costs) {
+  (predicted, first) = (leaf.label(), leaf.counts[0].label[..])
+  if predicted == first { return }
+  chosen = "predicting {predicted} costs {with_commas(leaf.cost_if(predicted, costs))}"
+  other = "{first} would cost {with_commas(leaf.cost_if(first, costs))}"
+  add_line(edit out, "  On these rows, {chosen}, and {other}")
+}
+
+// Only an Int has this as a method.
+fn with_commas(cost: i128) -> Text {
+  if cost < 1000 { "{cost}" } else { "{with_commas(cost / 1000)},{Int(cost % 1000).zero_pad(3)}" }
 }
 
 fn add_step(edit out: Text, number: Int, step: Step, columns: [Column], cells: [Cell]) {

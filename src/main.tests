@@ -829,3 +829,46 @@ test "a label keeps its cost if its only row is held out" with scenarios {
     expect run_command("show model") == trained
   })
 }
+
+test "explain says why a leaf doesn't predict its first label" with scenarios {
+  with_rare_defaults(() => {
+    _ = run_command("{train_rare} --cost default=5 -o m.json")
+    explained = run_command("explain m.json -", input: "score,income\n,25\n700,45\n")
+    expect explained == printed("""
+      Row 1: outcome = default
+        1. Is score at most 630?  unknown (score is missing)
+           Backup: Is income at most 35?  yes (income is 25)
+        Predict default, from this leaf  [7 rows: repaid ×4, default ×3]
+        On these rows, predicting default costs 4, and repaid would cost 15
+
+      Row 2: outcome = repaid
+        1. Is score at most 630?  no (score is 700)
+        Predict repaid, from this leaf  [7 rows: repaid ×7]
+      """)
+  })
+}
+
+test "explain's costs have commas, however large a saved model's counts are" with scenarios {
+  (count, reason) = each(
+    (3, "B costs 1,003, and A would cost 4,000"),
+    (1 << 54, "B costs 18,014,398,509,482,984, and A would cost 18,014,398,509,481,985,000"),
+  )
+
+  counts = `[{"label":"A","count":N},{"label":"B","count":N},{"label":"C","count":1}]`.replace(
+    "N",
+    "{count}",
+  )
+  with_tool(() => {
+    write_file(
+      "model",
+      `{"label":"y","columns":[],"missing_words":[],`
+        + `"limits":{"min_leaf":1,"max_depth":0,"max_backups":0},`
+        + `"costs":[{"label":"B","cost":1000},{"label":"C","cost":1000}],`
+        + `"nodes":[{"counts":`
+        + counts
+        + "}]}",
+    )
+    expect run_command("explain model -", input: "x\n1\n").stdout
+      .ends_with("]\n  On these rows, predicting {reason}\n")
+  })
+}

@@ -141,6 +141,11 @@ fn commonest_first(counts: [LabelCount]) -> List<LabelCount> {
 // The label that a leaf with these rows predicts.
 pub fn Tally.label(self) -> Str { @counts[@predicted].label }
 
+// What the mistakes cost, if all of these rows are given this label.
+pub fn Tally.cost_if(self, predicted: Str, costs: Costs) -> i128 {
+  @counts.sum(each => if each.label == predicted { 0 } else { each.weight(costs) })
+}
+
 pub spec fn Tally.predicts(self, label: Str) -> Bool {
   @predicted < @counts.size and @counts[@predicted].label == label
 }
