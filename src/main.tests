@@ -601,7 +601,8 @@ fn train_on(case: Case, validates: Bool) -> CommandResult {
   write_file("others.csv", csv_of(others))
   limits = "--min-leaf {min_leaf} --max-depth {max_depth} --backups {max_backups}"
   pruning = if validates { " --validation others.csv" } else { "" }
-  run_command("train - -l y -o model {limits}{pruning}", input: csv_of(rows))
+  costs = case.given_costs().reversed().map(each => " --cost {each.label}={each.cost}").join("")
+  run_command("train - -l y -o model {limits}{costs}{pruning}", input: csv_of(rows))
 }
 
 test "train prints the plain version's tree, and the true numbers above it" (
@@ -617,12 +618,17 @@ test "train prints the plain version's tree, and the true numbers above it" (
   depth = "at most {max_depth.with_noun("question", "questions")} deep"
   questions = "questions {plain.question_count(grown)} → {plain.question_count(tree)}"
   mistakes = "mistakes {plain.mistakes(grown, others)} → {plain.mistakes(tree, others)}"
-  report = "{others.size} validation rows ({questions}, {mistakes})"
-  summary: List<Text> = [
+  cost = "cost {plain.cost(grown, others).with_commas()} → {plain.cost(tree, others).with_commas()}"
+  costly = case.given_costs().filter(each => each.cost > 1).map(each => "{each.label}={each.cost}")
+  report =
+    "{others.size} validation rows ({questions}, {if costly.is_empty() { mistakes } else { cost }})"
+  var summary: List<Text> = [
     "Grown on:    {rows.size} rows, {leaf}, {depth}",
     "Pruned on:   {if validates { report } else { "no validation rows" }}",
     "",
   ]
+
+  if not costly.is_empty() { summary.insert(0, "Costs:       {costly.join(", ")}") }
 
   with_tool(() => {
     trained = train_on(case, validates)

@@ -2,7 +2,7 @@
 // one. Numbers are counted in thousandths, so that its arithmetic is exact.
 
 pub type Value = number(Int) | category(Text)
-pub data Row { values: List<Value?>, label: Text }
+pub data Row { values: List<Value?>, label: Text, cost: Int = 1 }
 pub data Options { min_leaf: Int, max_depth: Int, max_backups: Int }
 
 // Asks if a number is at most the operand, or if a category is the operand.
@@ -60,19 +60,25 @@ fn asks(rows: [Row], column: Int, options: Options) -> List<Ask> {
   all.filter(ask => [true, false].all(yes => answering(rows, ask, yes).size >= options.min_leaf))
 }
 
-// The Gini impurity times the number of rows, scaled by a multiple of every size up to 40.
-fn impurity(rows: [Row]) -> Int {
-  unlike_pairs = rows.sum(a => rows.count(b => a.label != b.label))
-  unlike_pairs * (5_342_931_457_063_200 / rows.size)
+data Exact { top: i128, bottom: i128 }
+
+fn Exact.minus(self, other: Exact) -> Exact {
+  Exact { top: @top * other.bottom - other.top * @bottom, bottom: @bottom * other.bottom }
+}
+
+// The Gini impurity times the number of rows, where each stands as many times as it costs.
+fn impurity(rows: [Row]) -> Exact {
+  unlike_pairs = rows.sum(a => rows.sum(b => if a.label != b.label { a.cost * b.cost } else { 0 }))
+  Exact { top: unlike_pairs, bottom: rows.sum(row => row.cost) }
 }
 
 fn best_ask(rows: [Row], options: Options) -> Ask? {
-  var best: Ask? = none, best_gain = 0
+  var best: Ask? = none, best_gain = Exact { top: 0, bottom: 1 }
   for column in 0..rows[0].values.size {
     for ask in asks(rows, column, options) {
       (yes, no) = (answering(rows, ask, true), answering(rows, ask, false))
-      gain = impurity(yes + no) - impurity(yes) - impurity(no)
-      if gain > best_gain { (best, best_gain) = (ask, gain) }
+      gain = impurity(yes + no).minus(impurity(yes)).minus(impurity(no))
+      if gain.minus(best_gain).top > 0 { (best, best_gain) = (ask, gain) }
     }
   }
 
@@ -118,15 +124,27 @@ fn label_counts(rows: [Row]) -> List<(Text, Int)> {
     .sorted_by(each => (-each.1, each.0[..]))
 }
 
+fn cost_if(label: Str, rows: [Row]) -> Int {
+  rows.filter(row => row.label != label).sum(row => row.cost)
+}
+
+fn cheapest(rows: [Row]) -> Text {
+  label_counts(rows).map(each => (cost_if(each.0, rows), each.0)).sorted()[0].1
+}
+
 pub fn predict(tree: Tree, row: Row) -> Text {
   match tree {
-    :leaf(rows) => label_counts(rows)[0].0
+    :leaf(rows) => cheapest(rows)
     :fork(_, split, yes, no) => predict(if goes_yes(split, row) { yes } else { no }, row)
   }
 }
 
 pub fn mistakes(tree: Tree, rows: [Row]) -> Int {
   rows.count(row => predict(tree, row) != row.label)
+}
+
+pub fn cost(tree: Tree, rows: [Row]) -> Int {
+  rows.filter(row => predict(tree, row) != row.label).sum(row => row.cost)
 }
 
 pub fn prune(tree: Tree, validation: [Row]) -> Tree {
@@ -138,7 +156,7 @@ pub fn prune(tree: Tree, validation: [Row]) -> Tree {
     prune(no, validation.filter(row => not goes_yes(split, row))),
   )
 
-  if mistakes(kept, validation) < mistakes(:leaf(rows), validation) { kept } else { :leaf(rows) }
+  if cost(kept, validation) < cost(:leaf(rows), validation) { kept } else { :leaf(rows) }
 }
 
 pub fn value_text(value: Value) -> Text {
@@ -154,7 +172,7 @@ fn ask_text(ask: Ask) -> Text {
 
 pub fn text(tree: Tree) -> Text {
   match tree {
-    :leaf(rows) => "{label_counts(rows)[0].0}{rows.size} {label_counts(rows)}"
+    :leaf(rows) => "{cheapest(rows)}{rows.size} {label_counts(rows)}"
     :fork(rows, split, yes, no) => {
       stand_ins = split.stand_ins.map(
         each => "{ask_text(each.ask)}:{each.if_yes} {each.agreed}/{each.compared}"
@@ -194,7 +212,13 @@ fn asked_line(ask: Ask, if_yes: Bool, row: Row) -> Text {
 // The lines of an explanation below its first, without their indents.
 pub fn path(tree: Tree, row: Row, step: Int = 1) -> List<Text> {
   match tree {
-    :leaf(rows) => ["Predict {predict(tree, row)}, from this leaf  {counts_words(rows)}"]
+    :leaf(rows) => {
+      (label, first) = (cheapest(rows), label_counts(rows)[0].0)
+      last = "Predict {label}, from this leaf  {counts_words(rows)}"
+      if label == first { return [last] }
+      (own, other) = (cost_if(label, rows).with_commas(), cost_if(first, rows).with_commas())
+      [last, "On these rows, predicting {label} costs {own}, and {first} would cost {other}"]
+    }
     :fork(_, split, yes, no) => {
       var lines: List<Text> = ["{step}. {asked_line(split.ask, true, row)}"]
       var is_answered = answer(split.ask, row) is not none
@@ -222,7 +246,7 @@ pub fn question_count(tree: Tree) -> Int {
 // The lines of a printed tree, below its summary.
 pub fn checklist(tree: Tree) -> List<Text> {
   match tree {
-    :leaf(rows) => ["predict {label_counts(rows)[0].0}  {counts_words(rows)}"]
+    :leaf(rows) => ["predict {cheapest(rows)}  {counts_words(rows)}"]
     :fork(rows, split, yes, no) => {
       var lines: List<Text> = ["{question_words(split.ask, true)}  {counts_words(rows)}"]
       for at, each in split.stand_ins {

@@ -1,12 +1,16 @@
 // Random tables that are full of ties and missing values, for tests of the whole of training.
 import random
+import ./costs { Costs, LabelCost }
 import ./grow { Limits }
 import ./plain { Row, Value }
 import ./sheet { Sheet }
 import ./train { Settings }
 
 type Small = Int where 0 <= it <= 3
-pub data Case { seed: u32, min_leaf: Small, max_depth: Small, max_backups: Small }
+pub data Case { seed: u32, min_leaf: Small, max_depth: Small, max_backups: Small, costs: Pricing }
+
+// Low costs make many ties.
+type Pricing = all_one | low | wide
 
 pub fn Case.settings(self) -> Settings {
   limits = Limits {
@@ -15,7 +19,15 @@ pub fn Case.settings(self) -> Settings {
     max_backups: @max_backups,
   }
 
-  Settings { label: "y", missing_words: [], limits }
+  costs = Costs.from_list(@given_costs()) else panic("each label is given once")
+  Settings { label: "y", missing_words: [], limits, costs }
+}
+
+// These are sorted by label.
+pub fn Case.given_costs(self) -> List<LabelCost> {
+  if @costs is :all_one { return [] }
+  named = Set.of(@rows().0.map(row => (row.label, row.cost))).keys().sorted()
+  named.map(((label, cost)) => LabelCost { label, cost })
 }
 
 // Returns training rows and validation rows, with the same columns.
@@ -23,7 +35,27 @@ pub fn Case.rows(self) -> (List<Row>, List<Row>) {
   var rng = random.new(@seed)
   columns = List.filled_by(1 + rng.below(6), _ => random_column(edit rng))
   labels = ["B", "A", "a", "C", "é"][..2 + rng.below(4)]
-  (random_rows(edit rng, columns, labels), random_rows(edit rng, columns, labels))
+  var training = random_rows(edit rng, columns, labels)
+  var validation = random_rows(edit rng, columns, labels)
+
+  // Only a label that has a training row can be given a cost.
+  for label in labels.filter(label => training.any(row => row.label == label)) {
+    cost = match @costs {
+      :all_one => 1
+      :low => 1 + rng.below(3)
+      :wide => [1, 5, 1 + rng.below(1000), 1000][rng.below(4)]
+    }
+
+    for edit row in training {
+      if row.label == label { row.cost = cost }
+    }
+
+    for edit row in validation {
+      if row.label == label { row.cost = cost }
+    }
+  }
+
+  (training, validation)
 }
 
 // A column's values fall in four bands, with `band_size` different values in each.

@@ -40,8 +40,8 @@ test "growing, pruning and predicting match the plain version" (case: Case) {
   expect text(model.root) == plain.text(pruned)
   expect model.pruning?.rows == validation.size
   expect model.pruning?.questions_before == questions_before
-  expect model.pruning?.cost_before == plain.mistakes(grown, validation)
-  expect model.pruning?.cost_after == plain.mistakes(pruned, validation)
+  expect model.pruning?.cost_before == plain.cost(grown, validation)
+  expect model.pruning?.cost_after == plain.cost(pruned, validation)
 
   var unseen = model.read_cells(sheet_of(validation))
   expect unseen.count() == validation.size
