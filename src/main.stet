@@ -10,6 +10,7 @@ import ./hold_out { Percent }
 import ./model { Model, Rows }
 import ./model_file
 import ./predict
+import ./score { score }
 import ./sheet { BadInput, Sheet }
 import ./show
 import ./sweep { MinRows }
@@ -24,6 +25,7 @@ type Command =
   | show(model: cli.File, ShowOptions)  // print a saved tree
   | predict(model: cli.File, rows: cli.FileOrDash)  // print a label for each row, as CSV
   | explain(model: cli.File, rows: cli.FileOrDash, ExplainOptions)  // print each row's path
+  | score(model: cli.File, rows: cli.FileOrDash)  // judge a model on labeled rows
 
 data TrainOptions {
   label: Text,              // the column to predict
@@ -198,6 +200,10 @@ fn run_explain(model: Model, file: cli.File?, only_row: RowNumber?) {
   })
 }
 
+fn run_score(model: Model, file: cli.File?) {
+  print(blaming(file, () => score(model, read_sheet(file, out: none))).report())
+}
+
 fn print(text: Str) { io.with_stdout(add => add(text)) }
 
 fn run(command: Command) {
@@ -206,6 +212,7 @@ fn run(command: Command) {
     :show(file, options) => print(show.model_text(read_model(file), is_brief: options.brief))
     :predict(file, rows) => run_predict(read_model(file), rows.file())
     :explain(file, rows, options) => run_explain(read_model(file), rows.file(), options.row)
+    :score(file, rows) => run_score(read_model(file), rows.file())
   }
 }
 

@@ -196,7 +196,7 @@ test "a question that corrects no training row is dropped" with scenarios {
   })
 }
 
-test "bad validation rows are blamed on their own file" with scenarios {
+test "bad rows to validate or score are blamed on their own file" with scenarios {
   (contents, message) = each(
     ("income,years,decision\n", "there are no validation rows"),
     ("income,years\n1,2\n", "there's no column named \"decision\""),
@@ -209,6 +209,8 @@ test "bad validation rows are blamed on their own file" with scenarios {
     write_file("check.csv", contents)
     expect run_command("train loans.csv -l decision --min-leaf 2 --validation check.csv")
       == refused(1, "check.csv: {message}")
+    expect run_command(train_and_save).exit_code == 0
+    expect run_command("score model check.csv") == refused(1, "check.csv: {message}")
   })
 }
 
@@ -241,8 +243,14 @@ test "a model whose counts were edited is refused by every command" with scenari
     _ = run_command(train_and_save)
     (before, some(after)) = (read_file("model") else "").cut_text(original) else panic("it's there")
     write_file("model", "{before}{edited}{after}")
-    expect run_command(each("show model", "predict model loans.csv", "explain model loans.csv"))
-      == refused(1, "model: this isn't a valid model: {reason}")
+    expect run_command(
+      each(
+        "show model",
+        "predict model loans.csv",
+        "explain model loans.csv",
+        "score model loans.csv",
+      )
+    ) == refused(1, "model: this isn't a valid model: {reason}")
   })
 }
 
@@ -639,8 +647,10 @@ test "train prints the plain version's tree, and the true numbers above it" (
   })
 }
 
-test "a saved model predicts and explains as the plain version does" (case: Case, validates: Bool)
-    with scenarios {
+test "a saved model predicts, explains and scores as the plain version does" (
+  case: Case,
+  validates: Bool,
+) with scenarios {
   (rows, others) = case.rows()
   grown = plain_tree(rows, case.settings().limits)
   tree = if validates { plain.prune(grown, others) } else { grown }
@@ -659,6 +669,7 @@ test "a saved model predicts and explains as the plain version does" (case: Case
     explained = run_command("explain model others.csv")
     expect explained.exit_code == 0
     expect explained.stdout.lines().map(line => copy line.trim()) == lines
+    expect run_command("score model others.csv") == printed(plain.score(tree, others).join("\n"))
   })
 }
 
@@ -876,5 +887,56 @@ test "explain's costs have commas, however large a saved model's counts are" wit
     )
     expect run_command("explain model -", input: "x\n1\n").stdout
       .ends_with("]\n  On these rows, predicting {reason}\n")
+  })
+}
+
+test "score counts each true label's predictions, and an unseen label costs 1" with scenarios {
+  rows = """
+    outcome,income,score
+    repaid,45,700
+    repaid,50,NA
+    repaid,25,550
+    fraud,25,550
+    fraud,45,700
+    default,25,
+    default,45,700
+    """
+
+  with_rare_defaults(() => {
+    _ = run_command("{train_rare} --cost default=5 -o m.json")
+    expect run_command("score m.json -", input: rows) == printed("""
+      Scored on:   7 rows (mistakes 4, cost 8)
+      default: 1 of 2 right, 1 taken for repaid
+      fraud: 0 of 2 right, 1 taken for default, 1 taken for repaid
+      repaid: 2 of 3 right, 1 taken for default
+      """)
+  })
+}
+
+test "score needs no unused column, and prints commas but no control characters" with scenarios {
+  with_tool(() => {
+    _ = run_command("train - -l y --min-leaf 1 -o model", input: "x,y\n1,\"a\nb\"\n")
+    expect run_command("score model -", input: "y\nc\u{1b}\n")
+      == printed("Scored on:   1 row (mistakes 1, cost 1)\nc�: 0 of 1 right, 1 taken for a�b")
+    rows = "y\n" + "c\n\"a\nb\"\n".repeat(1200)
+    expect run_command("score model -", input: rows) == printed("""
+      Scored on:   2,400 rows (mistakes 1,200, cost 1,200)
+      a�b: 1,200 of 1,200 right
+      c: 0 of 1,200 right, 1,200 taken for a�b
+      """)
+  })
+}
+
+test "on a model's validation rows, score gives the figure that pruning ended with" (case: Case)
+    with scenarios {
+  with_tool(() => {
+    summary = train_on(case, validates: true).stdout
+    (_, some(report)) = summary.cut_text("validation rows") else panic("it was pruned")
+    (_, some(figure)) = report.lines()[0].cut_last(' ') else panic("the line has words")
+    totals = run_command("score model others.csv").stdout
+    expect totals.lines()[0].ends_with(", cost {figure}")
+    if not summary.contains("Costs:") {
+      expect totals.contains("(mistakes {figure.trim_suffix(")")},")
+    }
   })
 }

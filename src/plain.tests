@@ -269,3 +269,22 @@ pub fn checklist(tree: Tree) -> List<Text> {
     }
   }
 }
+
+// The lines that `score` prints.
+pub fn score(tree: Tree, rows: [Row]) -> List<Text> {
+  totals = "mistakes {mistakes(tree, rows)}, cost {cost(tree, rows).with_commas()}"
+  var lines: List<Text> = ["Scored on:   {rows.size} rows ({totals})"]
+  for label in Set.of(rows.map(row => row.label)).keys().sorted() {
+    given = rows.filter(row => row.label == label).map(row => predict(tree, row))
+    var line = "{label}: {given.count(each => each == label)} of {given.size} right"
+    for wrong in Set.of(given).keys().sorted() {
+      if wrong != label {
+        line.add(", {given.count(each => each == wrong)} taken for {wrong}")
+      }
+    }
+
+    lines.push(line)
+  }
+
+  lines
+}

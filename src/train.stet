@@ -6,7 +6,7 @@ import ./columns {
 import ./costs { Costs }
 import ./grow { Limits, has_rules_from }
 import ./hold_out { Percent }
-import ./model { Model, Pruning }
+import ./model { Model, Pruning, Rows }
 import ./prune {
   Mistakes, cost_ignores_order, cost_of, earns_its_keep, prune, pruned, pruning_ignores_order,
 }
@@ -164,14 +164,28 @@ spec fn is_pruned_on(after: Model, before: Model, validation: [read Example]) ->
     and report.cost_after == cost_of(after.root, validation, before.costs)
 }
 
-spec fn validation_rows(model: Model, validation: Sheet) -> [read Example] {
+pub spec fn validation_rows(model: Model, validation: Sheet) -> [read Example] {
   as_borrowed(validation.rows.map(row => model.example_of(validation.names, row)))
 }
 
-spec fn can_validate(model: Model, validation: Sheet) -> Bool {
+pub spec fn can_validate(model: Model, validation: Sheet) -> Bool {
   validation.rows.size > 0
     and has_labels(validation, model.label, model.missing_words)
     and model.can_read(validation.names, validation.rows)
+}
+
+// Reads labeled rows to prune or score on.
+pub fn read_validation(model: Model, validation: Sheet) -> Rows {
+  claim succeeds == can_validate(model, validation)
+  claim if succeeds {
+    result.in_full.size == validation.rows.size and every at, cells in result.in_full {
+      identical(cells[..], model.cells_of(validation.names, validation.rows[at]))
+    }
+  }
+
+  check_labels(validation, model.label, model.missing_words)
+  if validation.rows.is_empty() { fail BadInput { message: "there are no validation rows" } }
+  model.read_cells(validation)
 }
 
 pub fn prune_on_sheet(edit model: Model, validation: Sheet) {
@@ -192,12 +206,9 @@ pub fn prune_on_sheet(edit model: Model, validation: Sheet) {
     if is_grown_on(old model, training) { is_grown_on(model, training) }
   }
 
-  check_labels(validation, model.label, model.missing_words)
-  if validation.rows.is_empty() { fail BadInput { message: "there are no validation rows" } }
-
-  label_at = position(validation.names, model.label)
   spec examples = validation_rows(model, validation)
-  var rows = model.read_cells(validation), counted = Mistakes.new(model.root)
+  var rows = read_validation(model, validation), counted = Mistakes.new(model.root)
+  label_at = position(validation.names, model.label)
   spec in_full = rows.in_full
   for at, row in validation.rows {
     invariant identical(rows.in_full, in_full)
