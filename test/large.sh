@@ -2,8 +2,7 @@
 # Runs the built program on many rows, and on a very deep tree.
 set -e
 
-# Half a million rows make the Gini gains too large to compare in 128 bits. The label follows x and
-# color, a twentieth of the labels are wrong, and echo is a backup for x.
+# The label follows x and color, a twentieth of the labels are wrong, and echo is a backup for x.
 awk 'BEGIN {
   srand(1)
   for (i = 0; i < 500000; i++) {
@@ -24,6 +23,13 @@ grep -qF 'Grown on:    400,000 rows' tree
 right=$(paste -d, rows.csv predicted | awk -F, '$4 == $6' | wc -l)
 test "$right" -gt 470000
 test "$("$PROGRAM" explain model.json rows.csv | grep -c '^Row ')" = 500000
+"$PROGRAM" score model.json rows.csv | tr -d , > scored
+grep -qF "500000 rows (mistakes $((500000 - right)) " scored
+
+# High costs make the Gini gains too large to compare in 128 bits. Equal ones change no question.
+"$PROGRAM" train rows.csv --label y --hold-out 20 --cost high=1000 --cost low=1000 > costly
+sed '1,/^$/d' tree > questions
+sed '1,/^$/d' costly | cmp questions -
 
 # Labels that alternate give a chain with a question for each row.
 awk 'BEGIN { print "x,y"; for (i = 0; i < 3000; i++) print i "," i % 2 }' > chain.csv

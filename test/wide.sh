@@ -15,3 +15,5 @@ timeout 60 "$PROGRAM" train rows.csv --label y --out model.json > tree
 grep -qF 'Is site00449999 at most 0.5?' tree
 timeout 60 "$PROGRAM" predict model.json rows.csv > predicted
 grep -qx '10,ill' predicted
+timeout 60 "$PROGRAM" score model.json rows.csv > scored
+grep -qx 'ill: 5 of 5 right' scored
