@@ -1,74 +1,114 @@
 // Keeps count of how a question divides some rows, class by class.
 import ./costs { Cost }
 
-// The number of rows of each class, and their total. `weight` and `squares` are the sum of those
-// numbers and of their squares, if each row stood there as many times as its class weighs.
-pub type Counts {
-  pub readonly weights: [Cost],
-  pub readonly by_class: List<Int>,
-  pub readonly size: Int = 0,
-  pub readonly weight: Int = 0,
-  pub readonly squares: i128 = 0,
-}
-  claim @weights.size == @by_class.size and @size == @by_class.sum()
-  claim @weight == weighed(@by_class, @weights).sum()
-  claim @squares == sum_of_squares(weighed(@by_class, @weights))
+// The number of rows of each class, with their total.
+pub type Counts { pub readonly by_class: List<Int>, pub readonly size: Int = 0 }
+  claim @size == @by_class.sum()
 
+pub fn Counts.new(class_count: Size) -> Counts {
+  claim result.size == 0 and result.by_class.size == class_count
+  claim every count in result.by_class { count == 0 }
+
+  Counts { by_class: List.filled(class_count, 0) }
+}
+
+pub fn Counts.change(edit self, class: Size, change: Int) {
+  claim class < @by_class.size and @size == old @size + change
+  claim @by_class == (old @by_class).with_item_at(class, (old @by_class)[class] + change)
+
+  @by_class[class] += change
+  @size += change
+}
+
+// The counts, if each row stood there as many times as its class weighs.
 pub spec fn weighed(counts: [Int], weights: [Cost]) -> [Int] {
   range_list(0, min(counts.size, weights.size)).map(class => counts[class] * weights[class])
 }
 
 pub spec fn sum_of_squares(counts: [Int]) -> Int { counts.sum(count => count * count) }
 
-pub fn Counts.new(weights: [Cost]) -> Counts {
-  claim result.size == 0 and identical(result.weights, weights)
-  claim every count in result.by_class { count == 0 }
+// The sum of some weighed counts, and of their squares.
+pub data Sums { weight: Int = 0, squares: i128 = 0 }
 
-  Counts { weights, by_class: List.filled(weights.size, 0) }
+spec fn Sums.are_of(self, counts: [Int]) -> Bool {
+  @weight == counts.sum() and @squares == sum_of_squares(counts)
 }
 
-pub fn Counts.change(edit self, class: Size, change: Int) {
-  claim class < @by_class.size and @size == old @size + change
-  claim @by_class == (old @by_class).with_item_at(class, (old @by_class)[class] + change)
-  claim identical(@weights, old @weights)
+// One of the weighed counts was `before`, and has grown by `added`.
+fn Sums.change(edit self, before: Int, added: Int) {
+  claim @weight == old @weight + added
+  claim @squares == old @squares + (before + added) * (before + added) - before * before
 
-  before = @by_class[class] * @weights[class]
-  added = change * @weights[class]
-  @by_class[class] += change
-  @size += change
   @weight += added
   @squares += i128(added) * (2 * before + added)
 }
 
 // How a question divides the rows that can answer it.
-pub type Division { pub readonly all: Counts, pub readonly yes: Counts, pub readonly no: Counts }
-  claim @all.size == @yes.size + @no.size
-  claim identical(@yes.weights, @all.weights) and identical(@no.weights, @all.weights)
+pub type Division {
+  pub readonly weights: [Cost],
+  pub readonly all: Counts,
+  pub readonly yes: Counts,
+  pub readonly no: Counts,
+  pub readonly all_sums: Sums,
+  pub readonly yes_sums: Sums,
+  pub readonly no_sums: Sums,
+}
+  claim @all.size == @yes.size + @no.size and @weights.size == @all.by_class.size
   claim @yes.by_class.size == @all.by_class.size
     and @no.by_class.size == @all.by_class.size
     and every class, count in @all.by_class { count == @yes.by_class[class] + @no.by_class[class] }
+  claim @all_sums.are_of(weighed(@all.by_class, @weights))
+  claim @yes_sums.are_of(weighed(@yes.by_class, @weights))
+  claim @no_sums.are_of(weighed(@no.by_class, @weights))
 
-pub fn Division.all_no(all: Counts) -> Division {
+pub fn Division.all_no(all: Counts, weights: [Cost]) -> Division {
+  from weights
+  proved require weights.size == all.by_class.size
   claim result.all == all
+    and identical(result.weights, weights)
     and result.yes.size == 0
     and every count in result.yes.by_class { count == 0 }
 
-  Division { all, yes: Counts.new(all.weights), no: all }
+  var sums = Sums {}
+  for class, count in all.by_class {
+    invariant sums.are_of(weighed(all.by_class, weights)[..class])
+
+    sums.change(0, count * weights[class])
+  }
+
+  yes = Counts.new(weights.size)
+  Division { weights, all, yes, no: all, all_sums: sums, yes_sums: Sums {}, no_sums: sums }
 }
 
 pub fn Division.move_to_yes(edit self, class: Size, count: Int) {
   claim @all == old @all and @yes.size == old @yes.size + count
+  claim identical(@weights, old @weights)
   claim every each, now in @yes.by_class {
     now == (old @yes).by_class[each] + if each == class { count } else { 0 }
   }
 
+  weight = @weights[class]
+  proof one_count_changes(@yes.by_class, @weights, class, count)
+  proof one_count_changes(@no.by_class, @weights, class, -count)
+  @yes_sums.change(@yes.by_class[class] * weight, count * weight)
+  @no_sums.change(@no.by_class[class] * weight, -count * weight)
   @yes.change(class, count)
   @no.change(class, -count)
+}
+
+proof fn one_count_changes(counts: [Int], weights: [Cost], class: Int, change: Int) {
+  require counts.size == weights.size, 0 <= class < counts.size
+  claim identical(
+    weighed(counts.with_item_at(class, counts[class] + change), weights),
+    weighed(counts, weights)
+      .with_item_at(class, counts[class] * weights[class] + change * weights[class]),
+  )
 }
 
 // A count of -1 moves them back.
 pub fn Division.move_all_to_yes(edit self, classes: [Size], count: Int) {
   claim @all == old @all and @yes.size == old @yes.size + count * classes.size
+  claim identical(@weights, old @weights)
   claim every class, now in @yes.by_class {
     now == (old @yes).by_class[class] + count * classes.count(each => each == class)
   }

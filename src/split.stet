@@ -136,9 +136,9 @@ GiniGain is Scorer {
   fn score(self, division: Division) -> Fraction {
     proof weights_add_up(division)
 
-    (all, yes, no) =
-      (i128(division.all.weight), i128(division.yes.weight), i128(division.no.weight))
-    apart = Fraction(division.yes.squares * no + division.no.squares * yes, yes * no)
-    apart.minus(Fraction(division.all.squares, all))
+    (all, yes, no) = (division.all_sums, division.yes_sums, division.no_sums)
+    apart =
+      Fraction(yes.squares * no.weight + no.squares * yes.weight, i128(yes.weight) * no.weight)
+    apart.minus(Fraction(all.squares, all.weight))
   }
 }

@@ -62,10 +62,10 @@ test "costs pick the question that repeating the rows would" (case: Case, times:
 
 test "gains are exact for billions of the costliest rows" {
   weights: List<Cost> = [1000, 999]
-  var all = division.Counts(weights)
+  var all = division.Counts(2)
   for class in 0..2 { all.change(class, 2_000_000_000) }
   scores = [1_000_000_000, 1_000_000_001].map(moved => {
-    var divided = Division.all_no(all)
+    var divided = Division.all_no(all, weights)
     divided.move_to_yes(0, moved)
     divided.move_to_yes(1, 1_000_000_000)
     (GiniGain {}).score(divided)

@@ -31,8 +31,7 @@ pub trait Scorer {
   spec exact(self, yes: [Int], no: [Int], weights: [Cost]) -> Ratio
 
   score(self, division: Division) -> Fraction
-    claim result.exact()
-      == @exact(division.yes.by_class, division.no.by_class, division.all.weights)
+    claim result.exact() == @exact(division.yes.by_class, division.no.by_class, division.weights)
 }
 
 pub data Candidate { question: Question, score: Fraction }
@@ -73,10 +72,10 @@ pub spec fn Search.is_answered_by(self, found: Candidate?) -> Bool {
 pub fn Search.best(self) -> Candidate? {
   claim @is_answered_by(result)
 
-  var all = Counts.new(@sample.weights)
+  var all = Counts.new(@sample.weights.size)
   var numbers = List<(Number, Size)>(), categories = Map<Str, List<Size>>()
   for at, row in @sample.rows {
-    invariant identical(all.weights, @sample.weights[..])
+    invariant all.by_class.size == @sample.weights.size
     invariant @has_numbers(numbers, at)
     invariant @has_categories(categories, all, numbers, at)
     invariant if categories.is_empty() { is_total_of(all, numbers) }
@@ -92,9 +91,9 @@ pub fn Search.best(self) -> Candidate? {
   }
 
   if categories.is_empty() {
-    @best_limit(numbers, Division.all_no(all))
+    @best_limit(numbers, Division.all_no(all, @sample.weights))
   } else if numbers.is_empty() {
-    @best_category(categories, Division.all_no(all))
+    @best_category(categories, Division.all_no(all, @sample.weights))
   } else {
     panic("a column holds numbers or categories, but not both")
   }
@@ -113,7 +112,7 @@ fn Search.best_limit(
 ) -> Candidate? {
   proved require @has_numbers(numbers, @sample.rows.size)
   proved require every name: Text { not @allows(@equals(name)) }
-  proved require identical(division.all.weights, @sample.weights[..])
+  proved require identical(division.weights, @sample.weights[..])
   proved require is_total_of(division.all, numbers), is_total_of(division.yes, [])
   claim @is_answered_by(result)
 
@@ -122,6 +121,7 @@ fn Search.best_limit(
   var best_score = Fraction.whole(0), best_gap: (F64, F64)? = none
   for at in 1..numbers.size {
     // The numbers that the sweep has passed are the ones that say yes.
+    invariant identical(division.weights, @sample.weights[..])
     invariant division.all == (old division).all and is_total_of(division.yes, numbers[..at - 1])
     invariant if best_gap is some((low, high)) {
       best_score.exact().top > 0 and @gap_gives(low, high, best_score)
@@ -161,12 +161,13 @@ fn Search.best_category(
 ) -> Candidate? {
   proved require @has_categories(categories, division.all, [], @sample.rows.size)
   proved require every limit: F64 { not @allows(@at_most(limit)) }
-  proved require identical(division.all.weights, @sample.weights[..]), is_total_of(division.yes, [])
+  proved require identical(division.weights, @sample.weights[..]), is_total_of(division.yes, [])
   claim @is_answered_by(result)
 
   names = categories.keys().sorted()
   var best_score = Fraction.whole(0), best_name: Str? = none
   for at, name in names {
+    invariant identical(division.weights, @sample.weights[..])
     invariant division.all == (old division).all and is_total_of(division.yes, [])
     invariant if best_name is some(best) {
       best_score.exact().top > 0 and @gives(@equals(best), best_score)

@@ -7,13 +7,13 @@ spec fn both(yes: [Int], no: [Int]) -> [Int] {
 
 proof fn weights_add_up(division: Division) {
   claim identical(
-    weighed(division.all.by_class, division.all.weights),
+    weighed(division.all.by_class, division.weights),
     both(
-      weighed(division.yes.by_class, division.all.weights),
-      weighed(division.no.by_class, division.all.weights),
+      weighed(division.yes.by_class, division.weights),
+      weighed(division.no.by_class, division.weights),
     ),
   )
-  claim division.all.weight == division.yes.weight + division.no.weight
+  claim division.all_sums.weight == division.yes_sums.weight + division.no_sums.weight
 }
 
 spec fn gain_from_squares(
