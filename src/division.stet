@@ -34,13 +34,18 @@ spec fn Sums.are_of(self, counts: [Int]) -> Bool {
   @weight == counts.sum() and @squares == sum_of_squares(counts)
 }
 
-// One of the weighed counts was `before`, and has grown by `added`.
-fn Sums.change(edit self, before: Int, added: Int) {
-  claim @weight == old @weight + added
-  claim @squares == old @squares + (before + added) * (before + added) - before * before
+// Adds `change` rows to a class that had `count`.
+fn Sums.change(edit self, count: Int, change: Int, weight: Cost) {
+  claim @is_changed_from(old self, count * weight, (count + change) * weight)
 
+  added = change * weight
   @weight += added
-  @squares += i128(added) * (2 * before + added)
+  @squares += i128(added) * (2 * count * weight + added)
+}
+
+spec fn Sums.is_changed_from(self, earlier: Sums, before: Int, after: Int) -> Bool {
+  @weight == earlier.weight + after - before
+    and @squares == earlier.squares + after * after - before * before
 }
 
 // How a question divides the rows that can answer it.
@@ -73,7 +78,7 @@ pub fn Division.all_no(all: Counts, weights: [Cost]) -> Division {
   for class, count in all.by_class {
     invariant sums.are_of(weighed(all.by_class, weights)[..class])
 
-    sums.change(0, count * weights[class])
+    sums.change(0, count, weights[class])
   }
 
   yes = Counts.new(weights.size)
@@ -87,21 +92,36 @@ pub fn Division.move_to_yes(edit self, class: Size, count: Int) {
     now == (old @yes).by_class[each] + if each == class { count } else { 0 }
   }
 
-  weight = @weights[class]
-  proof one_count_changes(@yes.by_class, @weights, class, count)
-  proof one_count_changes(@no.by_class, @weights, class, -count)
-  @yes_sums.change(@yes.by_class[class] * weight, count * weight)
-  @no_sums.change(@no.by_class[class] * weight, -count * weight)
+  spec before = self
+  @yes_sums.change(@yes.by_class[class], count, @weights[class])
+  @no_sums.change(@no.by_class[class], -count, @weights[class])
   @yes.change(class, count)
   @no.change(class, -count)
+  proof sums_follow(before.yes_sums, @yes_sums, before.yes.by_class, @yes.by_class, @weights, class)
+  proof sums_follow(before.no_sums, @no_sums, before.no.by_class, @no.by_class, @weights, class)
 }
 
-proof fn one_count_changes(counts: [Int], weights: [Cost], class: Int, change: Int) {
-  require counts.size == weights.size, 0 <= class < counts.size
-  claim identical(
-    weighed(counts.with_item_at(class, counts[class] + change), weights),
-    weighed(counts, weights)
-      .with_item_at(class, counts[class] * weights[class] + change * weights[class]),
+proof fn sums_follow(
+  earlier: Sums,
+  later: Sums,
+  before: [Int],
+  after: [Int],
+  weights: [Cost],
+  class: Int,
+) {
+  require before.size == weights.size, after.size == weights.size, 0 <= class < weights.size
+  require after == before.with_item_at(class, after[class])
+  require earlier.are_of(weighed(before, weights))
+  require later.is_changed_from(
+    earlier,
+    before[class] * weights[class],
+    after[class] * weights[class],
+  )
+  claim later.are_of(weighed(after, weights))
+
+  prove identical(
+    weighed(after, weights),
+    weighed(before, weights).with_item_at(class, after[class] * weights[class]),
   )
 }
 

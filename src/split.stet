@@ -26,6 +26,10 @@ spec fn unlike_pairs(rows: [read Example], costs: Costs) -> Int {
 spec fn gain(question: Question, rows: [read Example], costs: Costs) -> Ratio {
   yes = rows.filter(row => answer_to(question, row.cells) == true)
   no = rows.filter(row => answer_to(question, row.cells) == false)
+  gain_between(yes, no, costs)
+}
+
+spec fn gain_between(yes: [read Example], no: [read Example], costs: Costs) -> Ratio {
   (yes_weight, no_weight) = (weight(yes, costs), weight(no, costs))
   all_weight = yes_weight + no_weight
   before = unlike_pairs(yes + no, costs) * yes_weight * no_weight
@@ -122,15 +126,8 @@ fn classify_by_label(rows: [read Example], costs: Costs) -> (Classified, List<St
 data GiniGain {}
 
 GiniGain is Scorer {
-  spec fn exact(self, yes_rows: [Int], no_rows: [Int], weights: [Cost]) -> Ratio {
-    (yes, no) = (weighed(yes_rows, weights), weighed(no_rows, weights))
-    gain_from_squares(
-      yes.sum(),
-      no.sum(),
-      sum_of_squares(yes),
-      sum_of_squares(no),
-      sum_of_squares(both(yes, no)),
-    )
+  spec fn exact(self, yes: [Int], no: [Int], weights: [Cost]) -> Ratio {
+    gain_from_weights(weighed(yes, weights), weighed(no, weights))
   }
 
   fn score(self, division: Division) -> Fraction {

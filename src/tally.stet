@@ -173,6 +173,18 @@ pub proof fn predicts_the_cheapest_label(
   prove count_labeled(rows, rows[0].label) > 0
 
   total_is_its_entry(tally.counts, other)
+  total_is_its_entry(tally.counts, tally.label())
+  only_its_own_rows_are_free(other, rows, costs)
+  only_its_own_rows_are_free(tally.label(), rows, costs)
+}
+
+proof fn only_its_own_rows_are_free(label: Str, rows: [read Example], costs: Costs) {
+  claim cost_of_predicting(label, rows, costs)
+    == rows.sum(row => costs.of(row.label)) - count_labeled(rows, label) * costs.of(label)
+
+  if rows.size > 0 {
+    only_its_own_rows_are_free(label, rows[..rows.size - 1], costs)
+  }
 }
 
 proof fn total_is_its_entry(counts: [LabelCount], label: Str) {

@@ -16,6 +16,16 @@ proof fn weights_add_up(division: Division) {
   claim division.all_sums.weight == division.yes_sums.weight + division.no_sums.weight
 }
 
+spec fn gain_from_weights(yes: [Int], no: [Int]) -> Ratio {
+  gain_from_squares(
+    yes.sum(),
+    no.sum(),
+    sum_of_squares(yes),
+    sum_of_squares(no),
+    sum_of_squares(both(yes, no)),
+  )
+}
+
 spec fn gain_from_squares(
   yes: Int,
   no: Int,
@@ -104,10 +114,25 @@ proof fn score_is_gain(search: Search<GiniGain>, labels: [Str], question: Questi
   no = answering(question, search.sample.rows, false)
   classes_count_labels(search.sample, labels, question, true, costs)
   classes_count_labels(search.sample, labels, question, false, costs)
+  label_weights_give_gain(yes, no, labels, costs)
+}
+
+proof fn label_weights_give_gain(
+  yes: [read Example],
+  no: [read Example],
+  labels: [Str],
+  costs: Costs,
+) {
+  require lists_each_once(labels, yes), lists_each_once(labels, no)
+  claim gain_from_weights(label_weights(yes, labels, costs), label_weights(no, labels, costs))
+    == gain_between(yes, no, costs)
+
   prove identical(
     both(label_weights(yes, labels, costs), label_weights(no, labels, costs)),
     label_weights(yes + no, labels, costs),
   )
+  prove weight(yes + no, costs) == weight(yes, costs) + weight(no, costs)
+
   squares_count_pairs(yes, labels, costs)
   squares_count_pairs(no, labels, costs)
   squares_count_pairs(yes + no, labels, costs)
@@ -141,14 +166,16 @@ proof fn one_label_gains_nothing(
 
   yes = answering(question, sample.rows, true)
   no = answering(question, sample.rows, false)
+  one_label_is_pure(yes + no, labels, costs)
   one_label_is_pure(yes, labels, costs)
   one_label_is_pure(no, labels, costs)
-  one_label_is_pure(yes + no, labels, costs)
 }
 
 proof fn one_label_is_pure(rows: [read Example], labels: [Str], costs: Costs) {
   require lists_each_once(labels, rows), labels.size < 2
   claim unlike_pairs(rows, costs) == 0
+
+  squares_count_pairs(rows, labels, costs)
 }
 
 spec fn score_or_zero(found: Candidate?) -> Ratio {
