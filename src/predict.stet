@@ -22,16 +22,24 @@ spec fn follow(root: Node, steps: [Step], cells: [Cell]) -> read Node? {
   if step.decision.is_yes { fork.yes } else { fork.no }
 }
 
+// The leaf that a row lands in.
+pub spec fn leaf_for(node: Node, cells: [Cell]) -> Tally {
+  fork = node.fork else return node.tally
+  if goes_yes(fork.rule, cells) { leaf_for(fork.yes, cells) } else { leaf_for(fork.no, cells) }
+}
+
 pub fn walk(root: Node, cells: [Cell]) -> Walk {
   from root
   claim follow(root, result.steps, cells) is some(end)
     and end.fork is none
     and end.tally == result.leaf
+  claim identical(result.leaf, leaf_for(root, cells))
 
   var steps = List<Step>()
   var node: read Node = root
   while node.fork is some(fork) {
     invariant follow(root, steps, cells) is some(reached) and identical(reached, node)
+    invariant identical(leaf_for(node, cells), leaf_for(root, cells))
 
     decision = fork.rule.decide(cells)
     steps.push(Step { rule: fork.rule, decision })

@@ -148,7 +148,7 @@ spec fn is_grown_on(model: Model, rows: [read Example]) -> Bool {
 }
 
 // Pruning added no cost, left no question that saves none, and reports its costs truly.
-spec fn is_pruned_on(after: Model, before: Model, validation: [read Example]) -> Bool {
+pub spec fn is_pruned_on(after: Model, before: Model, validation: [read Example]) -> Bool {
   identical(after, Model {
     ..before,
     root: pruned(before.root, validation, before.costs),
