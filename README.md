@@ -42,10 +42,11 @@ Is income at most 39?  [120 rows: approve ×55, review ×37, deny ×28]
 | `--category COLUMN` | Treat a column of numbers, such as postal codes, as categories. |
 | `--ignore COLUMN` | Train as if the file didn't have this column, such as an id. |
 | `--missing WORD` | A word that means "missing", in place of `?` and `NA`. An empty cell always does. |
+| `--cost LABEL=N` | Getting a row with this true label wrong costs N, a whole number from 1 to 1000. Every other label costs 1. |
 
-The last three can be repeated. Rows are UTF-8 CSV with a header, and `-` in place of their file reads standard input. A column holds numbers if all of its known values are numbers, and otherwise categories. One that has both a number and a word gets a warning with the first word's line, unless it's the label or is named by `--category` or `--ignore`.
+The last four can be repeated. Rows are UTF-8 CSV with a header, and `-` in place of their file reads standard input. A column holds numbers if all of its known values are numbers, and otherwise categories. One that has both a number and a word gets a warning with the first word's line, unless it's the label or is named by `--category` or `--ignore`.
 
-In a column of numbers, a missing word that's a number matches every cell of equal value, so `--missing -999` covers `-999.0` and `-9.99e2`. Labels and categories match by spelling, so `--missing 0` leaves the zone `00` alone. A model keeps its missing words, for `predict` and `explain`.
+In a column of numbers, a missing word that's a number matches every cell of equal value, so `--missing -999` covers `-999.0` and `-9.99e2`. Labels and categories match by spelling, so `--missing 0` leaves the zone `00` alone. A model keeps its missing words, for `predict`, `explain` and `score`.
 
 ## Predict and explain
 
@@ -71,37 +72,94 @@ Row 2: decision = review
 
 Without `--row`, every row is explained. The exit code is 1 for a mistake in the data or the model, and 2 for a wrong option or a file that can't be read or written.
 
+## Costs and scores
+
+The label that matters most is often rare. Only 10 of the 200 loans in examples/repayments.csv default, so the tree with the fewest mistakes is one leaf, "predict repaid". `score` judges a model on labeled rows, and shows that this one finds no default among some later loans:
+
+    ./dtree train examples/repayments.csv --label outcome --hold-out 30 --min-leaf 15 --out model.json
+    ./dtree score model.json examples/later_repayments.csv
+
+```
+Scored on:   100 rows (mistakes 6, cost 6)
+default: 0 of 6 right, 6 taken for repaid
+repaid: 94 of 94 right
+```
+
+Say that missing a default costs as much as five false alarms:
+
+    ./dtree train examples/repayments.csv --label outcome --hold-out 30 --min-leaf 15 --cost default=5 --out model.json
+
+```
+Predicts:    outcome
+Numbers:     credit_score, income
+Categories:  (none)
+Costs:       default=5
+Grown on:    140 rows, at least 15 rows in a leaf, at most 30 questions deep
+Pruned on:   60 validation rows (questions 1 → 1, cost 12 → 12)
+
+Is credit_score at most 575?  [140 rows: repaid ×133, default ×7]
+│  if missing: take no
+├─ yes: predict default  [26 rows: repaid ×19, default ×7]
+└─ no: predict repaid  [114 rows: repaid ×114]
+```
+
+    ./dtree score model.json examples/later_repayments.csv
+
+```
+Scored on:   100 rows (mistakes 14, cost 18)
+default: 5 of 6 right, 1 taken for repaid
+repaid: 81 of 94 right, 13 taken for default
+```
+
+That's more mistakes, but they cost 18, where the six missed defaults would cost 30. A model keeps its costs and is scored at them, so compare the totals of two models only if their costs are the same. Where a leaf doesn't predict the first label in its counts, `explain` says why:
+
+    ./dtree explain model.json examples/later_repayments.csv --row 7
+
+```
+Row 7: outcome = default
+  1. Is credit_score at most 575?  yes (credit_score is 550)
+  Predict default, from this leaf  [26 rows: repaid ×19, default ×7]
+  On these rows, predicting default costs 19, and repaid would cost 35
+```
+
+A cost's label is everything before the last `=`. It can be given only once, and some row of the training file has to have it, held out or not. `score` reads and refuses rows as `--validation` does, and `-` reads standard input.
+
 ## How the tree is made
 
-- **Questions** ask whether a number is at most a limit, or whether a category is one value. The best lowers Gini impurity the most, times the number of rows that can answer it. Each answer has to come from at least `--min-leaf` rows. A tie goes to the earlier column, and then to the lower limit or the category that sorts first. Growth stops where no question lowers the impurity.
+- **Questions** ask whether a number is at most a limit, or whether a category is one value. The best lowers Gini impurity the most, times the number of rows that can answer it, as if each row stood there as many times as its label costs. Each answer has to come from at least `--min-leaf` rows. A tie goes to the earlier column, and then to the lower limit or the category that sorts first. Growth stops where no question lowers the impurity.
 - **Backups** imitate a question with another column, one from each at most. They're judged on the rows that can answer both, and need `--min-leaf` of those for each answer too. They're ranked by how many more of those rows they send the right way than the commoner answer would, and then by column. To rule out most luck, that has to be at least the square root of the number that the commoner answer gets wrong. A row that can answer no backup goes the way that most training rows answered, or to yes if they were even.
-- **Leaves** predict their commonest label, or in a tie the one that sorts first.
-- **Pruning** works up from the leaves, and keeps a question only if it and those below it make fewer mistakes than one leaf would. That's always done on the training rows, which just removes clutter, and then on the validation rows, if there are any. Since those rows chose the tree, its mistakes on them flatter it a little.
+- **Leaves** predict the label whose count times cost is greatest, or in a tie the one that sorts first.
+- **Pruning** works up from the leaves, and keeps a question only if the mistakes that it and those below it make cost less than one leaf's would. So it may add mistakes, but never cost. That's always done on the training rows, which just removes clutter, and then on the validation rows, if there are any. Since those rows chose the tree, its cost on them flatters it a little.
+
+Everything else counts each row once, whatever it costs: `--min-leaf`, `--hold-out`, backups, the last resort, and the printed counts and their order.
 
 A million rows of ten columns take about 20 to 90 seconds to train, depending on the data, and about 1 GB of memory to train or predict.
 
 ## What's proved, and what's tested
 
-The proofs start from a file's names and cells, and end at the model or at a row's path through it. They cover calls that return, so it's only tested that nothing crashes or runs forever.
+The proofs start from a file's names and cells, and end at the model, a row's path through it, or a score's counts. They cover calls that return, so it's only tested that nothing crashes or runs forever.
 
 Proved, for every tree that training returns, with or without `--hold-out` or `--validation`:
 - **Rows.** Each row of the file is either grown on or held out, and never both. The number held out is the share, rounded down. That each label gives its share is only tested.
-- **Counts.** Every node counts exactly the training rows that its questions and backups send to it, in all and for each label. So each row lands in one leaf, and a parent's counts are the sums of its children's. A leaf predicts its commonest label, or in a tie the one that sorts first.
+- **Counts.** Every node counts exactly the training rows that its questions and backups send to it, in all and for each label. So each row lands in one leaf, and a parent's counts are the sums of its children's.
+- **Leaves.** No other label would cost less on a leaf's training rows than the one that it predicts, and none that ties sorts before it. The model has the costs that training was given.
 - **Limits.** No leaf holds fewer rows than `--min-leaf`, or is deeper than `--max-depth`.
-- **Questions.** Of all the questions that get each answer from `--min-leaf` of a node's rows, whatever their column, limit or category, none lowers the impurity more than the node's own. None about an earlier column of the file lowers it as much. Before pruning, a branch ends only at the maximum depth or where no such question lowers it. Ties within one column, and where a limit falls in its gap, are only tested.
+- **Questions.** Of all the questions that get each answer from `--min-leaf` of a node's rows, whatever their column, limit or category, none lowers the impurity more than the node's own, with each row weighed by its cost. None about an earlier column of the file lowers it as much. Before pruning, a branch ends only at the maximum depth or where no such question lowers it. Ties within one column, and where a limit falls in its gap, are only tested.
 - **Backups.** Each "agrees on X of Y rows" is true of the node's training rows, and the last resort is the answer that most of them gave. That a question gets the best backups, or any at all, is only tested.
-- **Pruning** cuts just the questions that save no mistake, working up from the leaves. So it never adds mistakes on the validation rows, and cutting any question that's left would add some. The summary's numbers of validation rows, questions and mistakes are the true ones, where "before" is the tree that was already pruned on its training rows.
+- **Pruning** cuts just the questions that save no cost, working up from the leaves. So it never adds cost on the validation rows, and cutting any question that's left would add some. The summary's numbers of validation rows, questions and mistakes or cost are the true ones, where "before" is the tree that was already pruned on its training rows.
 - **Shuffling** the rows of the training file or the validation file gives an identical model, or else both orders are refused. The line that a message names may differ.
 - **Missing values.** A cell is read as missing just if it's empty, is a missing word, or is in a column of numbers and has a missing word's value.
 - **Ignoring** columns gives the same model as a training file without them, if both are accepted. That ignored columns of a validation file change nothing is only tested.
-- **Refusals.** Once a file has passed the checks on its CSV, its header and `--out`, training refuses it only if it lacks a column that an option names, or a row's label, or has too few rows. A validation file is refused only if it has no rows, lacks a label or a needed column, or has a word for a needed number. Deciding whether a column holds numbers or categories is only tested.
+- **Refusals.** Once a file has passed the checks on its CSV, its header and `--out`, training refuses it only if it lacks a column or a label that an option names, or a row's label, or has too few rows. A validation file is refused only if it has no rows, lacks a label or a needed column, or has a word for a needed number. Deciding whether a column holds numbers or categories is only tested.
 
 Proved, for any model, including one that's read from a file:
 - A parent's counts are the sums of its children's, for each label, or else the file is refused.
+- Each leaf predicts the label whose count times cost is greatest, at the model's costs.
 - Each cell that the tree asks about comes from the column of that name, and is missing by the same rule as in training.
 - A backup is used only if the values for the question and for every backup above it are missing, and the last resort only if all of them are.
 - The steps found for a row follow the tree's rules from the root to a leaf, and each names the question, backup or last resort that decided it. Printing those steps and that leaf's label, under the right row's number, is only tested.
+- A score counts each row once, under its own label and that of the leaf that its steps lead to, and its mistakes and cost are the true totals. It refuses just the rows that `--validation` would refuse for that tree. A model that was pruned on a validation file can be scored on that file, and gets the cost that pruning ended with. Sorting and printing a score's lines is only tested.
 
-Checked whenever a model is read: its counts add up, its backups' and its pruning's counts are within the bounds in NOTES.md, and it keeps the limits that it states. That doesn't show that training made it. A model has no checksum, so that you can adjust a tree by hand. The rows aren't saved either, so an edit such as a moved limit, a reversed backup or another "agrees on" can go unnoticed.
+Checked whenever a model is read: its counts add up, its costs are in range and name each label once, its backups' and its pruning's counts are within the bounds in NOTES.md, and it keeps the limits that it states. That doesn't show that training made it. A model has no checksum, so that you can adjust a tree by hand. The rows aren't saved either, so an edit such as a moved limit, a reversed backup, another cost or another "agrees on" can go unnoticed.
 
-Only tested: reading CSV and options, passing them on to training, saving and loading models, which files `--out` replaces, warnings, time and memory, and all printing. Trees, counts, backups, pruning and predictions are compared with a slow, plain version on random tables of up to 40 rows, and so are the printed tree, predictions and explanations. That comparison leaves out `--hold-out`. Scripts run the built program on half a million rows, and on 450,000 columns.
+Only tested: reading CSV and options, passing them on to training, saving and loading models, that costs of 1 leave no trace, the two costs that `explain` compares, which files `--out` replaces, warnings, time and memory, and all printing. Trees, counts, backups, pruning and predictions are compared with a slow, plain version on random tables of up to 40 rows, with and without costs, and so are the printed tree, predictions, explanations and scores. That comparison leaves out `--hold-out`. Scripts run the built program on half a million rows, on six million at the highest costs, and on 450,000 columns.
