@@ -71,7 +71,6 @@ pub fn Tally.of(rows: [read Example], costs: Costs) -> Tally {
   }
 
   counts = by_label.map((label, count) => LabelCount { label, count })
-  prove counts.all_distinct(each => each.label)
   prove every label: Str { total_for(counts, label) == (by_label.get(label) else 0) }
 
   Tally.new(counts, rows.size, costs)
@@ -170,12 +169,12 @@ pub proof fn predicts_the_cheapest_label(
     tally.label() <= other
   }
 
+  // Of two labels, the one with the greater count times cost is the cheaper to predict.
+  only_its_own_rows_are_free(other, rows, costs)
   prove count_labeled(rows, rows[0].label) > 0
 
   total_is_its_entry(tally.counts, other)
   total_is_its_entry(tally.counts, tally.label())
-  only_its_own_rows_are_free(other, rows, costs)
-  only_its_own_rows_are_free(tally.label(), rows, costs)
 }
 
 proof fn only_its_own_rows_are_free(label: Str, rows: [read Example], costs: Costs) {

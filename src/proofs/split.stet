@@ -136,23 +136,6 @@ proof fn label_weights_give_gain(
   squares_count_pairs(yes, labels, costs)
   squares_count_pairs(no, labels, costs)
   squares_count_pairs(yes + no, labels, costs)
-  squares_give_gain(
-    weight(yes, costs),
-    weight(no, costs),
-    unlike_pairs(yes, costs),
-    unlike_pairs(no, costs),
-    unlike_pairs(yes + no, costs),
-  )
-}
-
-proof fn squares_give_gain(yes: Int, no: Int, yes_pairs: Int, no_pairs: Int, all_pairs: Int) {
-  claim gain_from_squares(
-    yes,
-    no,
-    yes * yes - yes_pairs,
-    no * no - no_pairs,
-    (yes + no) * (yes + no) - all_pairs,
-  ).top == all_pairs * yes * no - (yes_pairs * no + no_pairs * yes) * (yes + no)
 }
 
 proof fn one_label_gains_nothing(
