@@ -1,14 +1,15 @@
 # Notes
 
 ## Open questions
-None.
+- **Should `--max-questions` keep a question that no longer helps on the validation rows?** The cap's cuts go by the training rows, so they can leave a question that only saved validation cost through those below it. The ticket would keep it, and rule 5 wouldn't. Rule 5 wins for now, so that question is cut too.
+- **Is it right that "Pruned on" can show the cost going up under a cap?** Rule 12 has that line end with the printed tree's cost, and a tree that has to fit may cost more than the one that pruning started from. So the cap's cuts aren't taken to be pruning in rule 5.
 
 ## Rules that must always hold
 1. Every training row lands in exactly one leaf, even if it has missing values, and a parent's count is the sum of its children's, for each label too. A held-out row isn't a training row.
 2. No leaf holds fewer training rows than the minimum.
 3. Each question is the one that best separates the labels, with each row weighed by its label's cost, and the earlier column wins a tie.
 4. Shuffling the training or validation rows never changes the tree, or whether the file is refused.
-5. Pruning never adds cost on the validation rows, and every question that's left saves some.
+5. Pruning never adds cost on the validation rows, and every question that's left saves some, even under a cap.
 6. A backup is asked only when the question and every better backup can't be answered.
 7. The path that's printed for a row is the one that gave its prediction.
 8. No other label would cost less on a leaf's training rows than the one that it predicts, and every count that training prints is true of its rows, each counted once.
@@ -17,6 +18,8 @@ None.
 11. An ignored column has no effect on the model, whatever its values and wherever it stands.
 12. `score` counts each row once, under the label that `predict` gives it. On a model's own validation rows, it gives the cost or the mistakes that "Pruned on" ends with.
 13. If every cost is 1, the printed tree and the saved model are those of training without `--cost`.
+14. The tree never has more questions than `--max-questions`, and the questions that stay keep their limits, counts and backups.
+15. A tree that already fits the cap is left as it is, with the same summary and the same saved model.
 
 ## Other rules that a user would notice
 - Spaces around a cell or a column's name are dropped. Otherwise names, labels and categories are compared and sorted byte by byte, so `Red` isn't `red`.
@@ -32,8 +35,9 @@ None.
 - A `--cost` label is matched exactly as it's typed, spaces included, and may start with a dash. An empty one is a bad form. A cost of 1 is checked like any other, but isn't printed or saved.
 - `score` always prints both the mistakes and the cost, even for a model without costs, where they're equal.
 - `--hold-out` rounds down, and picks the same rows every time. It goes by how cells are spelled, so rewriting `-999` as `-999.0`, or `1` as `1.0`, can change its pick.
+- `--max-questions` reads its number as `--max-depth` does, so one above 2^56 is a wrong option. A validation file needs the columns of the tree before it's capped.
 - `--out` replaces a file all at once. An input, or a file with exactly the bytes of one, is refused as an input, and not for being no model. A file that can't be read is kept, with exit code 2.
 - `--out` is checked once the rows are read, and again just before the save. What another program writes there during the save itself can still be lost. `/dev/stdout` and `/dev/stderr` count as devices, even if the shell has sent them to a file.
 - A saved model is refused if a label's counts don't add up from children to parent, if a backup or a name repeats a column, if the tree breaks the limits that it states, or if a cost is out of range or its label is given twice. A cost's label needn't be in the tree, as all of its rows may have been held out.
 - A saved backup has to agree on over half of its rows, which number from twice the minimum leaf up to its node's rows.
-- A saved pruning needs a row, and can't add questions or cost, cost more than its rows would at the highest cost, change the cost without cutting a question, or keep a question while costing that much. Its fields `mistakes_before` and `mistakes_after` hold costs, which are the mistakes if every cost is 1.
+- A saved pruning needs a row, and can't add questions, cost more than its rows would at the highest cost, keep a question while costing that much, or change the cost without cutting a question. Its cost may rise, since a cap isn't saved. Its fields `mistakes_before` and `mistakes_after` hold costs, which are the mistakes if every cost is 1.
