@@ -159,6 +159,30 @@ pub fn prune(tree: Tree, validation: [Row]) -> Tree {
   if cost(kept, validation) < cost(:leaf(rows), validation) { kept } else { :leaf(rows) }
 }
 
+// For each question with a leaf on each side, in printed order: what it saves on the training rows,
+// and the tree without it.
+fn cuts(tree: Tree) -> List<(Int, Tree)> {
+  :fork(rows, split, yes, no) = tree else return []
+  if yes is :leaf(_) and no is :leaf(_) {
+    return [(cost(:leaf(rows), rows) - cost(tree, rows), :leaf(rows))]
+  }
+
+  cuts(yes).map(((saved, rest)) => (saved, Tree.fork(rows, split, rest, no)))
+    + cuts(no).map(((saved, rest)) => (saved, Tree.fork(rows, split, yes, rest)))
+}
+
+fn cut_down(tree: Tree, max_questions: Int) -> Tree {
+  options = cuts(tree)
+  least = options.map(each => each.0).min() else return tree
+  if question_count(tree) <= max_questions and least > 0 { return tree }
+  last = options.last_where(each => each.0 == least) else panic("one of them is the least")
+  cut_down(last.1, max_questions)
+}
+
+pub fn cap(tree: Tree, max_questions: Int) -> Tree {
+  if question_count(tree) <= max_questions { tree } else { cut_down(tree, max_questions) }
+}
+
 pub fn value_text(value: Value) -> Text {
   match value {
     :number(n) => "{F64(n) / 1000.0}"

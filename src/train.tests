@@ -1,6 +1,7 @@
 // Tests of the whole of training, on random tables.
 import random
 import tasks
+import ./cap { cut_down }
 import ./model_file
 import ./plain
 import ./predict { walk }
@@ -48,6 +49,17 @@ test "growing, pruning and predicting match the plain version" (case: Case) {
   for at, row in validation {
     unseen.select(at)
     expect walk(model.root, unseen.cells).leaf.label() == plain.predict(pruned, row)
+  }
+}
+
+test "cutting down to any cap matches the plain version's one cut at a time" (case: Case) {
+  rows = case.rows().0
+  Limits { min_leaf, max_depth, max_backups } = case.settings().limits
+
+  model = train(sheet_of(rows), case.settings())
+  grown = plain.prune(plain.grow(rows, plain.Options { min_leaf, max_depth, max_backups }), rows)
+  for cap in 0..model.root.question_count() {
+    expect text(cut_down(model.root, cap, model.costs)) == plain.text(plain.cap(grown, cap))
   }
 }
 
