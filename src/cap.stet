@@ -1,5 +1,6 @@
 // Cuts a tree down to a number of questions, going by what each saves on the training rows.
 import ./costs { Costs }
+import ./prune { Mistakes }
 import ./tally { Tally }
 import ./tree { Fork, Node }
 
@@ -34,6 +35,21 @@ fn keep(node: Node, costs: Costs, edit staying: Set<Int>, edit next: Int) -> Nod
   no = keep(fork.no, costs, edit staying, edit next)
   if not stays or is_idle(node.tally, yes, no, costs) { return Node.leaf(node.tally) }
   Node.branch(node.tally, Fork { rule: fork.rule, yes, no })
+}
+
+// A question may have saved cost on the validation rows only through some that `cut_down` took.
+// This cuts those, and any that are then idle. It returns the tree, and its cost on the validation
+// rows.
+pub fn prune_again(node: Node, counted: Mistakes, costs: Costs) -> (Node, Size) {
+  fork = node.fork else return (node, counted.as_leaf)
+  below = counted.below else panic("the counts have the tree's shape")
+  (yes, yes_cost) = prune_again(fork.yes, below.yes, costs)
+  (no, no_cost) = prune_again(fork.no, below.no, costs)
+  if counted.as_leaf <= yes_cost + no_cost or is_idle(node.tally, yes, no, costs) {
+    return (Node.leaf(node.tally), counted.as_leaf)
+  }
+
+  (Node.branch(node.tally, Fork { rule: fork.rule, yes, no }), yes_cost + no_cost)
 }
 
 // Returns true if a question with these branches could be cut, and saves nothing.

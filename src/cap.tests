@@ -1,4 +1,5 @@
-import ./samples { costing, grown, shape }
+import ./columns { borrowed }
+import ./samples { costing, examples, grown, shape }
 
 // Each line stands for that many rows.
 fn tree_of(lines: [(Size, Text)], costs: Costs = Costs()) -> Node {
@@ -27,4 +28,27 @@ test "savings are weighed by cost" {
 
 test "a question that saves nothing stays only as long as one below it" {
   expect shapes(tree_of([(5, "1 A"), (3, "2 B"), (4, "3 A")])) == ["A12", "A12", "(A5 (B3 A4))"]
+}
+
+// Gives the shape that's left, and its cost on the validation rows.
+fn pruned_again_on(validation: [Text], root: Node) -> (Text, Size) {
+  rows = examples(validation)
+  (left, cost) = prune_again(root, Mistakes.on(root, borrowed(rows), Costs()), Costs())
+  (shape(left), cost)
+}
+
+test "a question goes if it only helped on the validation rows through one that was cut" {
+  root = tree_of([(9, "1 A"), (4, "2 B"), (2, "3 C")])
+  cut = cut_down(root, 1, Costs())
+  expect shape(cut) == "(A9 B6)"
+  expect pruned_again_on(["3 C"], root) == ("(A9 (B4 C2))", 0)
+  expect pruned_again_on(["3 C"], cut) == ("A15", 1)
+  expect pruned_again_on(["3 C", "2 B"], cut) == ("(A9 B6)", 1)
+}
+
+test "a question goes too if that leaves it saving nothing on the training rows" {
+  // As a leaf, the no branch has a tie, and so predicts A. That helps only on the validation rows.
+  root = tree_of([(9, "1 B"), (3, "2 A"), (3, "3 B")])
+  expect shape(root) == "(B9 (A3 B3))"
+  expect pruned_again_on(["2 A"], root) == ("B15", 1)
 }
