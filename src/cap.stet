@@ -33,8 +33,8 @@ fn keep(node: Node, costs: Costs, edit staying: Set<Int>, edit next: Int) -> Nod
   next += 1
   yes = keep(fork.yes, costs, edit staying, edit next)
   no = keep(fork.no, costs, edit staying, edit next)
-  if not stays or is_idle(node.tally, yes, no, costs) { return Node.leaf(node.tally) }
-  Node.branch(node.tally, Fork { rule: fork.rule, yes, no })
+  if not stays or is_idle(node.tally, yes, no, costs) { return Node.leaf(copy node.tally) }
+  Node.branch(copy node.tally, Fork { rule: copy fork.rule, yes, no })
 }
 
 // A question may have saved cost on the validation rows only through some that `cut_down` took.

@@ -34,6 +34,7 @@ data TrainOptions {
   hold_out: Percent?,       // prune on this share of the rows, and grow on the rest
   min_leaf: MinRows = 5,    // the fewest training rows in a leaf
   max_depth: Size = 30,     // the most questions on the way to a leaf
+  max_questions: Size?,     // the most questions in the whole tree
   backups: Size = 3,        // the most backups for each question
   category: List<Text>,     // treat a column of numbers as categories
   ignore: List<Text>,       // never ask about a column
@@ -60,6 +61,7 @@ TrainOptions is cli.Cli {
   out as "-o --out MODEL"
   validation as "--validation FILE"
   hold_out as "--hold-out PERCENT"
+  max_questions as "--max-questions N"
   category as "--category COLUMN"
   ignore as "--ignore COLUMN"
   missing as "--missing WORD"
@@ -153,6 +155,8 @@ fn TrainOptions.settings(self) -> Settings {
     limits: Limits { min_leaf: @min_leaf, max_depth: @max_depth, max_backups: @backups },
     costs: @costs(),
     hold_out: @hold_out,
+    // The cap comes last, so it waits for a validation file.
+    max_questions: if @validation is none { @max_questions } else { none },
   }
 }
 
@@ -172,7 +176,10 @@ fn run_train(rows: cli.File?, options: TrainOptions) {
   })
 
   if validation is some(labeled) {
-    blaming(options.validation, () => train.prune_on_sheet(edit model, labeled))
+    blaming(
+      options.validation,
+      () => train.prune_on_sheet(edit model, labeled, options.max_questions),
+    )
   }
 
   if options.out is some(out) { save_model(model, out) }

@@ -940,3 +940,215 @@ test "on a model's validation rows, score gives the figure that pruning ended wi
     }
   })
 }
+
+// Each line stands for that many rows.
+fn repeated(header: Str, lines: [(Size, Text)]) -> Text {
+  "{header}\n" + lines.map(((count, line)) => "{line}\n".repeat(count)).join("")
+}
+
+// These give a tree of four questions.
+const reviewed_loans: Text = repeated("score,debt,home,outcome", [
+  (2, "500,10,own,repaid"),
+  (3, "500,60,own,default"),
+  (5, "500,60,rent,default"),
+  (6, "700,10,own,repaid"),
+  (4, "700,10,rent,repaid"),
+  (5, "700,60,own,repaid"),
+  (3, "700,60,rent,review"),
+])
+
+const train_pairs = "train t.csv -l outcome --min-leaf 2"
+
+test "a cap cuts the question that saves the least, and the cut tree is saved" with scenarios {
+  with_tool(() => {
+    write_file("t.csv", reviewed_loans)
+    trained = run_command("{train_pairs} --max-questions 3 -o m.json")
+    expect trained == printed("""
+      Predicts:    outcome
+      Numbers:     score, debt
+      Categories:  home
+      Grown on:    28 rows, at least 2 rows in a leaf, at most 30 questions deep
+      Pruned on:   no validation rows
+
+      Is score at most 600?  [28 rows: repaid ×17, default ×8, review ×3]
+      │  if missing: take no
+      ├─ yes: predict default  [10 rows: default ×8, repaid ×2]
+      └─ no: Is home "own"?  [18 rows: repaid ×15, review ×3]
+         │  if missing: take yes
+         ├─ yes: predict repaid  [11 rows: repaid ×11]
+         └─ no: Is debt at most 35?  [7 rows: repaid ×4, review ×3]
+            │  if missing: take yes
+            ├─ yes: predict repaid  [4 rows: repaid ×4]
+            └─ no: predict review  [3 rows: review ×3]
+      """)
+    explained = run_command("explain m.json -", input: "score,debt,home\n500,10,own\n700,60,rent\n")
+    expect explained == printed("""
+      Row 1: outcome = default
+        1. Is score at most 600?  yes (score is 500)
+        Predict default, from this leaf  [10 rows: default ×8, repaid ×2]
+
+      Row 2: outcome = review
+        1. Is score at most 600?  no (score is 700)
+        2. Is home "own"?  no (home is "rent")
+        3. Is debt at most 35?  no (debt is 60)
+        Predict review, from this leaf  [3 rows: review ×3]
+      """)
+  })
+}
+
+test "a cap leaves no question to cut that saves nothing" with scenarios {
+  with_tool(() => {
+    write_file("t.csv", repeated("score,debt,home,outcome", [
+      (4, "500,10,own,default"),
+      (3, "500,60,own,default"),
+      (3, "500,60,rent,default"),
+      (6, "700,10,own,repaid"),
+      (4, "700,10,rent,repaid"),
+      (5, "700,60,own,repaid"),
+      (3, "700,60,rent,review"),
+    ]))
+    trained = run_command("{train_pairs} --max-questions 2")
+    expect trained == printed("""
+      Predicts:    outcome
+      Numbers:     score, debt
+      Categories:  home
+      Grown on:    28 rows, at least 2 rows in a leaf, at most 30 questions deep
+      Pruned on:   no validation rows
+
+      Is score at most 600?  [28 rows: repaid ×15, default ×10, review ×3]
+      │  if missing: take no
+      ├─ yes: predict default  [10 rows: default ×10]
+      └─ no: predict repaid  [18 rows: repaid ×15, review ×3]
+      """)
+  })
+}
+
+test "of two questions that save as much, a cap cuts the one that's printed last" with scenarios {
+  with_tool(() => {
+    write_file("t.csv", repeated("score,debt,outcome", [
+      (2, "500,10,review"),
+      (5, "500,60,deny"),
+      (5, "700,10,approve"),
+      (2, "700,60,refer"),
+    ]))
+    trained = run_command("{train_pairs} --max-questions 2")
+    expect trained == printed("""
+      Predicts:    outcome
+      Numbers:     score, debt
+      Categories:  (none)
+      Grown on:    14 rows, at least 2 rows in a leaf, at most 30 questions deep
+      Pruned on:   no validation rows
+
+      Is score at most 600?  [14 rows: approve ×5, deny ×5, refer ×2, review ×2]
+      │  if missing: Is debt above 35?  (agrees on 10 of 14 rows)
+      │   otherwise: take yes
+      ├─ yes: Is debt at most 35?  [7 rows: deny ×5, review ×2]
+      │  │  if missing: take no
+      │  ├─ yes: predict review  [2 rows: review ×2]
+      │  └─ no: predict deny  [5 rows: deny ×5]
+      └─ no: predict approve  [7 rows: approve ×5, refer ×2]
+      """)
+  })
+}
+
+test "a cap weighs what questions save by cost" with scenarios {
+  with_tool(() => {
+    write_file("t.csv", repeated("score,debt,outcome", [
+      (3, "500,10,review"),
+      (7, "500,60,deny"),
+      (7, "700,10,approve"),
+      (2, "700,60,refer"),
+    ]))
+    trained = run_command("{train_pairs} --cost refer=2 --max-questions 2")
+    expect trained == printed("""
+      Predicts:    outcome
+      Numbers:     score, debt
+      Categories:  (none)
+      Costs:       refer=2
+      Grown on:    19 rows, at least 2 rows in a leaf, at most 30 questions deep
+      Pruned on:   no validation rows
+
+      Is score at most 600?  [19 rows: approve ×7, deny ×7, review ×3, refer ×2]
+      │  if missing: Is debt above 35?  (agrees on 14 of 19 rows)
+      │   otherwise: take yes
+      ├─ yes: predict deny  [10 rows: deny ×7, review ×3]
+      └─ no: Is debt at most 35?  [9 rows: approve ×7, refer ×2]
+         │  if missing: take yes
+         ├─ yes: predict approve  [7 rows: approve ×7]
+         └─ no: predict refer  [2 rows: refer ×2]
+      """)
+  })
+}
+
+test "a cap of 0 gives one leaf" with scenarios {
+  with_tool(() => {
+    write_file("t.csv", reviewed_loans)
+    trained = run_command("{train_pairs} --max-questions 0")
+    expect trained == printed("""
+      Predicts:    outcome
+      Numbers:     score, debt
+      Categories:  home
+      Grown on:    28 rows, at least 2 rows in a leaf, at most 30 questions deep
+      Pruned on:   no validation rows
+
+      predict repaid  [28 rows: repaid ×17, default ×8, review ×3]
+      """)
+  })
+}
+
+test "a cap comes after pruning" with scenarios {
+  with_tool(() => {
+    write_file("t.csv", reviewed_loans)
+    write_file("v.csv", repeated("score,debt,home,outcome", [
+      (1, "500,10,own,default"),
+      (3, "500,60,rent,default"),
+      (3, "700,10,rent,repaid"),
+      (1, "700,60,rent,repaid"),
+      (2, "700,60,own,repaid"),
+    ]))
+    trained = run_command("{train_pairs} --validation v.csv --max-questions 1")
+    expect trained == printed("""
+      Predicts:    outcome
+      Numbers:     score, debt
+      Categories:  home
+      Grown on:    28 rows, at least 2 rows in a leaf, at most 30 questions deep
+      Pruned on:   10 validation rows (questions 4 → 1, mistakes 2 → 0)
+
+      Is score at most 600?  [28 rows: repaid ×17, default ×8, review ×3]
+      │  if missing: take no
+      ├─ yes: predict default  [10 rows: default ×8, repaid ×2]
+      └─ no: predict repaid  [18 rows: repaid ×15, review ×3]
+      """)
+  })
+}
+
+test "a cap can raise the validation cost, and the summary, show and score agree" with scenarios {
+  with_tool(() => {
+    write_file("t.csv", reviewed_loans)
+    trained = run_command("{train_pairs} --validation t.csv --max-questions 1 -o m.json")
+    expect trained.stdout.contains("28 validation rows (questions 4 → 1, mistakes 0 → 5)")
+    expect run_command("show m.json") == trained
+    expect run_command("score m.json t.csv").stdout.contains("(mistakes 5, cost 5)")
+  })
+}
+
+test "a cap leaves no question that doesn't help on the validation rows" with scenarios {
+  with_tool(() => {
+    write_file("t.csv", reviewed_loans)
+
+    // It takes three questions to get this row right.
+    write_file("v.csv", "score,debt,home,outcome\n700,60,rent,review\n")
+    trained = run_command("{train_pairs} --validation v.csv --max-questions 2").stdout
+    expect trained.contains("(questions 4 → 0, mistakes 0 → 1)\n\npredict repaid  [28 rows")
+  })
+}
+
+test "a cap has to be a whole number, 0 or more" with scenarios {
+  with_tool(() => {
+    result = run_command(
+      "train loans.csv -l decision --max-questions{each(" 2.5", " -1", " two", " 1e1", "=", "")}"
+    )
+    expect result.exit_code == 2 and result.stdout == ""
+    expect result.stderr.contains("max-questions")
+  })
+}

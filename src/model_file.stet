@@ -139,7 +139,8 @@ fn check_pruning(pruning: Pruning, root: Node, highest_cost: Cost) {
   questions = root.question_count()
   worst = i128(pruning.rows) * highest_cost
   is_possible = pruning.rows > 0
-    and pruning.cost_after <= pruning.cost_before <= worst
+    // A cap on the questions can raise the cost.
+    and max(pruning.cost_before, pruning.cost_after) <= worst
     and questions <= pruning.questions_before
     // Only a cut changes the cost, and a question is only kept if it gets a row right.
     and (questions < pruning.questions_before or pruning.cost_after == pruning.cost_before)

@@ -39,6 +39,17 @@ test "whatever training makes is accepted, and reads back the same" (case: Case)
   expect decode(encode(model)) == model
 }
 
+test "a capped model is accepted, and reads back the same" (case: Case) {
+  (rows, validation) = case.rows()
+  cap = each(0..=2)
+  var model = train.train(sheet_of(rows), case.settings())
+  train.prune_on_sheet(edit model, sheet_of(validation), cap)
+  expect decode(encode(model)) == model
+  model =
+    train.train(sheet_of(rows), Settings { ..case.settings(), hold_out: 30, max_questions: cap })
+  expect decode(encode(model)) == model
+}
+
 test "a limit that needs every digit reads back the same" {
   low = each(F64.min_value(), -1e-310, 0.1 + 0.2, 1e22, 1.7e308)
   model = model_of(["{low} red A", "{low.nextafter(F64.infinity())} red B"])
@@ -135,7 +146,7 @@ test "a model's pruning has to be possible" {
   expect problem_after(file => file.pruning = edge) == "none"
   impossible = each(
     Pruning { ..edge, questions_before: 1 },
-    Pruning { ..edge, questions_before: 3, cost_before: 0 },
+    Pruning { ..edge, cost_before: 0 },  // The cost rose, though no question was cut.
     Pruning { ..edge, questions_before: 3, cost_before: 3 },
     Pruning { ..edge, rows: 1 },                    // The questions that are left get no row right.
     Pruning { ..edge, rows: 40, cost_before: 30 },  // No question was cut.
@@ -145,15 +156,18 @@ test "a model's pruning has to be possible" {
   expect problem_after(file => file.pruning = impossible) == "its pruning counts are impossible"
 }
 
-// Prunes each model on every file of one or two rows. Gives the questions left, with each summary.
+// Prunes each model on every file of one or two rows, with every cap. Gives the questions left,
+// with each summary.
 fn real_summaries(models: [Model]) -> Set<(Size, Pruning)> {
   lines = [1, 2, 3].flat_map(size => ["A", "B", "C", "D"].map(label => "{size},red,{label}\n"))
   var found = Set<(Size, Pruning)>()
   for rows in lines + lines.flat_map(first => lines.map(second => first + second)) {
     for model in models {
-      var cut = copy model
-      train.prune_on_sheet(edit cut, sheet.parse("size,color,y\n{rows}"))
-      found.add((cut.root.question_count(), cut.pruning else panic("it was just pruned")))
+      for cap in 0..=model.root.question_count() {
+        var cut = copy model
+        train.prune_on_sheet(edit cut, sheet.parse("size,color,y\n{rows}"), cap)
+        found.add((cut.root.question_count(), cut.pruning else panic("it was just pruned")))
+      }
     }
   }
 
@@ -222,7 +236,8 @@ test is_possible_pruning {
   2, 10, 9      => true
   2, 11, 9      => false
   2, 10, 10     => false
-  2, 8, 9       => false
+  2, 8, 9       => true
+  2, 8, 10      => false
   1 << 56, 9, 8 => true
 }
 

@@ -183,6 +183,14 @@ pub fn cap(tree: Tree, max_questions: Int) -> Tree {
   if question_count(tree) <= max_questions { tree } else { cut_down(tree, max_questions) }
 }
 
+// The tree has been pruned on these rows. Once it's cut, it has to suit both them and the cap.
+pub fn cap_pruned(tree: Tree, max_questions: Int, validation: [Row]) -> Tree {
+  if question_count(tree) <= max_questions { return tree }
+  var left = tree
+  for _ in 0..question_count(tree) { left = prune(cut_down(left, max_questions), validation) }
+  left
+}
+
 pub fn value_text(value: Value) -> Text {
   match value {
     :number(n) => "{F64(n) / 1000.0}"

@@ -1,4 +1,5 @@
 // Turns a sheet of labeled rows into a model.
+import ./cap { cut_down, prune_again }
 import ./columns {
   Column, Example, Kind, Missing, as_borrowed, borrowed, cell_for, have_width, infer_kind,
   is_missing, means_missing, parse_cell,
@@ -21,6 +22,7 @@ pub data Settings {
   limits: Limits,
   costs: Costs = Costs(),
   hold_out: Percent? = none,
+  max_questions: Size? = none,
 }
 
 fn Settings.is_left_out(self, column: Str) -> Bool { column == @label or @ignored.has(column) }
@@ -88,8 +90,10 @@ pub fn train(take training: Sheet, settings: Settings) -> Model {
   check_labels(training, settings.label, settings.missing_words)
   check_costs(training, settings)
   dataset = read_dataset(training.names, take training.rows, settings)
-  percent =
-    settings.hold_out else return grow_model(dataset.columns, borrowed(dataset.examples), settings)
+  percent = settings.hold_out else {
+    grown = grow_model(dataset.columns, borrowed(dataset.examples), settings)
+    return capped(grown, settings.max_questions)
+  }
 
   (growing, held) = hold_out.divide(dataset.examples, percent)
   if held.is_empty() {
@@ -97,7 +101,8 @@ pub fn train(take training: Sheet, settings: Settings) -> Model {
   }
 
   var model = grow_model(dataset.columns, growing, settings)
-  prune_model(edit model, Mistakes.on(model.root, held, model.costs), held.size, proof_only(held))
+  counted = Mistakes.on(model.root, held, model.costs)
+  prune_model(edit model, counted, held.size, settings.max_questions, proof_only(held))
   model
 }
 
@@ -188,7 +193,7 @@ pub fn read_validation(model: Model, validation: Sheet) -> Rows {
   model.read_cells(validation)
 }
 
-pub fn prune_on_sheet(edit model: Model, validation: Sheet) {
+pub fn prune_on_sheet(edit model: Model, validation: Sheet, max_questions: Size? = none) {
   claim succeeds == can_validate(old model, validation)
   claim if succeeds {
     is_pruned_on(model, old model, validation_rows(old model, validation))
@@ -218,13 +223,22 @@ pub fn prune_on_sheet(edit model: Model, validation: Sheet) {
     counted.add_row(model.root, rows.cells, row[label_at], model.costs.of(row[label_at]))
   }
 
-  prune_model(edit model, counted, validation.rows.size, proof_only(examples))
+  prune_model(edit model, counted, validation.rows.size, max_questions, proof_only(examples))
+}
+
+// This is for a model that has no validation rows.
+fn capped(take model: Model, max_questions: Size?) -> Model {
+  cap = max_questions else return model
+  if model.root.question_count() <= cap { return model }
+  root = cut_down(model.root, cap, model.costs)
+  Model { ..model, root }
 }
 
 fn prune_model(
   edit model: Model,
   counted: Mistakes,
   row_count: Size,
+  max_questions: Size?,
   validation: ProofOnly<List<read Example>>,
 ) {
   proved require counted.are_for(model.root, validation, model.costs), row_count == validation.size
@@ -233,7 +247,12 @@ fn prune_model(
     if is_grown_on(old model, training) { is_grown_on(model, training) }
   }
 
-  cut = prune(model.root, counted, validation, proof_only(model.costs))
+  var cut = prune(model.root, counted, validation, proof_only(model.costs))
+  if max_questions is some(cap) and cut.root.question_count() > cap {
+    (cut.root, cut.cost_after) =
+      prune_again(cut_down(cut.root, cap, model.costs), counted, model.costs)
+  }
+
   model.pruning = Pruning {
     rows: row_count,
     questions_before: model.root.question_count(),

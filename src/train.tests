@@ -1,7 +1,6 @@
 // Tests of the whole of training, on random tables.
 import random
 import tasks
-import ./cap { cut_down }
 import ./model_file
 import ./plain
 import ./predict { walk }
@@ -52,14 +51,26 @@ test "growing, pruning and predicting match the plain version" (case: Case) {
   }
 }
 
-test "cutting down to any cap matches the plain version's one cut at a time" (case: Case) {
-  rows = case.rows().0
+test "every cap gives what the plain version gets by one cut at a time" (case: Case) {
+  (rows, validation) = case.rows()
   Limits { min_leaf, max_depth, max_backups } = case.settings().limits
 
-  model = train(sheet_of(rows), case.settings())
+  uncapped = train(sheet_of(rows), case.settings())
   grown = plain.prune(plain.grow(rows, plain.Options { min_leaf, max_depth, max_backups }), rows)
-  for cap in 0..model.root.question_count() {
-    expect text(cut_down(model.root, cap, model.costs)) == plain.text(plain.cap(grown, cap))
+  for cap in 0..=uncapped.root.question_count() {
+    capped = train(sheet_of(rows), Settings { ..case.settings(), max_questions: cap })
+    expect text(capped.root) == plain.text(plain.cap(grown, cap))
+
+    var model = copy uncapped
+    prune_on_sheet(edit model, sheet_of(validation), cap)
+    left = plain.cap_pruned(plain.prune(grown, validation), cap, validation)
+    expect text(model.root) == plain.text(left)
+    expect model.pruning == Pruning {
+      rows: validation.size,
+      questions_before: plain.question_count(grown),
+      cost_before: plain.cost(grown, validation),
+      cost_after: plain.cost(left, validation),
+    }
   }
 }
 
@@ -87,16 +98,20 @@ test "shuffling either file never changes what's printed" (case: Case, holds_out
   var rng = random.new(case.seed)
   var (rows, validation) = case.rows()
   settings = Settings { ..case.settings(), hold_out: if holds_out { 30 } else { none } }
-  var printed = Set<Text>()
+  var printed = Set<Text>(), capped = Set<(Text, Text)>()
   for _ in 0..3 {
     var model = train(sheet_of(rows), settings)
     if not holds_out { prune_on_sheet(edit model, sheet_of(validation)) }
     printed.add(show.model_text(model))
+    how: PrunedOn = if holds_out { :held_rows } else { :file }
+    capped.add(
+      printed_and_saved(sheet_of(rows), sheet_of(validation), case.settings(), how, cap: 2)
+    )
     rng.shuffle(edit rows)
     rng.shuffle(edit validation)
   }
 
-  expect printed.size == 1
+  expect printed.size == 1 and capped.size == 1
 }
 
 // Adds a column of numbers, words and missing values, at any position.
@@ -116,11 +131,28 @@ fn printed_and_saved(
   validation: Sheet,
   take settings: Settings,
   how: PrunedOn,
+  cap: Size? = none,
 ) -> (Text, Text) {
   if how is :held_rows { settings.hold_out = 30 }
+  if how is not :file { settings.max_questions = cap }
   var model = train(training, settings)
-  if how is :file { prune_on_sheet(edit model, validation) }
+  if how is :file { prune_on_sheet(edit model, validation, cap) }
   (show.model_text(model), model_file.encode(model))
+}
+
+fn questions_in(saved: Str) -> Size { model_file.decode(saved).root.question_count() }
+
+test "a tree that fits its cap is left as it is, and any other is made to fit" (
+  case: Case,
+  how: PrunedOn,
+) {
+  (training, validation) = (sheet_of(case.rows().0), sheet_of(case.rows().1))
+  uncapped = printed_and_saved(training, validation, case.settings(), how)
+  for cap in 0..=questions_in(uncapped.1) + 1 {
+    capped = printed_and_saved(training, validation, case.settings(), how, cap)
+    expect questions_in(capped.1) <= cap
+    expect (capped == uncapped) == (questions_in(uncapped.1) <= cap)
+  }
 }
 
 test "ignoring columns gives the model of a file without them" (case: Case) {
