@@ -1,13 +1,59 @@
 // Cuts a tree down to a number of questions, going by what each saves on the training rows.
+part proofs/cap
+
+import ./columns { Example }
 import ./costs { Costs }
-import ./prune { Mistakes }
+import ./grow { has_rules_from }
+import ./prune { Mistakes, cost_as_leaf, cost_ignores_order, cost_of, earns_its_keep }
 import ./tally { Tally }
-import ./tree { Fork, Node }
+import ./tree { Fork, Node, counts_rows, has_no_node_below, no_rows_of, predicts_by, yes_rows_of }
+
+// It's the same tree, except that some of its questions have become leaves.
+pub spec fn is_cut_from(after: Node, before: Node) -> Bool {
+  if not identical(after.tally, before.tally) { return false }
+  fork = after.fork else return true
+  before.fork is some(was)
+    and identical(fork.rule, was.rule)
+    and is_cut_from(fork.yes, was.yes)
+    and is_cut_from(fork.no, was.no)
+}
+
+// It's a question with a leaf on each side, and they cost no less on their training rows than one.
+spec fn saves_nothing(node: Node, costs: Costs) -> Bool {
+  node.fork is some(fork)
+    and fork.yes.fork is none
+    and fork.no.fork is none
+    and node.tally.cost(costs) <= fork.yes.tally.cost(costs) + fork.no.tally.cost(costs)
+}
+
+// Each question that could be cut saves something on the training rows.
+pub spec fn has_none_idle(node: Node, costs: Costs) -> Bool {
+  fork = node.fork else return true
+  not saves_nothing(node, costs)
+    and has_none_idle(fork.yes, costs)
+    and has_none_idle(fork.no, costs)
+}
+
+// Works up from the leaves, and cuts just the questions that save nothing on these rows or are
+// idle.
+pub spec fn pruned_again(node: Node, rows: [read Example], costs: Costs) -> Node {
+  claim identical(result.tally, node.tally)
+
+  fork = node.fork else return node
+  yes = pruned_again(fork.yes, yes_rows_of(fork.rule, rows), costs)
+  no = pruned_again(fork.no, no_rows_of(fork.rule, rows), costs)
+  kept = node.with_branches(yes, no)
+  helps = cost_of(kept, rows, costs) < cost_as_leaf(node, rows, costs)
+  if helps and not saves_nothing(kept, costs) { kept } else { node.as_leaf() }
+}
 
 // Gives what cutting one question at a time would, always the one that saves the least of those
 // with a leaf on each side. A question can only go after all those below it, so it lasts as long as
 // the best of them. That's its worth, and one sort by worth finds the questions that would be left.
 pub fn cut_down(root: Node, max_questions: Size, costs: Costs) -> Node {
+  claim result.questions() <= max_questions
+  claim is_cut_from(result, root) and has_none_idle(result, costs)
+
   var worths = List<i128>()
   _ = add_worths(root, costs, edit worths)
   ranked = List.filled_by(worths.size, at => at).sorted_by(at => (-worths[at], at))
@@ -28,6 +74,9 @@ fn add_worths(node: Node, costs: Costs, edit worths: List<i128>) -> i128 {
 
 // Questions are numbered in printed order, from `next`. Each that's met is taken out of `staying`.
 fn keep(node: Node, costs: Costs, edit staying: Set<Int>, edit next: Int) -> Node {
+  claim 0 <= result.questions() <= (old staying).size - staying.size
+  claim is_cut_from(result, node) and has_none_idle(result, costs)
+
   fork = node.fork else return node
   stays = staying.swap_remove(next)
   next += 1
@@ -40,11 +89,23 @@ fn keep(node: Node, costs: Costs, edit staying: Set<Int>, edit next: Int) -> Nod
 // A question may have saved cost on the validation rows only through some that `cut_down` took.
 // This cuts those, and any that are then idle. It returns the tree, and its cost on the validation
 // rows.
-pub fn prune_again(node: Node, counted: Mistakes, costs: Costs) -> (Node, Size) {
+pub fn prune_again(
+  node: Node,
+  counted: Mistakes,
+  costs: Costs,
+  rows: ProofOnly<List<read Example>>,
+) -> (Node, Size) {
+  proved require counted.are_for(node, rows, costs)
+  claim identical(result.0, pruned_again(node, rows, costs))
+  claim result.1 == cost_of(result.0, rows, costs)
+  claim earns_its_keep(result.0, rows, costs)
+  claim is_cut_from(result.0, node) and has_none_idle(result.0, costs)
+
   fork = node.fork else return (node, counted.as_leaf)
   below = counted.below else panic("the counts have the tree's shape")
-  (yes, yes_cost) = prune_again(fork.yes, below.yes, costs)
-  (no, no_cost) = prune_again(fork.no, below.no, costs)
+  (yes, yes_cost) =
+    prune_again(fork.yes, below.yes, costs, proof_only(yes_rows_of(fork.rule, rows)))
+  (no, no_cost) = prune_again(fork.no, below.no, costs, proof_only(no_rows_of(fork.rule, rows)))
   if counted.as_leaf <= yes_cost + no_cost or is_idle(node.tally, yes, no, costs) {
     return (Node.leaf(node.tally), counted.as_leaf)
   }
@@ -59,6 +120,8 @@ fn is_idle(whole: Tally, yes: Node, no: Node, costs: Costs) -> Bool {
 
 // How much less two leaves cost on their training rows than one.
 fn saving(whole: Tally, yes: Tally, no: Tally, costs: Costs) -> i128 {
+  claim result == whole.cost(costs) - yes.cost(costs) - no.cost(costs)
+
   whole.cost_if(whole.label(), costs)
     - yes.cost_if(yes.label(), costs)
     - no.cost_if(no.label(), costs)

@@ -1,4 +1,5 @@
 // Reduced-error pruning: a question stays only if its mistakes cost less than a leaf's would.
+import ./cap { is_cut_from }
 import ./columns { Cell, Example }
 import ./costs { Cost, Costs }
 import ./grow { has_rules_from }
@@ -6,7 +7,7 @@ import ./tree { Fork, Node, counts_rows, has_no_node_below, no_rows_of, predicts
 
 pub data Pruned { root: Node, cost_before: Size, cost_after: Size }
 
-spec fn cost_as_leaf(node: Node, rows: [read Example], costs: Costs) -> Int {
+pub spec fn cost_as_leaf(node: Node, rows: [read Example], costs: Costs) -> Int {
   rows.sum(row => if node.tally.predicts(row.label) { 0 } else { costs.of(row.label) })
 }
 
@@ -103,7 +104,7 @@ pub fn prune(
   claim earns_its_keep(result.root, rows, costs)
 
   // Pruning keeps what growing guarantees.
-  claim result.root.tally == node.tally
+  claim result.root.tally == node.tally and is_cut_from(result.root, node)
   claim every training: [read Example] {
     if counts_rows(node, training) { counts_rows(result.root, training) }
   }

@@ -1,6 +1,7 @@
 // Judges a model on labeled rows, at the model's own costs.
 part proofs/score
 
+import ./cap { cutting_keeps_the_rules, is_cut_from }
 import ./columns { Cell, Example }
 import ./costs { Costs }
 import ./model { Model }
@@ -69,15 +70,29 @@ pub fn score(model: Model, labeled: Sheet) -> Score {
 
 // On a model's own validation rows, its score has the cost that pruning ended with. That holds even
 // though fewer of their columns are read, as the tree now asks about fewer.
-pub proof fn agrees_with_pruning(before: Model, after: Model, validation: Sheet) {
+pub proof fn agrees_with_pruning(
+  before: Model,
+  after: Model,
+  validation: Sheet,
+  max_questions: Size?,
+) {
   require can_validate(before, validation)
-  require is_pruned_on(after, before, validation_rows(before, validation))
+  require is_pruned_on(after, before, validation_rows(before, validation), max_questions)
   claim can_validate(after, validation)
   claim after.pruning?.cost_after
     == cost_of(after.root, validation_rows(after, validation), after.costs)
 
   (full, fewer) = (validation_rows(before, validation), validation_rows(after, validation))
   pruning_asks_nothing_new(before.root, full, before.costs)
+  uncapped = pruned(before.root, full, before.costs)
+  if is_cut_from(after.root, uncapped) {
+    cutting_keeps_the_rules(after.root, uncapped, before.costs)
+  }
+
+  prove every column: Int {
+    if after.root.asks_about(column) { before.root.asks_about(column) }
+  }
+
   prove every at in 0..full.size {
     identical(leaf_for(after.root, full[at].cells), leaf_for(after.root, fewer[at].cells))
   } by {

@@ -145,6 +145,11 @@ pub fn Tally.cost_if(self, predicted: Str, costs: Costs) -> i128 {
   @counts.sum(each => if each.label == predicted { 0 } else { each.weight(costs) })
 }
 
+// What the mistakes cost, if these rows make a leaf.
+pub spec fn Tally.cost(self, costs: Costs) -> Int {
+  @counts.sum(each => if @predicts(each.label) { 0 } else { each.count * costs.of(each.label) })
+}
+
 pub spec fn Tally.predicts(self, label: Str) -> Bool {
   @predicted < @counts.size and @counts[@predicted].label == label
 }

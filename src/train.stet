@@ -1,5 +1,8 @@
 // Turns a sheet of labeled rows into a model.
-import ./cap { cut_down, prune_again }
+import ./cap {
+  cut_down, cuts_add_up, cutting_keeps_the_counts, cutting_keeps_the_rules, has_none_idle,
+  is_cut_from, prune_again, pruned_again, pruning_again_ignores_order,
+}
 import ./columns {
   Column, Example, Kind, Missing, as_borrowed, borrowed, cell_for, have_width, infer_kind,
   is_missing, means_missing, parse_cell,
@@ -12,7 +15,7 @@ import ./prune {
   Mistakes, cost_ignores_order, cost_of, earns_its_keep, prune, pruned, pruning_ignores_order,
 }
 import ./sheet { BadInput, Sheet, bad_line, position, positions, text_under, texts_under }
-import ./tree { counts_rows, has_no_node_below, predicts_by }
+import ./tree { Node, counts_rows, has_no_node_below, predicts_by }
 
 pub data Settings {
   label: Text,
@@ -67,6 +70,8 @@ pub fn train(take training: Sheet, settings: Settings) -> Model {
       and settings.is_enough((old training).rows.size))
   claim if succeeds { has_no_node_below(result.root, settings.limits.min_leaf) }
 
+  claim if succeeds { is_within(result.root, settings.max_questions) }
+
   // No row of the file is lost: each is counted by the root, or else was held out.
   claim if succeeds { rows_used(result) == (old training).rows.size }
 
@@ -79,11 +84,20 @@ pub fn train(take training: Sheet, settings: Settings) -> Model {
       and if settings.hold_out is some(percent) {
         (growing, held) = hold_out.divide(dataset.examples, percent)
         is_grown_on(result, growing)
-          and is_pruned_on(result, grow_model(dataset.columns, growing, settings), held)
+          and is_pruned_on(
+            result,
+            grow_model(dataset.columns, growing, settings),
+            held,
+            settings.max_questions,
+          )
       } else {
         growing = borrowed(dataset.examples)
         is_grown_on(result, growing)
-          and identical(result, grow_model(dataset.columns, growing, settings))
+          and is_capped(
+            result,
+            grow_model(dataset.columns, growing, settings),
+            settings.max_questions,
+          )
       }
   }
 
@@ -152,14 +166,46 @@ spec fn is_grown_on(model: Model, rows: [read Example]) -> Bool {
     and model.root.depth() <= model.limits.max_depth
 }
 
-// Pruning added no cost, left no question that saves none, and reports its costs truly.
-pub spec fn is_pruned_on(after: Model, before: Model, validation: [read Example]) -> Bool {
-  identical(after, Model {
-    ..before,
-    root: pruned(before.root, validation, before.costs),
-    pruning: after.pruning,
-  })
-    and cost_of(after.root, validation, before.costs)
+spec fn is_within(root: Node, max_questions: Size?) -> Bool {
+  cap = max_questions else return true
+  root.questions() <= cap
+}
+
+// A model that fits is left as it is. Any other only loses questions, until it fits and none is
+// idle.
+spec fn is_capped(after: Model, before: Model, max_questions: Size?) -> Bool {
+  if max_questions is some(cap) and before.root.questions() > cap {
+    identical(after, Model { ..before, root: cut_down(before.root, cap, before.costs) })
+      and is_cut_to(after.root, before.root, cap, before.costs)
+  } else {
+    identical(after, before)
+  }
+}
+
+spec fn is_cut_to(after: Node, before: Node, cap: Int, costs: Costs) -> Bool {
+  after.questions() <= cap and is_cut_from(after, before) and has_none_idle(after, costs)
+}
+
+// Pruning added no cost, and its tree was cut only if that didn't fit the cap. Either way, no
+// question is left that saves none, and the costs are reported truly.
+pub spec fn is_pruned_on(
+  after: Model,
+  before: Model,
+  validation: [read Example],
+  max_questions: Size?,
+) -> Bool {
+  uncapped = pruned(before.root, validation, before.costs)
+  has_its_tree = if max_questions is some(cap) and uncapped.questions() > cap {
+    cut = cut_down(uncapped, cap, before.costs)
+    identical(after.root, pruned_again(cut, validation, before.costs))
+      and is_cut_to(after.root, uncapped, cap, before.costs)
+  } else {
+    identical(after.root, uncapped)
+  }
+
+  has_its_tree
+    and identical(after, Model { ..before, root: after.root, pruning: after.pruning })
+    and cost_of(uncapped, validation, before.costs)
       <= cost_of(before.root, validation, before.costs)
     and earns_its_keep(after.root, validation, before.costs)
     and after.pruning is some(report)
@@ -196,8 +242,10 @@ pub fn read_validation(model: Model, validation: Sheet) -> Rows {
 pub fn prune_on_sheet(edit model: Model, validation: Sheet, max_questions: Size? = none) {
   claim succeeds == can_validate(old model, validation)
   claim if succeeds {
-    is_pruned_on(model, old model, validation_rows(old model, validation))
+    is_pruned_on(model, old model, validation_rows(old model, validation), max_questions)
   }
+
+  claim if succeeds { is_within(model.root, max_questions) }
 
   claim every training: [read Example] {
     if counts_rows(old model.root, training) { counts_rows(model.root, training) }
@@ -228,9 +276,15 @@ pub fn prune_on_sheet(edit model: Model, validation: Sheet, max_questions: Size?
 
 // This is for a model that has no validation rows.
 fn capped(take model: Model, max_questions: Size?) -> Model {
+  claim is_capped(result, old model, max_questions)
+  claim every training: [read Example] {
+    if is_grown_on(old model, training) { is_grown_on(result, training) }
+  }
+
   cap = max_questions else return model
   if model.root.question_count() <= cap { return model }
   root = cut_down(model.root, cap, model.costs)
+  proof cutting_keeps_the_rules(root, model.root, model.costs)
   Model { ..model, root }
 }
 
@@ -242,15 +296,21 @@ fn prune_model(
   validation: ProofOnly<List<read Example>>,
 ) {
   proved require counted.are_for(model.root, validation, model.costs), row_count == validation.size
-  claim is_pruned_on(model, old model, validation)
+  claim is_pruned_on(model, old model, validation, max_questions)
   claim every training: [read Example] {
     if is_grown_on(old model, training) { is_grown_on(model, training) }
   }
 
   var cut = prune(model.root, counted, validation, proof_only(model.costs))
   if max_questions is some(cap) and cut.root.question_count() > cap {
-    (cut.root, cut.cost_after) =
-      prune_again(cut_down(cut.root, cap, model.costs), counted, model.costs)
+    fewer = cut_down(cut.root, cap, model.costs)
+    proof cuts_add_up(fewer, cut.root, model.root)
+    proof cutting_keeps_the_counts(fewer, model.root, counted, validation, model.costs)
+    (root, cost_after) = prune_again(fewer, counted, model.costs, validation)
+    proof cutting_keeps_the_rules(root, fewer, model.costs)
+    proof cuts_add_up(root, fewer, cut.root)
+    proof cutting_keeps_the_rules(root, cut.root, model.costs)
+    (cut.root, cut.cost_after) = (root, cost_after)
   }
 
   model.pruning = Pruning {
@@ -396,17 +456,31 @@ pub proof fn validation_order_is_ignored(
   b: Sheet,
   first: Model,
   second: Model,
+  max_questions: Size?,
 ) {
   require identical(a.names, b.names), is_permutation(a.rows, b.rows)
+
+  spec uncapped = pruned(model.root, validation_rows(model, a), model.costs)
+
+  require if max_questions is some(cap) and uncapped.questions() > cap {
+    cut_down(uncapped, cap, model.costs) returns _
+  }
+
   claim can_validate(model, a) == can_validate(model, b)
-  claim if is_pruned_on(first, model, validation_rows(model, a))
-      and is_pruned_on(second, model, validation_rows(model, b)) {
+  claim if is_pruned_on(first, model, validation_rows(model, a), max_questions)
+      and is_pruned_on(second, model, validation_rows(model, b), max_questions) {
     identical(first, second)
   }
 
   (rows_a, rows_b) = (validation_rows(model, a), validation_rows(model, b))
   pruning_ignores_order(model.root, rows_a, rows_b, model.costs)
   cost_ignores_order(model.root, rows_a, rows_b, model.costs)
+  cost_ignores_order(first.root, rows_a, rows_b, model.costs)
+  prove every cut: Node {
+    identical(pruned_again(cut, rows_a, model.costs), pruned_again(cut, rows_b, model.costs))
+  } by {
+    pruning_again_ignores_order(cut, rows_a, rows_b, model.costs)
+  }
 }
 
 // Taking out the ignored columns, and then the label, leaves those that questions may ask about.

@@ -67,6 +67,8 @@ pub fn Node.branch(take tally: Tally, take fork: Fork) -> Node {
 }
 
 pub spec fn Node.questions(self) -> Int {
+  claim result >= 0
+
   fork = @fork else return 0
   1 + fork.yes.questions() + fork.no.questions()
 }
