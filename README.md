@@ -38,6 +38,7 @@ Is income at most 39?  [120 rows: approve ×55, review ×37, deny ×28]
 | `--hold-out PERCENT` | Or prune on this share of each label's rows, and grow on the rest. It may take a label's only row, and the tree then never predicts that label. Without it, no row is held out. |
 | `--min-leaf N` | The fewest training rows in a leaf (5). |
 | `--max-depth N` | The most questions on the way to a leaf (30). |
+| `--max-questions N` | The most questions in the whole tree, 0 or more. Backups don't count. Without it, there's no cap. |
 | `--backups N` | The most backups for each question (3). |
 | `--category COLUMN` | Treat a column of numbers, such as postal codes, as categories. |
 | `--ignore COLUMN` | Train as if the file didn't have this column, such as an id. |
@@ -47,6 +48,30 @@ Is income at most 39?  [120 rows: approve ×55, review ×37, deny ×28]
 The last four can be repeated. Rows are UTF-8 CSV with a header, and `-` in place of their file reads standard input. A column holds numbers if all of its known values are numbers, and otherwise categories. One that has both a number and a word gets a warning with the first word's line, unless it's the label or is named by `--category` or `--ignore`.
 
 In a column of numbers, a missing word that's a number matches every cell of equal value, so `--missing -999` covers `-999.0` and `-9.99e2`. Labels and categories match by spelling, so `--missing 0` leaves the zone `00` alone. A model keeps its missing words, for `predict`, `explain` and `score`.
+
+To fit the checklist on a page, cap its questions. These rows would give four:
+
+    ./dtree train examples/loans.csv --label decision --min-leaf 3 --max-questions 2
+
+```
+Predicts:    decision
+Numbers:     income, rent, age, years_employed
+Categories:  region
+Grown on:    160 rows, at least 3 rows in a leaf, at most 30 questions deep
+Pruned on:   no validation rows
+
+Is income at most 39.5?  [160 rows: approve ×73, review ×50, deny ×37]
+│  if missing: Is rent at most 685?  (agrees on 125 of 136 rows)
+│   otherwise: take no
+├─ yes: predict deny  [35 rows: deny ×35]
+└─ no: Is years_employed at most 2.5?  [125 rows: approve ×73, review ×50, deny ×2]
+   │  if missing: Is age at most 31.5?  (agrees on 93 of 106 rows)
+   │   otherwise: take no
+   ├─ yes: predict review  [46 rows: review ×44, approve ×1, deny ×1]
+   └─ no: predict approve  [79 rows: approve ×72, review ×6, deny ×1]
+```
+
+The cap is neither printed nor saved. With validation rows, "Pruned on" ends with the cut tree's numbers, so its mistakes or cost may go up.
 
 ## Predict and explain
 
@@ -130,6 +155,7 @@ A cost's label is everything before the last `=`. It can be given only once, and
 - **Backups** imitate a question with another column, one from each at most. They're judged on the rows that can answer both, and need `--min-leaf` of those for each answer too. They're ranked by how many more of those rows they send the right way than the commoner answer would, and then by column. To rule out most luck, that has to be at least the square root of the number that the commoner answer gets wrong. A row that can answer no backup goes the way that most training rows answered, or to yes if they were even.
 - **Leaves** predict the label whose count times cost is greatest, or in a tie the one that sorts first.
 - **Pruning** works up from the leaves, and keeps a question only if the mistakes that it and those below it make cost less than one leaf's would. So it may add mistakes, but never cost. That's always done on the training rows, which just removes clutter, and then on the validation rows, if there are any. Since those rows chose the tree, its cost on them flatters it a little.
+- **A cap** comes last, and leaves a tree that fits as it is. Any other is cut one question at a time. Of those with a leaf on each side, the one that saves the least cost on the training rows becomes a leaf, or in a tie the one that's printed last. That stops once the tree fits and each that could be cut saves something, so there may be fewer questions than the cap. If there are validation rows, any question that no longer saves cost on them goes too, and so does any that could then be cut and saves nothing on the training rows.
 
 Everything else counts each row once, whatever it costs: `--min-leaf`, `--hold-out`, backups, the last resort, and the printed counts and their order.
 
@@ -139,14 +165,15 @@ A million rows of ten columns take about 20 to 90 seconds to train, depending on
 
 The proofs start from a file's names and cells, and end at the model, a row's path through it, or a score's counts. They cover calls that return, so it's only tested that nothing crashes or runs forever.
 
-Proved, for every tree that training returns, with or without `--hold-out` or `--validation`:
+Proved, for every tree that training returns, with or without `--hold-out`, `--validation` or `--max-questions`:
 - **Rows.** Each row of the file is either grown on or held out, and never both. The number held out is the share, rounded down. That each label gives its share is only tested.
 - **Counts.** Every node counts exactly the training rows that its questions and backups send to it, in all and for each label. So each row lands in one leaf, and a parent's counts are the sums of its children's.
 - **Leaves.** No other label would cost less on a leaf's training rows than the one that it predicts, and none that ties sorts before it. The model has the costs that training was given.
 - **Limits.** No leaf holds fewer rows than `--min-leaf`, or is deeper than `--max-depth`.
 - **Questions.** Of all the questions that get each answer from `--min-leaf` of a node's rows, whatever their column, limit or category, none lowers the impurity more than the node's own, with each row weighed by its cost. None about an earlier column of the file lowers it as much. Before pruning, a branch ends only at the maximum depth or where no such question lowers it. Ties within one column, and where a limit falls in its gap, are only tested.
 - **Backups.** Each "agrees on X of Y rows" is true of the node's training rows, and the last resort is the answer that most of them gave. That a question gets the best backups, or any at all, is only tested.
-- **Pruning** cuts just the questions that save no cost, working up from the leaves. So it never adds cost on the validation rows, and cutting any question that's left would add some. The summary's numbers of validation rows, questions and mistakes or cost are the true ones, where "before" is the tree that was already pruned on its training rows.
+- **Pruning** cuts just the questions that save no cost, working up from the leaves. So it never adds cost on the validation rows, though a cap may. Cutting any question that's left would add some, even under a cap. The summary's numbers of validation rows, questions and mistakes or cost are the true ones, where "before" is the tree that was already pruned on its training rows, and "after" is the one that's returned.
+- **The cap.** The tree never has more questions than the cap. If the pruned tree fits, it's left as it is, and so is its summary. Otherwise it only loses questions: those that stay keep their limits, counts and backups, and each that could still be cut saves something, going by its counts. Which questions are cut, and that no more go than have to, is only tested.
 - **Shuffling** the rows of the training file or the validation file gives an identical model, or else both orders are refused. The line that a message names may differ.
 - **Missing values.** A cell is read as missing just if it's empty, is a missing word, or is in a column of numbers and has a missing word's value.
 - **Ignoring** columns gives the same model as a training file without them, if both are accepted. That ignored columns of a validation file change nothing is only tested.
@@ -162,4 +189,4 @@ Proved, for any model, including one that's read from a file:
 
 Checked whenever a model is read: its counts add up, its costs are in range and name each label once, its backups' and its pruning's counts are within the bounds in NOTES.md, and it keeps the limits that it states. That doesn't show that training made it. A model has no checksum, so that you can adjust a tree by hand. The rows aren't saved either, so an edit such as a moved limit, a reversed backup, another cost or another "agrees on" can go unnoticed.
 
-Only tested: reading CSV and options, passing them on to training, saving and loading models, that costs of 1 leave no trace, the two costs that `explain` compares, which files `--out` replaces, warnings, time and memory, and all printing. Trees, counts, backups, pruning and predictions are compared with a slow, plain version on random tables of up to 40 rows, with and without costs, and so are the printed tree, predictions, explanations and scores. That comparison leaves out `--hold-out`. Scripts run the built program on half a million rows, on six million at the highest costs, and on 450,000 columns.
+Only tested: reading CSV and options, passing them on to training, saving and loading models, that costs of 1 leave no trace, the two costs that `explain` compares, which files `--out` replaces, warnings, time and memory, and all printing. Trees, counts, backups, pruning, caps and predictions are compared with a slow, plain version on random tables of up to 40 rows, with and without costs, and so are the printed tree, predictions, explanations and scores. That comparison leaves out `--hold-out`. Scripts run the built program on half a million rows, on six million at the highest costs, on 450,000 columns, and with caps that cut thousands of questions.
