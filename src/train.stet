@@ -475,7 +475,6 @@ pub proof fn validation_order_is_ignored(
   (rows_a, rows_b) = (validation_rows(model, a), validation_rows(model, b))
   pruning_ignores_order(model.root, rows_a, rows_b, model.costs)
   cost_ignores_order(model.root, rows_a, rows_b, model.costs)
-  cost_ignores_order(first.root, rows_a, rows_b, model.costs)
   prove every cut: Node {
     identical(pruned_again(cut, rows_a, model.costs), pruned_again(cut, rows_b, model.costs))
   } by {
