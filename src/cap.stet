@@ -6,16 +6,8 @@ import ./costs { Costs }
 import ./grow { has_rules_from }
 import ./prune { Mistakes, cost_as_leaf, cost_ignores_order, cost_of, earns_its_keep }
 import ./tally { Tally }
-import ./tree { Fork, Node, counts_rows, has_no_node_below, no_rows_of, predicts_by, yes_rows_of }
-
-// It's the same tree, except that some of its questions have become leaves.
-pub spec fn is_cut_from(after: Node, before: Node) -> Bool {
-  if not identical(after.tally, before.tally) { return false }
-  fork = after.fork else return true
-  before.fork is some(was)
-    and identical(fork.rule, was.rule)
-    and is_cut_from(fork.yes, was.yes)
-    and is_cut_from(fork.no, was.no)
+import ./tree {
+  Fork, Node, counts_rows, has_no_node_below, is_cut_from, no_rows_of, predicts_by, yes_rows_of,
 }
 
 // It's a question with a leaf on each side, and they cost no less on their training rows than one.

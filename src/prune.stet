@@ -1,9 +1,10 @@
 // Reduced-error pruning: a question stays only if its mistakes cost less than a leaf's would.
-import ./cap { is_cut_from }
 import ./columns { Cell, Example }
 import ./costs { Cost, Costs }
 import ./grow { has_rules_from }
-import ./tree { Fork, Node, counts_rows, has_no_node_below, no_rows_of, predicts_by, yes_rows_of }
+import ./tree {
+  Fork, Node, counts_rows, has_no_node_below, is_cut_from, no_rows_of, predicts_by, yes_rows_of,
+}
 
 pub data Pruned { root: Node, cost_before: Size, cost_after: Size }
 

@@ -1,7 +1,7 @@
 // Judges a model on labeled rows, at the model's own costs.
 part proofs/score
 
-import ./cap { cutting_keeps_the_rules, is_cut_from }
+import ./cap { cutting_keeps_the_rules }
 import ./columns { Cell, Example }
 import ./costs { Costs }
 import ./model { Model }
@@ -9,7 +9,7 @@ import ./predict { leaf_for, walk }
 import ./prune { cost_of, pruned }
 import ./sheet { Sheet, position }
 import ./train { can_validate, is_pruned_on, read_validation, validation_rows }
-import ./tree { Node, no_rows_of, yes_rows_of }
+import ./tree { Node, is_cut_from, no_rows_of, yes_rows_of }
 import ./wording { add_line, row_count }
 
 pub data Outcome { label: Text, predicted: Text }

@@ -1,7 +1,7 @@
 // Turns a sheet of labeled rows into a model.
 import ./cap {
   cut_down, cuts_add_up, cutting_keeps_the_counts, cutting_keeps_the_rules, has_none_idle,
-  is_cut_from, prune_again, pruned_again, pruning_again_ignores_order,
+  prune_again, pruned_again, pruning_again_ignores_order,
 }
 import ./columns {
   Column, Example, Kind, Missing, as_borrowed, borrowed, cell_for, have_width, infer_kind,
@@ -15,7 +15,7 @@ import ./prune {
   Mistakes, cost_ignores_order, cost_of, earns_its_keep, prune, pruned, pruning_ignores_order,
 }
 import ./sheet { BadInput, Sheet, bad_line, position, positions, text_under, texts_under }
-import ./tree { Node, counts_rows, has_no_node_below, predicts_by }
+import ./tree { Node, counts_rows, has_no_node_below, is_cut_from, predicts_by }
 
 pub data Settings {
   label: Text,

@@ -40,6 +40,16 @@ pub spec fn has_no_node_below(node: Node, min_rows: Int) -> Bool {
   has_no_node_below(fork.yes, min_rows) and has_no_node_below(fork.no, min_rows)
 }
 
+// It's the same tree, except that some of its questions have become leaves.
+pub spec fn is_cut_from(after: Node, before: Node) -> Bool {
+  if not identical(after.tally, before.tally) { return false }
+  fork = after.fork else return true
+  before.fork is some(was)
+    and identical(fork.rule, was.rule)
+    and is_cut_from(fork.yes, was.yes)
+    and is_cut_from(fork.no, was.no)
+}
+
 pub spec fn Node.depth(self) -> Int {
   claim result >= 0
 
