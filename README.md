@@ -163,21 +163,22 @@ A million rows of ten columns take about 20 to 90 seconds to train, depending on
 
 ## What's proved, and what's tested
 
-The proofs start from a file's names and cells, and end at the model, a row's path through it, or a score's counts. They cover calls that return, so it's only tested that nothing crashes or runs forever.
+The proofs start from a file's names and cells, and end at the model, a row's path through it, or a score's counts. It's only tested that nothing crashes or runs forever. So is the choice of whether a column holds numbers or categories, with or without `--category`: the rules below take that choice as given.
 
 Proved, for every tree that training returns, with or without `--hold-out`, `--validation` or `--max-questions`:
 - **Rows.** Each row of the file is either grown on or held out, and never both. The number held out is the share, rounded down. That each label gives its share is only tested.
 - **Counts.** Every node counts exactly the training rows that its questions and backups send to it, in all and for each label. So each row lands in one leaf, and a parent's counts are the sums of its children's.
 - **Leaves.** No other label would cost less on a leaf's training rows than the one that it predicts, and none that ties sorts before it. The model has the costs that training was given.
 - **Limits.** No leaf holds fewer rows than `--min-leaf`, or is deeper than `--max-depth`.
-- **Questions.** Of all the questions that get each answer from `--min-leaf` of a node's rows, whatever their column, limit or category, none lowers the impurity more than the node's own, with each row weighed by its cost. None about an earlier column of the file lowers it as much. Before pruning, a branch ends only at the maximum depth or where no such question lowers it. Ties within one column, and where a limit falls in its gap, are only tested.
+- **Questions.** Each is the best for its node's rows, by the measure in "How the tree is made", of all the questions that get each answer from at least `--min-leaf` rows. A tie goes to the earlier column of the file. Before pruning, a branch ends only at the maximum depth or where no such question would help. Ties within one column, and where a limit falls between two training values, are only tested.
 - **Backups.** Each "agrees on X of Y rows" is true of the node's training rows, and the last resort is the answer that most of them gave. That a question gets the best backups, or any at all, is only tested.
-- **Pruning** cuts just the questions that save no cost, working up from the leaves. So it never adds cost on the validation rows, though a cap may. Cutting any question that's left would add some, even under a cap. The summary's numbers of validation rows, questions and mistakes or cost are the true ones, where "before" is the tree that was already pruned on its training rows, and "after" is the one that's returned.
-- **The cap.** The tree never has more questions than the cap. If the pruned tree fits, it's left as it is, and so is its summary. Otherwise it only loses questions: those that stay keep their limits, counts and backups, and each that could still be cut saves something, going by its counts. Which questions are cut, and that no more go than have to, is only tested.
+- **Pruning** cuts just the questions that save no cost, working up from the leaves, first on the training rows and then on any validation rows. That second pass never adds cost on the validation rows, though a cap may. Every question that's left saves some cost on them, even under a cap.
+- **"Pruned on"** has the true numbers of validation rows, questions, and mistakes or cost. Before each arrow is the tree as pruned on its training rows, and after it is the final tree.
+- **The cap.** The tree never has more questions than the cap. If the pruned tree fits, it's left as it is, and so is its summary. Otherwise it only loses questions. Those that stay keep their limits, counts and backups, and each with a leaf on both sides saves some cost on the training rows. Which questions stay, and how many, is only tested. There may be far fewer than the cap allows, or none, especially with validation rows.
 - **Shuffling** the rows of the training file or the validation file gives an identical model, or else both orders are refused. The line that a message names may differ.
-- **Missing values.** A cell is read as missing just if it's empty, is a missing word, or is in a column of numbers and has a missing word's value.
+- **Missing values.** A cell is read as missing if it's empty, is a missing word, or is in a column of numbers and equals a missing word that's a number. No other cell is.
 - **Ignoring** columns gives the same model as a training file without them, if both are accepted. That ignored columns of a validation file change nothing is only tested.
-- **Refusals.** Once a file has passed the checks on its CSV, its header and `--out`, training refuses it only if it lacks a column or a label that an option names, or a row's label, or has too few rows. A validation file is refused only if it has no rows, lacks a label or a needed column, or has a word for a needed number. Deciding whether a column holds numbers or categories is only tested.
+- **Refusals.** Once a file has passed the checks on its CSV, its header and `--out`, training refuses it only if it lacks a column or a label that an option names, or a row's label, or has too few rows. A validation file is refused only if it has no rows, lacks a label or a needed column, or has a word for a needed number.
 
 Proved, for any model, including one that's read from a file:
 - A parent's counts are the sums of its children's, for each label, or else the file is refused.
@@ -185,7 +186,7 @@ Proved, for any model, including one that's read from a file:
 - Each cell that the tree asks about comes from the column of that name, and is missing by the same rule as in training.
 - A backup is used only if the values for the question and for every backup above it are missing, and the last resort only if all of them are.
 - The steps found for a row follow the tree's rules from the root to a leaf, and each names the question, backup or last resort that decided it. Printing those steps and that leaf's label, under the right row's number, is only tested.
-- A score counts each row once, under its own label and that of the leaf that its steps lead to, and its mistakes and cost are the true totals. It refuses just the rows that `--validation` would refuse for that tree. A model that was pruned on a validation file can be scored on that file, and gets the cost that pruning ended with. Sorting and printing a score's lines is only tested.
+- A score counts each row once, under its own label and the one that's predicted for it, and its mistakes and cost are the true totals. It refuses a file for the same reasons as a validation file, and no others. Scoring a model on its own validation file gives the cost that "Pruned on" ends with. Sorting and printing a score's lines is only tested.
 
 Checked whenever a model is read: its counts add up, its costs are in range and name each label once, its backups' and its pruning's counts are within the bounds in NOTES.md, and it keeps the limits that it states. That doesn't show that training made it. A model has no checksum, so that you can adjust a tree by hand. The rows aren't saved either, so an edit such as a moved limit, a reversed backup, another cost or another "agrees on" can go unnoticed.
 
