@@ -32,6 +32,15 @@ pub spec fn is_true_of(rule: Rule, rows: [read Example]) -> Bool {
     and every backup in rule.backups { is_measured_on(backup, rule.question, rows) }
 }
 
+// No backup comes before one that agrees on a greater share of its rows.
+pub spec fn is_surest_first(backups: [Backup]) -> Bool {
+  every at, later in backups {
+    every earlier in backups[..at] {
+      earlier.agreed * later.compared >= later.agreed * earlier.compared
+    }
+  }
+}
+
 spec fn is_classed_by(question: Question, sample: Classified) -> Bool {
   sample.classes.size == sample.rows.size and every at, row in sample.rows {
     answer_to(question, row.cells) == (sample.classes[at] == yes_class)
@@ -47,7 +56,7 @@ pub fn learn_rule(
   max_backups: Size,
 ) -> Rule {
   claim identical(result.question, question) and is_true_of(result, rows)
-  claim result.backups.size <= max_backups
+  claim result.backups.size <= max_backups and is_surest_first(result.backups)
 
   sample = classify_by_answer(question, rows)
   fallback = 2 * sample.classes.count(class => class == yes_class) >= sample.classes.size

@@ -106,11 +106,13 @@ pub fn grow(rows: [Row], options: Options, depth: Int = 0) -> Tree {
   if depth == options.max_depth { return :leaf(rows) }
   ask = best_ask(rows, options) else return :leaf(rows)
   others = List.filled_by(rows[0].values.size, at => at).filter(column => column != ask.column)
-  ranked = others
+  var ranked = others
     .filter_map(column => best_stand_in(rows, ask, column, options))
     .sorted_by(stand_in => (-stand_in.saved, stand_in.ask.column))
+  ranked.truncate(options.max_backups)
+  stand_ins = ranked.sorted_by(each => -F64(each.agreed) / F64(each.compared))
   fallback = answering(rows, ask, true).size >= answering(rows, ask, false).size
-  split = Split { ask, stand_ins: ranked.first_items(options.max_backups), fallback }
+  split = Split { ask, stand_ins, fallback }
   yes = grow(rows.filter(row => goes_yes(split, row)), options, depth + 1)
   no = grow(rows.filter(row => not goes_yes(split, row)), options, depth + 1)
   :fork(rows, split, yes, no)
