@@ -48,7 +48,7 @@ spec fn is_classed_by(question: Question, sample: Classified) -> Bool {
 }
 
 // Each other column offers the question that best imitates this one, and the best of those are
-// kept.
+// kept. They're asked in the order of how often they're right.
 pub fn learn_rule(
   take question: Question,
   rows: [read Example],
@@ -64,6 +64,8 @@ pub fn learn_rule(
 
   var candidates = List<sweep.Candidate>()
   for column in 0..rows[0].cells.size {
+    invariant every each in candidates { count_answering(each.question, sample.rows, true) > 0 }
+
     if column == question.column { continue }
     if (Search { sample, column, min_rows, scorer: RowsSaved {} }).best() is some(candidate) {
       candidates.push(candidate)
@@ -73,12 +75,23 @@ pub fn learn_rule(
   candidates.sort_with((a, b) => a.score.exceeds(b.score))  // Ties stay in column order.
   var backups = List<Backup>()
   for each in candidates.first_items(max_backups) {
-    invariant every backup in backups { is_measured_on(backup, question, rows) }
+    invariant every backup in backups {
+      is_measured_on(backup, question, rows) and backup.compared > 0
+    }
 
     backups.push(measure(each.question, sample, proof_only(question)))
   }
 
-  Rule { question, backups, fallback }
+  Rule { question, backups: surest_first(backups), fallback }
+}
+
+// Backups with equal shares stay in the order that they came in.
+fn surest_first(take backups: List<Backup>) -> List<Backup> {
+  proved require every backup in backups { backup.compared > 0 }
+  claim is_permutation(result, old backups) and is_surest_first(result)
+
+  backups.sort_with((a, b) => i128(a.agreed) * b.compared > i128(b.agreed) * a.compared)
+  backups
 }
 
 // Leaves out the rows that can't answer.
@@ -126,6 +139,7 @@ RowsSaved is Scorer {
 fn measure(question: Question, sample: Classified, imitated: ProofOnly<Question>) -> Backup {
   proved require is_classed_by(imitated, sample)
   claim is_measured_on(result, imitated, sample.rows)
+  claim result.compared >= count_answering(question, sample.rows, true)
 
   var alike = 0, opposite = 0
   for at, row in sample.rows {

@@ -16,7 +16,7 @@ const overlapping: List<Text> = [
   "? a 1 y 0 L",
 ]
 
-test "backups are ranked by the rows that they save, and then by column" {
+test "backups with equal shares are ranked by the rows that they save, and then by column" {
   expect learned(overlapping).backups == [
     Backup {
       question: Question { column: 2, test: :at_most(6.0) },

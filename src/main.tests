@@ -7,6 +7,7 @@ import random
 import sim
 import ./plain
 import ./tables { Case, csv_of }
+import ./tree { Node }
 
 const loans = """
   income,years,region,decision
@@ -1213,5 +1214,19 @@ test "a backup still gets its place by the rows that it saves" with scenarios {
       └─ no: predict approve  [20 rows: approve ×20]
 
       """)
+  })
+}
+
+test "a model that was saved with its weaker backup first still asks that first" with scenarios {
+  with_tool(() => {
+    _ = run_command("train - -l decision -o m.json", input: payslips)
+    model = model_file.decode(read_file("m.json") else "")
+    var fork = copy (model.root.fork else panic("it has a question"))
+    fork.rule.backups.reverse()
+    root = Node.branch(model.root.tally, fork)
+    write_file("m.json", model_file.encode(Model { ..model, root }))
+    expect run_command("show m.json").stdout.contains("if missing: Is zone")
+    expect run_command("predict m.json -", input: "income,zone,payslip\n,north,380\n")
+      == printed("row,prediction\n1,deny")
   })
 }

@@ -12,7 +12,7 @@ pub data Backup {
 
 pub data Rule {
   question: Question,
-  backups: List<Backup>,  // The best is first.
+  backups: List<Backup>,  // In the order that they're asked.
   fallback: Bool,  // The answer that most training rows gave, for a row that can answer nothing.
 }
 
