@@ -1,3 +1,4 @@
+import random
 import ./columns { borrowed }
 import ./samples { examples }
 
@@ -53,4 +54,15 @@ test "a backup has to save more rows than luck would" {
   rest: List<Text> = ["1 b L", "1 b L", "3 b L", "3 b L", "3 b L", "3 b L"]
   expect learned(rest + ["1 a L", "1 b L"]).backups.is_empty()  // It saves 1 of 4.
   expect learned(rest + ["1 a L", "1 a L"]).backups.size == 1   // It saves 2 of 4.
+}
+
+// The best of all its limits should get through about 2 times in 100.
+test "a column of random numbers is seldom a backup, even for an even split" {
+  var rng = random.new(1), lucky = 0
+  for _ in 0..100 {
+    lines = List.filled_by(1000, at => "{2 + at % 2} {rng.below(1000)} L")
+    lucky += learned(lines).backups.size
+  }
+
+  expect lucky <= 5
 }

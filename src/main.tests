@@ -1230,3 +1230,32 @@ test "a model that was saved with its weaker backup first still asks that first"
       == printed("row,prediction\n1,deny")
   })
 }
+
+// Shoe agrees with the income question on 26 of 36 rows, and tenant on 27.
+const shoes: Text = "income,shoe,tenant,decision\n"
+  + List
+    .filled_by(36, at => {
+      income = at + 1
+      shoe = if (income <= 18) == (income > 1 and income % 4 != 0) { 38 } else { 42 }
+      tenant = if (income <= 18) == (income % 4 != 2) { "yes" } else { "no" }
+      "{income},{shoe},{tenant},{if income <= 18 { "deny" } else { "approve" }}\n"
+    })
+    .join("")
+
+test "27 of 36 rows make a backup, and 26 don't" with scenarios {
+  with_tool(() => {
+    expect run_command("train - -l decision", input: shoes) == printed("""
+      Predicts:    decision
+      Numbers:     income, shoe
+      Categories:  tenant
+      Grown on:    36 rows, at least 5 rows in a leaf, at most 30 questions deep
+      Pruned on:   no validation rows
+
+      Is income at most 18.5?  [36 rows: approve ×18, deny ×18]
+      │  if missing: Is tenant other than "no"?  (agrees on 27 of 36 rows)
+      │   otherwise: take yes
+      ├─ yes: predict deny  [18 rows: deny ×18]
+      └─ no: predict approve  [18 rows: approve ×18]
+      """)
+  })
+}
