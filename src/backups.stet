@@ -41,6 +41,14 @@ pub spec fn is_surest_first(backups: [Backup]) -> Bool {
   }
 }
 
+// It gets no row wrong, or else is right more often than wrong by at least three times the square
+// root of the rows compared.
+pub spec fn is_beyond_luck(backup: Backup) -> Bool {
+  wrong = backup.compared - backup.agreed
+  lead = backup.agreed - wrong
+  lead > 0 and (wrong == 0 or lead * lead >= 9 * backup.compared)
+}
+
 spec fn is_classed_by(question: Question, sample: Classified) -> Bool {
   sample.classes.size == sample.rows.size and every at, row in sample.rows {
     answer_to(question, row.cells) == (sample.classes[at] == yes_class)
@@ -57,6 +65,7 @@ pub fn learn_rule(
 ) -> Rule {
   claim identical(result.question, question) and is_true_of(result, rows)
   claim result.backups.size <= max_backups and is_surest_first(result.backups)
+  claim every backup in result.backups { is_beyond_luck(backup) }
 
   sample = classify_by_answer(question, rows)
   fallback = 2 * sample.classes.count(class => class == yes_class) >= sample.classes.size

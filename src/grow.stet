@@ -1,5 +1,5 @@
 // Grows a tree by asking the best question of each group of rows, until none is left to ask.
-import ./backups { is_surest_first, is_true_of, learn_rule }
+import ./backups { is_beyond_luck, is_surest_first, is_true_of, learn_rule }
 import ./columns { Example, have_width }
 import ./costs { Costs }
 import ./question { Question }
@@ -16,13 +16,14 @@ pub data Limits {
   max_backups: Size,  // For each question.
 }
 
-// Each question is the best for the rows that reach it, and its backups were measured on them and
-// are in order.
+// Each question is the best for the rows that reach it, and its backups were measured on them, are
+// in order and are better than luck.
 pub spec fn has_rules_from(node: Node, rows: [read Example], min_leaf: Int, costs: Costs) -> Bool {
   fork = node.fork else return true
   is_best(fork.rule.question, rows, min_leaf, costs)
     and is_true_of(fork.rule, rows)
     and is_surest_first(fork.rule.backups)
+    and (every backup in fork.rule.backups { is_beyond_luck(backup) })
     and has_rules_from(fork.yes, yes_rows_of(fork.rule, rows), min_leaf, costs)
     and has_rules_from(fork.no, no_rows_of(fork.rule, rows), min_leaf, costs)
 }

@@ -92,6 +92,7 @@ fn best_stand_in(rows: [Row], main: Ask, column: Int, options: Options) -> Stand
   for ask in asks(both, column, options) {
     for if_yes in [true, false] {
       wrong = both.count(row => (answer(ask, row) == if_yes) != answer(main, row))
+      if wrong > 0 and F64(both.size - 2 * wrong) < 3.0 * F64(both.size).sqrt() { continue }
       saved = wrong_without - wrong
       if saved > (best?.saved else 0) and saved * saved >= wrong_without {
         best = StandIn { ask, if_yes, saved, agreed: both.size - wrong, compared: both.size }
