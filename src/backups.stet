@@ -50,9 +50,12 @@ pub spec fn is_beyond_luck(backup: Backup) -> Bool {
 }
 
 spec fn is_classed_by(question: Question, sample: Classified) -> Bool {
-  sample.classes.size == sample.rows.size and every at, row in sample.rows {
-    answer_to(question, row.cells) == (sample.classes[at] == yes_class)
-  }
+  sample.weights.size == 2
+    and sample.classes.size == sample.rows.size
+    and every at, row in sample.rows {
+      answer_to(question, row.cells) == (sample.classes[at] == yes_class)
+        and sample.classes[at] <= no_class
+    }
 }
 
 // Each other column offers the question that best imitates this one, and the best of those are
@@ -73,7 +76,7 @@ pub fn learn_rule(
 
   var candidates = List<sweep.Candidate>()
   for column in 0..rows[0].cells.size {
-    invariant every each in candidates { count_answering(each.question, sample.rows, true) > 0 }
+    invariant every each in candidates { saves_rows(each.question, sample) }
 
     if column == question.column { continue }
     if (Search { sample, column, min_rows, scorer: RowsSaved {} }).best() is some(candidate) {
@@ -85,7 +88,7 @@ pub fn learn_rule(
   var backups = List<Backup>()
   for each in candidates.first_items(max_backups) {
     invariant every backup in backups {
-      is_measured_on(backup, question, rows) and backup.compared > 0
+      is_measured_on(backup, question, rows) and is_beyond_luck(backup)
     }
 
     backups.push(measure(each.question, sample, proof_only(question)))
@@ -130,31 +133,50 @@ RowsSaved is Scorer {
     if yes.size < 2 or no.size < 2 { return Ratio.zero() }
     alike = yes[yes_class] + no[no_class]
     wrong_without = min(yes[yes_class] + no[yes_class], yes[no_class] + no[no_class])
-    saved = wrong_without - min(alike, yes.sum() + no.sum() - alike)
-    Ratio { top: if saved * saved >= wrong_without { saved } else { 0 }, bottom: 1 }
+    compared = yes.sum() + no.sum()
+    wrong_with = min(alike, compared - alike)
+    (saved, lead) = (wrong_without - wrong_with, compared - 2 * wrong_with)
+    is_luck = saved * saved < wrong_without or (wrong_with > 0 and lead * lead < 9 * compared)
+    Ratio { top: if is_luck { 0 } else { saved }, bottom: 1 }
   }
 
   fn score(self, division: Division) -> Fraction {
     alike = division.yes.by_class[yes_class] + division.no.by_class[no_class]
     wrong_with = min(alike, division.all.size - alike)
     wrong_without = min(division.all.by_class[yes_class], division.all.by_class[no_class])
-    saved = wrong_without - wrong_with
+    (saved, lead) = (wrong_without - wrong_with, division.all.size - 2 * wrong_with)
 
-    // An unrelated column can save about a square root by luck, and would mislead the reader.
-    Fraction.whole(if saved * saved >= wrong_without { saved } else { 0 })
+    // An unrelated column can save about a square root by luck, and would mislead the reader. On an
+    // even split, the best of its many limits does better still, so the lead has a bar of its own.
+    is_luck =
+      saved * saved < wrong_without or (wrong_with > 0 and lead * lead < 9 * division.all.size)
+    Fraction.whole(if is_luck { 0 } else { saved })
   }
+}
+
+spec fn saves_rows(question: Question, sample: Classified) -> Bool {
+  (yes, no) = (sample.by_class(question, true), sample.by_class(question, false))
+  RowsSaved {}.exact(yes, no, sample.weights).top > 0
 }
 
 fn measure(question: Question, sample: Classified, imitated: ProofOnly<Question>) -> Backup {
   proved require is_classed_by(imitated, sample)
   claim is_measured_on(result, imitated, sample.rows)
-  claim result.compared >= count_answering(question, sample.rows, true)
+  claim if saves_rows(question, sample) { is_beyond_luck(result) }
 
   var alike = 0, opposite = 0
   for at, row in sample.rows {
+    invariant alike
+      == sample.count(question, true, yes_class, at) + sample.count(question, false, no_class, at)
+    invariant opposite
+      == sample.count(question, true, no_class, at) + sample.count(question, false, yes_class, at)
+
     is_yes = question.answer(row.cells) else continue
     if is_yes == (sample.classes[at] == yes_class) { alike += 1 } else { opposite += 1 }
   }
+
+  spec (yes, no) = (sample.by_class(question, true), sample.by_class(question, false))
+  prove yes[yes_class] + no[no_class] == alike and yes.sum() + no.sum() == alike + opposite
 
   Backup {
     question,

@@ -1041,8 +1041,7 @@ test "of two questions that save as much, a cap cuts the one that's printed last
       Pruned on:   no validation rows
 
       Is score at most 600?  [14 rows: approve ×5, deny ×5, refer ×2, review ×2]
-      │  if missing: Is debt above 35?  (agrees on 10 of 14 rows)
-      │   otherwise: take yes
+      │  if missing: take yes
       ├─ yes: Is debt at most 35?  [7 rows: deny ×5, review ×2]
       │  │  if missing: take no
       │  ├─ yes: predict review  [2 rows: review ×2]
@@ -1070,8 +1069,7 @@ test "a cap weighs what questions save by cost" with scenarios {
       Pruned on:   no validation rows
 
       Is score at most 600?  [19 rows: approve ×7, deny ×7, review ×3, refer ×2]
-      │  if missing: Is debt above 35?  (agrees on 14 of 19 rows)
-      │   otherwise: take yes
+      │  if missing: take yes
       ├─ yes: predict deny  [10 rows: deny ×7, review ×3]
       └─ no: Is debt at most 35?  [9 rows: approve ×7, refer ×2]
          │  if missing: take yes
