@@ -39,6 +39,6 @@
 - `--out` replaces a file all at once. An input, or a file with exactly the bytes of one, is refused as an input, and not for being no model. A file that can't be read is kept, with exit code 2.
 - `--out` is checked once the rows are read, and again just before the save. What another program writes there during the save itself can still be lost. `/dev/stdout` and `/dev/stderr` count as devices, even if the shell has sent them to a file.
 - A saved model is refused if a label's counts don't add up from children to parent, if a backup or a name repeats a column, if the tree breaks the limits that it states, or if a cost is out of range or its label is given twice. A cost's label needn't be in the tree, as all of its rows may have been held out.
-- A saved model's backups are asked in the order that they're saved in, whatever their shares.
+- A saved model's backups are asked in the order that they're saved in, whatever their shares, and needn't pass training's bars against luck.
 - A saved backup has to agree on over half of its rows, which number from twice the minimum leaf up to its node's rows.
 - A saved pruning needs a row, and can't add questions, cost more than its rows would at the highest cost, keep a question while costing that much, or change the cost without cutting a question. Its cost may rise, since a cap isn't saved. Its fields `mistakes_before` and `mistakes_after` hold costs, which are the mistakes if every cost is 1.

@@ -152,7 +152,7 @@ A cost's label is everything before the last `=`. It can be given only once, and
 ## How the tree is made
 
 - **Questions** ask whether a number is at most a limit, or whether a category is one value. The best lowers Gini impurity the most, times the number of rows that can answer it, as if each row stood there as many times as its label costs. Each answer has to come from at least `--min-leaf` rows. A tie goes to the earlier column, and then to the lower limit or the category that sorts first. Growth stops where no question lowers the impurity.
-- **Backups** imitate a question with another column, one from each at most. They're judged on the rows that can answer both, and need `--min-leaf` of those for each answer too. They're chosen by how many more of those rows they send the right way than the commoner answer would, and then by column. To rule out most luck, that has to be at least the square root of the number that the commoner answer gets wrong. Those that are chosen are listed and asked by the share of their rows that they agree on, highest first, and equal shares stay in the order that they were chosen in. A row that can answer no backup goes the way that most training rows answered, or to yes if they were even.
+- **Backups** imitate a question with another column, one from each at most. They're judged on the rows that can answer both, and need `--min-leaf` of those for each answer too. They're chosen by how many more of those rows they send the right way than the commoner answer would, and then by column. To rule out most luck, that has to be at least the square root of the number that the commoner answer gets wrong. And a backup that gets any row wrong has to agree on more rows than it disagrees on, by at least three times the square root of the rows compared, so 27 of 36 passes and 26 of 36 doesn't. One that fails takes none of the `--backups` places. A column of random numbers still gets through about 2 times in 100 on an even split. Those that are chosen are listed and asked by the share of their rows that they agree on, highest first, and equal shares stay in the order that they were chosen in. A row that can answer no backup goes the way that most training rows answered, or to yes if they were even.
 - **Leaves** predict the label whose count times cost is greatest, or in a tie the one that sorts first.
 - **Pruning** works up from the leaves, and keeps a question only if the mistakes that it and those below it make cost less than one leaf's would. So it may add mistakes, but never cost. That's always done on the training rows, which just removes clutter, and then on the validation rows, if there are any. Since those rows chose the tree, its cost on them flatters it a little.
 - **A cap** comes last, and leaves a tree that fits as it is. Any other is cut one question at a time. Of those with a leaf on each side, the one that saves the least cost on the training rows becomes a leaf, or in a tie the one that's printed last. That stops once the tree fits and each that could be cut saves something, so there may be fewer questions than the cap. If there are validation rows, any question that no longer saves cost on them goes too, and so does any that could then be cut and saves nothing on the training rows.
@@ -171,7 +171,7 @@ Proved, for every tree that training returns, with or without `--hold-out`, `--v
 - **Leaves.** No other label would cost less on a leaf's training rows than the one that it predicts, and none that ties sorts before it. The model has the costs that training was given.
 - **Limits.** No leaf holds fewer rows than `--min-leaf`, or is deeper than `--max-depth`.
 - **Questions.** Each is the best for its node's rows, by the measure in "How the tree is made", of all the questions that get each answer from at least `--min-leaf` rows. A tie goes to the earlier column of the file. Before pruning, a branch ends only at the maximum depth or where no such question would help. Ties within one column, and where a limit falls between two training values, are only tested.
-- **Backups.** Each "agrees on X of Y rows" is true of the node's training rows, and the last resort is the answer that most of them gave. No backup comes before one that agrees on a greater share of its rows. That a question gets the best backups, or any at all, is only tested, and so is the order of equal shares.
+- **Backups.** Each "agrees on X of Y rows" is true of the node's training rows, and the last resort is the answer that most of them gave. No backup comes before one that agrees on a greater share of its rows, and each that gets a row wrong leads by at least three times the square root of its rows. The other bar against luck is only tested. That a question gets the best backups, or any at all, is only tested, and so is the order of equal shares.
 - **Pruning** cuts just the questions that save no cost, working up from the leaves, first on the training rows and then on any validation rows. That second pass never adds cost on the validation rows, though a cap may. Every question that's left saves some cost on them, even under a cap.
 - **"Pruned on"** has the true numbers of validation rows, questions, and mistakes or cost. Before each arrow is the tree as pruned on its training rows, and after it is the final tree.
 - **The cap.** The tree never has more questions than the cap. If the pruned tree fits, it's left as it is, and so is its summary. Otherwise it only loses questions. Those that stay keep their limits, counts and backups, and each with a leaf on both sides saves some cost on the training rows. Which questions stay, and how many, is only tested. There may be far fewer than the cap allows, or none, especially with validation rows.
@@ -190,4 +190,4 @@ Proved, for any model, including one that's read from a file:
 
 Checked whenever a model is read: its counts add up, its costs are in range and name each label once, its backups' and its pruning's counts are within the bounds in NOTES.md, and it keeps the limits that it states. That doesn't show that training made it. A model has no checksum, so that you can adjust a tree by hand. The rows aren't saved either, so an edit such as a moved limit, a reversed backup, another cost or another "agrees on" can go unnoticed.
 
-Only tested: reading CSV and options, passing them on to training, saving and loading models, that costs of 1 leave no trace, the two costs that `explain` compares, which files `--out` replaces, warnings, time and memory, and all printing. Trees, counts, backups, pruning, caps and predictions are compared with a slow, plain version on random tables of up to 40 rows, with and without costs, and so are the printed tree, predictions, explanations and scores. That comparison leaves out `--hold-out`. Scripts run the built program on half a million rows, on six million at the highest costs, on 450,000 columns, and with caps that cut thousands of questions.
+Only tested: reading CSV and options, passing them on to training, saving and loading models, that costs of 1 leave no trace, the two costs that `explain` compares, which files `--out` replaces, warnings, time and memory, and all printing. Trees, counts, backups, pruning, caps and predictions are compared with a slow, plain version on random tables of up to 60 rows, with and without costs, and so are the printed tree, predictions, explanations and scores. That comparison leaves out `--hold-out`. Scripts run the built program on half a million rows, on six million at the highest costs, on 450,000 columns, and with caps that cut thousands of questions.

@@ -3,8 +3,10 @@ import random
 import ./costs { Costs, LabelCost }
 import ./grow { Limits }
 import ./plain { Row, Value }
+import ./rule { Backup }
 import ./sheet { Sheet }
 import ./train { Settings }
+import ./tree { Node }
 
 type Small = Int where 0 <= it <= 3
 pub data Case { seed: u32, min_leaf: Small, max_depth: Small, max_backups: Small, costs: Pricing }
@@ -59,7 +61,14 @@ pub fn Case.rows(self) -> (List<Row>, List<Row>) {
 }
 
 // A column's values fall in four bands, with `band_size` different values in each.
-data Bands { is_category: Bool, band_size: Int, first: Int, step: Int, missing_tenths: Int }
+data Bands {
+  is_category: Bool,
+  band_size: Int,
+  first: Int,
+  step: Int,
+  missing_tenths: Int,
+  stray_odds: Int,  // One row in this many gets a random band. Backups need columns with few.
+}
 
 // Numbers are whole quarters, which floats hold exactly, so the plain version rounds them alike.
 fn random_column(edit rng: random.Rng) -> Bands {
@@ -69,6 +78,7 @@ fn random_column(edit rng: random.Rng) -> Bands {
     first: [0, -2000, -40_250, 1_000_000_500][rng.below(4)],
     step: [1000, -1000, 250, -1750, 33_000][rng.below(5)],
     missing_tenths: [0, 2, 2, 6][rng.below(4)],
+    stray_odds: [3, 3, 10, 20][rng.below(4)],
   }
 }
 
@@ -81,11 +91,11 @@ fn Bands.draw(self, edit rng: random.Rng, band: Int) -> Value? {
 // Each column and the label often follow one hidden band, so there's something to learn.
 fn random_rows(edit rng: random.Rng, columns: [Bands], labels: [Str]) -> List<Row> {
   var rows = List<Row>()
-  for _ in 0..10 + rng.below(31) {
+  for _ in 0..10 + rng.below(51) {
     hidden = rng.below(4)
     var values = List<Value?>()
     for column in columns {
-      band = if rng.below(3) == 0 { rng.below(4) } else { hidden }
+      band = if rng.below(column.stray_odds) == 0 { rng.below(4) } else { hidden }
       values.push(column.draw(edit rng, band))
     }
 
@@ -112,4 +122,22 @@ pub fn sheet_of(rows: [Row]) -> Sheet { sheet.parse(csv_of(rows)) }
 fn line_of(take cells: List<Text>, label: Str) -> Text {
   cells.insert(cells.size / 2, label)
   "{cells.join(",")}\n"
+}
+
+fn backups_in(node: Node) -> List<List<Backup>> {
+  fork = node.fork else return []
+  [copy fork.rule.backups] + backups_in(fork.yes) + backups_in(fork.no)
+}
+
+// Without these, the tests that draw tables would pass and yet say little about backups.
+test "the tables give plenty of backups that are sometimes wrong, or share a question" {
+  var rng = random.new(5), found = List<List<Backup>>()
+  for seed in 0..1000 {
+    (min_leaf, max_depth, max_backups) = (rng.below(4), rng.below(4), rng.below(4))
+    case = Case { seed: u32(seed), min_leaf, max_depth, max_backups, costs: :low }
+    found.append(backups_in(train.train(sheet_of(case.rows().0), case.settings()).root))
+  }
+
+  expect found.sum(backups => backups.count(each => each.agreed < each.compared)) >= 600
+  expect found.count(backups => backups.size >= 2) >= 200
 }
