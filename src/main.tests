@@ -1257,3 +1257,33 @@ test "27 of 36 rows make a backup, and 26 don't" with scenarios {
       """)
   })
 }
+
+fn warning(message: Str) -> Text { "dtree: warning: {message}\n" }
+
+fn unvalidated(label: Str) -> Text { warning("no validation row has the label \"{label}\"") }
+
+test "a label with no held-out row is pointed out" with scenarios {
+  rows = "x,y\n" + List.filled_by(40, x => "{x},ok\n").join("") + "100,fraud\n101,fraud\n102,fraud"
+  with_tool(() => {
+    result = run_command("train - -l y --min-leaf 3 --cost fraud=10 --hold-out 10", input: rows)
+    expect result.stderr == unvalidated("fraud")
+    expect CommandResult { ..result, stderr: "" } == printed("""
+      Predicts:    y
+      Numbers:     x
+      Categories:  (none)
+      Costs:       fraud=10
+      Grown on:    39 rows, at least 3 rows in a leaf, at most 30 questions deep
+      Pruned on:   4 validation rows (questions 1 → 0, cost 0 → 0)
+
+      predict ok  [39 rows: ok ×36, fraud ×3]
+      """)
+  })
+}
+
+test "a label that the validation file spells another way is pointed out" with scenarios {
+  with_tool(() => {
+    write_file("check.csv", loans.replace("approve", "Approve"))
+    result = run_command("train loans.csv -l decision --min-leaf 2 --validation check.csv")
+    expect result.exit_code == 0 and result.stderr == unvalidated("approve")
+  })
+}
