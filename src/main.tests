@@ -1287,3 +1287,63 @@ test "a label that the validation file spells another way is pointed out" with s
     expect result.exit_code == 0 and result.stderr == unvalidated("approve")
   })
 }
+
+type FewRows = Int where 0 <= it <= 3
+type Share = Int where 12 <= it <= 80
+type ValidatedOn = nothing | held_rows(Share) | file
+
+// Each of up to 20 labels has some rows in the training file, and some in the validation file.
+test "just the labels that were grown on and have no validation row are pointed out" (
+  counts: [(FewRows, Bool); 20],
+  how: ValidatedOn,
+) with scenarios {
+  // These sort in neither the file's order nor that of their counts.
+  labels = List.filled_by(20, at => "{["b", "é", "B"][at % 3]}{at * 7 % 20}")
+  training = List.filled_by(20, at => (Size(counts[at].0), "{at},{labels[at]}")) + [(9, "20,rest")]
+  checked = List.filled_by(20, at => (Size(if counts[at].1 { 1 } else { 0 }), "{at},{labels[at]}"))
+  option = match how {
+    :nothing => ""
+    :held_rows(percent) => " --hold-out {percent}"
+    :file => " --validation v.csv"
+  }
+
+  with_tool(() => {
+    write_file("t.csv", repeated("x,y", training))
+    write_file("v.csv", repeated("x,y", checked + [(1, "20,rest")]))
+    result = run_command("train t.csv -l y --min-leaf 1 -o model{option}")
+    expect result.exit_code == 0 and run_command("show model").stdout == result.stdout
+
+    grown = model_file.decode(read_file("model") else "").root.tally.counts
+    lacking = grown.filter(each => {
+      at = labels.find(each.label)
+      match how {
+        :nothing => false
+        :held_rows(_) => each.count == training[at else 20].0
+        :file => at is some(found) and not counts[found].1
+      }
+    })
+
+    var lines = lacking.map(each => each.label).sorted().map(label => unvalidated(label))
+    if lines.size > 10 {
+      more = (lines.size - 10).with_noun("more label has", "more labels have")
+      lines = lines[..10] + [warning("{more} no validation row")]
+    }
+
+    expect result.stderr == lines.join("")
+  })
+}
+
+test "after ten labels with no validation row, the rest are only counted" with scenarios {
+  (count, last) = each(
+    (10, "no validation row has the label \"j\""),
+    (11, "1 more label has no validation row"),
+    (26, "16 more labels have no validation row"),
+  )
+
+  with_tool(() => {
+    write_file("v.csv", "y\nother\n")
+    rows = "y\n" + List.filled_by(count, at => "{Char(u8(97 + at))}\n").join("")
+    stderr = run_command("train - -l y --validation v.csv", input: rows).stderr
+    expect stderr.lines().size == min(count, 11) and stderr.ends_with(warning(last))
+  })
+}
