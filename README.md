@@ -47,6 +47,8 @@ Is income at most 39?  [120 rows: approve ×55, review ×37, deny ×28]
 
 The last four can be repeated. Rows are UTF-8 CSV with a header, and `-` in place of their file reads standard input. A column holds numbers if all of its known values are numbers, and otherwise categories. One that has both a number and a word gets a warning with the first word's line, unless it's the label or is named by `--category` or `--ignore`.
 
+Pruning can't see the use of a label that no validation row has, and may drop it however much it costs. So with `--validation` or `--hold-out`, each such label that the tree was grown on gets a warning, such as `no validation row has the label "fraud"`. They're in sorted order, and after ten the rest are only counted. Warnings go to standard error, and change neither the tree nor the exit code.
+
 In a column of numbers, a missing word that's a number matches every cell of equal value, so `--missing -999` covers `-999.0` and `-9.99e2`. Labels and categories match by spelling, so `--missing 0` leaves the zone `00` alone. A model keeps its missing words, for `predict`, `explain` and `score`.
 
 To fit the checklist on a page, cap its questions. These rows would give four:

@@ -165,23 +165,22 @@ fn run_train(rows: cli.File?, options: TrainOptions) {
 
   // This is read first, so that a wrong name is reported before the slow part.
   validation = options.validation.map(file => read_sheet(file, options.out))
-  var model = blaming(rows, () => {
+  var trained = blaming(rows, () => {
     training = read_sheet(rows, options.out)
     if options.out is some(out) { check_replaceable(out) }
-    for warning in train.warnings(training, settings) {
-      Log.line("dtree: warning: {system.unquoted_line(warning)}")
-    }
-
+    warn(train.warnings(training, settings))
     train.train(training, settings)
   })
 
+  var model = take trained.model, validated = take trained.held_labels
   if validation is some(labeled) {
-    blaming(
-      options.validation,
-      () => train.prune_on_sheet(edit model, labeled, options.max_questions),
-    )
+    blaming(options.validation, () => {
+      train.prune_on_sheet(edit model, labeled, options.max_questions)
+      validated = train.labels_in(labeled, model.label)
+    })
   }
 
+  warn(train.label_warnings(model, validated))
   if options.out is some(out) { save_model(model, out) }
   print(show.model_text(model))
 }
@@ -209,6 +208,10 @@ fn run_explain(model: Model, file: cli.File?, only_row: RowNumber?) {
 
 fn run_score(model: Model, file: cli.File?) {
   print(blaming(file, () => score(model, read_sheet(file, out: none))).report())
+}
+
+fn warn(warnings: [Text]) {
+  for warning in warnings { Log.line("dtree: warning: {system.unquoted_line(warning)}") }
 }
 
 fn print(text: Str) { io.with_stdout(add => add(text)) }

@@ -1106,7 +1106,8 @@ test "a cap comes after pruning" with scenarios {
       (2, "700,60,own,repaid"),
     ]))
     trained = run_command("{train_pairs} --validation v.csv --max-questions 1")
-    expect trained == printed("""
+    expect trained.stderr == unvalidated("review")
+    expect CommandResult { ..trained, stderr: "" } == printed("""
       Predicts:    outcome
       Numbers:     score, debt
       Categories:  home

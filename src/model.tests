@@ -13,7 +13,7 @@ fn widened(model: Model, extra: Size) -> Model {
 test "a model with thousands of columns predicts a file of one column in little memory" {
   limits = Limits { min_leaf: 1, max_depth: 1, max_backups: 0 }
   settings = Settings { label: "y", missing_words: [], limits }
-  model = widened(train.train(sheet.parse("x,y\n1,A\n2,B\n"), settings), 2000)
+  model = widened(train.train(sheet.parse("x,y\n1,A\n2,B\n"), settings).model, 2000)
   rows = sheet.parse("x\n" + "2\n".repeat(2000))
   predicted = tasks.isolated(
     limits: tasks.Limits { memory: 16 << 20 },
@@ -35,7 +35,7 @@ fn bytes_to_use(take model: Model, rows: Sheet, validates: Bool) -> Int {
 
 test "what a model's unused columns cost doesn't grow with the rows" (case: Case) {
   (rows, others) = case.rows()
-  model = train.train(sheet_of(rows), case.settings())
+  model = train.train(sheet_of(rows), case.settings()).model
   validates = each(false, true)
   costs = [sheet_of(others), sheet_of(others + others)].map(
     file => bytes_to_use(widened(model, 100), file, validates)

@@ -31,22 +31,26 @@ test "a tree that's deeper than JSON can nest reads back the same" {
 
 test "whatever training makes is accepted, and reads back the same" (case: Case) {
   (rows, validation) = case.rows()
-  var model = train.train(sheet_of(rows), case.settings())
+  var model = train.train(sheet_of(rows), case.settings()).model
   expect decode(encode(model)) == model
   train.prune_on_sheet(edit model, sheet_of(validation))
   expect decode(encode(model)) == model
-  model = train.train(sheet_of(rows), Settings { ..case.settings(), hold_out: 30 })
+  model = train.train(sheet_of(rows), Settings { ..case.settings(), hold_out: 30 }).model
   expect decode(encode(model)) == model
 }
 
 test "a capped model is accepted, and reads back the same" (case: Case) {
   (rows, validation) = case.rows()
   cap = each(0..=2)
-  var model = train.train(sheet_of(rows), case.settings())
+  var model = train.train(sheet_of(rows), case.settings()).model
   train.prune_on_sheet(edit model, sheet_of(validation), cap)
   expect decode(encode(model)) == model
-  model =
-    train.train(sheet_of(rows), Settings { ..case.settings(), hold_out: 30, max_questions: cap })
+  model = train.train(sheet_of(rows), Settings {
+    ..case.settings(),
+    hold_out: 30,
+    max_questions: cap,
+  }).model
+
   expect decode(encode(model)) == model
 }
 

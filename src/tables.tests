@@ -135,7 +135,7 @@ test "the tables give plenty of backups that are sometimes wrong, or share a que
   for seed in 0..1000 {
     (min_leaf, max_depth, max_backups) = (rng.below(4), rng.below(4), rng.below(4))
     case = Case { seed: u32(seed), min_leaf, max_depth, max_backups, costs: :low }
-    found.append(backups_in(train.train(sheet_of(case.rows().0), case.settings()).root))
+    found.append(backups_in(train.train(sheet_of(case.rows().0), case.settings()).model.root))
   }
 
   expect found.sum(backups => backups.count(each => each.agreed < each.compared)) >= 600

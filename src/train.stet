@@ -62,39 +62,46 @@ spec fn Settings.is_enough(self, row_count: Int) -> Bool {
 
 spec fn rows_used(model: Model) -> Int { model.root.tally.size + (model.pruning?.rows else 0) }
 
-pub fn train(take training: Sheet, settings: Settings) -> Model {
+pub data Trained {
+  model: Model,
+  held_labels: Set<Text>,  // The labels of the rows that were held out.
+}
+
+pub fn train(take training: Sheet, settings: Settings) -> Trained {
   claim succeeds
     == (settings.fits((old training).names)
       and has_labels(old training, settings.label, settings.missing_words)
       and has_costed_labels(old training, settings)
       and settings.is_enough((old training).rows.size))
-  claim if succeeds { has_no_node_below(result.root, settings.limits.min_leaf) }
+  claim if succeeds {
+    has_no_node_below(result.model.root, settings.limits.min_leaf)
+  }
 
-  claim if succeeds { is_within(result.root, settings.max_questions) }
+  claim if succeeds { is_within(result.model.root, settings.max_questions) }
 
   // No row of the file is lost: each is counted by the root, or else was held out.
-  claim if succeeds { rows_used(result) == (old training).rows.size }
+  claim if succeeds { rows_used(result.model) == (old training).rows.size }
 
   // The tree keeps every rule on the file's rows, and those that are held out only prune it.
   claim if succeeds {
     dataset = read_dataset((old training).names, (old training).rows, settings)
-    result.columns == dataset.columns
-      and result.limits == settings.limits
-      and (every label: Str { result.costs.of(label) == settings.costs.of(label) })
+    result.model.columns == dataset.columns
+      and result.model.limits == settings.limits
+      and (every label: Str { result.model.costs.of(label) == settings.costs.of(label) })
       and if settings.hold_out is some(percent) {
         (growing, held) = hold_out.divide(dataset.examples, percent)
-        is_grown_on(result, growing)
+        is_grown_on(result.model, growing)
           and is_pruned_on(
-            result,
+            result.model,
             grow_model(dataset.columns, growing, settings),
             held,
             settings.max_questions,
           )
       } else {
         growing = borrowed(dataset.examples)
-        is_grown_on(result, growing)
+        is_grown_on(result.model, growing)
           and is_capped(
-            result,
+            result.model,
             grow_model(dataset.columns, growing, settings),
             settings.max_questions,
           )
@@ -106,7 +113,7 @@ pub fn train(take training: Sheet, settings: Settings) -> Model {
   dataset = read_dataset(training.names, take training.rows, settings)
   percent = settings.hold_out else {
     grown = grow_model(dataset.columns, borrowed(dataset.examples), settings)
-    return capped(grown, settings.max_questions)
+    return Trained { model: capped(grown, settings.max_questions), held_labels: Set() }
   }
 
   (growing, held) = hold_out.divide(dataset.examples, percent)
@@ -117,7 +124,7 @@ pub fn train(take training: Sheet, settings: Settings) -> Model {
   var model = grow_model(dataset.columns, growing, settings)
   counted = Mistakes.on(model.root, held, model.costs)
   prune_model(edit model, counted, held.size, settings.max_questions, proof_only(held))
-  model
+  Trained { model, held_labels: Set.of(held.map(row => row.label)) }
 }
 
 // One slip, such as "n/a" or "12kg", turns a column of numbers into categories. This returns a
@@ -142,6 +149,29 @@ pub fn warnings(training: Sheet, settings: Settings) -> List<Text> {
 fn looks_like(text: Str, settings: Settings) -> Kind? {
   if is_missing(text, settings.missing_words) { return none }
   if text.to_float() is none { :category } else { :number }
+}
+
+const max_labels_named = 10
+
+// Pruning gains nothing by a label that its rows lack, so it may cut every question that finds one.
+// `validated` has the labels of those rows.
+pub fn label_warnings(model: Model, validated: Set<Text>) -> List<Text> {
+  if model.pruning is none { return [] }
+  grown = model.root.tally.counts.map(each => each.label)
+  lacking = grown.filter(label => not validated.has(label)).sorted()
+  var found = lacking.first_items(max_labels_named)
+    .map(label => "no validation row has the label \"{label}\"")
+  if lacking.size > max_labels_named {
+    more = (lacking.size - max_labels_named).with_noun("more label has", "more labels have")
+    found.push("{more} no validation row")
+  }
+
+  found
+}
+
+pub fn labels_in(labeled: Sheet, label: Str) -> Set<Text> {
+  label_at = position(labeled.names, label)
+  Set.of(labeled.rows.map(row => row[label_at]))
 }
 
 spec fn has_labels(labeled: Sheet, label: Text, missing_words: [Text]) -> Bool {

@@ -30,7 +30,7 @@ test "growing, pruning and predicting match the plain version" (case: Case) {
   (rows, validation) = case.rows()
   Limits { min_leaf, max_depth, max_backups } = case.settings().limits
 
-  var model = train(sheet_of(rows), case.settings())
+  var model = train(sheet_of(rows), case.settings()).model
   grown = plain.prune(plain.grow(rows, plain.Options { min_leaf, max_depth, max_backups }), rows)
   expect text(model.root) == plain.text(grown)
 
@@ -55,10 +55,10 @@ test "every cap gives what the plain version gets by one cut at a time" (case: C
   (rows, validation) = case.rows()
   Limits { min_leaf, max_depth, max_backups } = case.settings().limits
 
-  uncapped = train(sheet_of(rows), case.settings())
+  uncapped = train(sheet_of(rows), case.settings()).model
   grown = plain.prune(plain.grow(rows, plain.Options { min_leaf, max_depth, max_backups }), rows)
   for cap in 0..=uncapped.root.question_count() {
-    capped = train(sheet_of(rows), Settings { ..case.settings(), max_questions: cap })
+    capped = train(sheet_of(rows), Settings { ..case.settings(), max_questions: cap }).model
     expect text(capped.root) == plain.text(plain.cap(grown, cap))
 
     var model = copy uncapped
@@ -78,7 +78,7 @@ fn leaf_count(node: Node) -> Int { node.question_count() + 1 }
 
 test "the training rows, predicted again, fill each leaf just as it says" (case: Case) {
   training = sheet_of(case.rows().0)
-  model = train(training, case.settings())
+  model = train(training, case.settings()).model
   var rows = model.read_cells(training)
   walks = List.filled_by(rows.count(), at => {
     rows.select(at)
@@ -100,7 +100,7 @@ test "shuffling either file never changes what's printed" (case: Case, holds_out
   settings = Settings { ..case.settings(), hold_out: if holds_out { 30 } else { none } }
   var printed = Set<Text>(), capped = Set<(Text, Text)>()
   for _ in 0..3 {
-    var model = train(sheet_of(rows), settings)
+    var model = train(sheet_of(rows), settings).model
     if not holds_out { prune_on_sheet(edit model, sheet_of(validation)) }
     printed.add(show.model_text(model))
     how: PrunedOn = if holds_out { :held_rows } else { :file }
@@ -135,7 +135,7 @@ fn printed_and_saved(
 ) -> (Text, Text) {
   if how is :held_rows { settings.hold_out = 30 }
   if how is not :file { settings.max_questions = cap }
-  var model = train(training, settings)
+  var model = train(training, settings).model
   if how is :file { prune_on_sheet(edit model, validation, cap) }
   (show.model_text(model), model_file.encode(model))
 }
@@ -222,7 +222,7 @@ test "work grows in step with the columns, even if all are named by an option or
   settings = each(base, Settings { ..base, categories: all }, Settings { ..base, ignored: all })
   tasks.isolated(limits: tasks.Limits { cpu: :total(1s) }, () => {
     expect warnings(file, settings).is_empty()
-    var model = train(file, settings)
+    var model = train(file, settings).model
     prune_on_sheet(edit model, file)
   })
 }
