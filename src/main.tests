@@ -1348,3 +1348,27 @@ test "after ten labels with no validation row, the rest are only counted" with s
     expect stderr.lines().size == min(count, 11) and stderr.ends_with(warning(last))
   })
 }
+
+test "a column of amounts is pointed out, and is still read as categories" with scenarios {
+  rows = "income,decision\n"
+    + List
+      .filled_by(12, at => {
+        "\"${20 + 5 * at},000\",{if at < 6 { "deny" } else { "approve" }}\n"
+      })
+      .join("")
+  with_tool(() => {
+    result = run_command("train - -l decision", input: rows)
+    expect result.stderr == warning(
+      "income looks like numbers, but line 2 has \"$20,000\", so it holds categories (see --category)"
+    )
+    expect CommandResult { ..result, stderr: "" } == printed("""
+      Predicts:    decision
+      Numbers:     (none)
+      Categories:  income
+      Grown on:    12 rows, at least 5 rows in a leaf, at most 30 questions deep
+      Pruned on:   no validation rows
+
+      predict approve  [12 rows: approve ×6, deny ×6]
+      """)
+  })
+}
