@@ -27,6 +27,7 @@
 - A row to train on, validate or score is refused, with its line, if its label is missing. So are fewer training rows than `--min-leaf`, and an empty set of rows to validate or score.
 - Numbers are 64-bit floats, so those that differ only after about 15 digits are equal. `inf` and `nan` are words.
 - A column with a word in it holds categories, so its missing values match by spelling. With `--missing -999`, a `-999.0` there counts as a number for the warning.
+- For the `looks like numbers` warning, spaces that are left around a value without its signs are dropped, so `12 €` counts. A sign alone doesn't.
 - A limit is a short number near the middle of the gap between two training values. It's printed exactly as it's used.
 - Rows to validate, score, predict or explain need every column that the tree or its backups ask about, in any order. Other columns are ignored. A word in a numeric column that's needed refuses the whole file.
 - A category that training never saw isn't missing. It answers no to `Is region "north"?`.

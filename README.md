@@ -45,7 +45,7 @@ Is income at most 39?  [120 rows: approve ×55, review ×37, deny ×28]
 | `--missing WORD` | A word that means "missing", in place of `?` and `NA`. An empty cell always does. |
 | `--cost LABEL=N` | Getting a row with this true label wrong costs N, a whole number from 1 to 1000. Every other label costs 1. |
 
-The last four can be repeated. Rows are UTF-8 CSV with a header, and `-` in place of their file reads standard input. A column holds numbers if all of its known values are numbers, and otherwise categories. One that has both a number and a word gets a warning with the first word's line, unless it's the label or is named by `--category` or `--ignore`.
+The last four can be repeated. Rows are UTF-8 CSV with a header, and `-` in place of their file reads standard input. A column holds numbers if all of its known values are numbers, and otherwise categories. One that has both a number and a word gets a warning with the first word's line, unless it's the label or is named by `--category` or `--ignore`. With the same exceptions, a column of categories gets the warning `income looks like numbers` if each known value would be a number without its commas and its `$`, `€`, `£` and `%` signs. It names the first one's line, and the column still holds categories. Other spellings, such as `¥500`, `12kg`, `52 000` or `($20)`, go unnoticed if the column has no plain number.
 
 Pruning can't see the use of a label that no validation row has, and may drop it however much it costs. So with `--validation` or `--hold-out`, each such label that the tree was grown on gets a warning, such as `no validation row has the label "fraud"`. They're in sorted order, and after ten the rest are only counted. Warnings go to standard error, and change neither the tree nor the exit code.
 

@@ -128,16 +128,21 @@ pub fn train(take training: Sheet, settings: Settings) -> Trained {
 }
 
 // One slip, such as "n/a" or "12kg", turns a column of numbers into categories. This returns a
-// warning for each column that has both a number and a word, so that the user can find the slip.
+// warning for each column that has both a number and a word, so that the user can find the slip,
+// and for each that has only amounts, such as "$52,000".
 pub fn warnings(training: Sheet, settings: Settings) -> List<Text> {
   var found = List<Text>()
   for at, name in training.names {
     if settings.is_left_out(name) or settings.categories.has(name) { continue }
     first =
       training.rows.find_where(row => looks_like(row[at], settings) == :category) else continue
+    slip = "line {training.lines[first]} has \"{training.rows[first][at]}\""
     if training.rows.any(row => looks_like(row[at], settings) == :number) {
-      slip = "line {training.lines[first]} has \"{training.rows[first][at]}\""
       found.push("{name} is read as categories, because {slip} (see --missing and --category)")
+    } else if training.rows.all(
+      row => is_missing(row[at], settings.missing_words) or is_amount(row[at])
+    ) {
+      found.push("{name} looks like numbers, but {slip}, so it holds categories (see --category)")
     }
   }
 
@@ -149,6 +154,16 @@ pub fn warnings(training: Sheet, settings: Settings) -> List<Text> {
 fn looks_like(text: Str, settings: Settings) -> Kind? {
   if is_missing(text, settings.missing_words) { return none }
   if text.to_float() is none { :category } else { :number }
+}
+
+// Returns true if a cell would be a number without its commas and signs.
+fn is_amount(text: Str) -> Bool {
+  var bare = ""
+  for char in text.chars {
+    if char is not ',' | '$' | '€' | '£' | '%' { bare.push_char(char) }
+  }
+
+  bare.trim().to_float() is not none
 }
 
 const max_labels_named = 10
