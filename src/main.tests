@@ -1372,3 +1372,77 @@ test "a column of amounts is pointed out, and is still read as categories" with 
       """)
   })
 }
+
+// These give three questions, of which pruning cuts one.
+fn with_four_labels(scene: fn()) {
+  training = repeated("x,y", [(9, "1,A"), (4, "2,B"), (2, "3,C"), (1, "4,D")])
+  validation = repeated("x,y", [(1, "1,A"), (1, "2,B"), (2, "3,C"), (2, "4,C"), (1, "4,D")])
+  scenarios.run(main, autostart: false, files: [("t.csv", training), ("v.csv", validation)], scene)
+}
+
+const train_four = "train t.csv -l y --min-leaf 1 --validation v.csv -o m.json"
+
+test "what a cap cost has a line of its own, below what pruning did" with scenarios {
+  with_four_labels(() => {
+    trained = run_command("{train_four} --max-questions 1 --cost B=2")
+    expect trained == printed("""
+      Predicts:    y
+      Numbers:     x
+      Categories:  (none)
+      Costs:       B=2
+      Grown on:    16 rows, at least 1 row in a leaf, at most 30 questions deep
+      Pruned on:   7 validation rows (questions 3 → 2, cost 2 → 1)
+      Capped at:   1 question (questions 2 → 1, cost 1 → 5)
+
+      Is x at most 1.5?  [16 rows: A ×9, B ×4, C ×2, D ×1]
+      │  if missing: take yes
+      ├─ yes: predict A  [9 rows: A ×9]
+      └─ no: predict B  [7 rows: B ×4, C ×2, D ×1]
+      """)
+    expect run_command("show m.json") == trained
+    expect run_command("score m.json v.csv").stdout.contains("(mistakes 5, cost 5)")
+  })
+}
+
+fn invalid_model(reason: Str) -> CommandResult {
+  refused(1, "m.json: this isn't a valid model: {reason}")
+}
+
+test "a model that's edited so that pruning adds mistakes is refused" with scenarios {
+  with_four_labels(() => {
+    _ = run_command(train_four)
+    saved = read_file("m.json") else ""
+    write_file("m.json", saved.replace(`"mistakes_after": 1`, `"mistakes_after": 5`))
+    expect run_command("show m.json") == invalid_model("its pruning counts are impossible")
+  })
+}
+
+test "a capped model from before caps were saved is used as it was" with scenarios {
+  earlier = `{"label":"y","columns":[{"name":"x","kind":"number"}],"missing_words":["?","NA"],`
+    + `"limits":{"min_leaf":1,"max_depth":30,"max_backups":3},`
+    + `"pruning":{"rows":7,"questions_before":3,"mistakes_before":2,"mistakes_after":5},`
+    + `"nodes":[{"counts":[{"label":"A","count":9},{"label":"B","count":4},`
+    + `{"label":"C","count":2},{"label":"D","count":1}],`
+    + `"rule":{"question":{"column":0,"test":{"at_most":1.5}},"backups":[],"fallback":true}},`
+    + `{"counts":[{"label":"A","count":9}]},`
+    + `{"counts":[{"label":"B","count":4},{"label":"C","count":2},{"label":"D","count":1}]}]}`
+  with_four_labels(() => {
+    write_file("old.json", earlier)
+    expect run_command("show old.json") == printed("""
+      Predicts:    y
+      Numbers:     x
+      Categories:  (none)
+      Grown on:    16 rows, at least 1 row in a leaf, at most 30 questions deep
+      Pruned on:   7 validation rows (questions 3 → 1, mistakes 2 → 5)
+
+      Is x at most 1.5?  [16 rows: A ×9, B ×4, C ×2, D ×1]
+      │  if missing: take yes
+      ├─ yes: predict A  [9 rows: A ×9]
+      └─ no: predict B  [7 rows: B ×4, C ×2, D ×1]
+      """)
+    _ = run_command("{train_four} --max-questions 1")
+    command = each("predict", "explain", "score")
+    used = run_command("{command} old.json v.csv")
+    expect used.exit_code == 0 and used == run_command("{command} m.json v.csv")
+  })
+}
