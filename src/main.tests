@@ -604,14 +604,14 @@ fn plain_tree(rows: [plain.Row], limits: Limits) -> plain.Tree {
 }
 
 // Saves the model as "model", and the case's other rows as "others.csv".
-fn train_on(case: Case, validates: Bool) -> CommandResult {
+fn train_on(case: Case, validates: Bool, more_options: Str = "") -> CommandResult {
   (rows, others) = case.rows()
   Limits { min_leaf, max_depth, max_backups } = case.settings().limits
   write_file("others.csv", csv_of(others))
   limits = "--min-leaf {min_leaf} --max-depth {max_depth} --backups {max_backups}"
   pruning = if validates { " --validation others.csv" } else { "" }
   costs = case.given_costs().reversed().map(each => " --cost {each.label}={each.cost}").join("")
-  run_command("train - -l y -o model {limits}{costs}{pruning}", input: csv_of(rows))
+  run_command("train - -l y -o model {limits}{costs}{pruning}{more_options}", input: csv_of(rows))
 }
 
 test "train prints the plain version's tree, and the true numbers above it" (
@@ -1444,5 +1444,73 @@ test "a capped model from before caps were saved is used as it was" with scenari
     command = each("predict", "explain", "score")
     used = run_command("{command} old.json v.csv")
     expect used.exit_code == 0 and used == run_command("{command} m.json v.csv")
+  })
+}
+
+// The lines from "Pruned on" to the end of the summary.
+fn pruning_lines(trained: CommandResult) -> List<Text> {
+  (summary, _) = trained.stdout.cut_text("\n\n")
+  (_, some(rest)) = summary.cut_text(" deep\n") else panic("it has a summary")
+  rest.lines().map(line => copy line)
+}
+
+test "under any cap, pruning reads as it does without one, and the cap's line is true" (
+  case: Case,
+  validates: Bool,
+) with scenarios {
+  (rows, others) = case.rows()
+  grown = plain_tree(rows, case.settings().limits)
+  pruned = plain.prune(grown, others)
+  measure = if case.given_costs().any(each => each.cost > 1) { "cost" } else { "mistakes" }
+  with_tool(() => {
+    uncapped = pruning_lines(train_on(case, validates))
+    for cap in 0..=plain.question_count(pruned) {
+      left = plain.cap_pruned(pruned, cap, others)
+      cost = plain.cost(left, others).with_commas()
+      var expected = copy uncapped
+      if validates and cap < plain.question_count(pruned) {
+        questions = "questions {plain.question_count(pruned)} → {plain.question_count(left)}"
+        costs = "{measure} {plain.cost(pruned, others).with_commas()} → {cost}"
+        expected.push("Capped at:   {cap.with_noun("question")} ({questions}, {costs})")
+      }
+
+      trained = train_on(case, validates, " --max-questions {cap}")
+      expect pruning_lines(trained) == expected
+      expect run_command("show model").stdout == trained.stdout
+      if validates {
+        expect expected[expected.size - 1].ends_with(" → {cost})")
+        expect run_command("score model others.csv").stdout.contains(", cost {cost})\n")
+      }
+    }
+  })
+}
+
+// Trains as `train_on` does, and splits the saved model where its nodes start.
+fn saved_parts(case: Case, validates: Bool, cap: Size) -> (Text, Text) {
+  expect train_on(case, validates, " --max-questions {cap}").exit_code == 0
+  saved = read_file("model") else ""
+  (head, some(nodes)) = saved.cut_text(`"nodes"`) else panic("it has nodes")
+  (copy head, `"nodes"` + nodes)
+}
+
+test "no new model can be edited so that its pruning adds cost" (case: Case) with scenarios {
+  with_tool(() => {
+    (head, nodes) = saved_parts(case, validates: true, cap: each(0, 1, 99))
+    pruning = model_file.decode(head + nodes).pruning else panic("it was pruned")
+    field = `"mistakes_after": `
+    edited = head.replace("{field}{pruning.cost_after}", "{field}{pruning.cost_before + 1}")
+    write_file("m.json", edited + nodes)
+    expect run_command("show m.json") == invalid_model("its pruning counts are impossible")
+  })
+}
+
+test "no model that a cap cut can be given a tree that exceeds it" (case: Case, validates: Bool)
+    with scenarios {
+  with_tool(() => {
+    (head, nodes) = saved_parts(case, validates, cap: 99)
+    for cap in 0..model_file.decode(head + nodes).root.question_count() {
+      write_file("m.json", saved_parts(case, validates, cap).0 + nodes)
+      expect run_command("show m.json") == invalid_model("it has more questions than its cap")
+    }
   })
 }

@@ -254,6 +254,7 @@ pub spec fn is_pruned_on(
       <= cost_of(before.root, validation, before.costs)
     and earns_its_keep(after.root, validation, before.costs)
     and after.pruning is some(report)
+    and report.cost_after <= report.cost_before
     and report.rows == validation.size
     and report.questions_before == before.root.questions()
     and report.cost_before == cost_of(before.root, validation, before.costs)
