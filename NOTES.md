@@ -1,25 +1,25 @@
 # Notes
 
 ## Open questions
-- **Should `--max-questions` keep a question that no longer helps on the validation rows?** The cap's cuts go by the training rows, so they can leave a question that only saved validation cost through those below it. The ticket would keep it, and rule 5 wouldn't. Rule 5 wins for now, so that question is cut too.
-- **Is it right that "Pruned on" can show the cost going up under a cap?** Rule 12 has that line end with the printed tree's cost, and a tree that has to fit may cost more than the one that pruning started from. So the cap's cuts aren't taken to be pruning in rule 5.
+None.
 
 ## Rules that must always hold
 1. Every training row lands in exactly one leaf, even if it has missing values, and a parent's count is the sum of its children's, for each label too. A held-out row isn't a training row.
 2. No leaf holds fewer training rows than the minimum.
 3. Each question is the one that best separates the labels, with each row weighed by its label's cost, and the earlier column wins a tie.
 4. Shuffling the training or validation rows never changes the tree, or whether the file is refused.
-5. Pruning never adds cost on the validation rows, and every question that's left saves some, even under a cap.
+5. Pruning never adds cost on the validation rows, so a newly trained model's "Pruned on" never rises. Every question that's left saves some, even under a cap.
 6. A backup is asked only when the question and every backup above it can't be answered. No backup is learned ahead of one that agrees on a greater share of its rows.
 7. The path that's printed for a row is the one that gave its prediction.
 8. No other label would cost less on a leaf's training rows than the one that it predicts, and every count that training prints is true of its rows, each counted once.
-9. A model that training saved reads back the same, and one whose counts don't add up is refused.
+9. A model that training saved reads back the same. One is refused if its counts don't add up or its tree exceeds its saved cap, or if its pruning adds cost, unless it's from before caps were saved.
 10. Training never destroys a file that holds anything but a model.
 11. An ignored column has no effect on the model, whatever its values and wherever it stands.
-12. `score` counts each row once, under the label that `predict` gives it. On a model's own validation rows, it gives the cost or the mistakes that "Pruned on" ends with.
+12. `score` counts each row once, under the label that `predict` gives it. On a model's own validation rows, it gives the cost or the mistakes that "Capped at" ends with, or else "Pruned on".
 13. If every cost is 1, the printed tree and the saved model are those of training without `--cost`.
 14. The tree never has more questions than `--max-questions`, and the questions that stay keep their limits, counts and backups.
 15. A tree that already fits the cap is left as it is, with the same summary and the same saved model.
+16. Models that were saved earlier, capped ones too, still show, predict, explain and score as they did.
 
 ## Other rules that a user would notice
 - Spaces around a cell or a column's name are dropped. Otherwise names, labels and categories are compared and sorted byte by byte, so `Red` isn't `red`.
@@ -42,4 +42,6 @@
 - A saved model is refused if a label's counts don't add up from children to parent, if a backup or a name repeats a column, if the tree breaks the limits that it states, or if a cost is out of range or its label is given twice. A cost's label needn't be in the tree, as all of its rows may have been held out.
 - A saved model's backups are asked in the order that they're saved in, whatever their shares, and needn't pass training's bars against luck.
 - A saved backup has to agree on over half of its rows, which number from twice the minimum leaf up to its node's rows.
-- A saved pruning needs a row, and can't add questions, cost more than its rows would at the highest cost, keep a question while costing that much, or change the cost without cutting a question. Its cost may rise, since a cap isn't saved. Its fields `mistakes_before` and `mistakes_after` hold costs, which are the mistakes if every cost is 1.
+- A saved pruning needs a row, and can't add questions, cost more than its rows would at the highest cost, keep a question while costing that much, or change the cost without cutting a question. Its fields `mistakes_before` and `mistakes_after` hold costs, which are the mistakes if every cost is 1.
+- A pruning is saved with `"excludes_cap": true`. One without that is from before caps were saved, and may have a cap's cuts in it, so its cost may rise.
+- A cap is saved just if it cut something, even if there are no validation rows and it isn't printed. One that the tree already fit isn't (rule 15), so it doesn't limit later edits. A saved cap has to be below the questions that it started from. With validation rows it has to add cost, within the same bounds as a pruning.

@@ -73,7 +73,16 @@ Is income at most 39.5?  [160 rows: approve ×73, review ×50, deny ×37]
    └─ no: predict approve  [79 rows: approve ×72, review ×6, deny ×1]
 ```
 
-The cap is neither printed nor saved. With validation rows, "Pruned on" ends with the cut tree's numbers, so its mistakes or cost may go up.
+With validation rows, "Pruned on" reads as it would without the cap. If the cap cut anything, the next line says what that cost on those rows:
+
+    ./dtree train examples/loans.csv --label decision --hold-out 25 --min-leaf 3 --max-questions 1
+
+```
+Pruned on:   40 validation rows (questions 4 → 2, mistakes 3 → 3)
+Capped at:   1 question (questions 2 → 1, mistakes 3 → 14)
+```
+
+A cap that cut anything is saved with the model. Models from before caps were saved count a cap's cuts under "Pruned on", which may then rise.
 
 ## Predict and explain
 
@@ -175,7 +184,8 @@ Proved, for every tree that training returns, with or without `--hold-out`, `--v
 - **Questions.** Each is the best for its node's rows, by the measure in "How the tree is made", of all the questions that get each answer from at least `--min-leaf` rows. A tie goes to the earlier column of the file. Before pruning, a branch ends only at the maximum depth or where no such question would help. Ties within one column, and where a limit falls between two training values, are only tested.
 - **Backups.** Each "agrees on X of Y rows" is true of the node's training rows, and the last resort is the answer that most of them gave. No backup comes before one that agrees on a greater share of its rows, and each that gets a row wrong leads by at least three times the square root of its rows. The other bar against luck is only tested. That a question gets the best backups, or any at all, is only tested, and so is the order of equal shares.
 - **Pruning** cuts just the questions that save no cost, working up from the leaves, first on the training rows and then on any validation rows. That second pass never adds cost on the validation rows, though a cap may. Every question that's left saves some cost on them, even under a cap.
-- **"Pruned on"** has the true numbers of validation rows, questions, and mistakes or cost. Before each arrow is the tree as pruned on its training rows, and after it is the final tree.
+- **"Pruned on"** has the true numbers of validation rows, questions, and mistakes or cost. Before each arrow is the tree as pruned on its training rows, and after it is the tree as pruned on the validation rows, before any cap. So its cost never rises.
+- **"Capped at"** is there just if there are validation rows and the pruned tree didn't fit. It has the cap, and the true numbers for the pruned tree and the final one.
 - **The cap.** The tree never has more questions than the cap. If the pruned tree fits, it's left as it is, and so is its summary. Otherwise it only loses questions. Those that stay keep their limits, counts and backups, and each with a leaf on both sides saves some cost on the training rows. Which questions stay, and how many, is only tested. There may be far fewer than the cap allows, or none, especially with validation rows.
 - **Shuffling** the rows of the training file or the validation file gives an identical model, or else both orders are refused. The line that a message names may differ.
 - **Missing values.** A cell is read as missing if it's empty, is a missing word, or is in a column of numbers and equals a missing word that's a number. No other cell is.
@@ -188,8 +198,8 @@ Proved, for any model, including one that's read from a file:
 - Each cell that the tree asks about comes from the column of that name, and is missing by the same rule as in training.
 - A backup is used only if the values for the question and for every backup above it are missing, and the last resort only if all of them are.
 - The steps found for a row follow the tree's rules from the root to a leaf, and each names the question, backup or last resort that decided it. Printing those steps and that leaf's label, under the right row's number, is only tested.
-- A score counts each row once, under its own label and the one that's predicted for it, and its mistakes and cost are the true totals. It refuses a file for the same reasons as a validation file, and no others. Scoring a model on its own validation file gives the cost that "Pruned on" ends with. Sorting and printing a score's lines is only tested.
+- A score counts each row once, under its own label and the one that's predicted for it, and its mistakes and cost are the true totals. It refuses a file for the same reasons as a validation file, and no others. Scoring a model on its own validation file gives the cost that "Capped at" ends with, or else "Pruned on". Sorting and printing a score's lines is only tested.
 
-Checked whenever a model is read: its counts add up, its costs are in range and name each label once, its backups' and its pruning's counts are within the bounds in NOTES.md, and it keeps the limits that it states. That doesn't show that training made it. A model has no checksum, so that you can adjust a tree by hand. The rows aren't saved either, so an edit such as a moved limit, a reversed backup, another cost or another "agrees on" can go unnoticed.
+Checked whenever a model is read: its counts add up, its costs are in range and name each label once, its backups', its pruning's and its cap's counts are within the bounds in NOTES.md, and it keeps the limits and the cap that it states. Its pruning can't add cost, unless it lacks the mark that training now saves, and so passes for an earlier model. That doesn't show that training made it. A model has no checksum, so that you can adjust a tree by hand. The rows aren't saved either, so an edit such as a moved limit, a reversed backup, another cost or another "agrees on" can go unnoticed.
 
 Only tested: reading CSV and options, passing them on to training, saving and loading models, that costs of 1 leave no trace, the two costs that `explain` compares, which files `--out` replaces, warnings, time and memory, and all printing. Trees, counts, backups, pruning, caps and predictions are compared with a slow, plain version on random tables of up to 60 rows, with and without costs, and so are the printed tree, predictions, explanations and scores. That comparison leaves out `--hold-out`. Scripts run the built program on half a million rows, on six million at the highest costs, on 450,000 columns, and with caps that cut thousands of questions.

@@ -1126,7 +1126,10 @@ test "a cap can raise the validation cost, and the summary, show and score agree
   with_tool(() => {
     write_file("t.csv", reviewed_loans)
     trained = run_command("{train_pairs} --validation t.csv --max-questions 1 -o m.json")
-    expect trained.stdout.contains("28 validation rows (questions 4 → 1, mistakes 0 → 5)")
+    expect pruning_lines(trained) == [
+      "Pruned on:   28 validation rows (questions 4 → 4, mistakes 0 → 0)",
+      "Capped at:   1 question (questions 4 → 1, mistakes 0 → 5)",
+    ]
     expect run_command("show m.json") == trained
     expect run_command("score m.json t.csv").stdout.contains("(mistakes 5, cost 5)")
   })
@@ -1139,7 +1142,8 @@ test "a cap leaves no question that doesn't help on the validation rows" with sc
     // It takes three questions to get this row right.
     write_file("v.csv", "score,debt,home,outcome\n700,60,rent,review\n")
     trained = run_command("{train_pairs} --validation v.csv --max-questions 2").stdout
-    expect trained.contains("(questions 4 → 0, mistakes 0 → 1)\n\npredict repaid  [28 rows")
+    expect trained.contains("(questions 4 → 3, mistakes 0 → 0)\nCapped at:   2 questions (")
+    expect trained.contains("(questions 3 → 0, mistakes 0 → 1)\n\npredict repaid  [28 rows")
   })
 }
 

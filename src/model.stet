@@ -14,16 +14,32 @@ pub data Model {
   costs: Costs = Costs(),
   root: Node,
   pruning: Pruning? = none,
+  cap: Cap? = none,  // A cap that cut nothing leaves no trace.
 }
 
 // What pruning on validation rows did.
-pub data Pruning { rows: Size, questions_before: Size, cost_before: Size, cost_after: Size }
+pub data Pruning {
+  rows: Size,
+  questions_before: Size,
+  cost_before: Size,
+  cost_after: Size,
+  // This is false only in models from before caps were saved, which counted a cap's cuts as
+  // pruning.
+  excludes_cap: Bool = false,
+}
 
 // Models were saved before there were costs, when every mistake cost 1.
 pub Pruning is Json {
   cost_before as "mistakes_before"
   cost_after as "mistakes_after"
+  omits_defaults = true
 }
+
+// What a cap did to the pruned tree. It has a cost just if there were validation rows.
+pub data Cap { max_questions: Size, questions_before: Size, cost_after: Size? }
+
+// The number of questions that pruning left, before any cap.
+pub fn Model.pruned_questions(self) -> Size { @cap?.questions_before else @root.question_count() }
 
 // Is none if the tree needs a number there, and the row has a word.
 spec fn Model.cell_at(self, at: Int, names: [Text], row: [Text]) -> Cell? {

@@ -1,9 +1,9 @@
 // Saves a model as JSON, and checks one that's read back.
 import json { Json }
 import ./columns { Column, Kind }
-import ./costs { Cost, Costs, LabelCost }
+import ./costs { Costs, LabelCost }
 import ./grow { Limits }
-import ./model { Model, Pruning }
+import ./model { Cap, Model, Pruning }
 import ./question { Question }
 import ./rule { Rule }
 import ./sheet { BadInput }
@@ -17,6 +17,7 @@ data ModelFile {
   limits: Limits,
   costs: List<LabelCost>?,  // This is left out if every label costs 1.
   pruning: Pruning?,
+  cap: Cap?,
   // Each node is followed by its yes branch, and then its no branch. Nesting them instead would
   // limit the tree to the depth that JSON readers accept.
   nodes: List<SavedNode>,
@@ -36,6 +37,7 @@ pub fn encode(model: Model) -> Text {
     limits: model.limits,
     costs: if model.costs.is_empty() { none } else { model.costs.list() },
     pruning: model.pruning,
+    cap: model.cap,
     nodes,
   }
 
@@ -51,6 +53,10 @@ fn flatten(node: Node, edit nodes: List<SavedNode>) {
 
 pub fn decode(contents: [u8]) -> Model {
   claim if succeeds { predicts_by(result.root, result.costs) }
+  claim if succeeds and result.cap is some(cap) { result.root.questions() <= cap.max_questions }
+  claim if succeeds and result.pruning is some(pruning) and pruning.excludes_cap {
+    pruning.cost_after <= pruning.cost_before
+  }
 
   file = json.decode_strict<ModelFile>(contents, accepts_non_finite: false) catch e {
     fail damaged("{e}")
@@ -60,16 +66,24 @@ pub fn decode(contents: [u8]) -> Model {
   given = Costs.from_list(file.costs else []) else fail damaged("a label has two costs")
   costs = given.above_one()
   root = rebuild(file, costs)
-  if file.pruning is some(pruning) { check_pruning(pruning, root, costs.highest()) }
-  Model {
+  model = Model {
     label: file.label,
     columns: file.columns,
     missing_words: file.missing_words,
     limits: file.limits,
     costs,
     pruning: file.pruning,
+    cap: file.cap,
     root,
   }
+
+  if model.cap is some(cap) and model.root.question_count() > cap.max_questions {
+    fail damaged("it has more questions than its cap")
+  }
+
+  if model.pruning is some(pruning) { check_pruning(pruning, model) }
+  if model.cap is some(cap) { check_cap(cap, model) }
+  model
 }
 
 // Returns false only if `decode` refuses every file that starts with these bytes.
@@ -135,17 +149,39 @@ fn check_rule(rule: Rule, row_count: Size, file: ModelFile) {
   }
 }
 
-fn check_pruning(pruning: Pruning, root: Node, highest_cost: Cost) {
-  questions = root.question_count()
-  worst = i128(pruning.rows) * highest_cost
+fn check_pruning(pruning: Pruning, model: Model) {
+  questions = model.pruned_questions()
   is_possible = pruning.rows > 0
-    // A cap on the questions can raise the cost.
-    and max(pruning.cost_before, pruning.cost_after) <= worst
+    and can_cost(pruning.cost_before, 0, pruning.rows, model.costs)
+    and can_cost(pruning.cost_after, questions, pruning.rows, model.costs)
+    // Only a cap's cuts can raise the cost.
+    and (pruning.cost_after <= pruning.cost_before or not pruning.excludes_cap)
     and questions <= pruning.questions_before
-    // Only a cut changes the cost, and a question is only kept if it gets a row right.
+    // Only a cut changes the cost.
     and (questions < pruning.questions_before or pruning.cost_after == pruning.cost_before)
-    and (questions == 0 or pruning.cost_after < worst)
   if not is_possible { fail damaged("its pruning counts are impossible") }
+}
+
+fn check_cap(cap: Cap, model: Model) {
+  questions = model.root.question_count()
+  has_possible_cost = match (model.pruning, cap.cost_after) {
+    (none, none) => true
+    // Each question that pruning left saves some cost, so any cut adds some.
+    (some(pruning), some(cost)) => pruning.excludes_cap
+      and pruning.cost_after < cost
+      and can_cost(cost, questions, pruning.rows, model.costs)
+    else => false
+  }
+
+  if not (cap.max_questions < cap.questions_before and has_possible_cost) {
+    fail damaged("its cap's counts are impossible")
+  }
+}
+
+// No row costs more than the highest cost, and a question is only kept if it gets a row right.
+fn can_cost(cost: Size, kept_questions: Size, row_count: Size, costs: Costs) -> Bool {
+  worst = i128(row_count) * costs.highest()
+  if kept_questions == 0 { cost <= worst } else { cost < worst }
 }
 
 fn check_question(question: Question, columns: [Column]) {

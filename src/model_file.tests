@@ -52,6 +52,8 @@ test "a capped model is accepted, and reads back the same" (case: Case) {
   }).model
 
   expect decode(encode(model)) == model
+  model = train.train(sheet_of(rows), Settings { ..case.settings(), max_questions: cap }).model
+  expect decode(encode(model)) == model
 }
 
 test "a limit that needs every digit reads back the same" {
@@ -160,17 +162,26 @@ test "a model's pruning has to be possible" {
   expect problem_after(file => file.pruning = impossible) == "its pruning counts are impossible"
 }
 
-// Prunes each model on every file of one or two rows, with every cap. Gives the questions left,
-// with each summary.
-fn real_summaries(models: [Model]) -> Set<(Size, Pruning)> {
+// What a model says of its pruning and its cap, with the questions that are left.
+data Summary { left: Size, pruning: Pruning, cap: Cap? = none }
+
+// These have no question, one and two.
+fn small_models() -> List<Model> {
+  rows: List<Text> = ["1 red A", "2 red B", "3 red C"]
+  List.filled_by(3, questions => model_of(rows[..questions + 1]))
+}
+
+// Prunes each model on every file of one or two rows, with every cap.
+fn real_summaries(models: [Model]) -> List<Summary> {
   lines = [1, 2, 3].flat_map(size => ["A", "B", "C", "D"].map(label => "{size},red,{label}\n"))
-  var found = Set<(Size, Pruning)>()
+  var found = List<Summary>()
   for rows in lines + lines.flat_map(first => lines.map(second => first + second)) {
     for model in models {
       for cap in 0..=model.root.question_count() {
         var cut = copy model
         train.prune_on_sheet(edit cut, sheet.parse("size,color,y\n{rows}"), cap)
-        found.add((cut.root.question_count(), cut.pruning else panic("it was just pruned")))
+        pruning = cut.pruning else panic("it was just pruned")
+        found.push(Summary { left: cut.root.question_count(), pruning, cap: cut.cap })
       }
     }
   }
@@ -178,26 +189,78 @@ fn real_summaries(models: [Model]) -> Set<(Size, Pruning)> {
   found
 }
 
-test "a small summary of pruning is accepted just if pruning can give it" {
-  rows: List<Text> = ["1 red A", "2 red B", "3 red C"]
-  models = List.filled_by(3, questions => model_of(rows[..questions + 1]))
-  real = real_summaries(models)
-  left = each(0..=2)
-  for row_count in 0..=2 {
+// Before caps were saved, pruning ended with the capped tree's cost.
+fn Summary.as_saved_earlier(self) -> Summary {
+  cost_after = @cap?.cost_after else @pruning.cost_after
+  Summary { left: @left, pruning: Pruning { ..@pruning, cost_after, excludes_cap: false } }
+}
+
+// Gives no cap, and every cap that's about two questions and two rows, or a little more.
+fn small_caps() -> List<Cap?> {
+  var caps: List<Cap?> = [none]
+  for max_questions in 0..=2 {
+    for questions_before in 0..=3 {
+      caps.push(Cap { max_questions, questions_before, cost_after: none })
+      for cost_after in 0..=3 {
+        caps.push(Cap { max_questions, questions_before, cost_after })
+      }
+    }
+  }
+
+  caps
+}
+
+// Training can't give this one: a single cut mends both rows, so they share a label, and a leaf
+// would get both right or both wrong. The reader only checks bounds, and doesn't reason that far.
+const within_bounds = Summary {
+  left: 0,
+  pruning: Pruning {
+    rows: 2,
+    questions_before: 2,
+    cost_before: 2,
+    cost_after: 0,
+    excludes_cap: true,
+  },
+  cap: Cap { max_questions: 0, questions_before: 1, cost_after: 1 },
+}
+
+test "a small summary is accepted just if training can give it, or used to" {
+  models = small_models()
+  var real = Set.of(real_summaries(models).flat_map(each => [each.as_saved_earlier(), copy each]))
+  real.add(within_bounds)
+  (left, excludes_cap) = (each(0..=2), each(false, true))
+  for rows in 0..=2 {
     for questions_before in 0..=2 {
       for cost_before in 0..=3 {
         for cost_after in 0..=3 {
-          pruning = Pruning { rows: row_count, questions_before, cost_before, cost_after }
-          saved = encode(Model { ..models[left], pruning })
-          if real.has((left, pruning)) {
-            expect decode(saved).pruning == pruning
-          } else {
-            expect decode(saved) fails BadInput { .. }
+          pruning = Pruning { rows, questions_before, cost_before, cost_after, excludes_cap }
+          for cap in small_caps() {
+            model = Model { ..models[left], pruning, cap }
+            if real.has(Summary { left, pruning, cap }) {
+              expect decode(encode(model)) == model
+            } else {
+              expect decode(encode(model)) fails BadInput { .. }
+            }
           }
         }
       }
     }
   }
+}
+
+// The tree has two questions, and no validation rows.
+fn problem_with_cap(max_questions: Size, questions_before: Size, cost_after: Size?) -> Text {
+  problem_after(file => {
+    file.pruning = none
+    file.cap = Cap { max_questions, questions_before, cost_after }
+  })
+}
+
+test problem_with_cap {
+  2, 3, none => "none"
+  1, 3, none => "it has more questions than its cap"
+  3, 3, none => "its cap's counts are impossible"
+  2, 3, 1    => "its cap's counts are impossible"
 }
 
 test "a damaged model is refused, or can be printed" (position: u16, byte: u8) {

@@ -68,8 +68,8 @@ pub fn score(model: Model, labeled: Sheet) -> Score {
   found
 }
 
-// On a model's own validation rows, its score has the cost that pruning ended with. That holds even
-// though fewer of their columns are read, as the tree now asks about fewer.
+// On a model's own validation rows, its score has the cost that the cap or else pruning ended with.
+// That holds even though fewer of their columns are read, as the tree now asks about fewer.
 pub proof fn agrees_with_pruning(
   before: Model,
   after: Model,
@@ -79,7 +79,7 @@ pub proof fn agrees_with_pruning(
   require can_validate(before, validation)
   require is_pruned_on(after, before, validation_rows(before, validation), max_questions)
   claim can_validate(after, validation)
-  claim after.pruning?.cost_after
+  claim (after.cap?.cost_after else after.pruning?.cost_after)
     == cost_of(after.root, validation_rows(after, validation), after.costs)
 
   (full, fewer) = (validation_rows(before, validation), validation_rows(after, validation))
@@ -99,6 +99,7 @@ pub proof fn agrees_with_pruning(
     only_asked_cells_matter(after.root, full[at].cells, fewer[at].cells)
   }
 
+  prove cost_by_row(after.root, full, after.costs) == cost_by_row(after.root, fewer, after.costs)
   rows_add_up_to_cost(after.root, full, after.costs)
   rows_add_up_to_cost(after.root, fewer, after.costs)
 }

@@ -28,11 +28,18 @@ fn add_summary(edit out: Text, model: Model) {
   add_line(edit out, "Grown on:    {row_count(model.root.tally.size)}, {leaf}, {depth}")
 
   pruning = model.pruning else return add_line(edit out, "Pruned on:   no validation rows")
-  questions = change_text(pruning.questions_before, model.root.question_count())
+  questions = change_text(pruning.questions_before, model.pruned_questions())
   measure = if model.costs.is_empty() { "mistakes" } else { "cost" }
   cost = change_text(pruning.cost_before, pruning.cost_after)
   rows = pruning.rows.with_noun("validation row", "validation rows")
   add_line(edit out, "Pruned on:   {rows} (questions {questions}, {measure} {cost})")
+
+  if model.cap is some(cap) and cap.cost_after is some(cost_after) {
+    limit = cap.max_questions.with_noun("question", "questions")
+    cut = change_text(cap.questions_before, model.root.question_count())
+    rise = change_text(pruning.cost_after, cost_after)
+    add_line(edit out, "Capped at:   {limit} (questions {cut}, {measure} {rise})")
+  }
 }
 
 fn change_text(before: Size, after: Size) -> Text {

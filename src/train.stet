@@ -10,7 +10,7 @@ import ./columns {
 import ./costs { Costs }
 import ./grow { Limits, has_rules_from }
 import ./hold_out { Percent }
-import ./model { Model, Pruning, Rows }
+import ./model { Cap, Model, Pruning, Rows }
 import ./prune {
   Mistakes, cost_ignores_order, cost_of, earns_its_keep, prune, pruned, pruning_ignores_order,
 }
@@ -220,11 +220,23 @@ spec fn is_within(root: Node, max_questions: Size?) -> Bool {
 // idle.
 spec fn is_capped(after: Model, before: Model, max_questions: Size?) -> Bool {
   if max_questions is some(cap) and before.root.questions() > cap {
-    identical(after, Model { ..before, root: cut_down(before.root, cap, before.costs) })
+    identical(after, Model {
+      ..before,
+      root: cut_down(before.root, cap, before.costs),
+      cap: after.cap,
+    })
+      and records_cap(after, cap, before.root, cost: none)
       and is_cut_to(after.root, before.root, cap, before.costs)
   } else {
     identical(after, before)
   }
+}
+
+spec fn records_cap(model: Model, max_questions: Int, uncapped: Node, cost: Int?) -> Bool {
+  model.cap is some(cap)
+    and cap.max_questions == max_questions
+    and cap.questions_before == uncapped.questions()
+    and cap.cost_after == cost
 }
 
 spec fn is_cut_to(after: Node, before: Node, cap: Int, costs: Costs) -> Bool {
@@ -232,7 +244,7 @@ spec fn is_cut_to(after: Node, before: Node, cap: Int, costs: Costs) -> Bool {
 }
 
 // Pruning added no cost, and its tree was cut only if that didn't fit the cap. Either way, no
-// question is left that saves none, and the costs are reported truly.
+// question is left that saves none, and what each of the two did is reported truly.
 pub spec fn is_pruned_on(
   after: Model,
   before: Model,
@@ -244,21 +256,26 @@ pub spec fn is_pruned_on(
     cut = cut_down(uncapped, cap, before.costs)
     identical(after.root, pruned_again(cut, validation, before.costs))
       and is_cut_to(after.root, uncapped, cap, before.costs)
+      and records_cap(after, cap, uncapped, cost_of(after.root, validation, before.costs))
   } else {
-    identical(after.root, uncapped)
+    identical(after.root, uncapped) and after.cap is none
   }
 
   has_its_tree
-    and identical(after, Model { ..before, root: after.root, pruning: after.pruning })
-    and cost_of(uncapped, validation, before.costs)
-      <= cost_of(before.root, validation, before.costs)
+    and identical(after, Model {
+      ..before,
+      root: after.root,
+      pruning: after.pruning,
+      cap: after.cap,
+    })
     and earns_its_keep(after.root, validation, before.costs)
     and after.pruning is some(report)
+    and report.excludes_cap
     and report.cost_after <= report.cost_before
     and report.rows == validation.size
     and report.questions_before == before.root.questions()
     and report.cost_before == cost_of(before.root, validation, before.costs)
-    and report.cost_after == cost_of(after.root, validation, before.costs)
+    and report.cost_after == cost_of(uncapped, validation, before.costs)
 }
 
 pub spec fn validation_rows(model: Model, validation: Sheet) -> [read Example] {
@@ -328,10 +345,11 @@ fn capped(take model: Model, max_questions: Size?) -> Model {
   }
 
   cap = max_questions else return model
-  if model.root.question_count() <= cap { return model }
+  questions_before = model.root.question_count()
+  if questions_before <= cap { return model }
   root = cut_down(model.root, cap, model.costs)
   proof cutting_keeps_the_rules(root, model.root, model.costs)
-  Model { ..model, root }
+  Model { ..model, root, cap: Cap { max_questions: cap, questions_before, cost_after: none } }
 }
 
 fn prune_model(
@@ -348,7 +366,9 @@ fn prune_model(
   }
 
   var cut = prune(model.root, counted, validation, proof_only(model.costs))
-  if max_questions is some(cap) and cut.root.question_count() > cap {
+  questions_before = cut.root.question_count()
+  model.cap = none
+  if max_questions is some(cap) and questions_before > cap {
     fewer = cut_down(cut.root, cap, model.costs)
     proof cuts_add_up(fewer, cut.root, model.root)
     proof cutting_keeps_the_counts(fewer, model.root, counted, validation, model.costs)
@@ -356,7 +376,8 @@ fn prune_model(
     proof cutting_keeps_the_rules(root, fewer, model.costs)
     proof cuts_add_up(root, fewer, cut.root)
     proof cutting_keeps_the_rules(root, cut.root, model.costs)
-    (cut.root, cut.cost_after) = (root, cost_after)
+    cut.root = root
+    model.cap = Cap { max_questions: cap, questions_before, cost_after }
   }
 
   model.pruning = Pruning {
@@ -364,6 +385,7 @@ fn prune_model(
     questions_before: model.root.question_count(),
     cost_before: cut.cost_before,
     cost_after: cut.cost_after,
+    excludes_cap: true,
   }
 
   model.root = cut.root

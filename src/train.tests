@@ -63,13 +63,25 @@ test "every cap gives what the plain version gets by one cut at a time" (case: C
 
     var model = copy uncapped
     prune_on_sheet(edit model, sheet_of(validation), cap)
-    left = plain.cap_pruned(plain.prune(grown, validation), cap, validation)
+    pruned = plain.prune(grown, validation)
+    left = plain.cap_pruned(pruned, cap, validation)
     expect text(model.root) == plain.text(left)
     expect model.pruning == Pruning {
       rows: validation.size,
       questions_before: plain.question_count(grown),
       cost_before: plain.cost(grown, validation),
-      cost_after: plain.cost(left, validation),
+      cost_after: plain.cost(pruned, validation),
+      excludes_cap: true,
+    }
+
+    if cap < plain.question_count(pruned) {
+      expect model.cap == Cap {
+        max_questions: cap,
+        questions_before: plain.question_count(pruned),
+        cost_after: plain.cost(left, validation),
+      }
+    } else {
+      expect model.cap is none
     }
   }
 }

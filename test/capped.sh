@@ -31,4 +31,5 @@ train="train chain.csv --label y --min-leaf 1 --max-depth 3000 --max-questions 8
 "$PROGRAM" $train > cut
 test "$(questions cut)" = 7
 "$PROGRAM" $train --validation chain.csv > cut
-grep -qF '(questions 2,999 → 7, mistakes 0 → 1,496)' cut
+grep -qF '3,000 validation rows (questions 2,999 → 2,999, mistakes 0 → 0)' cut
+grep -qFx 'Capped at:   8 questions (questions 2,999 → 7, mistakes 0 → 1,496)' cut
