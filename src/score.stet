@@ -101,6 +101,8 @@ pub proof fn agrees_with_pruning(
 
   prove cost_by_row(after.root, full, after.costs) == cost_by_row(after.root, fewer, after.costs)
   rows_add_up_to_cost(after.root, full, after.costs)
+
+  // So the leaves' costs add up to the same with fewer columns.
   rows_add_up_to_cost(after.root, fewer, after.costs)
 }
 

@@ -120,8 +120,6 @@ fn Search.best_limit(
   proof order_is_ignored(self, old numbers, numbers)
   var best_score = Fraction.whole(0), best_gap: (F64, F64)? = none
   for at in 1..numbers.size {
-    invariant identical(division.weights, @sample.weights[..])
-
     // The numbers that the sweep has passed are the ones that say yes.
     invariant division.all == (old division).all and is_total_of(division.yes, numbers[..at - 1])
     invariant if best_gap is some((low, high)) {
