@@ -163,7 +163,8 @@ A cost's label is everything before the last `=`. It can be given only once, and
 ## How the tree is made
 
 - **Questions** ask whether a number is at most a limit, or whether a category is one value. The best lowers Gini impurity the most, times the number of rows that can answer it, as if each row stood there as many times as its label costs. Each answer has to come from at least `--min-leaf` rows. A tie goes to the earlier column, and then to the lower limit or the category that sorts first. Growth stops where no question lowers the impurity.
-- **Backups** imitate a question with another column, one from each at most. They're judged on the rows that can answer both, and need `--min-leaf` of those for each answer too. They're chosen by how many more of those rows they send the right way than the commoner answer would, and then by column. To rule out most luck, that has to be at least the square root of the number that the commoner answer gets wrong. And a backup that gets any row wrong has to agree on more rows than it disagrees on, by at least three times the square root of the rows compared, so 27 of 36 passes and 26 of 36 doesn't. One that fails takes none of the `--backups` places. A column of random numbers still gets through about 2 times in 100 on an even split. Those that are chosen are listed and asked by the share of their rows that they agree on, highest first, and equal shares stay in the order that they were chosen in. A row that can answer no backup goes the way that most training rows answered, or to yes if they were even.
+- **Backups** imitate a question with another column, one from each at most. They're judged on the rows that can answer both, and need `--min-leaf` of those for each answer too. They're chosen by how many more of those rows they send the right way than the commoner answer would, and then by column. Those that are chosen are listed and asked by the share of their rows that they agree on, highest first, and equal shares stay in the order that they were chosen in. A row that can answer no backup goes the way that most training rows answered, or to yes if they were even.
+- **Luck** is mostly ruled out by two bars, and a backup that fails one takes none of the `--backups` places. The rows that it saves have to be at least the square root of the number that the commoner answer gets wrong. And if it gets any row wrong, it has to agree on more rows than it disagrees on, by at least three times the square root of the rows compared. So 27 of 36 passes, and 26 of 36 doesn't. On an even split of many rows, a column of random numbers still gets through 2 or 3 times in 100. A backup that gets no row wrong needs only the first bar, so one that's seldom filled in can be perfect by chance, and is then asked first.
 - **Leaves** predict the label whose count times cost is greatest, or in a tie the one that sorts first.
 - **Pruning** works up from the leaves, and keeps a question only if the mistakes that it and those below it make cost less than one leaf's would. So it may add mistakes, but never cost. That's always done on the training rows, which just removes clutter, and then on the validation rows, if there are any. Since those rows chose the tree, its cost on them flatters it a little.
 - **A cap** comes last, and leaves a tree that fits as it is. Any other is cut one question at a time. Of those with a leaf on each side, the one that saves the least cost on the training rows becomes a leaf, or in a tie the one that's printed last. That stops once the tree fits and each that could be cut saves something, so there may be fewer questions than the cap. If there are validation rows, any question that no longer saves cost on them goes too, and so does any that could then be cut and saves nothing on the training rows.
@@ -182,7 +183,7 @@ Proved, for every tree that training returns, with or without `--hold-out`, `--v
 - **Leaves.** No other label would cost less on a leaf's training rows than the one that it predicts, and none that ties sorts before it. The model has the costs that training was given.
 - **Limits.** No leaf holds fewer rows than `--min-leaf`, or is deeper than `--max-depth`.
 - **Questions.** Each is the best for its node's rows, by the measure in "How the tree is made", of all the questions that get each answer from at least `--min-leaf` rows. A tie goes to the earlier column of the file. Before pruning, a branch ends only at the maximum depth or where no such question would help. Ties within one column, and where a limit falls between two training values, are only tested.
-- **Backups.** Each "agrees on X of Y rows" is true of the node's training rows, and the last resort is the answer that most of them gave. No backup comes before one that agrees on a greater share of its rows, and each that gets a row wrong leads by at least three times the square root of its rows. The other bar against luck is only tested. That a question gets the best backups, or any at all, is only tested, and so is the order of equal shares.
+- **Backups.** Each "agrees on X of Y rows" is true of the node's training rows, and the last resort is the answer that most of them gave. No backup comes before one that agrees on a greater share of its rows, and each that gets a row wrong passes the second bar against luck. The first bar, the order of equal shares, and that a question gets the best backups, or any at all, are only tested.
 - **Pruning** cuts just the questions that save no cost, working up from the leaves, first on the training rows and then on any validation rows. That second pass never adds cost on the validation rows, though a cap may. Every question that's left saves some cost on them, even under a cap.
 - **"Pruned on"** has the true numbers of validation rows, questions, and mistakes or cost. Before each arrow is the tree as pruned on its training rows, and after it is the tree as pruned on the validation rows, before any cap. So its cost never rises.
 - **"Capped at"** is there just if there are validation rows and the pruned tree didn't fit. It has the cap, and the true numbers for the pruned tree and the final one.

@@ -1,5 +1,7 @@
 # Reviews
 
+Items 1, 2 and 6 to 10 below have since been settled by the owner. README.md and NOTES.md have today's rules.
+
 ## 2027-01-07, at 48cf404 (after `--max-questions`)
 
 **No bug found.**
