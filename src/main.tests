@@ -663,9 +663,13 @@ test "a saved model predicts, explains and scores as the plain version does" (
     lines.append(plain.path(tree, row))
   }
 
+  labels = Set.of(rows.map(row => row.label)).keys().sorted()
+  lacking = labels.filter(label => validates and others.all(row => row.label != label))
   with_tool(() => {
     trained = train_on(case, validates)
-    expect trained.exit_code == 0 and run_command("show model") == trained
+    expect trained.exit_code == 0
+      and trained.stderr == lacking.map(label => unvalidated(label)).join("")
+    expect run_command("show model") == CommandResult { ..trained, stderr: "" }
     expect run_command("predict model others.csv") == printed(predictions)
     explained = run_command("explain model others.csv")
     expect explained.exit_code == 0
