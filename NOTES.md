@@ -12,7 +12,7 @@ None.
 6. A backup is asked only when the question and every backup above it can't be answered. No backup is learned ahead of one that agrees on a greater share of its rows.
 7. The path that's printed for a row is the one that gave its prediction.
 8. No other label would cost less on a leaf's training rows than the one that it predicts, and every count that training prints is true of its rows, each counted once.
-9. A model that training saved reads back the same. One is refused if its counts don't add up or its tree exceeds its saved cap, or if its pruning adds cost, unless it's from before caps were saved.
+9. A model that training saved reads back the same. One whose counts don't add up, or whose tree exceeds its saved cap, is refused. So is a newly saved one that's edited so that its pruning adds cost.
 10. Training never destroys a file that holds anything but a model.
 11. An ignored column has no effect on the model, whatever its values and wherever it stands.
 12. `score` counts each row once, under the label that `predict` gives it. On a model's own validation rows, it gives the cost or the mistakes that "Capped at" ends with, or else "Pruned on".
