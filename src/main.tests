@@ -1522,3 +1522,138 @@ test "no model that a cap cut can be given a tree that exceeds it" (case: Case, 
     }
   })
 }
+
+test "a cap comes after pruning on held-out rows too" with scenarios {
+  with_tool(() => {
+    write_file("t.csv", repeated("x,y", [(18, "1,A"), (8, "2,B"), (4, "3,C")]))
+    trained = run_command("train t.csv -l y --min-leaf 1 --hold-out 50 --max-questions 1 -o m.json")
+    expect trained == printed("""
+      Predicts:    y
+      Numbers:     x
+      Categories:  (none)
+      Grown on:    15 rows, at least 1 row in a leaf, at most 30 questions deep
+      Pruned on:   15 validation rows (questions 2 → 2, mistakes 0 → 0)
+      Capped at:   1 question (questions 2 → 1, mistakes 0 → 2)
+
+      Is x at most 1.5?  [15 rows: A ×9, B ×4, C ×2]
+      │  if missing: take yes
+      ├─ yes: predict A  [9 rows: A ×9]
+      └─ no: predict B  [6 rows: B ×4, C ×2]
+      """)
+    expect run_command("show m.json --brief")
+      == CommandResult { stdout: trained.stdout.replace("│  if missing: take yes\n", "") }
+  })
+}
+
+test "a cap of 1 can leave no question, if the first one doesn't help alone" with scenarios {
+  with_tool(() => {
+    write_file("t.csv", repeated("x,y", [(9, "1,A"), (4, "2,B"), (2, "3,C")]))
+    write_file("v.csv", "x,y\n3,C\n")
+    trained = run_command("train t.csv -l y --min-leaf 1 --validation v.csv --max-questions 1")
+    expect trained.stderr == unvalidated("A") + unvalidated("B")
+    expect CommandResult { ..trained, stderr: "" } == printed("""
+      Predicts:    y
+      Numbers:     x
+      Categories:  (none)
+      Grown on:    15 rows, at least 1 row in a leaf, at most 30 questions deep
+      Pruned on:   1 validation row (questions 2 → 2, mistakes 0 → 0)
+      Capped at:   1 question (questions 2 → 0, mistakes 0 → 1)
+
+      predict A  [15 rows: A ×9, B ×4, C ×2]
+      """)
+  })
+}
+
+test "a reversed backup takes an unseen category, and predict quotes a label's comma"
+    with scenarios {
+  rows = """
+    income,home,decision
+    10,rent,"no, sorry"
+    20,rent,"no, sorry"
+    60,own,approve
+    70,own,approve
+    80,own,approve
+    """
+
+  unseen = "name,home,income\nAnn,own,40\nBob,rent,40.5\nCy,rent,NA\nDi,boat,?\nEd,,\n"
+  with_tool(() => {
+    write_file("t.csv", rows)
+    expect run_command("train t.csv -l decision --min-leaf 2 -o m.json") == printed("""
+      Predicts:    decision
+      Numbers:     income
+      Categories:  home
+      Grown on:    5 rows, at least 2 rows in a leaf, at most 30 questions deep
+      Pruned on:   no validation rows
+
+      Is income at most 40?  [5 rows: approve ×3, no, sorry ×2]
+      │  if missing: Is home other than "own"?  (agrees on 5 of 5 rows)
+      │   otherwise: take no
+      ├─ yes: predict no, sorry  [2 rows: no, sorry ×2]
+      └─ no: predict approve  [3 rows: approve ×3]
+      """)
+    expect run_command("predict m.json -", input: unseen) == printed("""
+      row,prediction
+      1,"no, sorry"
+      2,approve
+      3,"no, sorry"
+      4,"no, sorry"
+      5,approve
+      """)
+    expect run_command("explain m.json - --row 5", input: unseen) == printed("""
+      Row 5: decision = approve
+        1. Is income at most 40?  unknown (income is missing)
+           Backup: Is home other than "own"?  unknown (home is missing)
+           Take no, as at least half of the training rows that could answer did
+        Predict approve, from this leaf  [3 rows: approve ×3]
+      """)
+  })
+}
+
+test "the ten labels that are pointed out are the first in sorted order" with scenarios {
+  labels = "a b c d e f g h i j k l".words().map(label => copy label)
+  with_tool(() => {
+    write_file("v.csv", "y\nother\n")
+    rows = "y\n{labels.reversed().join("\n")}\n"
+    result = run_command("train - -l y --validation v.csv", input: rows)
+    expect result.stderr
+      == labels[..10].map(label => unvalidated(label)).join("")
+        + warning("2 more labels have no validation row")
+    expect CommandResult { ..result, stderr: "" } == printed("""
+      Predicts:    y
+      Numbers:     (none)
+      Categories:  (none)
+      Grown on:    12 rows, at least 5 rows in a leaf, at most 30 questions deep
+      Pruned on:   1 validation row (questions 0 → 0, mistakes 1 → 1)
+
+      predict a  [12 rows: {labels.map(label => "{label} ×1").join(", ")}]
+      """)
+  })
+}
+
+test "a model with more questions than its cap is refused, even with no pruning" with scenarios {
+  saved = `{"label":"y","columns":[{"name":"x","kind":"number"}],"missing_words":["?","NA"],`
+    + `"limits":{"min_leaf":1,"max_depth":30,"max_backups":3},`
+    + `"cap":{"max_questions":0,"questions_before":2},`
+    + `"nodes":[{"counts":[{"label":"A","count":2},{"label":"B","count":1}],`
+    + `"rule":{"question":{"column":0,"test":{"at_most":1.5}},"backups":[],"fallback":true}},`
+    + `{"counts":[{"label":"A","count":2}]},{"counts":[{"label":"B","count":1}]}]}`
+  with_tool(() => {
+    write_file("m.json", saved)
+    expect run_command("show m.json") == invalid_model("it has more questions than its cap")
+  })
+}
+
+test "the training rows are warned of and refused before a validation file's columns are read"
+    with scenarios {
+  slip = warning(`x is read as categories, because line 4 has "n/a" (see --missing and --category)`)
+  (min_leaf, message) = each(
+    (4, "standard input: 3 training rows can't fill a leaf of 4 (--min-leaf)"),
+    (1, "v.csv: there's no column named \"x\""),
+  )
+
+  with_tool(() => {
+    write_file("v.csv", "y\nA\n")
+    expect run_command("train - -l y --min-leaf {min_leaf} --validation v.csv", input: stray_word)
+      == CommandResult { exit_code: 1, stderr: "{slip}dtree: {message}\n" }
+  })
+}

@@ -263,6 +263,24 @@ test problem_with_cap {
   2, 3, 1    => "its cap's counts are impossible"
 }
 
+test "too many questions are reported before an impossible pruning, and that before its cap" {
+  pruning = Pruning {
+    rows: 0,
+    questions_before: 3,
+    cost_before: 0,
+    cost_after: 0,
+    excludes_cap: true,
+  }
+
+  (max_questions, problem) =
+    each((1, "it has more questions than its cap"), (3, "its pruning counts are impossible"))
+
+  expect problem_after(file => {
+    file.pruning = pruning
+    file.cap = Cap { max_questions, questions_before: 3, cost_after: none }
+  }) == problem
+}
+
 test "a damaged model is refused, or can be printed" (position: u16, byte: u8) {
   var contents = json.encode(json.decode<ModelFile>(encode(model_of(small)))).into_bytes()
   at = Int(position) % contents.size
