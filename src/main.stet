@@ -11,10 +11,12 @@ import ./model { Model, Rows }
 import ./model_file
 import ./predict
 import ./score { score }
+import ./settings { Settings }
 import ./sheet { BadInput, Sheet }
 import ./show
 import ./sweep { MinRows }
-import ./train { Settings }
+import ./train
+import ./warnings { column_warnings, label_warnings }
 
 // Only `save_model` can change a file, so nothing can get around its check.
 claim never uses files except [files.read, save_model]
@@ -168,7 +170,7 @@ fn run_train(rows: cli.File?, options: TrainOptions) {
   var trained = blaming(rows, () => {
     training = read_sheet(rows, options.out)
     if options.out is some(out) { check_replaceable(out) }
-    warn(train.warnings(training, settings))
+    warn(column_warnings(training, settings))
     train.train(training, settings)
   })
 
@@ -180,7 +182,7 @@ fn run_train(rows: cli.File?, options: TrainOptions) {
     })
   }
 
-  warn(train.label_warnings(model, validated))
+  warn(label_warnings(model, validated))
   if options.out is some(out) { save_model(model, out) }
   print(show.model_text(model))
 }

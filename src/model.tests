@@ -1,8 +1,9 @@
 import sim
 import tasks
 import ./predict { predictions_csv }
+import ./settings { Settings }
 import ./tables { Case, sheet_of }
-import ./train { Settings }
+import ./train
 
 // Adds columns that the tree doesn't ask about.
 fn widened(model: Model, extra: Size) -> Model {

@@ -1,7 +1,8 @@
 import ./samples { costing, grown }
+import ./settings { Settings }
 import ./show
 import ./tables { Case, sheet_of }
-import ./train { Settings }
+import ./train
 
 fn model_of(lines: [Text], max_depth: Size = 9, costs: Costs = Costs()) -> Model {
   root = grown(lines, max_depth: max_depth, costs: costs)

@@ -4,8 +4,9 @@ import ./costs { Costs, LabelCost }
 import ./grow { Limits }
 import ./plain { Row, Value }
 import ./rule { Backup }
+import ./settings { Settings }
 import ./sheet { Sheet }
-import ./train { Settings }
+import ./train
 import ./tree { Node }
 
 type Small = Int where 0 <= it <= 3

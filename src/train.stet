@@ -4,61 +4,19 @@ import ./cap {
   prune_again, pruned_again, pruning_again_ignores_order,
 }
 import ./columns {
-  Column, Example, Kind, Missing, as_borrowed, borrowed, cell_for, have_width, infer_kind,
-  is_missing, means_missing, parse_cell,
+  Column, Example, Missing, as_borrowed, borrowed, cell_for, have_width, infer_kind, is_missing,
+  means_missing, parse_cell,
 }
 import ./costs { Costs }
-import ./grow { Limits, has_rules_from }
-import ./hold_out { Percent }
+import ./grow { has_rules_from }
+import ./hold_out
 import ./model { Cap, Model, Pruning, Rows }
 import ./prune {
   Mistakes, cost_ignores_order, cost_of, earns_its_keep, prune, pruned, pruning_ignores_order,
 }
+import ./settings { Settings }
 import ./sheet { BadInput, Sheet, bad_line, position, positions, text_under, texts_under }
 import ./tree { Node, counts_rows, has_no_node_below, is_cut_from, predicts_by }
-
-pub data Settings {
-  label: Text,
-  categories: Set<Text> = Set(),  // Columns that are categories even if they look like numbers.
-  ignored: Set<Text> = Set(),
-  missing_words: List<Text>,
-  limits: Limits,
-  costs: Costs = Costs(),
-  hold_out: Percent? = none,
-  max_questions: Size? = none,
-}
-
-fn Settings.is_left_out(self, column: Str) -> Bool { column == @label or @ignored.has(column) }
-
-// The label is never asked about, so --ignore doesn't take it out.
-fn Settings.kept_names(self, names: [Text]) -> List<Text> {
-  names.filter(name => name == @label or not @ignored.has(name))
-}
-
-fn Settings.kept_rows(self, names: [Text], take rows: List<List<Text>>) -> List<List<Text>> {
-  claim if @ignored.is_empty() {
-    identical(result, old rows)
-  } else {
-    identical(result, (old rows).map(row => texts_under(@kept_names(names), names, row)))
-  }
-
-  if @ignored.is_empty() { return rows }
-  found_at = positions(names, @kept_names(names)) catch _ { panic("these are among the names") }
-  for edit row in rows { row = found_at.map(at => row[at]) }
-  rows
-}
-
-fn Settings.ignoring_nothing(self) -> Settings { Settings { ..self, ignored: Set() } }
-
-spec fn Settings.fits(self, names: [Text]) -> Bool {
-  names.has(@label) and every name in @categories.keys() + @ignored.keys() { names.has(name) }
-}
-
-spec fn Settings.is_enough(self, row_count: Int) -> Bool {
-  percent = @hold_out else return row_count >= @limits.min_leaf
-  held = row_count * percent / 100
-  held > 0 and row_count - held >= @limits.min_leaf
-}
 
 spec fn rows_used(model: Model) -> Int { model.root.tally.size + (model.pruning?.rows else 0) }
 
@@ -125,63 +83,6 @@ pub fn train(take training: Sheet, settings: Settings) -> Trained {
   counted = Mistakes.on(model.root, held, model.costs)
   prune_model(edit model, counted, held.size, settings.max_questions, proof_only(held))
   Trained { model, held_labels: Set.of(held.map(row => row.label)) }
-}
-
-// One slip, such as "n/a" or "12kg", turns a column of numbers into categories. This returns a
-// warning for each column that has both a number and a word, so that the user can find the slip,
-// and for each that has only amounts, such as "$52,000".
-pub fn warnings(training: Sheet, settings: Settings) -> List<Text> {
-  var found = List<Text>()
-  for at, name in training.names {
-    if settings.is_left_out(name) or settings.categories.has(name) { continue }
-    first =
-      training.rows.find_where(row => looks_like(row[at], settings) == :category) else continue
-    slip = "line {training.lines[first]} has \"{training.rows[first][at]}\""
-    if training.rows.any(row => looks_like(row[at], settings) == :number) {
-      found.push("{name} is read as categories, because {slip} (see --missing and --category)")
-    } else if training.rows.all(
-      row => is_missing(row[at], settings.missing_words) or is_amount(row[at])
-    ) {
-      found.push("{name} looks like numbers, but {slip}, so it holds categories (see --category)")
-    }
-  }
-
-  found
-}
-
-// Returns none for a missing value. A column with a word in it holds categories, so there they
-// match only by spelling.
-fn looks_like(text: Str, settings: Settings) -> Kind? {
-  if is_missing(text, settings.missing_words) { return none }
-  if text.to_float() is none { :category } else { :number }
-}
-
-// Returns true if a cell would be a number without its commas and signs.
-fn is_amount(text: Str) -> Bool {
-  var bare = ""
-  for char in text.chars {
-    if char is not ',' | '$' | '€' | '£' | '%' { bare.push_char(char) }
-  }
-
-  bare.trim().to_float() is not none
-}
-
-const max_labels_named = 10
-
-// Pruning gains nothing by a label that its rows lack, so it may cut every question that finds one.
-// `validated` has the labels of those rows.
-pub fn label_warnings(model: Model, validated: Set<Text>) -> List<Text> {
-  if model.pruning is none { return [] }
-  grown = model.root.tally.counts.map(each => each.label)
-  lacking = grown.filter(label => not validated.has(label)).sorted()
-  var found = lacking.first_items(max_labels_named)
-    .map(label => "no validation row has the label \"{label}\"")
-  if lacking.size > max_labels_named {
-    more = (lacking.size - max_labels_named).with_noun("more label has", "more labels have")
-    found.push("{more} no validation row")
-  }
-
-  found
 }
 
 pub fn labels_in(labeled: Sheet, label: Str) -> Set<Text> {

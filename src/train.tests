@@ -1,6 +1,7 @@
 // Tests of the whole of training, on random tables.
 import random
 import tasks
+import ./grow { Limits }
 import ./model_file
 import ./plain
 import ./predict { walk }
@@ -8,6 +9,7 @@ import ./question { Question }
 import ./show
 import ./tables { Case, sheet_of }
 import ./tree { Node }
+import ./warnings { column_warnings }
 
 fn question_text(question: Question) -> Text {
   match question.test {
@@ -184,72 +186,6 @@ test "ignoring columns gives the model of a file without them" (case: Case) {
   }
 }
 
-// With "?" and "-999" for missing. Beside a word, -999.0 is a category, and so isn't missing.
-table Entry      | text: Str    | is_number: Bool | is_word: Bool | is_amount: Bool {
-  whole          | "1"          | true            | false         | false
-  decimal        | "-2.5e3"     | true            | false         | false
-  respelled_mark | "-999.0"     | true            | false         | false
-  slip           | "N/A"        | false           | true          | false
-  with_unit      | "12kg"       | false           | true          | false
-  empty          | ""           | false           | false         | false
-  missing_word   | "?"          | false           | false         | false
-  missing_number | "-999"       | false           | false         | false
-  with_commas    | "1,234,567"  | false           | true          | true
-  dollars        | "-$1,000.50" | false           | true          | true
-  euros          | "12 €"       | false           | true          | true
-  pounds         | "£999"       | false           | true          | true
-  percent        | "7.5%"       | false           | true          | true
-  yen            | "¥500"       | false           | true          | false
-  in_brackets    | "($20)"      | false           | true          | false
-  with_spaces    | "$1 000"     | false           | true          | false
-  only_signs     | "$$"         | false           | true          | false
-}
-
-// Only x may get a warning, as the other columns are the label or are named by an option.
-fn check_warnings(entries: [Entry]) {
-  file = Sheet {
-    names: ["id", "x", "zone", "y"],
-    rows: entries.map(entry => List.filled(4, copy entry.text)),
-    lines: List.filled_by(entries.size, at => at + 2),
-  }
-
-  settings = Settings {
-    label: "y",
-    categories: Set.of(["zone"]),
-    ignored: Set.of(["id"]),
-    missing_words: ["?", "-999"],
-    limits: Limits { min_leaf: 1, max_depth: 1, max_backups: 0 },
-  }
-
-  found = warnings(file, settings)
-  if entries.any(entry => entry.is_number)
-      and entries.find_where(entry => entry.is_word) is some(at) {
-    reason = "because line {at + 2} has \"{entries[at].text}\""
-    expect found == ["x is read as categories, {reason} (see --missing and --category)"]
-  } else if entries.all(entry => entry.is_amount or not entry.is_word)
-      and entries.find_where(entry => entry.is_amount) is some(at) {
-    reason = "but line {at + 2} has \"{entries[at].text}\""
-    expect found == ["x looks like numbers, {reason}, so it holds categories (see --category)"]
-  } else {
-    expect found.is_empty()
-  }
-}
-
-test "a column gets a warning just if it mixes numbers and words or is all amounts" (
-  entries: List<Entry>,
-) {
-  check_warnings(entries)
-}
-
-// A long list is seldom all amounts.
-test "every column of three values gets the right warning" {
-  for first in Entry.all {
-    for second in Entry.all {
-      for third in Entry.all { check_warnings([first, second, third]) }
-    }
-  }
-}
-
 // Anything that searches the columns once for each column goes far over the limit.
 test "work grows in step with the columns, even if all are named by an option or asked about" {
   names = List.filled_by(20_000, at => "column {at}")
@@ -260,7 +196,7 @@ test "work grows in step with the columns, even if all are named by an option or
   all = Set.of(names)
   settings = each(base, Settings { ..base, categories: all }, Settings { ..base, ignored: all })
   tasks.isolated(limits: tasks.Limits { cpu: :total(1s) }, () => {
-    expect warnings(file, settings).is_empty()
+    expect column_warnings(file, settings).is_empty()
     var model = train(file, settings).model
     prune_on_sheet(edit model, file)
   })

@@ -1,0 +1,48 @@
+// What the user asked of training.
+import ./costs { Costs }
+import ./grow { Limits }
+import ./hold_out { Percent }
+import ./sheet { positions, texts_under }
+
+pub data Settings {
+  label: Text,
+  categories: Set<Text> = Set(),  // Columns that are categories even if they look like numbers.
+  ignored: Set<Text> = Set(),
+  missing_words: List<Text>,
+  limits: Limits,
+  costs: Costs = Costs(),
+  hold_out: Percent? = none,
+  max_questions: Size? = none,
+}
+
+pub fn Settings.is_left_out(self, column: Str) -> Bool { column == @label or @ignored.has(column) }
+
+// The label is never asked about, so --ignore doesn't take it out.
+pub fn Settings.kept_names(self, names: [Text]) -> List<Text> {
+  names.filter(name => name == @label or not @ignored.has(name))
+}
+
+pub fn Settings.kept_rows(self, names: [Text], take rows: List<List<Text>>) -> List<List<Text>> {
+  claim if @ignored.is_empty() {
+    identical(result, old rows)
+  } else {
+    identical(result, (old rows).map(row => texts_under(@kept_names(names), names, row)))
+  }
+
+  if @ignored.is_empty() { return rows }
+  found_at = positions(names, @kept_names(names)) catch _ { panic("these are among the names") }
+  for edit row in rows { row = found_at.map(at => row[at]) }
+  rows
+}
+
+pub fn Settings.ignoring_nothing(self) -> Settings { Settings { ..self, ignored: Set() } }
+
+pub spec fn Settings.fits(self, names: [Text]) -> Bool {
+  names.has(@label) and every name in @categories.keys() + @ignored.keys() { names.has(name) }
+}
+
+pub spec fn Settings.is_enough(self, row_count: Int) -> Bool {
+  percent = @hold_out else return row_count >= @limits.min_leaf
+  held = row_count * percent / 100
+  held > 0 and row_count - held >= @limits.min_leaf
+}
