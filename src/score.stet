@@ -8,8 +8,9 @@ import ./model { Model }
 import ./predict { leaf_for, walk }
 import ./prune { cost_of, pruned }
 import ./sheet { Sheet, position }
-import ./train { can_validate, is_pruned_on, read_validation, validation_rows }
+import ./train { is_pruned_on }
 import ./tree { Node, is_cut_from, no_rows_of, yes_rows_of }
+import ./validation { can_validate, read_validation, validation_rows }
 import ./wording { add_line, row_count }
 
 pub data Outcome { label: Text, predicted: Text }

@@ -1,22 +1,23 @@
 // Turns a sheet of labeled rows into a model.
+part proofs/train
+
 import ./cap {
   cut_down, cuts_add_up, cutting_keeps_the_counts, cutting_keeps_the_rules, has_none_idle,
   prune_again, pruned_again, pruning_again_ignores_order,
 }
-import ./columns {
-  Column, Example, Missing, as_borrowed, borrowed, cell_for, have_width, infer_kind, is_missing,
-  means_missing, parse_cell,
-}
+import ./columns { Column, Example, borrowed, have_width }
 import ./costs { Costs }
+import ./dataset { check_costs, check_labels, has_costed_labels, has_labels, read_dataset }
 import ./grow { has_rules_from }
 import ./hold_out
-import ./model { Cap, Model, Pruning, Rows }
+import ./model { Cap, Model, Pruning }
 import ./prune {
   Mistakes, cost_ignores_order, cost_of, earns_its_keep, prune, pruned, pruning_ignores_order,
 }
 import ./settings { Settings }
-import ./sheet { BadInput, Sheet, bad_line, position, positions, text_under, texts_under }
+import ./sheet { BadInput, Sheet, position, texts_under }
 import ./tree { Node, counts_rows, has_no_node_below, is_cut_from, predicts_by }
+import ./validation { can_validate, read_validation, validation_rows }
 
 spec fn rows_used(model: Model) -> Int { model.root.tally.size + (model.pruning?.rows else 0) }
 
@@ -88,18 +89,6 @@ pub fn train(take training: Sheet, settings: Settings) -> Trained {
 pub fn labels_in(labeled: Sheet, label: Str) -> Set<Text> {
   label_at = position(labeled.names, label)
   Set.of(labeled.rows.map(row => row[label_at]))
-}
-
-spec fn has_labels(labeled: Sheet, label: Text, missing_words: [Text]) -> Bool {
-  labeled.names.has(label) and every row in labeled.rows {
-    not means_missing(text_under(label, labeled.names, row), missing_words)
-  }
-}
-
-spec fn has_costed_labels(training: Sheet, settings: Settings) -> Bool {
-  every label in settings.costs.labels() {
-    any row in training.rows { text_under(settings.label, training.names, row) == label }
-  }
 }
 
 // All that's promised about a tree and the rows that it was grown on. It's still true after
@@ -177,30 +166,6 @@ pub spec fn is_pruned_on(
     and report.questions_before == before.root.questions()
     and report.cost_before == cost_of(before.root, validation, before.costs)
     and report.cost_after == cost_of(uncapped, validation, before.costs)
-}
-
-pub spec fn validation_rows(model: Model, validation: Sheet) -> [read Example] {
-  as_borrowed(validation.rows.map(row => model.example_of(validation.names, row)))
-}
-
-pub spec fn can_validate(model: Model, validation: Sheet) -> Bool {
-  validation.rows.size > 0
-    and has_labels(validation, model.label, model.missing_words)
-    and model.can_read(validation.names, validation.rows)
-}
-
-// Reads labeled rows to prune or score on.
-pub fn read_validation(model: Model, validation: Sheet) -> Rows {
-  claim succeeds == can_validate(model, validation)
-  claim if succeeds {
-    result.in_full.size == validation.rows.size and every at, cells in result.in_full {
-      identical(cells[..], model.cells_of(validation.names, validation.rows[at]))
-    }
-  }
-
-  check_labels(validation, model.label, model.missing_words)
-  if validation.rows.is_empty() { fail BadInput { message: "there are no validation rows" } }
-  model.read_cells(validation)
 }
 
 pub fn prune_on_sheet(edit model: Model, validation: Sheet, max_questions: Size? = none) {
@@ -292,184 +257,6 @@ fn prune_model(
   model.root = cut.root
 }
 
-fn check_labels(labeled: Sheet, label: Str, missing_words: [Text]) {
-  claim succeeds == has_labels(labeled, label, missing_words)
-
-  label_at = position(labeled.names, label)
-  for at, row in labeled.rows {
-    if is_missing(row[label_at], missing_words) {
-      fail bad_line(labeled.lines[at], "the label is missing")
-    }
-  }
-}
-
-// A misspelled label would otherwise leave the real one at a cost of 1.
-fn check_costs(training: Sheet, settings: Settings) {
-  proved require training.names.has(settings.label)
-  claim succeeds == has_costed_labels(training, settings)
-
-  if settings.costs.is_empty() { return }
-  label_at = position(training.names, settings.label)
-  found = Set.of(training.rows.map(row => row[label_at][..]))
-  for label in settings.costs.labels() {
-    if not found.has(label) {
-      fail BadInput { message: "no row has the label \"{label}\" (--cost)" }
-    }
-  }
-}
-
-// The columns that questions may ask about, and the rows' cells in those.
-data Dataset { columns: List<Column>, examples: List<Example> }
-
-spec fn is_read_from(
-  example: Example,
-  row: [Text],
-  names: [Text],
-  columns: [Column],
-  settings: Settings,
-) -> Bool {
-  example.label == text_under(settings.label, names, row)
-    and example.cells.size == columns.size
-    and every at, column in columns {
-      text = text_under(column.name, names, row)
-      cell_for(text, column.kind, settings.missing_words) is some(cell)
-        and identical(cell, example.cells[at])
-    }
-}
-
-spec fn are_in_file_order(columns: [Column], names: [Text], settings: Settings) -> Bool {
-  columns.map(column => column.name)
-    == names.filter(name => name != settings.label and not settings.ignored.has(name))
-}
-
-// The rows are sorted before anything else sees them, so their order in the file can't matter.
-// Ignored columns are taken out first, or they'd sway the sort, and so which rows are held out.
-fn read_dataset(names: [Text], take rows: List<List<Text>>, settings: Settings) -> Dataset {
-  claim succeeds == settings.fits(names)
-  claim if succeeds {
-    are_in_file_order(result.columns, names, settings)
-      and result.examples.size == (old rows).size
-      and have_width(as_borrowed(result.examples), result.columns.size)
-  }
-
-  claim if succeeds {
-    (header, sorted) = (settings.kept_names(names), settings.kept_rows(names, old rows).sorted())
-    settings.kept_rows(names, old rows) returns _
-      and read_rows(header, sorted, settings.ignoring_nothing()) returns _
-      and identical(result, read_rows(header, sorted, settings.ignoring_nothing()))
-  }
-
-  _ = positions(names, settings.categories.keys() + settings.ignored.keys())
-
-  proof keeps_askable_names(names, settings)
-  var kept = settings.kept_rows(names, rows)
-  kept.sort()
-  read_rows(settings.kept_names(names), kept, settings.ignoring_nothing())
-}
-
-fn read_rows(names: [Text], take rows: List<List<Text>>, settings: Settings) -> Dataset {
-  claim succeeds == names.has(settings.label)
-  claim if succeeds {
-    are_in_file_order(result.columns, names, settings)
-      and result.examples.size == (old rows).size
-      and every at, row in old rows {
-        is_read_from(result.examples[at], row, names, result.columns, settings)
-      }
-  }
-
-  claim if succeeds {
-    have_width(as_borrowed(result.examples), result.columns.size)
-  }
-
-  columns = choose_columns(names, rows, settings)
-  examples = read_examples(names, rows, columns, settings)
-  Dataset { columns, examples }
-}
-
-pub proof fn row_order_is_ignored(a: Sheet, b: Sheet, settings: Settings) {
-  require identical(a.names, b.names), is_permutation(a.rows, b.rows)
-
-  // Both orders give the same model, or both are refused.
-  claim if train(a, settings) fails _ { not (train(b, settings) returns _) }
-  claim if train(a, settings) returns first {
-    if train(b, settings) returns second { identical(first, second) }
-  }
-
-  if settings.kept_rows(a.names, a.rows) returns rows_a {
-    if settings.kept_rows(b.names, b.rows) returns rows_b {
-      has_one_sorted_order(rows_a.sorted(), rows_b.sorted())
-    }
-  }
-}
-
-// The model is that of the same file with the ignored columns taken out.
-pub proof fn ignored_columns_have_no_effect(full: Sheet, bare: Sheet, settings: Settings) {
-  require not settings.ignored.is_empty(), not settings.ignored.has(settings.label)
-  require identical(bare.names, full.names.filter(name => not settings.ignored.has(name)))
-  require identical(bare.rows, full.rows.map(row => texts_under(bare.names, full.names, row)))
-  claim if train(full, settings) returns first {
-    if train(bare, Settings { ..settings, ignored: Set() }) returns second {
-      identical(first, second)
-    }
-  }
-
-  prove identical(settings.kept_names(full.names), bare.names)
-  prove identical(settings.ignoring_nothing().kept_names(bare.names), bare.names)
-  prove if settings.kept_rows(full.names, full.rows) returns kept { identical(kept, bare.rows) }
-}
-
-// By prune_on_sheet's claims, both orders give the same model, or both are refused.
-pub proof fn validation_order_is_ignored(
-  model: Model,
-  a: Sheet,
-  b: Sheet,
-  first: Model,
-  second: Model,
-  max_questions: Size?,
-) {
-  require identical(a.names, b.names), is_permutation(a.rows, b.rows)
-
-  spec uncapped = pruned(model.root, validation_rows(model, a), model.costs)
-
-  require if max_questions is some(cap) and uncapped.questions() > cap {
-    cut_down(uncapped, cap, model.costs) returns _
-  }
-
-  claim can_validate(model, a) == can_validate(model, b)
-  claim if is_pruned_on(first, model, validation_rows(model, a), max_questions)
-      and is_pruned_on(second, model, validation_rows(model, b), max_questions) {
-    identical(first, second)
-  }
-
-  (rows_a, rows_b) = (validation_rows(model, a), validation_rows(model, b))
-  pruning_ignores_order(model.root, rows_a, rows_b, model.costs)
-  cost_ignores_order(model.root, rows_a, rows_b, model.costs)
-  prove every cut: Node {
-    identical(pruned_again(cut, rows_a, model.costs), pruned_again(cut, rows_b, model.costs))
-  } by {
-    pruning_again_ignores_order(cut, rows_a, rows_b, model.costs)
-  }
-}
-
-// Taking out the ignored columns, and then the label, leaves those that questions may ask about.
-proof fn keeps_askable_names(names: [Text], settings: Settings) {
-  claim names
-      .filter(name => name == settings.label or not settings.ignored.has(name))
-      .filter(name => name != settings.label)
-    == names.filter(name => name != settings.label and not settings.ignored.has(name))
-
-  if names.size > 0 { keeps_askable_names(names[..names.size - 1], settings) }
-}
-
-proof fn has_one_sorted_order(a: List<List<Text>>, b: List<List<Text>>) {
-  require is_permutation(a, b), a.is_sorted(), b.is_sorted()
-  claim identical(a, b)
-
-  prove every i in 1..b.size { b[i - 1] < b[i] or identical(b[i - 1], b[i]) }
-
-  permutation_sorted(a, b, (x, y) => x < y)
-}
-
 fn grow_model(
   take columns: List<Column>,
   growing: List<read Example>,
@@ -510,53 +297,4 @@ fn grow_model(
     costs,
     root,
   }
-}
-
-// Returns the columns that questions may ask about, in the file's order.
-fn choose_columns(names: [Text], rows: [List<Text>], settings: Settings) -> List<Column> {
-  claim are_in_file_order(result, names, settings)
-  claim every column in result { names.has(column.name) }
-
-  var columns = List<Column>()
-  for at, name in names {
-    if settings.is_left_out(name) { continue }
-    if settings.categories.has(name) {
-      columns.push(Column { name, kind: :category })
-    } else {
-      columns.push(Column { name, kind: infer_kind(rows, at, settings.missing_words) })
-    }
-  }
-
-  columns
-}
-
-fn read_examples(
-  names: [Text],
-  take rows: List<List<Text>>,
-  columns: [Column],
-  settings: Settings,
-) -> List<Example> {
-  proved require every column in columns { names.has(column.name) }
-  claim succeeds == names.has(settings.label)
-  claim if succeeds { result.size == (old rows).size }
-  claim if succeeds {
-    every at, example in result {
-      is_read_from(example, (old rows)[at], names, columns, settings)
-    }
-  }
-
-  label_at = position(names, settings.label)
-  found_at = positions(names, columns.map(column => column.name))
-  missing = Missing(settings.missing_words)
-  var examples = List<Example>()
-  for row in take rows {
-    cells = List.filled_by(columns.size, at => {
-      parse_cell(row[found_at[at]], columns[at].kind, missing)
-        else panic("the column's kind was inferred from these rows")
-    })
-
-    examples.push(Example { cells, label: row[label_at] })
-  }
-
-  examples
 }
