@@ -5,7 +5,7 @@ import ./columns {
   Column, Example, Missing, as_borrowed, cell_for, have_width, infer_kind, is_missing,
   means_missing, parse_cell,
 }
-import ./settings { Settings }
+import ./settings { Reading, Settings }
 import ./sheet { BadInput, Sheet, bad_line, position, positions, text_under }
 
 // The columns that questions may ask about, and the rows' cells in those.
@@ -54,13 +54,13 @@ spec fn is_read_from(
   row: [Text],
   names: [Text],
   columns: [Column],
-  settings: Settings,
+  reading: Reading,
 ) -> Bool {
-  example.label == text_under(settings.label, names, row)
+  example.label == text_under(reading.label, names, row)
     and example.cells.size == columns.size
     and every at, column in columns {
       text = text_under(column.name, names, row)
-      cell_for(text, column.kind, settings.missing_words) is some(cell)
+      cell_for(text, column.kind, reading.missing_words) is some(cell)
         and identical(cell, example.cells[at])
     }
 }
@@ -83,8 +83,8 @@ pub fn read_dataset(names: [Text], take rows: List<List<Text>>, settings: Settin
   claim if succeeds {
     (header, sorted) = (settings.kept_names(names), settings.kept_rows(names, old rows).sorted())
     settings.kept_rows(names, old rows) returns _
-      and read_rows(header, sorted, settings.ignoring_nothing()) returns _
-      and identical(result, read_rows(header, sorted, settings.ignoring_nothing()))
+      and read_rows(header, sorted, settings.reading()) returns _
+      and identical(result, read_rows(header, sorted, settings.reading()))
   }
 
   _ = positions(names, settings.categories.keys() + settings.ignored.keys())
@@ -92,16 +92,20 @@ pub fn read_dataset(names: [Text], take rows: List<List<Text>>, settings: Settin
   proof keeps_askable_names(names, settings)
   var kept = settings.kept_rows(names, rows)
   kept.sort()
-  read_rows(settings.kept_names(names), kept, settings.ignoring_nothing())
+  read_rows(settings.kept_names(names), kept, settings.reading())
 }
 
-fn read_rows(names: [Text], take rows: List<List<Text>>, settings: Settings) -> Dataset {
-  claim succeeds == names.has(settings.label)
+spec fn are_all_but(label: Text, columns: [Column], names: [Text]) -> Bool {
+  columns.map(column => column.name) == names.filter(name => name != label)
+}
+
+fn read_rows(names: [Text], take rows: List<List<Text>>, reading: Reading) -> Dataset {
+  claim succeeds == names.has(reading.label)
   claim if succeeds {
-    are_in_file_order(result.columns, names, settings)
+    are_all_but(reading.label, result.columns, names)
       and result.examples.size == (old rows).size
       and every at, row in old rows {
-        is_read_from(result.examples[at], row, names, result.columns, settings)
+        is_read_from(result.examples[at], row, names, result.columns, reading)
       }
   }
 
@@ -109,23 +113,23 @@ fn read_rows(names: [Text], take rows: List<List<Text>>, settings: Settings) -> 
     have_width(as_borrowed(result.examples), result.columns.size)
   }
 
-  columns = choose_columns(names, rows, settings)
-  examples = read_examples(names, rows, columns, settings)
+  columns = choose_columns(names, rows, reading)
+  examples = read_examples(names, rows, columns, reading)
   Dataset { columns, examples }
 }
 
 // Returns the columns that questions may ask about, in the file's order.
-fn choose_columns(names: [Text], rows: [List<Text>], settings: Settings) -> List<Column> {
-  claim are_in_file_order(result, names, settings)
+fn choose_columns(names: [Text], rows: [List<Text>], reading: Reading) -> List<Column> {
+  claim are_all_but(reading.label, result, names)
   claim every column in result { names.has(column.name) }
 
   var columns = List<Column>()
   for at, name in names {
-    if settings.is_left_out(name) { continue }
-    if settings.categories.has(name) {
+    if name == reading.label { continue }
+    if reading.categories.has(name) {
       columns.push(Column { name, kind: :category })
     } else {
-      columns.push(Column { name, kind: infer_kind(rows, at, settings.missing_words) })
+      columns.push(Column { name, kind: infer_kind(rows, at, reading.missing_words) })
     }
   }
 
@@ -136,20 +140,20 @@ fn read_examples(
   names: [Text],
   take rows: List<List<Text>>,
   columns: [Column],
-  settings: Settings,
+  reading: Reading,
 ) -> List<Example> {
   proved require every column in columns { names.has(column.name) }
-  claim succeeds == names.has(settings.label)
+  claim succeeds == names.has(reading.label)
   claim if succeeds { result.size == (old rows).size }
   claim if succeeds {
     every at, example in result {
-      is_read_from(example, (old rows)[at], names, columns, settings)
+      is_read_from(example, (old rows)[at], names, columns, reading)
     }
   }
 
-  label_at = position(names, settings.label)
+  label_at = position(names, reading.label)
   found_at = positions(names, columns.map(column => column.name))
-  missing = Missing(settings.missing_words)
+  missing = Missing(reading.missing_words)
   var examples = List<Example>()
   for row in take rows {
     cells = List.filled_by(columns.size, at => {

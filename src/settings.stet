@@ -15,7 +15,12 @@ pub data Settings {
   max_questions: Size? = none,
 }
 
-pub fn Settings.is_left_out(self, column: Str) -> Bool { column == @label or @ignored.has(column) }
+// The settings that say how to read a row, once its ignored columns have been taken out.
+pub data Reading { label: Text, categories: Set<Text>, missing_words: List<Text> }
+
+pub fn Settings.reading(self) -> Reading {
+  Reading { label: @label, categories: @categories, missing_words: @missing_words }
+}
 
 // The label is never asked about, so --ignore doesn't take it out.
 pub fn Settings.kept_names(self, names: [Text]) -> List<Text> {
@@ -34,8 +39,6 @@ pub fn Settings.kept_rows(self, names: [Text], take rows: List<List<Text>>) -> L
   for edit row in rows { row = found_at.map(at => row[at]) }
   rows
 }
-
-pub fn Settings.ignoring_nothing(self) -> Settings { Settings { ..self, ignored: Set() } }
 
 pub spec fn Settings.fits(self, names: [Text]) -> Bool {
   names.has(@label) and every name in @categories.keys() + @ignored.keys() { names.has(name) }

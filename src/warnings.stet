@@ -10,7 +10,7 @@ import ./sheet { Sheet }
 pub fn column_warnings(training: Sheet, settings: Settings) -> List<Text> {
   var found = List<Text>()
   for at, name in training.names {
-    if settings.is_left_out(name) or settings.categories.has(name) { continue }
+    if is_named(name, settings) { continue }
     first =
       training.rows.find_where(row => looks_like(row[at], settings) == :category) else continue
     slip = "line {training.lines[first]} has \"{training.rows[first][at]}\""
@@ -24,6 +24,11 @@ pub fn column_warnings(training: Sheet, settings: Settings) -> List<Text> {
   }
 
   found
+}
+
+// The user has already said what such a column is for.
+fn is_named(column: Str, settings: Settings) -> Bool {
+  column == settings.label or settings.ignored.has(column) or settings.categories.has(column)
 }
 
 // Returns none for a missing value. A column with a word in it holds categories, so there they

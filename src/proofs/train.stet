@@ -38,7 +38,7 @@ pub proof fn ignored_columns_have_no_effect(full: Sheet, bare: Sheet, settings: 
   }
 
   prove identical(settings.kept_names(full.names), bare.names)
-  prove identical(settings.ignoring_nothing().kept_names(bare.names), bare.names)
+  prove identical(Settings { ..settings, ignored: Set() }.kept_names(bare.names), bare.names)
   prove if settings.kept_rows(full.names, full.rows) returns kept { identical(kept, bare.rows) }
 }
 
