@@ -4,7 +4,7 @@ part proofs/cap
 import ./columns { Example }
 import ./costs { Costs }
 import ./grow { has_rules_from }
-import ./prune { Mistakes, cost_as_leaf, cost_ignores_order, cost_of, earns_its_keep }
+import ./prune { LeafCosts, cost_as_leaf, cost_ignores_order, cost_of, earns_its_keep }
 import ./tally { Tally }
 import ./tree {
   Fork, Node, counts_rows, has_no_node_below, is_cut_from, no_rows_of, predicts_by, yes_rows_of,
@@ -83,23 +83,23 @@ fn keep(node: Node, costs: Costs, edit staying: Set<Int>, edit next: Int) -> Nod
 // rows.
 pub fn prune_again(
   node: Node,
-  counted: Mistakes,
+  leaf_costs: LeafCosts,
   costs: Costs,
   rows: ProofOnly<List<read Example>>,
 ) -> (Node, Size) {
-  proved require counted.are_for(node, rows, costs)
+  proved require leaf_costs.are_for(node, rows, costs)
   claim identical(result.0, pruned_again(node, rows, costs))
   claim result.1 == cost_of(result.0, rows, costs)
   claim earns_its_keep(result.0, rows, costs)
   claim is_cut_from(result.0, node) and has_none_idle(result.0, costs)
 
-  fork = node.fork else return (node, counted.as_leaf)
-  below = counted.below else panic("the counts have the tree's shape")
+  fork = node.fork else return (node, leaf_costs.as_leaf)
+  below = leaf_costs.below else panic("the costs have the tree's shape")
   (yes, yes_cost) =
     prune_again(fork.yes, below.yes, costs, proof_only(yes_rows_of(fork.rule, rows)))
   (no, no_cost) = prune_again(fork.no, below.no, costs, proof_only(no_rows_of(fork.rule, rows)))
-  if counted.as_leaf <= yes_cost + no_cost or is_idle(node.tally, yes, no, costs) {
-    return (Node.leaf(node.tally), counted.as_leaf)
+  if leaf_costs.as_leaf <= yes_cost + no_cost or is_idle(node.tally, yes, no, costs) {
+    return (Node.leaf(node.tally), leaf_costs.as_leaf)
   }
 
   (Node.branch(node.tally, Fork { rule: fork.rule, yes, no }), yes_cost + no_cost)

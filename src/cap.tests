@@ -33,8 +33,8 @@ test "a question that saves nothing stays only as long as one below it" {
 // Gives the shape that's left, and its cost on the validation rows.
 fn pruned_again_on(validation: [Text], root: Node) -> (Text, Size) {
   rows = examples(validation)
-  counted = Mistakes.on(root, borrowed(rows), Costs())
-  (left, cost) = prune_again(root, counted, Costs(), proof_only(borrowed(rows)))
+  leaf_costs = LeafCosts.on(root, borrowed(rows), Costs())
+  (left, cost) = prune_again(root, leaf_costs, Costs(), proof_only(borrowed(rows)))
   (shape(left), cost)
 }
 

@@ -39,10 +39,10 @@ pub spec fn pruned(node: Node, rows: [read Example], costs: Costs) -> Node {
 
 // For each node of a tree, what its mistakes would cost if it were a leaf. That's all that pruning
 // needs to know of its rows, so they can be counted one at a time.
-pub data Mistakes { as_leaf: Size, below: Branches? }
-pub data Branches { yes: Mistakes, no: Mistakes }
+pub data LeafCosts { as_leaf: Size, below: Branches? }
+pub data Branches { yes: LeafCosts, no: LeafCosts }
 
-pub spec fn Mistakes.are_for(self, node: Node, rows: [read Example], costs: Costs) -> Bool {
+pub spec fn LeafCosts.are_for(self, node: Node, rows: [read Example], costs: Costs) -> Bool {
   if @as_leaf != cost_as_leaf(node, rows, costs) { return false }
   fork = node.fork else return true
   @below is some(below)
@@ -50,17 +50,17 @@ pub spec fn Mistakes.are_for(self, node: Node, rows: [read Example], costs: Cost
     and below.no.are_for(fork.no, no_rows_of(fork.rule, rows), costs)
 }
 
-pub fn Mistakes.new(node: Node) -> Mistakes {
+pub fn LeafCosts.new(node: Node) -> LeafCosts {
   claim every costs: Costs { result.are_for(node, [], costs) }
 
-  fork = node.fork else return Mistakes { as_leaf: 0, below: none }
-  Mistakes {
+  fork = node.fork else return LeafCosts { as_leaf: 0, below: none }
+  LeafCosts {
     as_leaf: 0,
-    below: Branches { yes: Mistakes.new(fork.yes), no: Mistakes.new(fork.no) },
+    below: Branches { yes: LeafCosts.new(fork.yes), no: LeafCosts.new(fork.no) },
   }
 }
 
-pub fn Mistakes.add_row(edit self, node: Node, cells: [Cell], label: Str, cost: Cost) {
+pub fn LeafCosts.add_row(edit self, node: Node, cells: [Cell], label: Str, cost: Cost) {
   claim every before: [read Example], row: read Example, costs: Costs {
     if (old self).are_for(node, before, costs)
         and identical(row.cells[..], cells)
@@ -72,7 +72,7 @@ pub fn Mistakes.add_row(edit self, node: Node, cells: [Cell], label: Str, cost: 
 
   if label != node.tally.label() { @as_leaf += cost }
   fork = node.fork else return
-  edit below = @below else panic("the counts have the tree's shape")
+  edit below = @below else panic("the costs have the tree's shape")
   if fork.rule.decide(cells).is_yes {
     below.yes.add_row(fork.yes, cells, label, cost)
   } else {
@@ -80,24 +80,24 @@ pub fn Mistakes.add_row(edit self, node: Node, cells: [Cell], label: Str, cost: 
   }
 }
 
-pub fn Mistakes.on(node: Node, rows: [read Example], costs: Costs) -> Mistakes {
+pub fn LeafCosts.on(node: Node, rows: [read Example], costs: Costs) -> LeafCosts {
   claim result.are_for(node, rows, costs)
 
-  var counted = Mistakes.new(node)
+  var leaf_costs = LeafCosts.new(node)
   for row in rows {
-    counted.add_row(node, row.cells, row.label, costs.of(row.label))
+    leaf_costs.add_row(node, row.cells, row.label, costs.of(row.label))
   }
 
-  counted
+  leaf_costs
 }
 
 pub fn prune(
   node: Node,
-  counted: Mistakes,
+  leaf_costs: LeafCosts,
   rows: ProofOnly<List<read Example>>,
   costs: ProofOnly<Costs>,
 ) -> Pruned {
-  proved require counted.are_for(node, rows, costs)
+  proved require leaf_costs.are_for(node, rows, costs)
   claim identical(result.root, pruned(node, rows, costs))
   claim result.cost_before == cost_of(node, rows, costs)
   claim result.cost_after == cost_of(result.root, rows, costs)
@@ -124,10 +124,10 @@ pub fn prune(
 
   claim result.root.depth() <= node.depth()
 
-  as_leaf = counted.as_leaf
+  as_leaf = leaf_costs.as_leaf
   fork = node.fork else return Pruned { root: node, cost_before: as_leaf, cost_after: as_leaf }
 
-  below = counted.below else panic("the counts have the tree's shape")
+  below = leaf_costs.below else panic("the costs have the tree's shape")
   var yes = prune(fork.yes, below.yes, proof_only(yes_rows_of(fork.rule, rows)), costs)
   var no = prune(fork.no, below.no, proof_only(no_rows_of(fork.rule, rows)), costs)
   cost_before = yes.cost_before + no.cost_before

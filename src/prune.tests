@@ -5,8 +5,8 @@ import ./samples { costing, examples, grown, shape }
 fn pruned(validation: [Text], costs: Costs = Costs()) -> (Text, Size, Size) {
   rows = examples(validation)
   root = grown(["1 A", "2 A", "3 A", "4 B", "5 B", "6 C"])
-  counted = Mistakes.on(root, borrowed(rows), costs)
-  result = prune(root, counted, proof_only(borrowed(rows)), proof_only(costs))
+  leaf_costs = LeafCosts.on(root, borrowed(rows), costs)
+  result = prune(root, leaf_costs, proof_only(borrowed(rows)), proof_only(costs))
   (shape(result.root), result.cost_before, result.cost_after)
 }
 

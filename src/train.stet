@@ -2,7 +2,7 @@
 part proofs/train
 
 import ./cap {
-  cut_down, cuts_add_up, cutting_keeps_the_counts, cutting_keeps_the_rules, has_none_idle,
+  cut_down, cuts_add_up, cutting_keeps_the_leaf_costs, cutting_keeps_the_rules, has_none_idle,
   prune_again, pruned_again, pruning_again_ignores_order,
 }
 import ./columns { Column, Example, borrowed, have_width }
@@ -12,7 +12,7 @@ import ./grow { has_rules_from }
 import ./hold_out
 import ./model { Cap, Model, Pruning }
 import ./prune {
-  Mistakes, cost_ignores_order, cost_of, earns_its_keep, prune, pruned, pruning_ignores_order,
+  LeafCosts, cost_ignores_order, cost_of, earns_its_keep, prune, pruned, pruning_ignores_order,
 }
 import ./settings { Settings }
 import ./sheet { BadInput, Sheet, position, texts_under }
@@ -81,8 +81,8 @@ pub fn train(take training: Sheet, settings: Settings) -> Trained {
   }
 
   var model = grow_model(dataset.columns, growing, settings)
-  counted = Mistakes.on(model.root, held, model.costs)
-  prune_model(edit model, counted, held.size, settings.max_questions, proof_only(held))
+  leaf_costs = LeafCosts.on(model.root, held, model.costs)
+  prune_model(edit model, leaf_costs, held.size, settings.max_questions, proof_only(held))
   Trained { model, held_labels: Set.of(held.map(row => row.label)) }
 }
 
@@ -189,18 +189,18 @@ pub fn prune_on_sheet(edit model: Model, validation: Sheet, max_questions: Size?
   }
 
   spec examples = validation_rows(model, validation)
-  var rows = read_validation(model, validation), counted = Mistakes.new(model.root)
+  var rows = read_validation(model, validation), leaf_costs = LeafCosts.new(model.root)
   label_at = position(validation.names, model.label)
   spec in_full = rows.in_full
   for at, row in validation.rows {
     invariant identical(rows.in_full, in_full)
-      and counted.are_for(model.root, examples[..at], model.costs)
+      and leaf_costs.are_for(model.root, examples[..at], model.costs)
 
     rows.select(at)
-    counted.add_row(model.root, rows.cells, row[label_at], model.costs.of(row[label_at]))
+    leaf_costs.add_row(model.root, rows.cells, row[label_at], model.costs.of(row[label_at]))
   }
 
-  prune_model(edit model, counted, validation.rows.size, max_questions, proof_only(examples))
+  prune_model(edit model, leaf_costs, validation.rows.size, max_questions, proof_only(examples))
 }
 
 // This is for a model that has no validation rows.
@@ -220,25 +220,26 @@ fn capped(take model: Model, max_questions: Size?) -> Model {
 
 fn prune_model(
   edit model: Model,
-  counted: Mistakes,
+  leaf_costs: LeafCosts,
   row_count: Size,
   max_questions: Size?,
   validation: ProofOnly<List<read Example>>,
 ) {
-  proved require counted.are_for(model.root, validation, model.costs), row_count == validation.size
+  proved require leaf_costs.are_for(model.root, validation, model.costs),
+    row_count == validation.size
   claim is_pruned_on(model, old model, validation, max_questions)
   claim every training: [read Example] {
     if is_grown_on(old model, training) { is_grown_on(model, training) }
   }
 
-  var cut = prune(model.root, counted, validation, proof_only(model.costs))
+  var cut = prune(model.root, leaf_costs, validation, proof_only(model.costs))
   questions_before = cut.root.question_count()
   model.cap = none
   if max_questions is some(cap) and questions_before > cap {
     fewer = cut_down(cut.root, cap, model.costs)
     proof cuts_add_up(fewer, cut.root, model.root)
-    proof cutting_keeps_the_counts(fewer, model.root, counted, validation, model.costs)
-    (root, cost_after) = prune_again(fewer, counted, model.costs, validation)
+    proof cutting_keeps_the_leaf_costs(fewer, model.root, leaf_costs, validation, model.costs)
+    (root, cost_after) = prune_again(fewer, leaf_costs, model.costs, validation)
     proof cutting_keeps_the_rules(root, fewer, model.costs)
     proof cuts_add_up(root, fewer, cut.root)
     proof cutting_keeps_the_rules(root, cut.root, model.costs)
@@ -287,8 +288,8 @@ fn grow_model(
 
   // A question can make its branches purer and yet save no cost. Those are just clutter.
   grown = grow.grow(growing, settings.limits, costs)
-  counted = Mistakes.on(grown, growing, costs)
-  root = prune(grown, counted, proof_only(growing), proof_only(costs)).root
+  leaf_costs = LeafCosts.on(grown, growing, costs)
+  root = prune(grown, leaf_costs, proof_only(growing), proof_only(costs)).root
   Model {
     label: settings.label,
     columns,

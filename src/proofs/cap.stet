@@ -30,19 +30,19 @@ pub proof fn cutting_keeps_the_rules(after: Node, before: Node, costs: Costs) {
   }
 }
 
-pub proof fn cutting_keeps_the_counts(
+pub proof fn cutting_keeps_the_leaf_costs(
   after: Node,
   before: Node,
-  counted: Mistakes,
+  leaf_costs: LeafCosts,
   rows: [read Example],
   costs: Costs,
 ) {
-  require is_cut_from(after, before), counted.are_for(before, rows, costs)
-  claim counted.are_for(after, rows, costs)
+  require is_cut_from(after, before), leaf_costs.are_for(before, rows, costs)
+  claim leaf_costs.are_for(after, rows, costs)
 
-  if after.fork is some(fork) and before.fork is some(was) and counted.below is some(below) {
-    cutting_keeps_the_counts(fork.yes, was.yes, below.yes, yes_rows_of(fork.rule, rows), costs)
-    cutting_keeps_the_counts(fork.no, was.no, below.no, no_rows_of(fork.rule, rows), costs)
+  if after.fork is some(fork) and before.fork is some(was) and leaf_costs.below is some(below) {
+    cutting_keeps_the_leaf_costs(fork.yes, was.yes, below.yes, yes_rows_of(fork.rule, rows), costs)
+    cutting_keeps_the_leaf_costs(fork.no, was.no, below.no, no_rows_of(fork.rule, rows), costs)
   }
 }
 
