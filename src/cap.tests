@@ -1,4 +1,5 @@
 import ./columns { borrowed }
+import ./prune { LeafCosts, prune }
 import ./samples { costing, examples, grown, shape }
 
 // Each line stands for that many rows.
@@ -34,8 +35,8 @@ test "a question that saves nothing stays only as long as one below it" {
 fn pruned_again_on(validation: [Text], root: Node) -> (Text, Size) {
   rows = examples(validation)
   leaf_costs = LeafCosts.on(root, borrowed(rows), Costs())
-  (left, cost) = prune_again(root, leaf_costs, Costs(), proof_only(borrowed(rows)))
-  (shape(left), cost)
+  left = prune(root, :unhelpful_or_idle, leaf_costs, Costs(), proof_only(borrowed(rows)))
+  (shape(left.root), left.cost_after)
 }
 
 test "a question goes if it only helped on the validation rows through one that was cut" {

@@ -1,7 +1,10 @@
 // Reduced-error pruning: a question stays only if its mistakes cost less than a leaf's would.
+part proofs/prune
+
 import ./columns { Cell, Example }
 import ./costs { Cost, Costs }
 import ./grow { has_rules_from }
+import ./tally { Tally }
 import ./tree {
   Fork, Node, counts_rows, has_no_node_below, is_cut_from, no_rows_of, predicts_by, yes_rows_of,
 }
@@ -35,6 +38,35 @@ pub spec fn pruned(node: Node, rows: [read Example], costs: Costs) -> Node {
   no = pruned(fork.no, no_rows_of(fork.rule, rows), costs)
   kept = node.with_branches(yes, no)
   if cost_of(kept, rows, costs) < cost_as_leaf(node, rows, costs) { kept } else { node.as_leaf() }
+}
+
+// It's a question with a leaf on each side, and they cost no less on their training rows than one.
+spec fn saves_nothing(node: Node, costs: Costs) -> Bool {
+  node.fork is some(fork)
+    and fork.yes.fork is none
+    and fork.no.fork is none
+    and node.tally.cost(costs) <= fork.yes.tally.cost(costs) + fork.no.tally.cost(costs)
+}
+
+// Each question that could be cut saves something on the training rows.
+pub spec fn has_none_idle(node: Node, costs: Costs) -> Bool {
+  fork = node.fork else return true
+  not saves_nothing(node, costs)
+    and has_none_idle(fork.yes, costs)
+    and has_none_idle(fork.no, costs)
+}
+
+// Works up from the leaves, and cuts just the questions that save nothing on these rows or are
+// idle.
+pub spec fn pruned_again(node: Node, rows: [read Example], costs: Costs) -> Node {
+  claim identical(result.tally, node.tally)
+
+  fork = node.fork else return node
+  yes = pruned_again(fork.yes, yes_rows_of(fork.rule, rows), costs)
+  no = pruned_again(fork.no, no_rows_of(fork.rule, rows), costs)
+  kept = node.with_branches(yes, no)
+  helps = cost_of(kept, rows, costs) < cost_as_leaf(node, rows, costs)
+  if helps and not saves_nothing(kept, costs) { kept } else { node.as_leaf() }
 }
 
 // For each node of a tree, what its mistakes would cost if it were a leaf. That's all that pruning
@@ -91,48 +123,41 @@ pub fn LeafCosts.on(node: Node, rows: [read Example], costs: Costs) -> LeafCosts
   leaf_costs
 }
 
+// Which questions to cut. An unhelpful one saves nothing on the rows that the tree is pruned on. An
+// idle one has a leaf on each side, and saves nothing on the training rows.
+pub type Cuts = unhelpful | unhelpful_or_idle
+
+// `leaf_costs` has to be for `rows`. For what a cut tree keeps, see `cutting_keeps_the_rules`.
 pub fn prune(
   node: Node,
+  cuts: Cuts,
   leaf_costs: LeafCosts,
+  costs: Costs,
   rows: ProofOnly<List<read Example>>,
-  costs: ProofOnly<Costs>,
 ) -> Pruned {
   proved require leaf_costs.are_for(node, rows, costs)
-  claim identical(result.root, pruned(node, rows, costs))
+  claim match cuts {
+    :unhelpful =>
+      identical(result.root, pruned(node, rows, costs)) and result.cost_after <= result.cost_before
+    :unhelpful_or_idle =>
+      identical(result.root, pruned_again(node, rows, costs)) and has_none_idle(result.root, costs)
+  }
+
   claim result.cost_before == cost_of(node, rows, costs)
   claim result.cost_after == cost_of(result.root, rows, costs)
-  claim result.cost_after <= result.cost_before
   claim earns_its_keep(result.root, rows, costs)
-
-  // Pruning keeps what growing guarantees.
-  claim result.root.tally == node.tally and is_cut_from(result.root, node)
-  claim every training: [read Example] {
-    if counts_rows(node, training) { counts_rows(result.root, training) }
-  }
-
-  claim if predicts_by(node, costs) { predicts_by(result.root, costs) }
-
-  claim every min_rows: Int {
-    if has_no_node_below(node, min_rows) { has_no_node_below(result.root, min_rows) }
-  }
-
-  claim every training: [read Example], min_rows: Int {
-    if has_rules_from(node, training, min_rows, costs) {
-      has_rules_from(result.root, training, min_rows, costs)
-    }
-  }
-
-  claim result.root.depth() <= node.depth()
+  claim is_cut_from(result.root, node)
 
   as_leaf = leaf_costs.as_leaf
   fork = node.fork else return Pruned { root: node, cost_before: as_leaf, cost_after: as_leaf }
 
   below = leaf_costs.below else panic("the costs have the tree's shape")
-  var yes = prune(fork.yes, below.yes, proof_only(yes_rows_of(fork.rule, rows)), costs)
-  var no = prune(fork.no, below.no, proof_only(no_rows_of(fork.rule, rows)), costs)
+  var yes = prune(fork.yes, cuts, below.yes, costs, proof_only(yes_rows_of(fork.rule, rows)))
+  var no = prune(fork.no, cuts, below.no, costs, proof_only(no_rows_of(fork.rule, rows)))
   cost_before = yes.cost_before + no.cost_before
   as_question = yes.cost_after + no.cost_after
-  if as_leaf <= as_question {
+  if as_leaf <= as_question
+      or (cuts is :unhelpful_or_idle and is_idle(node.tally, yes.root, no.root, costs)) {
     return Pruned { root: Node.leaf(node.tally), cost_before, cost_after: as_leaf }
   }
 
@@ -140,25 +165,16 @@ pub fn prune(
   Pruned { root, cost_before, cost_after: as_question }
 }
 
-pub proof fn cost_ignores_order(node: Node, a: [read Example], b: [read Example], costs: Costs) {
-  require is_permutation(a, b)
-  claim cost_of(node, a, costs) == cost_of(node, b, costs)
-
-  if node.fork is some(fork) {
-    cost_ignores_order(fork.yes, yes_rows_of(fork.rule, a), yes_rows_of(fork.rule, b), costs)
-    cost_ignores_order(fork.no, no_rows_of(fork.rule, a), no_rows_of(fork.rule, b), costs)
-  }
+// Returns true if a question with these branches could be cut, and saves nothing.
+pub fn is_idle(whole: Tally, yes: Node, no: Node, costs: Costs) -> Bool {
+  yes.fork is none and no.fork is none and saving(whole, yes.tally, no.tally, costs) <= 0
 }
 
-pub proof fn pruning_ignores_order(node: Node, a: [read Example], b: [read Example], costs: Costs) {
-  require is_permutation(a, b)
-  claim identical(pruned(node, a, costs), pruned(node, b, costs))
+// How much less two leaves cost on their training rows than one.
+pub fn saving(whole: Tally, yes: Tally, no: Tally, costs: Costs) -> i128 {
+  claim result == whole.cost(costs) - yes.cost(costs) - no.cost(costs)
 
-  if node.fork is some(fork) {
-    pruning_ignores_order(fork.yes, yes_rows_of(fork.rule, a), yes_rows_of(fork.rule, b), costs)
-    pruning_ignores_order(fork.no, no_rows_of(fork.rule, a), no_rows_of(fork.rule, b), costs)
-    yes = pruned(fork.yes, yes_rows_of(fork.rule, a), costs)
-    no = pruned(fork.no, no_rows_of(fork.rule, a), costs)
-    cost_ignores_order(node.with_branches(yes, no), a, b, costs)
-  }
+  whole.cost_if(whole.label(), costs)
+    - yes.cost_if(yes.label(), costs)
+    - no.cost_if(no.label(), costs)
 }

@@ -6,7 +6,7 @@ fn pruned(validation: [Text], costs: Costs = Costs()) -> (Text, Size, Size) {
   rows = examples(validation)
   root = grown(["1 A", "2 A", "3 A", "4 B", "5 B", "6 C"])
   leaf_costs = LeafCosts.on(root, borrowed(rows), costs)
-  result = prune(root, leaf_costs, proof_only(borrowed(rows)), proof_only(costs))
+  result = prune(root, :unhelpful, leaf_costs, costs, proof_only(borrowed(rows)))
   (shape(result.root), result.cost_before, result.cost_after)
 }
 

@@ -1,12 +1,11 @@
 // Judges a model on labeled rows, at the model's own costs.
 part proofs/score
 
-import ./cap { cutting_keeps_the_rules }
 import ./columns { Cell, Example }
 import ./costs { Costs }
 import ./model { Model }
 import ./predict { leaf_for, walk }
-import ./prune { cost_of, pruned }
+import ./prune { cost_of, cutting_keeps_the_rules, pruned }
 import ./sheet { Sheet, position }
 import ./train { is_pruned_on }
 import ./tree { Node, is_cut_from, no_rows_of, yes_rows_of }

@@ -1,10 +1,7 @@
 // Turns a sheet of labeled rows into a model.
 part proofs/train
 
-import ./cap {
-  cut_down, cuts_add_up, cutting_keeps_the_leaf_costs, cutting_keeps_the_rules, has_none_idle,
-  prune_again, pruned_again, pruning_again_ignores_order,
-}
+import ./cap { cut_down }
 import ./columns { Column, Example, borrowed, have_width }
 import ./costs { Costs }
 import ./dataset { check_costs, check_labels, has_costed_labels, has_labels, read_dataset }
@@ -12,7 +9,9 @@ import ./grow { has_rules_from }
 import ./hold_out
 import ./model { Cap, Model, Pruning }
 import ./prune {
-  LeafCosts, cost_ignores_order, cost_of, earns_its_keep, prune, pruned, pruning_ignores_order,
+  LeafCosts, Pruned, cost_ignores_order, cost_of, cuts_add_up, cutting_keeps_the_leaf_costs,
+  cutting_keeps_the_rules, earns_its_keep, has_none_idle, prune, pruned, pruned_again,
+  pruning_again_ignores_order, pruning_ignores_order,
 }
 import ./settings { Settings }
 import ./sheet { BadInput, Sheet, position, texts_under }
@@ -232,14 +231,16 @@ fn prune_model(
     if is_grown_on(old model, training) { is_grown_on(model, training) }
   }
 
-  var cut = prune(model.root, leaf_costs, validation, proof_only(model.costs))
+  var cut = prune(model.root, :unhelpful, leaf_costs, model.costs, validation)
+  proof cutting_keeps_the_rules(cut.root, model.root, model.costs)
   questions_before = cut.root.question_count()
   model.cap = none
   if max_questions is some(cap) and questions_before > cap {
     fewer = cut_down(cut.root, cap, model.costs)
     proof cuts_add_up(fewer, cut.root, model.root)
     proof cutting_keeps_the_leaf_costs(fewer, model.root, leaf_costs, validation, model.costs)
-    (root, cost_after) = prune_again(fewer, leaf_costs, model.costs, validation)
+    Pruned { root, cost_after, .. } =
+      prune(fewer, :unhelpful_or_idle, leaf_costs, model.costs, validation)
     proof cutting_keeps_the_rules(root, fewer, model.costs)
     proof cuts_add_up(root, fewer, cut.root)
     proof cutting_keeps_the_rules(root, cut.root, model.costs)
@@ -289,7 +290,8 @@ fn grow_model(
   // A question can make its branches purer and yet save no cost. Those are just clutter.
   grown = grow.grow(growing, settings.limits, costs)
   leaf_costs = LeafCosts.on(grown, growing, costs)
-  root = prune(grown, leaf_costs, proof_only(growing), proof_only(costs)).root
+  root = prune(grown, :unhelpful, leaf_costs, costs, proof_only(growing)).root
+  proof cutting_keeps_the_rules(root, grown, costs)
   Model {
     label: settings.label,
     columns,

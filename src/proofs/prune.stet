@@ -1,5 +1,6 @@
-// Why a tree that has only lost questions keeps all that was true of it.
-part of cap
+// Why a tree that has only lost questions keeps all that was true of it, and why the order of the
+// rows can't change what pruning cuts.
+part of prune
 
 pub proof fn cutting_keeps_the_rules(after: Node, before: Node, costs: Costs) {
   require is_cut_from(after, before)
@@ -53,6 +54,29 @@ pub proof fn cuts_add_up(last: Node, middle: Node, first: Node) {
   if last.fork is some(c) and middle.fork is some(b) and first.fork is some(a) {
     cuts_add_up(c.yes, b.yes, a.yes)
     cuts_add_up(c.no, b.no, a.no)
+  }
+}
+
+pub proof fn cost_ignores_order(node: Node, a: [read Example], b: [read Example], costs: Costs) {
+  require is_permutation(a, b)
+  claim cost_of(node, a, costs) == cost_of(node, b, costs)
+
+  if node.fork is some(fork) {
+    cost_ignores_order(fork.yes, yes_rows_of(fork.rule, a), yes_rows_of(fork.rule, b), costs)
+    cost_ignores_order(fork.no, no_rows_of(fork.rule, a), no_rows_of(fork.rule, b), costs)
+  }
+}
+
+pub proof fn pruning_ignores_order(node: Node, a: [read Example], b: [read Example], costs: Costs) {
+  require is_permutation(a, b)
+  claim identical(pruned(node, a, costs), pruned(node, b, costs))
+
+  if node.fork is some(fork) {
+    pruning_ignores_order(fork.yes, yes_rows_of(fork.rule, a), yes_rows_of(fork.rule, b), costs)
+    pruning_ignores_order(fork.no, no_rows_of(fork.rule, a), no_rows_of(fork.rule, b), costs)
+    yes = pruned(fork.yes, yes_rows_of(fork.rule, a), costs)
+    no = pruned(fork.no, no_rows_of(fork.rule, a), costs)
+    cost_ignores_order(node.with_branches(yes, no), a, b, costs)
   }
 }
 
