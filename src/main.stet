@@ -16,6 +16,7 @@ import ./sheet { BadInput, Sheet }
 import ./show
 import ./sweep { MinRows }
 import ./train
+import ./validation { BadValidation, Validation }
 import ./warnings { column_warnings, label_warnings }
 
 // Only `save_model` can change a file, so nothing can get around its check.
@@ -156,35 +157,32 @@ fn TrainOptions.settings(self) -> Settings {
     missing_words: if @missing.is_empty() { default_missing_words } else { @missing },
     limits: Limits { min_leaf: @min_leaf, max_depth: @max_depth, max_backups: @backups },
     costs: @costs(),
-    hold_out: @hold_out,
-    // The cap comes last, so it waits for a validation file.
-    max_questions: if @validation is none { @max_questions } else { none },
+    max_questions: @max_questions,
   }
+}
+
+fn TrainOptions.read_validation(self) -> Validation {
+  if @validation is some(file) { return :file(read_sheet(file, @out)) }
+  if @hold_out is some(percent) { :held_out(percent) } else { :nothing }
 }
 
 fn run_train(rows: cli.File?, options: TrainOptions) {
   settings = options.settings()
 
   // This is read first, so that a wrong name is reported before the slow part.
-  validation = options.validation.map(file => read_sheet(file, options.out))
-  var trained = blaming(rows, () => {
+  validation = options.read_validation()
+  trained = blaming(rows, () => {
     training = read_sheet(rows, options.out)
     if options.out is some(out) { check_replaceable(out) }
     warn(column_warnings(training, settings))
-    train.train(training, settings)
+    train.train(training, settings, validation) catch BadValidation(bad) {
+      fail bad_file(options.validation, bad.message)
+    }
   })
 
-  var model = take trained.model, validated = take trained.held_labels
-  if validation is some(labeled) {
-    blaming(options.validation, () => {
-      train.prune_on_sheet(edit model, labeled, options.max_questions)
-      validated = train.labels_in(labeled, model.label)
-    })
-  }
-
-  warn(label_warnings(model, validated))
-  if options.out is some(out) { save_model(model, out) }
-  print(show.model_text(model))
+  warn(label_warnings(trained.model, trained.validated_labels))
+  if options.out is some(out) { save_model(trained.model, out) }
+  print(show.model_text(trained.model))
 }
 
 fn run_predict(model: Model, file: cli.File?) {

@@ -6,7 +6,7 @@ import server/scenarios {
 import random
 import sim
 import ./plain
-import ./tables { Case, csv_of }
+import ./tables { Case, ValidatedOn, csv_of }
 import ./tree { Node }
 
 const loans = """
@@ -1299,12 +1299,12 @@ test "a label that the validation file spells another way is pointed out" with s
 
 type FewRows = Int where 0 <= it <= 3
 type Share = Int where 12 <= it <= 80
-type ValidatedOn = nothing | held_rows(Share) | file
 
 // Each of up to 20 labels has some rows in the training file, and some in the validation file.
 test "just the labels that were grown on and have no validation row are pointed out" (
   counts: [(FewRows, Bool); 20],
   how: ValidatedOn,
+  percent: Share,
 ) with scenarios {
   // These sort in neither the file's order nor that of their counts.
   labels = List.filled_by(20, at => "{["b", "é", "B"][at % 3]}{at * 7 % 20}")
@@ -1312,7 +1312,7 @@ test "just the labels that were grown on and have no validation row are pointed 
   checked = List.filled_by(20, at => (Size(if counts[at].1 { 1 } else { 0 }), "{at},{labels[at]}"))
   option = match how {
     :nothing => ""
-    :held_rows(percent) => " --hold-out {percent}"
+    :held_rows => " --hold-out {percent}"
     :file => " --validation v.csv"
   }
 
@@ -1327,7 +1327,7 @@ test "just the labels that were grown on and have no validation row are pointed 
       at = labels.find(each.label)
       match how {
         :nothing => false
-        :held_rows(_) => each.count == training[at else 20].0
+        :held_rows => each.count == training[at else 20].0
         :file => at is some(found) and not counts[found].1
       }
     })

@@ -4,6 +4,7 @@ import ./predict { predictions_csv }
 import ./settings { Settings }
 import ./tables { Case, sheet_of }
 import ./train
+import ./validation { Validation }
 
 // Adds columns that the tree doesn't ask about.
 fn widened(model: Model, extra: Size) -> Model {
@@ -25,9 +26,10 @@ test "a model with thousands of columns predicts a file of one column in little 
 }
 
 fn bytes_to_use(take model: Model, rows: Sheet, validates: Bool) -> Int {
+  validation = Validation.file(rows)
   sim.bytes_allocated(() => {
     if validates {
-      train.prune_on_sheet(edit model, rows)
+      train.prune_and_cap(edit model, validation.apply_to(model, []), none)
     } else {
       _ = predictions_csv(model, model.read_cells(rows))
     }

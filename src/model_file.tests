@@ -1,8 +1,8 @@
 import ./samples { costing, grown }
-import ./settings { Settings }
 import ./show
-import ./tables { Case, sheet_of }
-import ./train
+import ./tables { Case, ValidatedOn, sheet_of }
+import ./train { prune_and_cap, train }
+import ./validation { Validation }
 
 fn model_of(lines: [Text], max_depth: Size = 9, costs: Costs = Costs()) -> Model {
   root = grown(lines, max_depth: max_depth, costs: costs)
@@ -31,30 +31,14 @@ test "a tree that's deeper than JSON can nest reads back the same" {
 }
 
 test "whatever training makes is accepted, and reads back the same" (case: Case) {
-  (rows, validation) = case.rows()
-  var model = train.train(sheet_of(rows), case.settings()).model
-  expect decode(encode(model)) == model
-  train.prune_on_sheet(edit model, sheet_of(validation))
-  expect decode(encode(model)) == model
-  model = train.train(sheet_of(rows), Settings { ..case.settings(), hold_out: 30 }).model
-  expect decode(encode(model)) == model
-}
-
-test "a capped model is accepted, and reads back the same" (case: Case) {
-  (rows, validation) = case.rows()
-  cap = each(0..=2)
-  var model = train.train(sheet_of(rows), case.settings()).model
-  train.prune_on_sheet(edit model, sheet_of(validation), cap)
-  expect decode(encode(model)) == model
-  model = train.train(sheet_of(rows), Settings {
-    ..case.settings(),
-    hold_out: 30,
-    max_questions: cap,
-  }).model
-
-  expect decode(encode(model)) == model
-  model = train.train(sheet_of(rows), Settings { ..case.settings(), max_questions: cap }).model
-  expect decode(encode(model)) == model
+  (rows, others) = case.rows()
+  caps: List<Size?> = [none, 0, 1, 2]
+  for cap in caps {
+    for how in ValidatedOn.all {
+      model = train(sheet_of(rows), case.capped_at(cap), how.validation(sheet_of(others))).model
+      expect decode(encode(model)) == model
+    }
+  }
 }
 
 test "a limit that needs every digit reads back the same" {
@@ -177,10 +161,11 @@ fn real_summaries(models: [Model]) -> List<Summary> {
   lines = [1, 2, 3].flat_map(size => ["A", "B", "C", "D"].map(label => "{size},red,{label}\n"))
   var found = List<Summary>()
   for rows in lines + lines.flat_map(first => lines.map(second => first + second)) {
+    validation = Validation.file(sheet.parse("size,color,y\n{rows}"))
     for model in models {
       for cap in 0..=model.root.question_count() {
         var cut = copy model
-        train.prune_on_sheet(edit cut, sheet.parse("size,color,y\n{rows}"), cap)
+        prune_and_cap(edit cut, validation.apply_to(model, []), cap)
         pruning = cut.pruning else panic("it was just pruned")
         found.push(Summary { left: cut.root.question_count(), pruning, cap: cut.cap })
       }

@@ -1,7 +1,6 @@
 // What the user asked of training.
 import ./costs { Costs }
 import ./grow { Limits }
-import ./hold_out { Percent }
 import ./sheet { positions, texts_under }
 
 pub data Settings {
@@ -11,7 +10,6 @@ pub data Settings {
   missing_words: List<Text>,
   limits: Limits,
   costs: Costs = Costs(),
-  hold_out: Percent? = none,
   max_questions: Size? = none,
 }
 
@@ -42,10 +40,4 @@ pub fn Settings.kept_rows(self, names: [Text], take rows: List<List<Text>>) -> L
 
 pub spec fn Settings.fits(self, names: [Text]) -> Bool {
   names.has(@label) and every name in @categories.keys() + @ignored.keys() { names.has(name) }
-}
-
-pub spec fn Settings.is_enough(self, row_count: Int) -> Bool {
-  percent = @hold_out else return row_count >= @limits.min_leaf
-  held = row_count * percent / 100
-  held > 0 and row_count - held >= @limits.min_leaf
 }

@@ -8,6 +8,7 @@ import ./settings { Settings }
 import ./sheet { Sheet }
 import ./train
 import ./tree { Node }
+import ./validation { Validation }
 
 type Small = Int where 0 <= it <= 3
 pub data Case { seed: u32, min_leaf: Small, max_depth: Small, max_backups: Small, costs: Pricing }
@@ -24,6 +25,20 @@ pub fn Case.settings(self) -> Settings {
 
   costs = Costs.from_list(@given_costs()) else panic("each label is given once")
   Settings { label: "y", missing_words: [], limits, costs }
+}
+
+pub fn Case.capped_at(self, max_questions: Size?) -> Settings {
+  Settings { ..@settings(), max_questions }
+}
+
+pub type ValidatedOn = nothing | held_rows | file
+
+pub fn ValidatedOn.validation(self, file: Sheet) -> Validation {
+  match self {
+    :nothing => :nothing
+    :held_rows => :held_out(30)
+    :file => :file(file)
+  }
 }
 
 // These are sorted by label.

@@ -1,4 +1,4 @@
-// Turns a sheet of labeled rows into a model.
+// Turns a sheet of labeled rows into a model: grows a tree, prunes it, and then caps it.
 part proofs/train
 
 import ./cap { cut_down }
@@ -9,28 +9,35 @@ import ./grow { has_rules_from }
 import ./hold_out
 import ./model { Cap, Model, Pruning }
 import ./prune {
-  LeafCosts, Pruned, cost_ignores_order, cost_of, cuts_add_up, cutting_keeps_the_leaf_costs,
+  LeafCosts, cost_ignores_order, cost_of, cuts_add_up, cutting_keeps_the_leaf_costs,
   cutting_keeps_the_rules, earns_its_keep, has_none_idle, prune, pruned, pruned_again,
   pruning_again_ignores_order, pruning_ignores_order,
 }
 import ./settings { Settings }
-import ./sheet { BadInput, Sheet, position, texts_under }
+import ./sheet { BadInput, Sheet, texts_under }
 import ./tree { Node, counts_rows, has_no_node_below, is_cut_from, predicts_by }
-import ./validation { can_validate, read_validation, validation_rows }
-
-spec fn rows_used(model: Model) -> Int { model.root.tally.size + (model.pruning?.rows else 0) }
+import ./validation { BadValidation, Validated, Validation, can_validate, validation_rows }
 
 pub data Trained {
   model: Model,
-  held_labels: Set<Text>,  // The labels of the rows that were held out.
+  validated_labels: Set<Text>,  // The labels of the validation rows, if there were any.
 }
 
-pub fn train(take training: Sheet, settings: Settings) -> Trained {
-  claim succeeds
-    == (settings.fits((old training).names)
-      and has_labels(old training, settings.label, settings.missing_words)
-      and has_costed_labels(old training, settings)
-      and settings.is_enough((old training).rows.size))
+pub fn train(
+  take training: Sheet,
+  settings: Settings,
+  validation: Validation = :nothing,
+) -> Trained {
+  claim if not can_grow(old training, settings, validation) {
+    fails BadInput
+  } else if validation is :file(labeled) {
+    dataset = read_dataset((old training).names, (old training).rows, settings)
+    grown = grow_model(dataset.columns, borrowed(dataset.examples), settings)
+    if can_validate(grown, labeled) { succeeds } else { fails BadValidation }
+  } else {
+    succeeds
+  }
+
   claim if succeeds {
     has_no_node_below(result.model.root, settings.limits.min_leaf)
   }
@@ -38,56 +45,173 @@ pub fn train(take training: Sheet, settings: Settings) -> Trained {
   claim if succeeds { is_within(result.model.root, settings.max_questions) }
 
   // No row of the file is lost: each is counted by the root, or else was held out.
-  claim if succeeds { rows_used(result.model) == (old training).rows.size }
+  claim if succeeds {
+    rows_used(result.model, validation) == (old training).rows.size
+  }
 
-  // The tree keeps every rule on the file's rows, and those that are held out only prune it.
+  // The tree keeps every rule on the rows that it's grown on, and validation rows only prune it.
   claim if succeeds {
     dataset = read_dataset((old training).names, (old training).rows, settings)
     result.model.columns == dataset.columns
       and result.model.limits == settings.limits
       and (every label: Str { result.model.costs.of(label) == settings.costs.of(label) })
-      and if settings.hold_out is some(percent) {
+      and if validation is :held_out(percent) {
         (growing, held) = hold_out.divide(dataset.examples, percent)
+        grown = grow_model(dataset.columns, growing, settings)
         is_grown_on(result.model, growing)
-          and is_pruned_on(
-            result.model,
-            grow_model(dataset.columns, growing, settings),
-            held,
-            settings.max_questions,
-          )
+          and is_pruned_on(result.model, grown, held, settings.max_questions)
       } else {
         growing = borrowed(dataset.examples)
+        grown = grow_model(dataset.columns, growing, settings)
         is_grown_on(result.model, growing)
-          and is_capped(
-            result.model,
-            grow_model(dataset.columns, growing, settings),
-            settings.max_questions,
-          )
+          and if validation is :file(labeled) {
+            is_pruned_on(
+              result.model,
+              grown,
+              validation_rows(grown, labeled),
+              settings.max_questions,
+            )
+          } else {
+            is_capped(result.model, grown, settings.max_questions)
+          }
       }
   }
 
   check_labels(training, settings.label, settings.missing_words)
   check_costs(training, settings)
   dataset = read_dataset(training.names, take training.rows, settings)
-  percent = settings.hold_out else {
-    grown = grow_model(dataset.columns, borrowed(dataset.examples), settings)
-    return Trained { model: capped(grown, settings.max_questions), held_labels: Set() }
-  }
-
-  (growing, held) = hold_out.divide(dataset.examples, percent)
-  if held.is_empty() {
-    fail BadInput { message: "there are too few rows to hold out {percent}% of them" }
-  }
-
+  (growing, held) = validation.divide(dataset.examples)
   var model = grow_model(dataset.columns, growing, settings)
-  leaf_costs = LeafCosts.on(model.root, held, model.costs)
-  prune_model(edit model, leaf_costs, held.size, settings.max_questions, proof_only(held))
-  Trained { model, held_labels: Set.of(held.map(row => row.label)) }
+  validated = validation.apply_to(model, held)
+  prune_and_cap(edit model, validated, settings.max_questions)
+  Trained { model, validated_labels: validated?.labels else Set() }
 }
 
-pub fn labels_in(labeled: Sheet, label: Str) -> Set<Text> {
-  label_at = position(labeled.names, label)
-  Set.of(labeled.rows.map(row => row[label_at]))
+fn grow_model(
+  take columns: List<Column>,
+  growing: List<read Example>,
+  settings: Settings,
+) -> Model {
+  proved require have_width(growing, columns.size)
+  claim fails == (growing.size < settings.limits.min_leaf)
+  claim if succeeds { is_grown_on(result, growing) }
+  claim if succeeds {
+    identical(
+      result.root,
+      pruned(grow.grow(growing, settings.limits, result.costs), growing, result.costs),
+    )
+      and result.columns == old columns
+      and result.limits == settings.limits
+      and (every label: Str { result.costs.of(label) == settings.costs.of(label) })
+      and result.label == settings.label
+      and result.missing_words == settings.missing_words
+      and result.pruning is none
+      and result.cap is none
+  }
+
+  if growing.size < settings.limits.min_leaf {
+    have = growing.size.with_noun("training row", "training rows")
+    fail BadInput { message: "{have} can't fill a leaf of {settings.limits.min_leaf} (--min-leaf)" }
+  }
+
+  costs = settings.costs.above_one()
+
+  // A question can make its branches purer and yet save no cost. Those are just clutter.
+  grown = grow.grow(growing, settings.limits, costs)
+  leaf_costs = LeafCosts.on(grown, growing, costs)
+  root = prune(grown, :unhelpful, leaf_costs, costs, proof_only(growing)).root
+  proof cutting_keeps_the_rules(root, grown, costs)
+  Model {
+    label: settings.label,
+    columns,
+    missing_words: settings.missing_words,
+    limits: settings.limits,
+    costs,
+    root,
+  }
+}
+
+pub fn prune_and_cap(edit model: Model, validated: Validated?, max_questions: Size?) {
+  proved require model.cap is none, if validated is some(found) { found.is_for(model) }
+  claim if validated is some(found) {
+    is_pruned_on(model, old model, found.rows, max_questions)
+  } else {
+    is_capped(model, old model, max_questions)
+  }
+
+  claim is_within(model.root, max_questions)
+
+  claim every training: [read Example] {
+    if counts_rows(old model.root, training) { counts_rows(model.root, training) }
+  }
+
+  claim every min_rows: Int {
+    if has_no_node_below(old model.root, min_rows) { has_no_node_below(model.root, min_rows) }
+  }
+
+  claim every training: [read Example] {
+    if is_grown_on(old model, training) { is_grown_on(model, training) }
+  }
+
+  if validated is some(found) { prune_model(edit model, found) }
+  if max_questions is some(most) { cap_model(edit model, most, validated) }
+  proof cutting_keeps_the_rules(model.root, (old model).root, model.costs)
+}
+
+fn prune_model(edit model: Model, validated: Validated) {
+  proved require validated.is_for(model)
+
+  var cut = prune(model.root, :unhelpful, validated.leaf_costs, model.costs, validated.rows)
+  proof cutting_keeps_the_leaf_costs(
+    cut.root, model.root, validated.leaf_costs, validated.rows, model.costs,
+  )
+  model.pruning = Pruning {
+    rows: validated.row_count,
+    questions_before: model.root.question_count(),
+    cost_before: cut.cost_before,
+    cost_after: cut.cost_after,
+    excludes_cap: true,
+  }
+
+  model.root = take cut.root
+}
+
+fn cap_model(edit model: Model, max_questions: Size, validated: Validated?) {
+  proved require if validated is some(found) { found.is_for(model) }
+
+  questions_before = model.root.question_count()
+  if questions_before <= max_questions { return }
+  var root = cut_down(model.root, max_questions, model.costs), cost_after: Size? = none
+
+  // A question may have saved cost on the validation rows only through some that were just cut.
+  if validated is some(found) {
+    proof cutting_keeps_the_leaf_costs(root, model.root, found.leaf_costs, found.rows, model.costs)
+    var cut = prune(root, :unhelpful_or_idle, found.leaf_costs, model.costs, found.rows)
+    proof cutting_keeps_the_rules(cut.root, root, model.costs)
+    proof cuts_add_up(cut.root, root, model.root)
+    root = take cut.root
+    cost_after = cut.cost_after
+  }
+
+  model.root = root
+  model.cap = Cap { max_questions, questions_before, cost_after }
+}
+
+spec fn can_grow(training: Sheet, settings: Settings, validation: Validation) -> Bool {
+  settings.fits(training.names)
+    and has_labels(training, settings.label, settings.missing_words)
+    and has_costed_labels(training, settings)
+    and is_enough(training.rows.size, settings.limits.min_leaf, validation)
+}
+
+spec fn is_enough(row_count: Int, min_leaf: Int, validation: Validation) -> Bool {
+  :held_out(percent) = validation else return row_count >= min_leaf
+  held = row_count * percent / 100
+  held > 0 and row_count - held >= min_leaf
+}
+
+spec fn rows_used(model: Model, validation: Validation) -> Int {
+  model.root.tally.size + (if validation is :file(_) { 0 } else { model.pruning?.rows else 0 })
 }
 
 // All that's promised about a tree and the rows that it was grown on. It's still true after
@@ -165,139 +289,4 @@ pub spec fn is_pruned_on(
     and report.questions_before == before.root.questions()
     and report.cost_before == cost_of(before.root, validation, before.costs)
     and report.cost_after == cost_of(uncapped, validation, before.costs)
-}
-
-pub fn prune_on_sheet(edit model: Model, validation: Sheet, max_questions: Size? = none) {
-  claim succeeds == can_validate(old model, validation)
-  claim if succeeds {
-    is_pruned_on(model, old model, validation_rows(old model, validation), max_questions)
-  }
-
-  claim if succeeds { is_within(model.root, max_questions) }
-
-  claim every training: [read Example] {
-    if counts_rows(old model.root, training) { counts_rows(model.root, training) }
-  }
-
-  claim every min_rows: Int {
-    if has_no_node_below(old model.root, min_rows) { has_no_node_below(model.root, min_rows) }
-  }
-
-  claim every training: [read Example] {
-    if is_grown_on(old model, training) { is_grown_on(model, training) }
-  }
-
-  spec examples = validation_rows(model, validation)
-  var rows = read_validation(model, validation), leaf_costs = LeafCosts.new(model.root)
-  label_at = position(validation.names, model.label)
-  spec in_full = rows.in_full
-  for at, row in validation.rows {
-    invariant identical(rows.in_full, in_full)
-      and leaf_costs.are_for(model.root, examples[..at], model.costs)
-
-    rows.select(at)
-    leaf_costs.add_row(model.root, rows.cells, row[label_at], model.costs.of(row[label_at]))
-  }
-
-  prune_model(edit model, leaf_costs, validation.rows.size, max_questions, proof_only(examples))
-}
-
-// This is for a model that has no validation rows.
-fn capped(take model: Model, max_questions: Size?) -> Model {
-  claim is_capped(result, old model, max_questions)
-  claim every training: [read Example] {
-    if is_grown_on(old model, training) { is_grown_on(result, training) }
-  }
-
-  cap = max_questions else return model
-  questions_before = model.root.question_count()
-  if questions_before <= cap { return model }
-  root = cut_down(model.root, cap, model.costs)
-  proof cutting_keeps_the_rules(root, model.root, model.costs)
-  Model { ..model, root, cap: Cap { max_questions: cap, questions_before, cost_after: none } }
-}
-
-fn prune_model(
-  edit model: Model,
-  leaf_costs: LeafCosts,
-  row_count: Size,
-  max_questions: Size?,
-  validation: ProofOnly<List<read Example>>,
-) {
-  proved require leaf_costs.are_for(model.root, validation, model.costs),
-    row_count == validation.size
-  claim is_pruned_on(model, old model, validation, max_questions)
-  claim every training: [read Example] {
-    if is_grown_on(old model, training) { is_grown_on(model, training) }
-  }
-
-  var cut = prune(model.root, :unhelpful, leaf_costs, model.costs, validation)
-  proof cutting_keeps_the_rules(cut.root, model.root, model.costs)
-  questions_before = cut.root.question_count()
-  model.cap = none
-  if max_questions is some(cap) and questions_before > cap {
-    fewer = cut_down(cut.root, cap, model.costs)
-    proof cuts_add_up(fewer, cut.root, model.root)
-    proof cutting_keeps_the_leaf_costs(fewer, model.root, leaf_costs, validation, model.costs)
-    Pruned { root, cost_after, .. } =
-      prune(fewer, :unhelpful_or_idle, leaf_costs, model.costs, validation)
-    proof cutting_keeps_the_rules(root, fewer, model.costs)
-    proof cuts_add_up(root, fewer, cut.root)
-    proof cutting_keeps_the_rules(root, cut.root, model.costs)
-    cut.root = root
-    model.cap = Cap { max_questions: cap, questions_before, cost_after }
-  }
-
-  model.pruning = Pruning {
-    rows: row_count,
-    questions_before: model.root.question_count(),
-    cost_before: cut.cost_before,
-    cost_after: cut.cost_after,
-    excludes_cap: true,
-  }
-
-  model.root = cut.root
-}
-
-fn grow_model(
-  take columns: List<Column>,
-  growing: List<read Example>,
-  settings: Settings,
-) -> Model {
-  proved require have_width(growing, columns.size)
-  claim fails == (growing.size < settings.limits.min_leaf)
-  claim if succeeds { is_grown_on(result, growing) }
-  claim if succeeds {
-    identical(
-      result.root,
-      pruned(grow.grow(growing, settings.limits, result.costs), growing, result.costs),
-    )
-      and result.columns == old columns
-      and result.limits == settings.limits
-      and (every label: Str { result.costs.of(label) == settings.costs.of(label) })
-      and result.label == settings.label
-      and result.missing_words == settings.missing_words
-      and result.pruning is none
-  }
-
-  if growing.size < settings.limits.min_leaf {
-    have = growing.size.with_noun("training row", "training rows")
-    fail BadInput { message: "{have} can't fill a leaf of {settings.limits.min_leaf} (--min-leaf)" }
-  }
-
-  costs = settings.costs.above_one()
-
-  // A question can make its branches purer and yet save no cost. Those are just clutter.
-  grown = grow.grow(growing, settings.limits, costs)
-  leaf_costs = LeafCosts.on(grown, growing, costs)
-  root = prune(grown, :unhelpful, leaf_costs, costs, proof_only(growing)).root
-  proof cutting_keeps_the_rules(root, grown, costs)
-  Model {
-    label: settings.label,
-    columns,
-    missing_words: settings.missing_words,
-    limits: settings.limits,
-    costs,
-    root,
-  }
 }

@@ -7,7 +7,7 @@ import ./plain
 import ./predict { walk }
 import ./question { Question }
 import ./show
-import ./tables { Case, sheet_of }
+import ./tables { Case, ValidatedOn, sheet_of }
 import ./tree { Node }
 import ./warnings { column_warnings }
 
@@ -32,16 +32,15 @@ test "growing, pruning and predicting match the plain version" (case: Case) {
   (rows, validation) = case.rows()
   Limits { min_leaf, max_depth, max_backups } = case.settings().limits
 
-  var model = train(sheet_of(rows), case.settings()).model
+  unpruned = train(sheet_of(rows), case.settings()).model
   grown = plain.prune(plain.grow(rows, plain.Options { min_leaf, max_depth, max_backups }), rows)
-  expect text(model.root) == plain.text(grown)
+  expect text(unpruned.root) == plain.text(grown)
 
-  questions_before = model.root.question_count()
-  prune_on_sheet(edit model, sheet_of(validation))
+  model = train(sheet_of(rows), case.settings(), :file(sheet_of(validation))).model
   pruned = plain.prune(grown, validation)
   expect text(model.root) == plain.text(pruned)
   expect model.pruning?.rows == validation.size
-  expect model.pruning?.questions_before == questions_before
+  expect model.pruning?.questions_before == unpruned.root.question_count()
   expect model.pruning?.cost_before == plain.cost(grown, validation)
   expect model.pruning?.cost_after == plain.cost(pruned, validation)
 
@@ -60,11 +59,11 @@ test "every cap gives what the plain version gets by one cut at a time" (case: C
   uncapped = train(sheet_of(rows), case.settings()).model
   grown = plain.prune(plain.grow(rows, plain.Options { min_leaf, max_depth, max_backups }), rows)
   for cap in 0..=uncapped.root.question_count() {
-    capped = train(sheet_of(rows), Settings { ..case.settings(), max_questions: cap }).model
+    settings = case.capped_at(cap)
+    capped = train(sheet_of(rows), settings).model
     expect text(capped.root) == plain.text(plain.cap(grown, cap))
 
-    var model = copy uncapped
-    prune_on_sheet(edit model, sheet_of(validation), cap)
+    model = train(sheet_of(rows), settings, :file(sheet_of(validation))).model
     pruned = plain.prune(grown, validation)
     left = plain.cap_pruned(pruned, cap, validation)
     expect text(model.root) == plain.text(left)
@@ -110,22 +109,17 @@ test "the training rows, predicted again, fill each leaf just as it says" (case:
 
 test "shuffling either file never changes what's printed" (case: Case, holds_out: Bool) {
   var rng = random.new(case.seed)
-  var (rows, validation) = case.rows()
-  settings = Settings { ..case.settings(), hold_out: if holds_out { 30 } else { none } }
-  var printed = Set<Text>(), capped = Set<(Text, Text)>()
+  var (rows, others) = case.rows()
+  var uncapped = Set<(Text, Text)>(), capped = Set<(Text, Text)>()
   for _ in 0..3 {
-    var model = train(sheet_of(rows), settings).model
-    if not holds_out { prune_on_sheet(edit model, sheet_of(validation)) }
-    printed.add(show.model_text(model))
-    how: PrunedOn = if holds_out { :held_rows } else { :file }
-    capped.add(
-      printed_and_saved(sheet_of(rows), sheet_of(validation), case.settings(), how, cap: 2)
-    )
+    validation: Validation = if holds_out { :held_out(30) } else { :file(sheet_of(others)) }
+    uncapped.add(printed_and_saved(sheet_of(rows), case.settings(), validation))
+    capped.add(printed_and_saved(sheet_of(rows), case.capped_at(2), validation))
     rng.shuffle(edit rows)
-    rng.shuffle(edit validation)
+    rng.shuffle(edit others)
   }
 
-  expect printed.size == 1 and capped.size == 1
+  expect uncapped.size == 1 and capped.size == 1
 }
 
 // Adds a column of numbers, words and missing values, at any position.
@@ -138,19 +132,8 @@ fn add_noise(edit file: Sheet, name: Str, edit rng: random.Rng) {
   }
 }
 
-type PrunedOn = nothing | held_rows | file
-
-fn printed_and_saved(
-  training: Sheet,
-  validation: Sheet,
-  take settings: Settings,
-  how: PrunedOn,
-  cap: Size? = none,
-) -> (Text, Text) {
-  if how is :held_rows { settings.hold_out = 30 }
-  if how is not :file { settings.max_questions = cap }
-  var model = train(training, settings).model
-  if how is :file { prune_on_sheet(edit model, validation, cap) }
+fn printed_and_saved(training: Sheet, settings: Settings, validation: Validation) -> (Text, Text) {
+  model = train(training, settings, validation).model
   (show.model_text(model), model_file.encode(model))
 }
 
@@ -158,12 +141,12 @@ fn questions_in(saved: Str) -> Size { model_file.decode(saved).root.question_cou
 
 test "a tree that fits its cap is left as it is, and any other is made to fit" (
   case: Case,
-  how: PrunedOn,
+  how: ValidatedOn,
 ) {
-  (training, validation) = (sheet_of(case.rows().0), sheet_of(case.rows().1))
-  uncapped = printed_and_saved(training, validation, case.settings(), how)
+  (training, validation) = (sheet_of(case.rows().0), how.validation(sheet_of(case.rows().1)))
+  uncapped = printed_and_saved(training, case.settings(), validation)
   for cap in 0..=questions_in(uncapped.1) + 1 {
-    capped = printed_and_saved(training, validation, case.settings(), how, cap)
+    capped = printed_and_saved(training, case.capped_at(cap), validation)
     expect questions_in(capped.1) <= cap
     expect (capped == uncapped) == (questions_in(uncapped.1) <= cap)
   }
@@ -180,9 +163,9 @@ test "ignoring columns gives the model of a file without them" (case: Case) {
     if rng.below(4) == 0 { ignoring.categories.add(name) }
   }
 
-  for how in PrunedOn.all {
-    expect printed_and_saved(wide_training, wide_validation, ignoring, how)
-      == printed_and_saved(training, validation, case.settings(), how)
+  for how in ValidatedOn.all {
+    expect printed_and_saved(wide_training, ignoring, how.validation(wide_validation))
+      == printed_and_saved(training, case.settings(), how.validation(validation))
   }
 }
 
@@ -197,7 +180,6 @@ test "work grows in step with the columns, even if all are named by an option or
   settings = each(base, Settings { ..base, categories: all }, Settings { ..base, ignored: all })
   tasks.isolated(limits: tasks.Limits { cpu: :total(1s) }, () => {
     expect column_warnings(file, settings).is_empty()
-    var model = train(file, settings).model
-    prune_on_sheet(edit model, file)
+    _ = train(file, settings, :file(file))
   })
 }

@@ -1,13 +1,13 @@
 // Why neither the order of the rows nor an ignored column can change a model.
 part of train
 
-pub proof fn row_order_is_ignored(a: Sheet, b: Sheet, settings: Settings) {
+pub proof fn row_order_is_ignored(a: Sheet, b: Sheet, settings: Settings, validation: Validation) {
   require identical(a.names, b.names), is_permutation(a.rows, b.rows)
 
   // Both orders give the same model, or both are refused.
-  claim if train(a, settings) fails _ { not (train(b, settings) returns _) }
-  claim if train(a, settings) returns first {
-    if train(b, settings) returns second { identical(first, second) }
+  claim if train(a, settings, validation) fails _ { not (train(b, settings, validation) returns _) }
+  claim if train(a, settings, validation) returns first {
+    if train(b, settings, validation) returns second { identical(first, second) }
   }
 
   if settings.kept_rows(a.names, a.rows) returns rows_a {
@@ -27,12 +27,17 @@ proof fn has_one_sorted_order(a: List<List<Text>>, b: List<List<Text>>) {
 }
 
 // The model is that of the same file with the ignored columns taken out.
-pub proof fn ignored_columns_have_no_effect(full: Sheet, bare: Sheet, settings: Settings) {
+pub proof fn ignored_columns_have_no_effect(
+  full: Sheet,
+  bare: Sheet,
+  settings: Settings,
+  validation: Validation,
+) {
   require not settings.ignored.is_empty(), not settings.ignored.has(settings.label)
   require identical(bare.names, full.names.filter(name => not settings.ignored.has(name)))
   require identical(bare.rows, full.rows.map(row => texts_under(bare.names, full.names, row)))
-  claim if train(full, settings) returns first {
-    if train(bare, Settings { ..settings, ignored: Set() }) returns second {
+  claim if train(full, settings, validation) returns first {
+    if train(bare, Settings { ..settings, ignored: Set() }, validation) returns second {
       identical(first, second)
     }
   }
@@ -42,7 +47,7 @@ pub proof fn ignored_columns_have_no_effect(full: Sheet, bare: Sheet, settings: 
   prove if settings.kept_rows(full.names, full.rows) returns kept { identical(kept, bare.rows) }
 }
 
-// By prune_on_sheet's claims, both orders give the same model, or both are refused.
+// By train's claims, both orders give the same model, or both are refused.
 pub proof fn validation_order_is_ignored(
   model: Model,
   a: Sheet,
