@@ -1,5 +1,4 @@
 // A trained tree, with all that's needed to describe it and to read new rows for it.
-import json { Json }
 import ./columns { Cell, Column, Example, Missing, cell_for, parse_cell }
 import ./costs { Costs }
 import ./grow { Limits }
@@ -23,17 +22,12 @@ pub data Pruning {
   questions_before: Size,
   cost_before: Size,
   cost_after: Size,
-  // This is false only in models from before caps were saved, which counted a cap's cuts as
-  // pruning.
-  excludes_cap: Bool = false,
+  form: PruningForm,
 }
 
-// Models were saved before there were costs, when every mistake cost 1.
-pub Pruning is Json {
-  cost_before as "mistakes_before"
-  cost_after as "mistakes_after"
-  omits_defaults = true
-}
+// Training gives the current form, which leaves out what a cap cut. The earlier one is in models
+// from before caps were saved. It counts a cap's cuts as pruning, so its cost may rise.
+pub type PruningForm = current | earlier
 
 // What a cap did to the pruned tree. It has a cost just if there were validation rows.
 pub data Cap { max_questions: Size, questions_before: Size, cost_after: Size? }

@@ -3,7 +3,7 @@ import json { Json }
 import ./columns { Column, Kind }
 import ./costs { Costs, LabelCost }
 import ./grow { Limits }
-import ./model { Cap, Model, Pruning }
+import ./model { Cap, Model, Pruning, PruningForm }
 import ./question { Question }
 import ./rule { Rule }
 import ./sheet { BadInput }
@@ -16,7 +16,7 @@ data ModelFile {
   missing_words: List<Text>,
   limits: Limits,
   costs: List<LabelCost>?,  // This is left out if every label costs 1.
-  pruning: Pruning?,
+  pruning: SavedPruning?,
   cap: Cap?,
   // Each node is followed by its yes branch, and then its no branch. Nesting them instead would
   // limit the tree to the depth that JSON readers accept.
@@ -25,7 +25,33 @@ data ModelFile {
 
 data SavedNode { counts: List<LabelCount>, rule: Rule? }
 
+data SavedPruning {
+  rows: Size,
+  questions_before: Size,
+  cost_before: Size,
+  cost_after: Size,
+  excludes_cap: Bool = false,  // This marks the current form. The earlier one has no such field.
+}
+
 ModelFile is Json { is_saved = true }
+
+// Models were saved before there were costs, when every mistake cost 1.
+SavedPruning is Json {
+  cost_before as "mistakes_before"
+  cost_after as "mistakes_after"
+  omits_defaults = true
+}
+
+fn SavedPruning.new(pruning: Pruning) -> SavedPruning {
+  Pruning { rows, questions_before, cost_before, cost_after, form } = pruning
+  SavedPruning { rows, questions_before, cost_before, cost_after, excludes_cap: form is :current }
+}
+
+fn SavedPruning.restored(self) -> Pruning {
+  SavedPruning { rows, questions_before, cost_before, cost_after, excludes_cap } = self
+  form: PruningForm = if excludes_cap { :current } else { :earlier }
+  Pruning { rows, questions_before, cost_before, cost_after, form }
+}
 
 pub fn encode(model: Model) -> Text {
   var nodes = List<SavedNode>()
@@ -36,7 +62,7 @@ pub fn encode(model: Model) -> Text {
     missing_words: model.missing_words,
     limits: model.limits,
     costs: if model.costs.is_empty() { none } else { model.costs.list() },
-    pruning: model.pruning,
+    pruning: model.pruning.map(pruning => SavedPruning(pruning)),
     cap: model.cap,
     nodes,
   }
@@ -54,7 +80,7 @@ fn flatten(node: Node, edit nodes: List<SavedNode>) {
 pub fn decode(contents: [u8]) -> Model {
   claim if succeeds { predicts_by(result.root, result.costs) }
   claim if succeeds and result.cap is some(cap) { result.root.questions() <= cap.max_questions }
-  claim if succeeds and result.pruning is some(pruning) and pruning.excludes_cap {
+  claim if succeeds and result.pruning is some(pruning) and pruning.form is :current {
     pruning.cost_after <= pruning.cost_before
   }
 
@@ -72,17 +98,12 @@ pub fn decode(contents: [u8]) -> Model {
     missing_words: file.missing_words,
     limits: file.limits,
     costs,
-    pruning: file.pruning,
+    pruning: file.pruning.map(saved => saved.restored()),
     cap: file.cap,
     root,
   }
 
-  if model.cap is some(cap) and model.root.question_count() > cap.max_questions {
-    fail damaged("it has more questions than its cap")
-  }
-
-  if model.pruning is some(pruning) { check_pruning(pruning, model) }
-  if model.cap is some(cap) { check_cap(cap, model) }
+  check_pruning_and_cap(model)
   model
 }
 
@@ -149,33 +170,43 @@ fn check_rule(rule: Rule, row_count: Size, file: ModelFile) {
   }
 }
 
-fn check_pruning(pruning: Pruning, model: Model) {
+// The pruning is judged by the questions that the cap started from, and the cap by the cost that
+// the pruning ended with. A model with several faults is refused for the first.
+fn check_pruning_and_cap(model: Model) {
+  if exceeds_its_cap(model) { fail damaged("it has more questions than its cap") }
+  if not has_possible_pruning(model) { fail damaged("its pruning counts are impossible") }
+  if not has_possible_cap(model) { fail damaged("its cap's counts are impossible") }
+}
+
+fn has_possible_pruning(model: Model) -> Bool {
+  pruning = model.pruning else return true
   questions = model.pruned_questions()
-  is_possible = pruning.rows > 0
+  pruning.rows > 0
     and can_cost(pruning.cost_before, 0, pruning.rows, model.costs)
     and can_cost(pruning.cost_after, questions, pruning.rows, model.costs)
     // Only a cap's cuts can raise the cost.
-    and (pruning.cost_after <= pruning.cost_before or not pruning.excludes_cap)
+    and (pruning.cost_after <= pruning.cost_before or pruning.form is :earlier)
     and questions <= pruning.questions_before
     // Only a cut changes the cost.
     and (questions < pruning.questions_before or pruning.cost_after == pruning.cost_before)
-  if not is_possible { fail damaged("its pruning counts are impossible") }
 }
 
-fn check_cap(cap: Cap, model: Model) {
-  questions = model.root.question_count()
+fn exceeds_its_cap(model: Model) -> Bool {
+  model.cap is some(cap) and model.root.question_count() > cap.max_questions
+}
+
+fn has_possible_cap(model: Model) -> Bool {
+  cap = model.cap else return true
   has_possible_cost = match (model.pruning, cap.cost_after) {
     (none, none) => true
     // Each question that pruning left saves some cost, so any cut adds some.
-    (some(pruning), some(cost)) => pruning.excludes_cap
+    (some(pruning), some(cost)) => pruning.form is :current
       and pruning.cost_after < cost
-      and can_cost(cost, questions, pruning.rows, model.costs)
+      and can_cost(cost, model.root.question_count(), pruning.rows, model.costs)
     else => false
   }
 
-  if not (cap.max_questions < cap.questions_before and has_possible_cost) {
-    fail damaged("its cap's counts are impossible")
-  }
+  cap.max_questions < cap.questions_before and has_possible_cost
 }
 
 // No row costs more than the highest cost, and a question is only kept if it gets a row right.

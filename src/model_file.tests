@@ -4,6 +4,7 @@ import ./tables { Case, ValidatedOn, sheet_of }
 import ./train { prune_and_cap, train }
 import ./validation { Validation }
 
+// Its pruning is in the current form, as a newly trained model's is.
 fn model_of(lines: [Text], max_depth: Size = 9, costs: Costs = Costs()) -> Model {
   root = grown(lines, max_depth: max_depth, costs: costs)
   questions_before = root.question_count() + 1
@@ -14,14 +15,19 @@ fn model_of(lines: [Text], max_depth: Size = 9, costs: Costs = Costs()) -> Model
     limits: Limits { min_leaf: 1, max_depth, max_backups: 3 },
     costs,
     root,
-    pruning: Pruning { rows: 4, questions_before, cost_before: 2, cost_after: 1 },
+    pruning: Pruning { rows: 4, questions_before, cost_before: 2, cost_after: 1, form: :current },
   }
+}
+
+fn in_form(model: Model, form: PruningForm) -> Model {
+  Model { ..model, pruning: model.pruning.map(pruning => Pruning { ..pruning, form }) }
 }
 
 const small: List<Text> = ["0.1 red A", "0.2 red A", "0.4 tan B", "0.7 tan C"]
 
-test "a saved model reads back the same" {
-  expect decode(encode(model_of(small))) == model_of(small)
+test "a saved model reads back the same, with either form of pruning" {
+  model = in_form(model_of(small), each(PruningForm.all))
+  expect decode(encode(model)) == model
 }
 
 test "a tree that's deeper than JSON can nest reads back the same" {
@@ -47,14 +53,24 @@ test "a limit that needs every digit reads back the same" {
   expect model.root.question_count() == 1 and decode(encode(model)) == model
 }
 
-fn problem_after(change: fn(edit ModelFile)) -> Text {
-  var file = json.decode<ModelFile>(encode(model_of(small)))
-  change(edit file)
+fn problem_in(file: ModelFile) -> Text {
   _ = decode(json.encode(file)) catch e {
     return e.message.trim_prefix("this isn't a valid model: ")
   }
 
   "none"
+}
+
+// Makes the change to a model with each form of pruning, and expects the same of both.
+fn problem_after(change: fn(edit ModelFile)) -> Text {
+  problems = PruningForm.all.map(form => {
+    var file = json.decode<ModelFile>(encode(in_form(model_of(small), form)))
+    change(edit file)
+    problem_in(file)
+  })
+
+  expect problems[0] == problems[1]
+  problems[0]
 }
 
 test "a model that contradicts itself is refused" {
@@ -132,9 +148,10 @@ test "a model's summary has to fit its tree" {
     == "two columns have the same name"
 }
 
-test "a model's pruning has to be possible" {
-  edge = Pruning { rows: 2, questions_before: 2, cost_before: 1, cost_after: 1 }
-  expect problem_after(file => file.pruning = edge) == "none"
+test "a model's pruning has to be possible, in either form" {
+  form = each(PruningForm.all)
+  edge = Pruning { rows: 2, questions_before: 2, cost_before: 1, cost_after: 1, form }
+  expect problem_after(file => file.pruning = SavedPruning(edge)) == "none"
   impossible = each(
     Pruning { ..edge, questions_before: 1 },
     Pruning { ..edge, cost_before: 0 },  // The cost rose, though no question was cut.
@@ -144,7 +161,8 @@ test "a model's pruning has to be possible" {
     Pruning { ..edge, rows: 0, cost_before: 0, cost_after: 0 },
   )
 
-  expect problem_after(file => file.pruning = impossible) == "its pruning counts are impossible"
+  expect problem_after(file => file.pruning = SavedPruning(impossible))
+    == "its pruning counts are impossible"
 }
 
 // What a model says of its pruning and its cap, with the questions that are left.
@@ -178,7 +196,7 @@ fn real_summaries(models: [Model]) -> List<Summary> {
 // Before caps were saved, pruning ended with the capped tree's cost.
 fn Summary.as_saved_earlier(self) -> Summary {
   cost_after = @cap?.cost_after else @pruning.cost_after
-  Summary { left: @left, pruning: Pruning { ..@pruning, cost_after, excludes_cap: false } }
+  Summary { left: @left, pruning: Pruning { ..@pruning, cost_after, form: :earlier } }
 }
 
 // Gives no cap, and every cap that's about two questions and two rows, or a little more.
@@ -200,13 +218,7 @@ fn small_caps() -> List<Cap?> {
 // would get both right or both wrong. The reader only checks bounds, and doesn't reason that far.
 const within_bounds = Summary {
   left: 0,
-  pruning: Pruning {
-    rows: 2,
-    questions_before: 2,
-    cost_before: 2,
-    cost_after: 0,
-    excludes_cap: true,
-  },
+  pruning: Pruning { rows: 2, questions_before: 2, cost_before: 2, cost_after: 0, form: :current },
   cap: Cap { max_questions: 0, questions_before: 1, cost_after: 1 },
 }
 
@@ -214,12 +226,12 @@ test "a small summary is accepted just if training can give it, or used to" {
   models = small_models()
   var real = Set.of(real_summaries(models).flat_map(each => [each.as_saved_earlier(), copy each]))
   real.add(within_bounds)
-  (left, excludes_cap) = (each(0..=2), each(false, true))
+  (left, form) = (each(0..=2), each(PruningForm.all))
   for rows in 0..=2 {
     for questions_before in 0..=2 {
       for cost_before in 0..=3 {
         for cost_after in 0..=3 {
-          pruning = Pruning { rows, questions_before, cost_before, cost_after, excludes_cap }
+          pruning = Pruning { rows, questions_before, cost_before, cost_after, form }
           for cap in small_caps() {
             model = Model { ..models[left], pruning, cap }
             if real.has(Summary { left, pruning, cap }) {
@@ -250,19 +262,13 @@ test problem_with_cap {
 }
 
 test "too many questions are reported before an impossible pruning, and that before its cap" {
-  pruning = Pruning {
-    rows: 0,
-    questions_before: 3,
-    cost_before: 0,
-    cost_after: 0,
-    excludes_cap: true,
-  }
+  pruning = Pruning { rows: 0, questions_before: 3, cost_before: 0, cost_after: 0, form: :current }
 
   (max_questions, problem) =
     each((1, "it has more questions than its cap"), (3, "its pruning counts are impossible"))
 
   expect problem_after(file => {
-    file.pruning = pruning
+    file.pruning = SavedPruning(pruning)
     file.cap = Cap { max_questions, questions_before: 3, cost_after: none }
   }) == problem
 }
@@ -293,10 +299,11 @@ test "a cost has to be in range, and a label has only one" {
 }
 
 // The tree has two questions, and its highest cost is 5.
-fn is_possible_pruning(rows: Size, cost_before: Size, cost_after: Size) -> Bool {
+fn is_possible_pruning(form: PruningForm, rows: Size, cost_before: Size, cost_after: Size) -> Bool {
   problem = problem_after(file => {
     file.costs = costing([("A", 2), ("B", 5), ("C", 3)]).list()
-    file.pruning = Pruning { rows, questions_before: 3, cost_before, cost_after }
+    file.pruning =
+      SavedPruning(Pruning { rows, questions_before: 3, cost_before, cost_after, form })
   })
 
   expect problem == "none" or problem == "its pruning counts are impossible"
@@ -304,12 +311,18 @@ fn is_possible_pruning(rows: Size, cost_before: Size, cost_after: Size) -> Bool 
 }
 
 test is_possible_pruning {
-  2, 10, 9      => true
-  2, 11, 9      => false
-  2, 10, 10     => false
-  2, 8, 9       => true
-  2, 8, 10      => false
-  1 << 56, 9, 8 => true
+  :earlier, 2, 10, 9      => true
+  :earlier, 2, 11, 9      => false
+  :earlier, 2, 10, 10     => false
+  :earlier, 2, 8, 9       => true
+  :earlier, 2, 8, 10      => false
+  :earlier, 1 << 56, 9, 8 => true
+  :current, 2, 10, 9      => true
+  :current, 2, 11, 9      => false
+  :current, 2, 10, 10     => false
+  :current, 2, 8, 9       => false
+  :current, 2, 8, 10      => false
+  :current, 1 << 56, 9, 8 => true
 }
 
 test "a model from before there were costs is read, and written back the same" {
@@ -319,5 +332,6 @@ test "a model from before there were costs is read, and written back the same" {
     + `"nodes":[{"counts":[{"label":"B","count":2},{"label":"A","count":1}]}]}`
   model = decode(earlier)
   expect model.root.tally.label() == "B" and model.pruning?.cost_after == 1
+  expect model.pruning?.form == :earlier
   expect encode(model) == json.pretty(earlier) + "\n"
 }

@@ -170,7 +170,7 @@ fn prune_model(edit model: Model, validated: Validated) {
     questions_before: model.root.question_count(),
     cost_before: cut.cost_before,
     cost_after: cut.cost_after,
-    excludes_cap: true,
+    form: :current,
   }
 
   model.root = take cut.root
@@ -283,7 +283,7 @@ pub spec fn is_pruned_on(
     })
     and earns_its_keep(after.root, validation, before.costs)
     and after.pruning is some(report)
-    and report.excludes_cap
+    and report.form is :current
     and report.cost_after <= report.cost_before
     and report.rows == validation.size
     and report.questions_before == before.root.questions()

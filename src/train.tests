@@ -72,7 +72,7 @@ test "every cap gives what the plain version gets by one cut at a time" (case: C
       questions_before: plain.question_count(grown),
       cost_before: plain.cost(grown, validation),
       cost_after: plain.cost(pruned, validation),
-      excludes_cap: true,
+      form: :current,
     }
 
     if cap < plain.question_count(pruned) {
