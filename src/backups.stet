@@ -125,7 +125,8 @@ fn classify_by_answer(question: Question, rows: [read Example]) -> Classified {
   sample
 }
 
-// How many more rows a backup sends the right way than if they all took their commoner branch.
+// How many more rows a backup sends the right way than if they all took their commoner branch. A
+// backup that could have done as well by luck scores 0, and so is never chosen.
 data RowsSaved {}
 
 RowsSaved is Scorer {
@@ -148,6 +149,9 @@ RowsSaved is Scorer {
 
     // An unrelated column can save about a square root by luck, and would mislead the reader. On an
     // even split, the best of its many limits does better still, so the lead has a bar of its own.
+    // By chance, a lead has a standard deviation of the square root of the rows, and it has to
+    // reach three of those. Both sides are squared to stay in whole numbers, which turns the 3
+    // into 9.
     is_luck =
       saved * saved < wrong_without or (wrong_with > 0 and lead * lead < 9 * division.all.size)
     Fraction.whole(if is_luck { 0 } else { saved })

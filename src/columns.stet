@@ -36,13 +36,19 @@ pub fn is_missing(text: Str, missing_words: [Text]) -> Bool {
   text.is_empty() or missing_words.any(word => word == text)
 }
 
+pub fn is_number(text: Str) -> Bool { text.to_float() is not none }
+
+// The kind of column that this cell would make by itself, or none if it's missing. That goes by
+// spelling, since the column's kind isn't known yet.
+pub fn looks_like(text: Str, missing_words: [Text]) -> Kind? {
+  if is_missing(text, missing_words) { return none }
+  if is_number(text) { :number } else { :category }
+}
+
 // A column holds numbers if every value that isn't missing is one.
 pub fn infer_kind(rows: [List<Text>], position: Size, missing_words: [Text]) -> Kind {
-  is_numeric = rows.all(row => {
-    is_missing(row[position], missing_words) or row[position].to_float() is not none
-  })
-
-  if is_numeric { :number } else { :category }
+  has_word = rows.any(row => looks_like(row[position], missing_words) == :category)
+  if has_word { :category } else { :number }
 }
 
 // What a cell's text stands for, for claims.

@@ -6,7 +6,7 @@ import ./columns {
   means_missing, parse_cell,
 }
 import ./settings { Reading, Settings }
-import ./sheet { BadInput, Sheet, bad_line, position, positions, text_under }
+import ./sheet { BadInput, Sheet, bad_line, check_columns, position, positions, text_under }
 
 // The columns that questions may ask about, and the rows' cells in those.
 pub data Dataset { columns: List<Column>, examples: List<Example> }
@@ -87,7 +87,8 @@ pub fn read_dataset(names: [Text], take rows: List<List<Text>>, settings: Settin
       and identical(result, read_rows(header, sorted, settings.reading()))
   }
 
-  _ = positions(names, settings.categories.keys() + settings.ignored.keys())
+  // A misspelled --category or --ignore would otherwise have no effect, and nothing would say so.
+  check_columns(names, settings.categories.keys() + settings.ignored.keys())
 
   proof keeps_askable_names(names, settings)
   var kept = settings.kept_rows(names, rows)

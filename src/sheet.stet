@@ -90,6 +90,16 @@ pub fn positions(names: [Text], wanted: [Text]) -> List<Size> {
   wanted.map(name => by_name.get(name) else fail no_such_column(name))
 }
 
+// Refuses the first wanted name that no column has.
+pub fn check_columns(names: [Text], wanted: [Text]) {
+  claim succeeds == every name in wanted { names.has(name) }
+
+  present = Set.of(names.map(name => name[..]))
+  for name in wanted {
+    if not present.has(name) { fail no_such_column(name) }
+  }
+}
+
 fn no_such_column(name: Str) -> BadInput {
   BadInput { message: "there's no column named \"{name}\"" }
 }

@@ -102,6 +102,8 @@ pub fn Search.best(self) -> Candidate? {
 fn sort_numbers(edit numbers: List<(Number, Size)>) {
   claim is_permutation(numbers, old numbers) and is_rising(numbers)
 
+  // Sorting by an Int key is the fastest way. The ordered bits are a u64, and half of those are too
+  // large for an Int, so each is moved down by 2^63, which keeps their order.
   numbers.sort_by_int(((value, _)) => Int(i128(value.ordered_bits()) + Int.min_value()))
 }
 

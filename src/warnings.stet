@@ -1,5 +1,5 @@
 // Points out input that training accepts, but that probably isn't what the user meant.
-import ./columns { Kind, is_missing }
+import ./columns { is_missing, is_number, looks_like }
 import ./model { Model }
 import ./settings { Settings }
 import ./sheet { Sheet }
@@ -8,17 +8,16 @@ import ./sheet { Sheet }
 // warning for each column that has both a number and a word, so that the user can find the slip,
 // and for each that has only amounts, such as "$52,000".
 pub fn column_warnings(training: Sheet, settings: Settings) -> List<Text> {
+  missing_words = settings.missing_words
   var found = List<Text>()
   for at, name in training.names {
     if is_named(name, settings) { continue }
     first =
-      training.rows.find_where(row => looks_like(row[at], settings) == :category) else continue
+      training.rows.find_where(row => looks_like(row[at], missing_words) == :category) else continue
     slip = "line {training.lines[first]} has \"{training.rows[first][at]}\""
-    if training.rows.any(row => looks_like(row[at], settings) == :number) {
+    if training.rows.any(row => looks_like(row[at], missing_words) == :number) {
       found.push("{name} is read as categories, because {slip} (see --missing and --category)")
-    } else if training.rows.all(
-      row => is_missing(row[at], settings.missing_words) or is_amount(row[at])
-    ) {
+    } else if training.rows.all(row => is_missing(row[at], missing_words) or is_amount(row[at])) {
       found.push("{name} looks like numbers, but {slip}, so it holds categories (see --category)")
     }
   }
@@ -31,13 +30,6 @@ fn is_named(column: Str, settings: Settings) -> Bool {
   column == settings.label or settings.ignored.has(column) or settings.categories.has(column)
 }
 
-// Returns none for a missing value. A column with a word in it holds categories, so there they
-// match only by spelling.
-fn looks_like(text: Str, settings: Settings) -> Kind? {
-  if is_missing(text, settings.missing_words) { return none }
-  if text.to_float() is none { :category } else { :number }
-}
-
 // Returns true if a cell would be a number without its commas and signs.
 fn is_amount(text: Str) -> Bool {
   var bare = ""
@@ -45,7 +37,7 @@ fn is_amount(text: Str) -> Bool {
     if char is not ',' | '$' | '€' | '£' | '%' { bare.push_char(char) }
   }
 
-  bare.trim().to_float() is not none
+  is_number(bare.trim())
 }
 
 const max_labels_named = 10
