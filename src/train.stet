@@ -10,8 +10,8 @@ import ./hold_out
 import ./model { Cap, Model, Pruning }
 import ./prune {
   LeafCosts, cost_ignores_order, cost_of, cuts_add_up, cutting_keeps_the_leaf_costs,
-  cutting_keeps_the_rules, earns_its_keep, has_none_idle, prune, pruned, pruned_again,
-  pruning_again_ignores_order, pruning_ignores_order,
+  cutting_keeps_the_rules, earns_its_keep, has_none_idle, is_cut_from_itself, prune, pruned,
+  pruned_again, pruning_again_ignores_order, pruning_ignores_order,
 }
 import ./settings { Settings }
 import ./sheet { BadInput, Sheet, texts_under }
@@ -154,7 +154,10 @@ pub fn prune_and_cap(edit model: Model, validated: Validated?, max_questions: Si
   }
 
   if validated is some(found) { prune_model(edit model, found) }
+  spec uncapped = model.root
   if max_questions is some(most) { cap_model(edit model, most, validated) }
+  proof is_cut_from_itself(uncapped)
+  proof cuts_add_up(model.root, uncapped, (old model).root)
   proof cutting_keeps_the_rules(model.root, (old model).root, model.costs)
 }
 

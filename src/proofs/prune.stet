@@ -47,6 +47,15 @@ pub proof fn cutting_keeps_the_leaf_costs(
   }
 }
 
+pub proof fn is_cut_from_itself(node: Node) {
+  claim is_cut_from(node, node)
+
+  if node.fork is some(fork) {
+    is_cut_from_itself(fork.yes)
+    is_cut_from_itself(fork.no)
+  }
+}
+
 pub proof fn cuts_add_up(last: Node, middle: Node, first: Node) {
   require is_cut_from(last, middle), is_cut_from(middle, first)
   claim is_cut_from(last, first)
