@@ -7,31 +7,14 @@ import random
 import sim
 import ./plain
 import ./tables { Case, ValidatedOn, csv_of }
+import ./tool {
+  four_labels, invalid_model, later_loans, loans, printed, rare_defaults, refused, repeated, slip,
+  stray_word, train_and_save, train_four, train_on, train_rare, unvalidated, warning, with_tool,
+}
 import ./tree { Node }
 
-const loans = """
-  income,years,region,decision
-  20,1,north,deny
-  25,2,south,deny
-  30,3,north,deny
-  ?,1,south,deny
-  60,6,north,approve
-  65,7,north,approve
-  70,8,east,approve
-  ,9,north,approve
-  75,8,south,review
-  80,6,south,review
-  """
-
-fn with_tool(scene: fn()) {
-  scenarios.run(main, autostart: false, files: [("loans.csv", loans)], scene)
-}
-
-fn printed(lines: Str) -> CommandResult { CommandResult { stdout: "{lines}\n" } }
-
-fn refused(exit_code: u8, message: Str) -> CommandResult {
-  CommandResult { exit_code, stderr: "dtree: {message}\n" }
-}
+// Only this file can name `main`, and `with_tool` needs it.
+pub fn run_main() -> u8 { main() }
 
 test "train prints the tree" with scenarios {
   with_tool(() => {
@@ -86,10 +69,7 @@ test "a stray word in a column of numbers is pointed out" with scenarios {
   with_tool(() => {
     rows = "x,y\n1,A\nn/a,A\n3,B\n"
     result = run_command("train - -l y --min-leaf 1", input: rows)
-    expect result.exit_code == 0
-      and result.stderr
-        == "dtree: warning: x is read as categories, "
-          + "because line 3 has \"n/a\" (see --missing and --category)\n"
+    expect result.exit_code == 0 and result.stderr == slip(3, "n/a")
     cure = each("--missing n/a", "--category x", "--ignore x")
     expect run_command("train - -l y --min-leaf 1 {cure}", input: rows).stderr == ""
   })
@@ -98,9 +78,7 @@ test "a stray word in a column of numbers is pointed out" with scenarios {
 test "a column with more words than numbers is pointed out too" with scenarios {
   with_tool(() => {
     result = run_command("train - -l y --min-leaf 1", input: "x,y\n1,a\n2,a\nN/A,b\nN/A,b\nN/A,b\n")
-    expect result.stderr
-      == "dtree: warning: x is read as categories, "
-        + "because line 4 has \"N/A\" (see --missing and --category)\n"
+    expect result.stderr == slip(4, "N/A")
     expect CommandResult { ..result, stderr: "" } == printed("""
       Predicts:    y
       Numbers:     (none)
@@ -215,8 +193,6 @@ test "bad rows to validate or score are blamed on their own file" with scenarios
   })
 }
 
-const train_and_save = "train loans.csv -l decision --min-leaf 2 -o model"
-
 test "show prints the tree that train saved" with scenarios {
   with_tool(() => {
     trained = run_command(train_and_save)
@@ -251,7 +227,7 @@ test "a model whose counts were edited is refused by every command" with scenari
         "explain model loans.csv",
         "score model loans.csv",
       )
-    ) == refused(1, "model: this isn't a valid model: {reason}")
+    ) == invalid_model("model", reason)
   })
 }
 
@@ -334,9 +310,6 @@ test "a file is replaced just if it's empty or show accepts it" (found: Found) w
     }
   })
 }
-
-// These give a warning as training starts.
-const stray_word = "x,y\n1,A\n2,A\nn/a,B\n"
 
 test "a file that isn't a model is refused before training starts" with scenarios {
   with_tool(() => {
@@ -598,28 +571,12 @@ test "labels and categories match a missing word only by its spelling" with scen
   })
 }
 
-fn plain_tree(rows: [plain.Row], limits: Limits) -> plain.Tree {
-  Limits { min_leaf, max_depth, max_backups } = limits
-  plain.prune(plain.grow(rows, plain.Options { min_leaf, max_depth, max_backups }), rows)
-}
-
-// Saves the model as "model", and the case's other rows as "others.csv".
-fn train_on(case: Case, validates: Bool, more_options: Str = "") -> CommandResult {
-  (rows, others) = case.rows()
-  Limits { min_leaf, max_depth, max_backups } = case.settings().limits
-  write_file("others.csv", csv_of(others))
-  limits = "--min-leaf {min_leaf} --max-depth {max_depth} --backups {max_backups}"
-  pruning = if validates { " --validation others.csv" } else { "" }
-  costs = case.given_costs().reversed().map(each => " --cost {each.label}={each.cost}").join("")
-  run_command("train - -l y -o model {limits}{costs}{pruning}{more_options}", input: csv_of(rows))
-}
-
 test "train prints the plain version's tree, and the true numbers above it" (
   case: Case,
   validates: Bool,
 ) with scenarios {
   (rows, others) = case.rows()
-  grown = plain_tree(rows, case.settings().limits)
+  grown = case.plain_tree()
   tree = if validates { plain.prune(grown, others) } else { grown }
 
   Limits { min_leaf, max_depth, .. } = case.settings().limits
@@ -653,7 +610,7 @@ test "a saved model predicts, explains and scores as the plain version does" (
   validates: Bool,
 ) with scenarios {
   (rows, others) = case.rows()
-  grown = plain_tree(rows, case.settings().limits)
+  grown = case.plain_tree()
   tree = if validates { plain.prune(grown, others) } else { grown }
   var predictions = "row,prediction", lines = List<Text>()
   for at, row in others {
@@ -686,49 +643,8 @@ test "a reader that goes away ends the tool with 141" with scenarios {
   })
 }
 
-const rare_defaults = """
-  score,income,outcome
-  500,20,default
-  520,22,default
-  540,24,repaid
-  560,26,repaid
-  580,28,repaid
-  600,30,repaid
-  620,52,default
-  640,40,repaid
-  660,42,repaid
-  680,44,repaid
-  700,46,repaid
-  720,48,repaid
-  740,50,repaid
-  760,54,repaid
-  """
-
-const later_loans = """
-  score,income,outcome
-  510,20,default
-  530,20,repaid
-  650,40,default
-  660,45,repaid
-  680,45,repaid
-  700,45,repaid
-  720,45,repaid
-  740,45,repaid
-  """
-
-fn with_rare_defaults(scene: fn()) {
-  scenarios.run(
-    main,
-    autostart: false,
-    files: [("t.csv", rare_defaults), ("v.csv", later_loans)],
-    scene,
-  )
-}
-
-const train_rare = "train t.csv -l outcome --min-leaf 3"
-
 test "a cost makes a leaf predict a rare label, and the model keeps it" with scenarios {
-  with_rare_defaults(() => {
+  with_tool(files: rare_defaults, () => {
     trained = run_command("{train_rare} --cost default=5 -o m.json")
     expect trained == printed("""
       Predicts:    outcome
@@ -751,7 +667,7 @@ test "a cost makes a leaf predict a rare label, and the model keeps it" with sce
 }
 
 test "pruning goes by cost, and the summary lists only the costs above 1" with scenarios {
-  with_rare_defaults(() => {
+  with_tool(files: rare_defaults, () => {
     trained = run_command("{train_rare} --cost repaid=1 --cost default=5 --validation v.csv")
     expect trained == printed("""
       Predicts:    outcome
@@ -767,7 +683,7 @@ test "pruning goes by cost, and the summary lists only the costs above 1" with s
 }
 
 test "costs of 1 leave no trace in what's printed or saved" with scenarios {
-  with_rare_defaults(() => {
+  with_tool(files: rare_defaults, () => {
     trained = run_command("{train_rare} --cost default=1 --validation v.csv -o ones")
     expect trained == printed("""
       Predicts:    outcome
@@ -804,7 +720,7 @@ test "a cost's label is everything before the last =" with scenarios {
 }
 
 test "a bad cost is a wrong option, and is reported before any file is read" with scenarios {
-  with_rare_defaults(() => {
+  with_tool(files: rare_defaults, () => {
     command = each(train_rare, "train nowhere -l outcome")
     bad = each(
       "default",
@@ -825,7 +741,7 @@ test "a bad cost is a wrong option, and is reported before any file is read" wit
 }
 
 test "a label can't be given two costs, even equal ones" with scenarios {
-  with_rare_defaults(() => {
+  with_tool(files: rare_defaults, () => {
     result =
       run_command("{train_rare} --cost default=1 --cost repaid=2 --cost default={each(1, 5)}")
     expect result.exit_code == 2 and result.stdout == ""
@@ -834,7 +750,7 @@ test "a label can't be given two costs, even equal ones" with scenarios {
 }
 
 test "a cost's label has to be in the training file" with scenarios {
-  with_rare_defaults(() => {
+  with_tool(files: rare_defaults, () => {
     write_file("v.csv", "{later_loans}\n500,20,Default")
     options = "--cost repaid=2 --cost Default={each(1, 5)}{each("", " --validation v.csv")}"
     expect run_command("{train_rare} {options} -o m.json")
@@ -853,7 +769,7 @@ test "a label keeps its cost if its only row is held out" with scenarios {
 }
 
 test "explain says why a leaf doesn't predict its first label" with scenarios {
-  with_rare_defaults(() => {
+  with_tool(files: rare_defaults, () => {
     _ = run_command("{train_rare} --cost default=5 -o m.json")
     explained = run_command("explain m.json -", input: "score,income\n,25\n700,45\n")
     expect explained == printed("""
@@ -907,7 +823,7 @@ test "score counts each true label's predictions, and an unseen label costs 1" w
     default,45,700
     """
 
-  with_rare_defaults(() => {
+  with_tool(files: rare_defaults, () => {
     _ = run_command("{train_rare} --cost default=5 -o m.json")
     expect run_command("score m.json -", input: rows) == printed("""
       Scored on:   7 rows (mistakes 4, cost 8)
@@ -944,11 +860,6 @@ test "on a model's validation rows, score gives the figure that pruning ended wi
       expect totals.contains("(mistakes {figure.trim_suffix(")")},")
     }
   })
-}
-
-// Each line stands for that many rows.
-fn repeated(header: Str, lines: [(Size, Text)]) -> Text {
-  "{header}\n" + lines.map(((count, line)) => "{line}\n".repeat(count)).join("")
 }
 
 // These give a tree of four questions.
@@ -1267,10 +1178,6 @@ test "27 of 36 rows make a backup, and 26 don't" with scenarios {
   })
 }
 
-fn warning(message: Str) -> Text { "dtree: warning: {message}\n" }
-
-fn unvalidated(label: Str) -> Text { warning("no validation row has the label \"{label}\"") }
-
 test "a label with no held-out row is pointed out" with scenarios {
   rows = "x,y\n" + List.filled_by(40, x => "{x},ok\n").join("") + "100,fraud\n101,fraud\n102,fraud"
   with_tool(() => {
@@ -1381,17 +1288,8 @@ test "a column of amounts is pointed out, and is still read as categories" with 
   })
 }
 
-// These give three questions, of which pruning cuts one.
-fn with_four_labels(scene: fn()) {
-  training = repeated("x,y", [(9, "1,A"), (4, "2,B"), (2, "3,C"), (1, "4,D")])
-  validation = repeated("x,y", [(1, "1,A"), (1, "2,B"), (2, "3,C"), (2, "4,C"), (1, "4,D")])
-  scenarios.run(main, autostart: false, files: [("t.csv", training), ("v.csv", validation)], scene)
-}
-
-const train_four = "train t.csv -l y --min-leaf 1 --validation v.csv -o m.json"
-
 test "what a cap cost has a line of its own, below what pruning did" with scenarios {
-  with_four_labels(() => {
+  with_tool(files: four_labels, () => {
     trained = run_command("{train_four} --max-questions 1 --cost B=2")
     expect trained == printed("""
       Predicts:    y
@@ -1412,16 +1310,13 @@ test "what a cap cost has a line of its own, below what pruning did" with scenar
   })
 }
 
-fn invalid_model(reason: Str) -> CommandResult {
-  refused(1, "m.json: this isn't a valid model: {reason}")
-}
-
 test "a model that's edited so that pruning adds mistakes is refused" with scenarios {
-  with_four_labels(() => {
+  with_tool(files: four_labels, () => {
     _ = run_command(train_four)
     saved = read_file("m.json") else ""
     write_file("m.json", saved.replace(`"mistakes_after": 1`, `"mistakes_after": 5`))
-    expect run_command("show m.json") == invalid_model("its pruning counts are impossible")
+    expect run_command("show m.json")
+      == invalid_model("m.json", "its pruning counts are impossible")
   })
 }
 
@@ -1434,7 +1329,7 @@ test "a capped model from before caps were saved is used as it was" with scenari
     + `"rule":{"question":{"column":0,"test":{"at_most":1.5}},"backups":[],"fallback":true}},`
     + `{"counts":[{"label":"A","count":9}]},`
     + `{"counts":[{"label":"B","count":4},{"label":"C","count":2},{"label":"D","count":1}]}]}`
-  with_four_labels(() => {
+  with_tool(files: four_labels, () => {
     write_file("old.json", earlier)
     expect run_command("show old.json") == printed("""
       Predicts:    y
@@ -1467,7 +1362,7 @@ test "under any cap, pruning reads as it does without one, and the cap's line is
   validates: Bool,
 ) with scenarios {
   (rows, others) = case.rows()
-  grown = plain_tree(rows, case.settings().limits)
+  grown = case.plain_tree()
   pruned = plain.prune(grown, others)
   measure = if case.given_costs().any(each => each.cost > 1) { "cost" } else { "mistakes" }
   with_tool(() => {
@@ -1508,7 +1403,8 @@ test "no new model can be edited so that its pruning adds cost" (case: Case) wit
     field = `"mistakes_after": `
     edited = head.replace("{field}{pruning.cost_after}", "{field}{pruning.cost_before + 1}")
     write_file("m.json", edited + nodes)
-    expect run_command("show m.json") == invalid_model("its pruning counts are impossible")
+    expect run_command("show m.json")
+      == invalid_model("m.json", "its pruning counts are impossible")
   })
 }
 
@@ -1518,7 +1414,8 @@ test "no model that a cap cut can be given a tree that exceeds it" (case: Case, 
     (head, nodes) = saved_parts(case, validates, cap: 99)
     for cap in 0..model_file.decode(head + nodes).root.question_count() {
       write_file("m.json", saved_parts(case, validates, cap).0 + nodes)
-      expect run_command("show m.json") == invalid_model("it has more questions than its cap")
+      expect run_command("show m.json")
+        == invalid_model("m.json", "it has more questions than its cap")
     }
   })
 }
@@ -1639,13 +1536,13 @@ test "a model with more questions than its cap is refused, even with no pruning"
     + `{"counts":[{"label":"A","count":2}]},{"counts":[{"label":"B","count":1}]}]}`
   with_tool(() => {
     write_file("m.json", saved)
-    expect run_command("show m.json") == invalid_model("it has more questions than its cap")
+    expect run_command("show m.json")
+      == invalid_model("m.json", "it has more questions than its cap")
   })
 }
 
 test "the training rows are warned of and refused before a validation file's columns are read"
     with scenarios {
-  slip = warning(`x is read as categories, because line 4 has "n/a" (see --missing and --category)`)
   (min_leaf, message) = each(
     (4, "standard input: 3 training rows can't fill a leaf of 4 (--min-leaf)"),
     (1, "v.csv: there's no column named \"x\""),
@@ -1654,6 +1551,6 @@ test "the training rows are warned of and refused before a validation file's col
   with_tool(() => {
     write_file("v.csv", "y\nA\n")
     expect run_command("train - -l y --min-leaf {min_leaf} --validation v.csv", input: stray_word)
-      == CommandResult { exit_code: 1, stderr: "{slip}dtree: {message}\n" }
+      == CommandResult { exit_code: 1, stderr: slip(4, "n/a") + refused(1, message).stderr }
   })
 }

@@ -31,6 +31,13 @@ pub fn Case.capped_at(self, max_questions: Size?) -> Settings {
   Settings { ..@settings(), max_questions }
 }
 
+// The plain version's tree for the training rows, pruned on those rows alone.
+pub fn Case.plain_tree(self) -> plain.Tree {
+  rows = @rows().0
+  Limits { min_leaf, max_depth, max_backups } = @settings().limits
+  plain.prune(plain.grow(rows, plain.Options { min_leaf, max_depth, max_backups }), rows)
+}
+
 pub type ValidatedOn = nothing | held_rows | file
 
 pub fn ValidatedOn.validation(self, file: Sheet) -> Validation {

@@ -30,10 +30,8 @@ fn text(node: Node) -> Text {
 
 test "growing, pruning and predicting match the plain version" (case: Case) {
   (rows, validation) = case.rows()
-  Limits { min_leaf, max_depth, max_backups } = case.settings().limits
-
   unpruned = train(sheet_of(rows), case.settings()).model
-  grown = plain.prune(plain.grow(rows, plain.Options { min_leaf, max_depth, max_backups }), rows)
+  grown = case.plain_tree()
   expect text(unpruned.root) == plain.text(grown)
 
   model = train(sheet_of(rows), case.settings(), :file(sheet_of(validation))).model
@@ -54,10 +52,8 @@ test "growing, pruning and predicting match the plain version" (case: Case) {
 
 test "every cap gives what the plain version gets by one cut at a time" (case: Case) {
   (rows, validation) = case.rows()
-  Limits { min_leaf, max_depth, max_backups } = case.settings().limits
-
   uncapped = train(sheet_of(rows), case.settings()).model
-  grown = plain.prune(plain.grow(rows, plain.Options { min_leaf, max_depth, max_backups }), rows)
+  grown = case.plain_tree()
   for cap in 0..=uncapped.root.question_count() {
     settings = case.capped_at(cap)
     capped = train(sheet_of(rows), settings).model
