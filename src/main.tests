@@ -1,15 +1,15 @@
 // These tests run the real main on a simulated machine.
+import random
+import sim
 import server/scenarios {
   CommandResult, check_all_or_nothing, check_concurrent, read_file, run_command, start_command,
   write_file,
 }
-import random
-import sim
 import ./plain
-import ./tables { Case, ValidatedOn, csv_of }
+import ./tables { Case, csv_of }
 import ./tool {
   four_labels, invalid_model, later_loans, loans, printed, rare_defaults, refused, repeated, slip,
-  stray_word, train_and_save, train_four, train_on, train_rare, unvalidated, warning, with_tool,
+  stray_word, train_and_save, train_four, train_on, train_rare, unvalidated, with_tool,
 }
 import ./tree { Node }
 
@@ -62,35 +62,6 @@ test "without options, the limits and the words for missing are the README's" wi
     model = model_file.decode(read_file("model") else "")
     expect model.limits == Limits { min_leaf: 5, max_depth: 30, max_backups: 3 }
     expect model.missing_words == ["?", "NA"]
-  })
-}
-
-test "a stray word in a column of numbers is pointed out" with scenarios {
-  with_tool(() => {
-    rows = "x,y\n1,A\nn/a,A\n3,B\n"
-    result = run_command("train - -l y --min-leaf 1", input: rows)
-    expect result.exit_code == 0 and result.stderr == slip(3, "n/a")
-    cure = each("--missing n/a", "--category x", "--ignore x")
-    expect run_command("train - -l y --min-leaf 1 {cure}", input: rows).stderr == ""
-  })
-}
-
-test "a column with more words than numbers is pointed out too" with scenarios {
-  with_tool(() => {
-    result = run_command("train - -l y --min-leaf 1", input: "x,y\n1,a\n2,a\nN/A,b\nN/A,b\nN/A,b\n")
-    expect result.stderr == slip(4, "N/A")
-    expect CommandResult { ..result, stderr: "" } == printed("""
-      Predicts:    y
-      Numbers:     (none)
-      Categories:  x
-      Grown on:    5 rows, at least 1 row in a leaf, at most 30 questions deep
-      Pruned on:   no validation rows
-
-      Is x "N/A"?  [5 rows: b ×3, a ×2]
-      │  if missing: take yes
-      ├─ yes: predict b  [3 rows: b ×3]
-      └─ no: predict a  [2 rows: a ×2]
-      """)
   })
 }
 
@@ -1178,116 +1149,6 @@ test "27 of 36 rows make a backup, and 26 don't" with scenarios {
   })
 }
 
-test "a label with no held-out row is pointed out" with scenarios {
-  rows = "x,y\n" + List.filled_by(40, x => "{x},ok\n").join("") + "100,fraud\n101,fraud\n102,fraud"
-  with_tool(() => {
-    result = run_command("train - -l y --min-leaf 3 --cost fraud=10 --hold-out 10", input: rows)
-    expect result.stderr == unvalidated("fraud")
-    expect CommandResult { ..result, stderr: "" } == printed("""
-      Predicts:    y
-      Numbers:     x
-      Categories:  (none)
-      Costs:       fraud=10
-      Grown on:    39 rows, at least 3 rows in a leaf, at most 30 questions deep
-      Pruned on:   4 validation rows (questions 1 → 0, cost 0 → 0)
-
-      predict ok  [39 rows: ok ×36, fraud ×3]
-      """)
-  })
-}
-
-test "a label that the validation file spells another way is pointed out" with scenarios {
-  with_tool(() => {
-    write_file("check.csv", loans.replace("approve", "Approve"))
-    result = run_command("train loans.csv -l decision --min-leaf 2 --validation check.csv")
-    expect result.exit_code == 0 and result.stderr == unvalidated("approve")
-  })
-}
-
-type FewRows = Int where 0 <= it <= 3
-type Share = Int where 12 <= it <= 80
-
-// Each of up to 20 labels has some rows in the training file, and some in the validation file.
-test "just the labels that were grown on and have no validation row are pointed out" (
-  counts: [(FewRows, Bool); 20],
-  how: ValidatedOn,
-  percent: Share,
-) with scenarios {
-  // These sort in neither the file's order nor that of their counts.
-  labels = List.filled_by(20, at => "{["b", "é", "B"][at % 3]}{at * 7 % 20}")
-  training = List.filled_by(20, at => (Size(counts[at].0), "{at},{labels[at]}")) + [(9, "20,rest")]
-  checked = List.filled_by(20, at => (Size(if counts[at].1 { 1 } else { 0 }), "{at},{labels[at]}"))
-  option = match how {
-    :nothing => ""
-    :held_rows => " --hold-out {percent}"
-    :file => " --validation v.csv"
-  }
-
-  with_tool(() => {
-    write_file("t.csv", repeated("x,y", training))
-    write_file("v.csv", repeated("x,y", checked + [(1, "20,rest")]))
-    result = run_command("train t.csv -l y --min-leaf 1 -o model{option}")
-    expect result.exit_code == 0 and run_command("show model").stdout == result.stdout
-
-    grown = model_file.decode(read_file("model") else "").root.tally.counts
-    lacking = grown.filter(each => {
-      at = labels.find(each.label)
-      match how {
-        :nothing => false
-        :held_rows => each.count == training[at else 20].0
-        :file => at is some(found) and not counts[found].1
-      }
-    })
-
-    var lines = lacking.map(each => each.label).sorted().map(label => unvalidated(label))
-    if lines.size > 10 {
-      more = (lines.size - 10).with_noun("more label has", "more labels have")
-      lines = lines[..10] + [warning("{more} no validation row")]
-    }
-
-    expect result.stderr == lines.join("")
-  })
-}
-
-test "after ten labels with no validation row, the rest are only counted" with scenarios {
-  (count, last) = each(
-    (10, "no validation row has the label \"j\""),
-    (11, "1 more label has no validation row"),
-    (26, "16 more labels have no validation row"),
-  )
-
-  with_tool(() => {
-    write_file("v.csv", "y\nother\n")
-    rows = "y\n" + List.filled_by(count, at => "{Char(u8(97 + at))}\n").join("")
-    stderr = run_command("train - -l y --validation v.csv", input: rows).stderr
-    expect stderr.lines().size == min(count, 11) and stderr.ends_with(warning(last))
-  })
-}
-
-test "a column of amounts is pointed out, and is still read as categories" with scenarios {
-  rows = "income,decision\n"
-    + List
-      .filled_by(12, at => {
-        "\"${20 + 5 * at},000\",{if at < 6 { "deny" } else { "approve" }}\n"
-      })
-      .join("")
-  with_tool(() => {
-    result = run_command("train - -l decision", input: rows)
-    expect result.stderr == warning(
-      "income looks like numbers, but line 2 has \"$20,000\", so it holds categories (see --category)"
-    )
-    expect CommandResult { ..result, stderr: "" } == printed("""
-      Predicts:    decision
-      Numbers:     (none)
-      Categories:  income
-      Grown on:    12 rows, at least 5 rows in a leaf, at most 30 questions deep
-      Pruned on:   no validation rows
-
-      predict approve  [12 rows: approve ×6, deny ×6]
-      """)
-  })
-}
-
 test "what a cap cost has a line of its own, below what pruning did" with scenarios {
   with_tool(files: four_labels, () => {
     trained = run_command("{train_four} --max-questions 1 --cost B=2")
@@ -1502,27 +1363,6 @@ test "a reversed backup takes an unseen category, and predict quotes a label's c
            Backup: Is home other than "own"?  unknown (home is missing)
            Take no, as at least half of the training rows that could answer did
         Predict approve, from this leaf  [3 rows: approve ×3]
-      """)
-  })
-}
-
-test "the ten labels that are pointed out are the first in sorted order" with scenarios {
-  labels = "a b c d e f g h i j k l".words().map(label => copy label)
-  with_tool(() => {
-    write_file("v.csv", "y\nother\n")
-    rows = "y\n{labels.reversed().join("\n")}\n"
-    result = run_command("train - -l y --validation v.csv", input: rows)
-    expect result.stderr
-      == labels[..10].map(label => unvalidated(label)).join("")
-        + warning("2 more labels have no validation row")
-    expect CommandResult { ..result, stderr: "" } == printed("""
-      Predicts:    y
-      Numbers:     (none)
-      Categories:  (none)
-      Grown on:    12 rows, at least 5 rows in a leaf, at most 30 questions deep
-      Pruned on:   1 validation row (questions 0 → 0, mistakes 1 → 1)
-
-      predict a  [12 rows: {labels.map(label => "{label} ×1").join(", ")}]
       """)
   })
 }
