@@ -8,7 +8,6 @@ import ./predict { walk }
 import ./question { Question }
 import ./show
 import ./tables { Case, ValidatedOn, sheet_of }
-import ./tree { Node }
 import ./warnings { column_warnings }
 
 fn question_text(question: Question) -> Text {
@@ -18,25 +17,25 @@ fn question_text(question: Question) -> Text {
   }
 }
 
-fn text(node: Node) -> Text {
+pub fn tree_text(node: Node) -> Text {
   counts = node.tally.counts.map(each => (each.label, each.count))
   fork = node.fork else return "{node.tally.label()}{node.tally.size} {counts}"
   backups = fork.rule.backups.map(
     each => "{question_text(each.question)}:{each.if_yes} {each.agreed}/{each.compared}"
   )
   rule = "{question_text(fork.rule.question)} {backups} {fork.rule.fallback}"
-  "({node.tally.size} {counts} {rule} {text(fork.yes)} {text(fork.no)})"
+  "({node.tally.size} {counts} {rule} {tree_text(fork.yes)} {tree_text(fork.no)})"
 }
 
 test "growing, pruning and predicting match the plain version" (case: Case) {
   (rows, validation) = case.rows()
   unpruned = train(sheet_of(rows), case.settings()).model
   grown = case.plain_tree()
-  expect text(unpruned.root) == plain.text(grown)
+  expect tree_text(unpruned.root) == plain.text(grown)
 
   model = train(sheet_of(rows), case.settings(), :file(sheet_of(validation))).model
   pruned = plain.prune(grown, validation)
-  expect text(model.root) == plain.text(pruned)
+  expect tree_text(model.root) == plain.text(pruned)
   expect model.pruning?.rows == validation.size
   expect model.pruning?.questions_before == unpruned.root.question_count()
   expect model.pruning?.cost_before == plain.cost(grown, validation)
@@ -47,39 +46,6 @@ test "growing, pruning and predicting match the plain version" (case: Case) {
   for at, row in validation {
     unseen.select(at)
     expect walk(model.root, unseen.cells).leaf.label() == plain.predict(pruned, row)
-  }
-}
-
-test "every cap gives what the plain version gets by one cut at a time" (case: Case) {
-  (rows, validation) = case.rows()
-  uncapped = train(sheet_of(rows), case.settings()).model
-  grown = case.plain_tree()
-  for cap in 0..=uncapped.root.question_count() {
-    settings = case.capped_at(cap)
-    capped = train(sheet_of(rows), settings).model
-    expect text(capped.root) == plain.text(plain.cap(grown, cap))
-
-    model = train(sheet_of(rows), settings, :file(sheet_of(validation))).model
-    pruned = plain.prune(grown, validation)
-    left = plain.cap_pruned(pruned, cap, validation)
-    expect text(model.root) == plain.text(left)
-    expect model.pruning == Pruning {
-      rows: validation.size,
-      questions_before: plain.question_count(grown),
-      cost_before: plain.cost(grown, validation),
-      cost_after: plain.cost(pruned, validation),
-      form: :current,
-    }
-
-    if cap < plain.question_count(pruned) {
-      expect model.cap == Cap {
-        max_questions: cap,
-        questions_before: plain.question_count(pruned),
-        cost_after: plain.cost(left, validation),
-      }
-    } else {
-      expect model.cap is none
-    }
   }
 }
 
@@ -128,24 +94,13 @@ fn add_noise(edit file: Sheet, name: Str, edit rng: random.Rng) {
   }
 }
 
-fn printed_and_saved(training: Sheet, settings: Settings, validation: Validation) -> (Text, Text) {
+pub fn printed_and_saved(
+  training: Sheet,
+  settings: Settings,
+  validation: Validation,
+) -> (Text, Text) {
   model = train(training, settings, validation).model
   (show.model_text(model), model_file.encode(model))
-}
-
-fn questions_in(saved: Str) -> Size { model_file.decode(saved).root.question_count() }
-
-test "a tree that fits its cap is left as it is, and any other is made to fit" (
-  case: Case,
-  how: ValidatedOn,
-) {
-  (training, validation) = (sheet_of(case.rows().0), how.validation(sheet_of(case.rows().1)))
-  uncapped = printed_and_saved(training, case.settings(), validation)
-  for cap in 0..=questions_in(uncapped.1) + 1 {
-    capped = printed_and_saved(training, case.capped_at(cap), validation)
-    expect questions_in(capped.1) <= cap
-    expect (capped == uncapped) == (questions_in(uncapped.1) <= cap)
-  }
 }
 
 test "ignoring columns gives the model of a file without them" (case: Case) {
