@@ -1,6 +1,8 @@
 import random
+import server/scenarios { run_command }
 import ./columns { borrowed }
 import ./samples { examples }
+import ./tool { printed, with_tool }
 
 // Learns a rule for whether the first column is at most 2.5.
 fn learned(lines: [Text], max_backups: Size = 9) -> Rule {
@@ -99,4 +101,96 @@ test "a column of random numbers is seldom a backup, even for an even split" {
   }
 
   expect lucky <= 5
+}
+
+// Zone agrees with the income question on 32 of 40 rows, and payslip on all 10 that have one.
+pub const payslips: Text = "income,zone,payslip,decision\n"
+  + List
+    .filled_by(40, at => {
+      income = at + 1
+      zone = if (income <= 20) == (income % 5 != 3) { "north" } else { "south" }
+      payslip = if income % 4 == 0 { "{income * 10}" } else { "" }
+      "{income},{zone},{payslip},{if income <= 20 { "deny" } else { "approve" }}\n"
+    })
+    .join("")
+
+test "a perfect backup is asked before a weak one that's filled in more often" with scenarios {
+  with_tool(() => {
+    expect run_command("train - -l decision -o m.json", input: payslips) == printed("""
+      Predicts:    decision
+      Numbers:     income, payslip
+      Categories:  zone
+      Grown on:    40 rows, at least 5 rows in a leaf, at most 30 questions deep
+      Pruned on:   no validation rows
+
+      Is income at most 20.5?  [40 rows: approve ×20, deny ×20]
+      │  if missing: Is payslip at most 220?  (agrees on 10 of 10 rows)
+      │    then try: Is zone "north"?  (agrees on 32 of 40 rows)
+      │   otherwise: take yes
+      ├─ yes: predict deny  [20 rows: deny ×20]
+      └─ no: predict approve  [20 rows: approve ×20]
+      """)
+    unseen = "income,zone,payslip\n,north,380\n,north,\n"
+    expect run_command("explain m.json -", input: unseen) == printed("""
+      Row 1: decision = approve
+        1. Is income at most 20.5?  unknown (income is missing)
+           Backup: Is payslip at most 220?  no (payslip is 380)
+        Predict approve, from this leaf  [20 rows: approve ×20]
+
+      Row 2: decision = deny
+        1. Is income at most 20.5?  unknown (income is missing)
+           Backup: Is payslip at most 220?  unknown (payslip is missing)
+           Backup: Is zone "north"?  yes (zone is "north")
+        Predict deny, from this leaf  [20 rows: deny ×20]
+      """)
+  })
+}
+
+test "a training row asks the perfect backup first too" with scenarios {
+  with_tool(() => {
+    trained = run_command("train - -l decision", input: "{payslips},north,380,approve")
+    expect trained.stdout.ends_with("└─ no: predict approve  [21 rows: approve ×21]\n")
+  })
+}
+
+test "a backup still gets its place by the rows that it saves" with scenarios {
+  with_tool(() => {
+    expect run_command("train - -l decision --backups 1", input: payslips).stdout.ends_with("""
+      Is income at most 20.5?  [40 rows: approve ×20, deny ×20]
+      │  if missing: Is zone "north"?  (agrees on 32 of 40 rows)
+      │   otherwise: take yes
+      ├─ yes: predict deny  [20 rows: deny ×20]
+      └─ no: predict approve  [20 rows: approve ×20]
+
+      """)
+  })
+}
+
+// Shoe agrees with the income question on 26 of 36 rows, and tenant on 27.
+const shoes: Text = "income,shoe,tenant,decision\n"
+  + List
+    .filled_by(36, at => {
+      income = at + 1
+      shoe = if (income <= 18) == (income > 1 and income % 4 != 0) { 38 } else { 42 }
+      tenant = if (income <= 18) == (income % 4 != 2) { "yes" } else { "no" }
+      "{income},{shoe},{tenant},{if income <= 18 { "deny" } else { "approve" }}\n"
+    })
+    .join("")
+
+test "27 of 36 rows make a backup, and 26 don't" with scenarios {
+  with_tool(() => {
+    expect run_command("train - -l decision", input: shoes) == printed("""
+      Predicts:    decision
+      Numbers:     income, shoe
+      Categories:  tenant
+      Grown on:    36 rows, at least 5 rows in a leaf, at most 30 questions deep
+      Pruned on:   no validation rows
+
+      Is income at most 18.5?  [36 rows: approve ×18, deny ×18]
+      │  if missing: Is tenant other than "no"?  (agrees on 27 of 36 rows)
+      │   otherwise: take yes
+      ├─ yes: predict deny  [18 rows: deny ×18]
+      └─ no: predict approve  [18 rows: approve ×18]
+      """)
+  })
 }

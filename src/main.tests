@@ -8,10 +8,9 @@ import server/scenarios {
 import ./plain
 import ./tables { Case, csv_of }
 import ./tool {
-  four_labels, invalid_model, later_loans, loans, printed, rare_defaults, refused, slip, stray_word,
-  train_and_save, train_four, train_on, train_rare, unvalidated, with_tool,
+  later_loans, loans, printed, rare_defaults, refused, slip, stray_word, train_and_save, train_on,
+  train_rare, unvalidated, with_tool,
 }
-import ./tree { Node }
 
 // Only this file can name `main`, and `with_tool` needs it.
 pub fn run_main() -> u8 { main() }
@@ -161,44 +160,6 @@ test "bad rows to validate or score are blamed on their own file" with scenarios
       == refused(1, "check.csv: {message}")
     expect run_command(train_and_save).exit_code == 0
     expect run_command("score model check.csv") == refused(1, "check.csv: {message}")
-  })
-}
-
-test "show prints the tree that train saved" with scenarios {
-  with_tool(() => {
-    trained = run_command(train_and_save)
-    expect trained.exit_code == 0 and run_command("show model") == trained
-    expect run_command("show model --brief").stdout.ends_with("""
-      Is years at most 4.5?  [10 rows: approve ×4, deny ×4, review ×2]
-      ├─ yes: predict deny  [4 rows: deny ×4]
-      └─ no: Is region "south"?  [6 rows: approve ×4, review ×2]
-         ├─ yes: predict review  [2 rows: review ×2]
-         └─ no: predict approve  [4 rows: approve ×4]
-
-      """)
-    expect run_command("show loans.csv").stderr.starts_with("dtree: loans.csv: this isn't a valid")
-  })
-}
-
-test "a model whose counts were edited is refused by every command" with scenarios {
-  (original, edited, reason) = each(
-    (`"review"`, `"deny"`, "a node's counts are impossible"),
-    (`"deny"`, `"maybe"`, "its counts don't add up"),
-    (`"agreed": 8`, `"agreed": 500`, "a backup's counts are impossible"),
-  )
-
-  with_tool(() => {
-    _ = run_command(train_and_save)
-    (before, some(after)) = (read_file("model") else "").cut_text(original) else panic("it's there")
-    write_file("model", "{before}{edited}{after}")
-    expect run_command(
-      each(
-        "show model",
-        "predict model loans.csv",
-        "explain model loans.csv",
-        "score model loans.csv",
-      )
-    ) == invalid_model("model", reason)
   })
 }
 
@@ -833,184 +794,6 @@ test "on a model's validation rows, score gives the figure that pruning ended wi
   })
 }
 
-// Zone agrees with the income question on 32 of 40 rows, and payslip on all 10 that have one.
-const payslips: Text = "income,zone,payslip,decision\n"
-  + List
-    .filled_by(40, at => {
-      income = at + 1
-      zone = if (income <= 20) == (income % 5 != 3) { "north" } else { "south" }
-      payslip = if income % 4 == 0 { "{income * 10}" } else { "" }
-      "{income},{zone},{payslip},{if income <= 20 { "deny" } else { "approve" }}\n"
-    })
-    .join("")
-
-test "a perfect backup is asked before a weak one that's filled in more often" with scenarios {
-  with_tool(() => {
-    expect run_command("train - -l decision -o m.json", input: payslips) == printed("""
-      Predicts:    decision
-      Numbers:     income, payslip
-      Categories:  zone
-      Grown on:    40 rows, at least 5 rows in a leaf, at most 30 questions deep
-      Pruned on:   no validation rows
-
-      Is income at most 20.5?  [40 rows: approve ×20, deny ×20]
-      │  if missing: Is payslip at most 220?  (agrees on 10 of 10 rows)
-      │    then try: Is zone "north"?  (agrees on 32 of 40 rows)
-      │   otherwise: take yes
-      ├─ yes: predict deny  [20 rows: deny ×20]
-      └─ no: predict approve  [20 rows: approve ×20]
-      """)
-    unseen = "income,zone,payslip\n,north,380\n,north,\n"
-    expect run_command("explain m.json -", input: unseen) == printed("""
-      Row 1: decision = approve
-        1. Is income at most 20.5?  unknown (income is missing)
-           Backup: Is payslip at most 220?  no (payslip is 380)
-        Predict approve, from this leaf  [20 rows: approve ×20]
-
-      Row 2: decision = deny
-        1. Is income at most 20.5?  unknown (income is missing)
-           Backup: Is payslip at most 220?  unknown (payslip is missing)
-           Backup: Is zone "north"?  yes (zone is "north")
-        Predict deny, from this leaf  [20 rows: deny ×20]
-      """)
-  })
-}
-
-test "a training row asks the perfect backup first too" with scenarios {
-  with_tool(() => {
-    trained = run_command("train - -l decision", input: "{payslips},north,380,approve")
-    expect trained.stdout.ends_with("└─ no: predict approve  [21 rows: approve ×21]\n")
-  })
-}
-
-test "a backup still gets its place by the rows that it saves" with scenarios {
-  with_tool(() => {
-    expect run_command("train - -l decision --backups 1", input: payslips).stdout.ends_with("""
-      Is income at most 20.5?  [40 rows: approve ×20, deny ×20]
-      │  if missing: Is zone "north"?  (agrees on 32 of 40 rows)
-      │   otherwise: take yes
-      ├─ yes: predict deny  [20 rows: deny ×20]
-      └─ no: predict approve  [20 rows: approve ×20]
-
-      """)
-  })
-}
-
-test "a model that was saved with its weaker backup first still asks that first" with scenarios {
-  with_tool(() => {
-    _ = run_command("train - -l decision -o m.json", input: payslips)
-    model = model_file.decode(read_file("m.json") else "")
-    var fork = copy (model.root.fork else panic("it has a question"))
-    fork.rule.backups.reverse()
-    root = Node.branch(model.root.tally, fork)
-    write_file("m.json", model_file.encode(Model { ..model, root }))
-    expect run_command("show m.json").stdout.contains("if missing: Is zone")
-    expect run_command("predict m.json -", input: "income,zone,payslip\n,north,380\n")
-      == printed("row,prediction\n1,deny")
-  })
-}
-
-// Shoe agrees with the income question on 26 of 36 rows, and tenant on 27.
-const shoes: Text = "income,shoe,tenant,decision\n"
-  + List
-    .filled_by(36, at => {
-      income = at + 1
-      shoe = if (income <= 18) == (income > 1 and income % 4 != 0) { 38 } else { 42 }
-      tenant = if (income <= 18) == (income % 4 != 2) { "yes" } else { "no" }
-      "{income},{shoe},{tenant},{if income <= 18 { "deny" } else { "approve" }}\n"
-    })
-    .join("")
-
-test "27 of 36 rows make a backup, and 26 don't" with scenarios {
-  with_tool(() => {
-    expect run_command("train - -l decision", input: shoes) == printed("""
-      Predicts:    decision
-      Numbers:     income, shoe
-      Categories:  tenant
-      Grown on:    36 rows, at least 5 rows in a leaf, at most 30 questions deep
-      Pruned on:   no validation rows
-
-      Is income at most 18.5?  [36 rows: approve ×18, deny ×18]
-      │  if missing: Is tenant other than "no"?  (agrees on 27 of 36 rows)
-      │   otherwise: take yes
-      ├─ yes: predict deny  [18 rows: deny ×18]
-      └─ no: predict approve  [18 rows: approve ×18]
-      """)
-  })
-}
-
-test "a model that's edited so that pruning adds mistakes is refused" with scenarios {
-  with_tool(files: four_labels, () => {
-    _ = run_command(train_four)
-    saved = read_file("m.json") else ""
-    write_file("m.json", saved.replace(`"mistakes_after": 1`, `"mistakes_after": 5`))
-    expect run_command("show m.json")
-      == invalid_model("m.json", "its pruning counts are impossible")
-  })
-}
-
-test "a capped model from before caps were saved is used as it was" with scenarios {
-  earlier = `{"label":"y","columns":[{"name":"x","kind":"number"}],"missing_words":["?","NA"],`
-    + `"limits":{"min_leaf":1,"max_depth":30,"max_backups":3},`
-    + `"pruning":{"rows":7,"questions_before":3,"mistakes_before":2,"mistakes_after":5},`
-    + `"nodes":[{"counts":[{"label":"A","count":9},{"label":"B","count":4},`
-    + `{"label":"C","count":2},{"label":"D","count":1}],`
-    + `"rule":{"question":{"column":0,"test":{"at_most":1.5}},"backups":[],"fallback":true}},`
-    + `{"counts":[{"label":"A","count":9}]},`
-    + `{"counts":[{"label":"B","count":4},{"label":"C","count":2},{"label":"D","count":1}]}]}`
-  with_tool(files: four_labels, () => {
-    write_file("old.json", earlier)
-    expect run_command("show old.json") == printed("""
-      Predicts:    y
-      Numbers:     x
-      Categories:  (none)
-      Grown on:    16 rows, at least 1 row in a leaf, at most 30 questions deep
-      Pruned on:   7 validation rows (questions 3 → 1, mistakes 2 → 5)
-
-      Is x at most 1.5?  [16 rows: A ×9, B ×4, C ×2, D ×1]
-      │  if missing: take yes
-      ├─ yes: predict A  [9 rows: A ×9]
-      └─ no: predict B  [7 rows: B ×4, C ×2, D ×1]
-      """)
-    _ = run_command("{train_four} --max-questions 1")
-    command = each("predict", "explain", "score")
-    used = run_command("{command} old.json v.csv")
-    expect used.exit_code == 0 and used == run_command("{command} m.json v.csv")
-  })
-}
-
-// Trains as `train_on` does, and splits the saved model where its nodes start.
-fn saved_parts(case: Case, validates: Bool, cap: Size) -> (Text, Text) {
-  expect train_on(case, validates, " --max-questions {cap}").exit_code == 0
-  saved = read_file("model") else ""
-  (head, some(nodes)) = saved.cut_text(`"nodes"`) else panic("it has nodes")
-  (copy head, `"nodes"` + nodes)
-}
-
-test "no new model can be edited so that its pruning adds cost" (case: Case) with scenarios {
-  with_tool(() => {
-    (head, nodes) = saved_parts(case, validates: true, cap: each(0, 1, 99))
-    pruning = model_file.decode(head + nodes).pruning else panic("it was pruned")
-    field = `"mistakes_after": `
-    edited = head.replace("{field}{pruning.cost_after}", "{field}{pruning.cost_before + 1}")
-    write_file("m.json", edited + nodes)
-    expect run_command("show m.json")
-      == invalid_model("m.json", "its pruning counts are impossible")
-  })
-}
-
-test "no model that a cap cut can be given a tree that exceeds it" (case: Case, validates: Bool)
-    with scenarios {
-  with_tool(() => {
-    (head, nodes) = saved_parts(case, validates, cap: 99)
-    for cap in 0..model_file.decode(head + nodes).root.question_count() {
-      write_file("m.json", saved_parts(case, validates, cap).0 + nodes)
-      expect run_command("show m.json")
-        == invalid_model("m.json", "it has more questions than its cap")
-    }
-  })
-}
-
 test "a reversed backup takes an unseen category, and predict quotes a label's comma"
     with scenarios {
   rows = """
@@ -1053,20 +836,6 @@ test "a reversed backup takes an unseen category, and predict quotes a label's c
            Take no, as at least half of the training rows that could answer did
         Predict approve, from this leaf  [3 rows: approve ×3]
       """)
-  })
-}
-
-test "a model with more questions than its cap is refused, even with no pruning" with scenarios {
-  saved = `{"label":"y","columns":[{"name":"x","kind":"number"}],"missing_words":["?","NA"],`
-    + `"limits":{"min_leaf":1,"max_depth":30,"max_backups":3},`
-    + `"cap":{"max_questions":0,"questions_before":2},`
-    + `"nodes":[{"counts":[{"label":"A","count":2},{"label":"B","count":1}],`
-    + `"rule":{"question":{"column":0,"test":{"at_most":1.5}},"backups":[],"fallback":true}},`
-    + `{"counts":[{"label":"A","count":2}]},{"counts":[{"label":"B","count":1}]}]}`
-  with_tool(() => {
-    write_file("m.json", saved)
-    expect run_command("show m.json")
-      == invalid_model("m.json", "it has more questions than its cap")
   })
 }
 

@@ -1,6 +1,11 @@
+import server/scenarios { read_file, run_command, write_file }
+import ./backups { payslips }
 import ./samples { costing, grown }
 import ./show
 import ./tables { Case, ValidatedOn, sheet_of }
+import ./tool {
+  four_labels, invalid_model, printed, train_and_save, train_four, train_on, with_tool,
+}
 import ./train { prune_and_cap, train }
 import ./validation { Validation }
 
@@ -334,4 +339,142 @@ test "a model from before there were costs is read, and written back the same" {
   expect model.root.tally.label() == "B" and model.pruning?.cost_after == 1
   expect model.pruning?.form == :earlier
   expect encode(model) == json.pretty(earlier) + "\n"
+}
+
+test "a capped model from before caps were saved is used as it was" with scenarios {
+  earlier = `{"label":"y","columns":[{"name":"x","kind":"number"}],"missing_words":["?","NA"],`
+    + `"limits":{"min_leaf":1,"max_depth":30,"max_backups":3},`
+    + `"pruning":{"rows":7,"questions_before":3,"mistakes_before":2,"mistakes_after":5},`
+    + `"nodes":[{"counts":[{"label":"A","count":9},{"label":"B","count":4},`
+    + `{"label":"C","count":2},{"label":"D","count":1}],`
+    + `"rule":{"question":{"column":0,"test":{"at_most":1.5}},"backups":[],"fallback":true}},`
+    + `{"counts":[{"label":"A","count":9}]},`
+    + `{"counts":[{"label":"B","count":4},{"label":"C","count":2},{"label":"D","count":1}]}]}`
+  with_tool(files: four_labels, () => {
+    write_file("old.json", earlier)
+    expect run_command("show old.json") == printed("""
+      Predicts:    y
+      Numbers:     x
+      Categories:  (none)
+      Grown on:    16 rows, at least 1 row in a leaf, at most 30 questions deep
+      Pruned on:   7 validation rows (questions 3 → 1, mistakes 2 → 5)
+
+      Is x at most 1.5?  [16 rows: A ×9, B ×4, C ×2, D ×1]
+      │  if missing: take yes
+      ├─ yes: predict A  [9 rows: A ×9]
+      └─ no: predict B  [7 rows: B ×4, C ×2, D ×1]
+      """)
+    _ = run_command("{train_four} --max-questions 1")
+    command = each("predict", "explain", "score")
+    used = run_command("{command} old.json v.csv")
+    expect used.exit_code == 0 and used == run_command("{command} m.json v.csv")
+  })
+}
+
+test "a model that was saved with its weaker backup first still asks that first" with scenarios {
+  with_tool(() => {
+    _ = run_command("train - -l decision -o m.json", input: payslips)
+    model = decode(read_file("m.json") else "")
+    var fork = copy (model.root.fork else panic("it has a question"))
+    fork.rule.backups.reverse()
+    root = Node.branch(model.root.tally, fork)
+    write_file("m.json", encode(Model { ..model, root }))
+    expect run_command("show m.json").stdout.contains("if missing: Is zone")
+    expect run_command("predict m.json -", input: "income,zone,payslip\n,north,380\n")
+      == printed("row,prediction\n1,deny")
+  })
+}
+
+test "show prints the tree that train saved" with scenarios {
+  with_tool(() => {
+    trained = run_command(train_and_save)
+    expect trained.exit_code == 0 and run_command("show model") == trained
+    expect run_command("show model --brief").stdout.ends_with("""
+      Is years at most 4.5?  [10 rows: approve ×4, deny ×4, review ×2]
+      ├─ yes: predict deny  [4 rows: deny ×4]
+      └─ no: Is region "south"?  [6 rows: approve ×4, review ×2]
+         ├─ yes: predict review  [2 rows: review ×2]
+         └─ no: predict approve  [4 rows: approve ×4]
+
+      """)
+    expect run_command("show loans.csv").stderr.starts_with("dtree: loans.csv: this isn't a valid")
+  })
+}
+
+test "a model whose counts were edited is refused by every command" with scenarios {
+  (original, edited, reason) = each(
+    (`"review"`, `"deny"`, "a node's counts are impossible"),
+    (`"deny"`, `"maybe"`, "its counts don't add up"),
+    (`"agreed": 8`, `"agreed": 500`, "a backup's counts are impossible"),
+  )
+
+  with_tool(() => {
+    _ = run_command(train_and_save)
+    (before, some(after)) = (read_file("model") else "").cut_text(original) else panic("it's there")
+    write_file("model", "{before}{edited}{after}")
+    expect run_command(
+      each(
+        "show model",
+        "predict model loans.csv",
+        "explain model loans.csv",
+        "score model loans.csv",
+      )
+    ) == invalid_model("model", reason)
+  })
+}
+
+test "a model that's edited so that pruning adds mistakes is refused" with scenarios {
+  with_tool(files: four_labels, () => {
+    _ = run_command(train_four)
+    saved = read_file("m.json") else ""
+    write_file("m.json", saved.replace(`"mistakes_after": 1`, `"mistakes_after": 5`))
+    expect run_command("show m.json")
+      == invalid_model("m.json", "its pruning counts are impossible")
+  })
+}
+
+test "a model with more questions than its cap is refused, even with no pruning" with scenarios {
+  saved = `{"label":"y","columns":[{"name":"x","kind":"number"}],"missing_words":["?","NA"],`
+    + `"limits":{"min_leaf":1,"max_depth":30,"max_backups":3},`
+    + `"cap":{"max_questions":0,"questions_before":2},`
+    + `"nodes":[{"counts":[{"label":"A","count":2},{"label":"B","count":1}],`
+    + `"rule":{"question":{"column":0,"test":{"at_most":1.5}},"backups":[],"fallback":true}},`
+    + `{"counts":[{"label":"A","count":2}]},{"counts":[{"label":"B","count":1}]}]}`
+  with_tool(() => {
+    write_file("m.json", saved)
+    expect run_command("show m.json")
+      == invalid_model("m.json", "it has more questions than its cap")
+  })
+}
+
+// Trains as `train_on` does, and splits the saved model where its nodes start.
+fn saved_parts(case: Case, validates: Bool, cap: Size) -> (Text, Text) {
+  expect train_on(case, validates, " --max-questions {cap}").exit_code == 0
+  saved = read_file("model") else ""
+  (head, some(nodes)) = saved.cut_text(`"nodes"`) else panic("it has nodes")
+  (copy head, `"nodes"` + nodes)
+}
+
+test "no new model can be edited so that its pruning adds cost" (case: Case) with scenarios {
+  with_tool(() => {
+    (head, nodes) = saved_parts(case, validates: true, cap: each(0, 1, 99))
+    pruning = decode(head + nodes).pruning else panic("it was pruned")
+    field = `"mistakes_after": `
+    edited = head.replace("{field}{pruning.cost_after}", "{field}{pruning.cost_before + 1}")
+    write_file("m.json", edited + nodes)
+    expect run_command("show m.json")
+      == invalid_model("m.json", "its pruning counts are impossible")
+  })
+}
+
+test "no model that a cap cut can be given a tree that exceeds it" (case: Case, validates: Bool)
+    with scenarios {
+  with_tool(() => {
+    (head, nodes) = saved_parts(case, validates, cap: 99)
+    for cap in 0..decode(head + nodes).root.question_count() {
+      write_file("m.json", saved_parts(case, validates, cap).0 + nodes)
+      expect run_command("show m.json")
+        == invalid_model("m.json", "it has more questions than its cap")
+    }
+  })
 }
