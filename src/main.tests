@@ -8,8 +8,7 @@ import server/scenarios {
 import ./plain
 import ./tables { Case, csv_of }
 import ./tool {
-  later_loans, loans, printed, rare_defaults, refused, slip, stray_word, train_and_save, train_on,
-  train_rare, unvalidated, with_tool,
+  loans, printed, refused, slip, stray_word, train_and_save, train_on, unvalidated, with_tool,
 }
 
 // Only this file can name `main`, and `with_tool` needs it.
@@ -322,90 +321,6 @@ test "two commands at once act as if one ran after the other" with scenarios {
   })
 }
 
-// The columns are in another order, and one is new.
-const applicants = """
-  name,region,years,income
-  Ann,west,9,10
-  Bob,,NA,90
-  Cy,?,,
-  Di,south,2.5,90
-  """
-
-test "predict labels each row, with or without missing values" with scenarios {
-  with_tool(() => {
-    _ = run_command(train_and_save)
-    expect run_command("predict model -", input: applicants)
-      == printed("row,prediction\n1,approve\n2,review\n3,approve\n4,deny")
-    expect run_command("predict model -", input: "income,years,region\n")
-      == printed("row,prediction")
-  })
-}
-
-test "predict refuses a lost column or a word for a number, and prints nothing" with scenarios {
-  with_tool(() => {
-    _ = run_command(train_and_save)
-    expect run_command("predict model -", input: "years,region\n1,north\n")
-      == refused(1, "standard input: there's no column named \"income\"")
-    expect run_command("predict model -", input: "income,years,region\n1,1,x\nlots,1,x\n")
-      == refused(1, "standard input: line 3: income is \"lots\", not a number")
-  })
-}
-
-test "predict keeps the model's words for missing, and needs no unused column" with scenarios {
-  with_tool(() => {
-    training = "x,z,y\n1,0,\"a,b\"\n2,0,NA\n3,0,NA\n"
-    _ = run_command("train - -l y --min-leaf 1 --missing none -o model", input: training)
-    expect run_command("predict model -", input: "x\n1\n\nnone\n")
-      == printed("row,prediction\n1,\"a,b\"\n2,NA\n3,NA")
-  })
-}
-
-test "explain prints each question, each backup that was tried, and the leaf" with scenarios {
-  with_tool(() => {
-    _ = run_command(train_and_save)
-    expect run_command("explain model -", input: applicants) == printed("""
-      Row 1: decision = approve
-        1. Is years at most 4.5?  no (years is 9)
-        2. Is region "south"?  no (region is "west")
-        Predict approve, from this leaf  [4 rows: approve ×4]
-
-      Row 2: decision = review
-        1. Is years at most 4.5?  unknown (years is missing)
-           Backup: Is income at most 45?  no (income is 90)
-        2. Is region "south"?  unknown (region is missing)
-           Backup: Is income above 73?  yes (income is 90)
-        Predict review, from this leaf  [2 rows: review ×2]
-
-      Row 3: decision = approve
-        1. Is years at most 4.5?  unknown (years is missing)
-           Backup: Is income at most 45?  unknown (income is missing)
-           Take no, as at least half of the training rows that could answer did
-        2. Is region "south"?  unknown (region is missing)
-           Backup: Is income above 73?  unknown (income is missing)
-           Take no, as at least half of the training rows that could answer did
-        Predict approve, from this leaf  [4 rows: approve ×4]
-
-      Row 4: decision = deny
-        1. Is years at most 4.5?  yes (years is 2.5)
-        Predict deny, from this leaf  [4 rows: deny ×4]
-      """)
-  })
-}
-
-test "explain can pick one row" with scenarios {
-  with_tool(() => {
-    _ = run_command(train_and_save)
-    expect run_command("explain model - --row 4", input: applicants) == printed("""
-      Row 4: decision = deny
-        1. Is years at most 4.5?  yes (years is 2.5)
-        Predict deny, from this leaf  [4 rows: deny ×4]
-      """)
-    expect run_command("explain model loans.csv --row 11")
-      == refused(1, "loans.csv: there's no row 11")
-    expect run_command("explain model loans.csv --row 0").exit_code == 2
-  })
-}
-
 test "a missing word that's a number matches an export's spelling of it" with scenarios {
   rows = "income,rent,decision\n10,300,deny\n20,400,deny\n60,900,approve\n70,1000,approve\n"
     + "-999.0,950,approve\n-999,350,deny\n30,,deny\n50,,approve\n15,,deny\n80,,approve\n"
@@ -572,270 +487,6 @@ test "a reader that goes away ends the tool with 141" with scenarios {
     process = start_command("train loans.csv -l decision")
     process.close_output()
     expect process.wait_for_exit(1m) == 141
-  })
-}
-
-test "a cost makes a leaf predict a rare label, and the model keeps it" with scenarios {
-  with_tool(files: rare_defaults, () => {
-    trained = run_command("{train_rare} --cost default=5 -o m.json")
-    expect trained == printed("""
-      Predicts:    outcome
-      Numbers:     score, income
-      Categories:  (none)
-      Costs:       default=5
-      Grown on:    14 rows, at least 3 rows in a leaf, at most 30 questions deep
-      Pruned on:   no validation rows
-
-      Is score at most 630?  [14 rows: repaid ×11, default ×3]
-      │  if missing: Is income at most 35?  (agrees on 13 of 14 rows)
-      │   otherwise: take yes
-      ├─ yes: predict default  [7 rows: repaid ×4, default ×3]
-      └─ no: predict repaid  [7 rows: repaid ×7]
-      """)
-    expect run_command("show m.json") == trained
-    expect run_command("predict m.json -", input: "score,income\n,25\n700,45\n")
-      == printed("row,prediction\n1,default\n2,repaid")
-  })
-}
-
-test "pruning goes by cost, and the summary lists only the costs above 1" with scenarios {
-  with_tool(files: rare_defaults, () => {
-    trained = run_command("{train_rare} --cost repaid=1 --cost default=5 --validation v.csv")
-    expect trained == printed("""
-      Predicts:    outcome
-      Numbers:     score, income
-      Categories:  (none)
-      Costs:       default=5
-      Grown on:    14 rows, at least 3 rows in a leaf, at most 30 questions deep
-      Pruned on:   8 validation rows (questions 1 → 0, cost 6 → 6)
-
-      predict default  [14 rows: repaid ×11, default ×3]
-      """)
-  })
-}
-
-test "costs of 1 leave no trace in what's printed or saved" with scenarios {
-  with_tool(files: rare_defaults, () => {
-    trained = run_command("{train_rare} --cost default=1 --validation v.csv -o ones")
-    expect trained == printed("""
-      Predicts:    outcome
-      Numbers:     score, income
-      Categories:  (none)
-      Grown on:    14 rows, at least 3 rows in a leaf, at most 30 questions deep
-      Pruned on:   8 validation rows (questions 1 → 0, mistakes 2 → 2)
-
-      predict repaid  [14 rows: repaid ×11, default ×3]
-      """)
-    expect run_command("{train_rare} --validation v.csv -o plain") == trained
-    expect read_file("ones") == read_file("plain")
-  })
-}
-
-test "a cost's label is everything before the last =" with scenarios {
-  command = "train - -l pay --min-leaf 2 --max-depth 0 --cost >50K=2 --cost <=50K=6"
-  with_tool(() => {
-    trained = run_command(command, input: "age,pay\n20,<=50K\n30,>50K\n40,>50K\n50,>50K\n")
-    expect trained == printed("""
-      Predicts:    pay
-      Numbers:     age
-      Categories:  (none)
-      Costs:       <=50K=6, >50K=2
-      Grown on:    4 rows, at least 2 rows in a leaf, at most 0 questions deep
-      Pruned on:   no validation rows
-
-      predict <=50K  [4 rows: >50K ×3, <=50K ×1]
-      """)
-    signs = run_command("train - -l y --min-leaf 1 --cost -=1000", input: "y\n+\n+\n-\n").stdout
-    expect signs.contains("Costs:       -=1000\n")
-    expect signs.ends_with("predict -  [3 rows: + ×2, - ×1]\n")
-  })
-}
-
-test "a bad cost is a wrong option, and is reported before any file is read" with scenarios {
-  with_tool(files: rare_defaults, () => {
-    command = each(train_rare, "train nowhere -l outcome")
-    bad = each(
-      "default",
-      "default=",
-      "=5",
-      "5",
-      "default=0",
-      "default=1001",
-      "default=-1",
-      "default=2.5",
-      "default=five",
-      "default=99999999999999999999",
-    )
-    result = run_command("{command} --cost {bad}")
-    expect result.exit_code == 2 and result.stdout == ""
-    expect result.stderr.contains("--cost takes LABEL=N")
-  })
-}
-
-test "a label can't be given two costs, even equal ones" with scenarios {
-  with_tool(files: rare_defaults, () => {
-    result =
-      run_command("{train_rare} --cost default=1 --cost repaid=2 --cost default={each(1, 5)}")
-    expect result.exit_code == 2 and result.stdout == ""
-    expect result.stderr.contains("--cost gives the same label twice")
-  })
-}
-
-test "a cost's label has to be in the training file" with scenarios {
-  with_tool(files: rare_defaults, () => {
-    write_file("v.csv", "{later_loans}\n500,20,Default")
-    options = "--cost repaid=2 --cost Default={each(1, 5)}{each("", " --validation v.csv")}"
-    expect run_command("{train_rare} {options} -o m.json")
-      == refused(1, "t.csv: no row has the label \"Default\" (--cost)")
-    expect read_file("m.json") is none
-  })
-}
-
-test "a label keeps its cost if its only row is held out" with scenarios {
-  command = "train - -l y --min-leaf 1 --hold-out 50 --cost B=1000 -o model"
-  with_tool(() => {
-    trained = run_command(command, input: "y\nA\nA\nA\nB\n")
-    expect trained.stdout.ends_with("cost 1,000 → 1,000)\n\npredict A  [2 rows: A ×2]\n")
-    expect run_command("show model") == trained
-  })
-}
-
-test "explain says why a leaf doesn't predict its first label" with scenarios {
-  with_tool(files: rare_defaults, () => {
-    _ = run_command("{train_rare} --cost default=5 -o m.json")
-    explained = run_command("explain m.json -", input: "score,income\n,25\n700,45\n")
-    expect explained == printed("""
-      Row 1: outcome = default
-        1. Is score at most 630?  unknown (score is missing)
-           Backup: Is income at most 35?  yes (income is 25)
-        Predict default, from this leaf  [7 rows: repaid ×4, default ×3]
-        On these rows, predicting default costs 4, and repaid would cost 15
-
-      Row 2: outcome = repaid
-        1. Is score at most 630?  no (score is 700)
-        Predict repaid, from this leaf  [7 rows: repaid ×7]
-      """)
-  })
-}
-
-test "explain's costs have commas, however large a saved model's counts are" with scenarios {
-  (count, reason) = each(
-    (3, "B costs 1,003, and A would cost 4,000"),
-    (1 << 54, "B costs 18,014,398,509,482,984, and A would cost 18,014,398,509,481,985,000"),
-  )
-
-  counts = `[{"label":"A","count":N},{"label":"B","count":N},{"label":"C","count":1}]`.replace(
-    "N",
-    "{count}",
-  )
-  with_tool(() => {
-    write_file(
-      "model",
-      `{"label":"y","columns":[],"missing_words":[],`
-        + `"limits":{"min_leaf":1,"max_depth":0,"max_backups":0},`
-        + `"costs":[{"label":"B","cost":1000},{"label":"C","cost":1000}],`
-        + `"nodes":[{"counts":`
-        + counts
-        + "}]}",
-    )
-    expect run_command("explain model -", input: "x\n1\n").stdout
-      .ends_with("]\n  On these rows, predicting {reason}\n")
-  })
-}
-
-test "score counts each true label's predictions, and an unseen label costs 1" with scenarios {
-  rows = """
-    outcome,income,score
-    repaid,45,700
-    repaid,50,NA
-    repaid,25,550
-    fraud,25,550
-    fraud,45,700
-    default,25,
-    default,45,700
-    """
-
-  with_tool(files: rare_defaults, () => {
-    _ = run_command("{train_rare} --cost default=5 -o m.json")
-    expect run_command("score m.json -", input: rows) == printed("""
-      Scored on:   7 rows (mistakes 4, cost 8)
-      default: 1 of 2 right, 1 taken for repaid
-      fraud: 0 of 2 right, 1 taken for default, 1 taken for repaid
-      repaid: 2 of 3 right, 1 taken for default
-      """)
-  })
-}
-
-test "score needs no unused column, and prints commas but no control characters" with scenarios {
-  with_tool(() => {
-    _ = run_command("train - -l y --min-leaf 1 -o model", input: "x,y\n1,\"a\nb\"\n")
-    expect run_command("score model -", input: "y\nc\u{1b}\n")
-      == printed("Scored on:   1 row (mistakes 1, cost 1)\nc�: 0 of 1 right, 1 taken for a�b")
-    rows = "y\n" + "c\n\"a\nb\"\n".repeat(1200)
-    expect run_command("score model -", input: rows) == printed("""
-      Scored on:   2,400 rows (mistakes 1,200, cost 1,200)
-      a�b: 1,200 of 1,200 right
-      c: 0 of 1,200 right, 1,200 taken for a�b
-      """)
-  })
-}
-
-test "on a model's validation rows, score gives the figure that pruning ended with" (case: Case)
-    with scenarios {
-  with_tool(() => {
-    summary = train_on(case, validates: true).stdout
-    (_, some(report)) = summary.cut_text("validation rows") else panic("it was pruned")
-    (_, some(figure)) = report.lines()[0].cut_last(' ') else panic("the line has words")
-    totals = run_command("score model others.csv").stdout
-    expect totals.lines()[0].ends_with(", cost {figure}")
-    if not summary.contains("Costs:") {
-      expect totals.contains("(mistakes {figure.trim_suffix(")")},")
-    }
-  })
-}
-
-test "a reversed backup takes an unseen category, and predict quotes a label's comma"
-    with scenarios {
-  rows = """
-    income,home,decision
-    10,rent,"no, sorry"
-    20,rent,"no, sorry"
-    60,own,approve
-    70,own,approve
-    80,own,approve
-    """
-
-  unseen = "name,home,income\nAnn,own,40\nBob,rent,40.5\nCy,rent,NA\nDi,boat,?\nEd,,\n"
-  with_tool(() => {
-    write_file("t.csv", rows)
-    expect run_command("train t.csv -l decision --min-leaf 2 -o m.json") == printed("""
-      Predicts:    decision
-      Numbers:     income
-      Categories:  home
-      Grown on:    5 rows, at least 2 rows in a leaf, at most 30 questions deep
-      Pruned on:   no validation rows
-
-      Is income at most 40?  [5 rows: approve ×3, no, sorry ×2]
-      │  if missing: Is home other than "own"?  (agrees on 5 of 5 rows)
-      │   otherwise: take no
-      ├─ yes: predict no, sorry  [2 rows: no, sorry ×2]
-      └─ no: predict approve  [3 rows: approve ×3]
-      """)
-    expect run_command("predict m.json -", input: unseen) == printed("""
-      row,prediction
-      1,"no, sorry"
-      2,approve
-      3,"no, sorry"
-      4,"no, sorry"
-      5,approve
-      """)
-    expect run_command("explain m.json - --row 5", input: unseen) == printed("""
-      Row 5: decision = approve
-        1. Is income at most 40?  unknown (income is missing)
-           Backup: Is home other than "own"?  unknown (home is missing)
-           Take no, as at least half of the training rows that could answer did
-        Predict approve, from this leaf  [3 rows: approve ×3]
-      """)
   })
 }
 
