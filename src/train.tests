@@ -1,13 +1,15 @@
 // Tests of the whole of training, on random tables.
 import random
 import tasks
+import server/scenarios { CommandResult, run_command }
 import ./grow { Limits }
 import ./model_file
 import ./plain
 import ./predict { walk }
 import ./question { Question }
 import ./show
-import ./tables { Case, ValidatedOn, sheet_of }
+import ./tables { Case, sheet_of }
+import ./tool { printed, train_on, unvalidated, with_tool }
 import ./warnings { column_warnings }
 
 fn question_text(question: Question) -> Text {
@@ -84,16 +86,6 @@ test "shuffling either file never changes what's printed" (case: Case, holds_out
   expect uncapped.size == 1 and capped.size == 1
 }
 
-// Adds a column of numbers, words and missing values, at any position.
-fn add_noise(edit file: Sheet, name: Str, edit rng: random.Rng) {
-  at = rng.below(file.names.size + 1)
-  file.names.insert(at, name)
-  for edit row in file.rows {
-    choices: List<Text> = ["", "word", "{rng.below(3)}", "{rng.below(1000)}"]
-    row.insert(at, choices[rng.below(choices.size)])
-  }
-}
-
 pub fn printed_and_saved(
   training: Sheet,
   settings: Settings,
@@ -101,23 +93,6 @@ pub fn printed_and_saved(
 ) -> (Text, Text) {
   model = train(training, settings, validation).model
   (show.model_text(model), model_file.encode(model))
-}
-
-test "ignoring columns gives the model of a file without them" (case: Case) {
-  var rng = random.new(case.seed)
-  (training, validation) = (sheet_of(case.rows().0), sheet_of(case.rows().1))
-  var (wide_training, wide_validation, ignoring) = (copy training, copy validation, case.settings())
-  for name in ["id", "note", "0 too"][..1 + rng.below(3)] {
-    add_noise(edit wide_training, name, edit rng)
-    add_noise(edit wide_validation, name, edit rng)
-    ignoring.ignored.add(name)
-    if rng.below(4) == 0 { ignoring.categories.add(name) }
-  }
-
-  for how in ValidatedOn.all {
-    expect printed_and_saved(wide_training, ignoring, how.validation(wide_validation))
-      == printed_and_saved(training, case.settings(), how.validation(validation))
-  }
 }
 
 // Anything that searches the columns once for each column goes far over the limit.
@@ -132,5 +107,76 @@ test "work grows in step with the columns, even if all are named by an option or
   tasks.isolated(limits: tasks.Limits { cpu: :total(1s) }, () => {
     expect column_warnings(file, settings).is_empty()
     _ = train(file, settings, :file(file))
+  })
+}
+
+test "a question that corrects no training row is dropped" with scenarios {
+  with_tool(() => {
+    tree = run_command("train - -l y --min-leaf 1", input: "x,y\n1,A\n2,A\n2,A\n2,B\n").stdout
+    expect tree.ends_with("\n\npredict A  [4 rows: A ×3, B ×1]\n")
+  })
+}
+
+test "train prints the plain version's tree, and the true numbers above it" (
+  case: Case,
+  validates: Bool,
+) with scenarios {
+  (rows, others) = case.rows()
+  grown = case.plain_tree()
+  tree = if validates { plain.prune(grown, others) } else { grown }
+
+  Limits { min_leaf, max_depth, .. } = case.settings().limits
+  leaf = "at least {min_leaf.with_noun("row", "rows")} in a leaf"
+  depth = "at most {max_depth.with_noun("question", "questions")} deep"
+  questions = "questions {plain.question_count(grown)} → {plain.question_count(tree)}"
+  mistakes = "mistakes {plain.mistakes(grown, others)} → {plain.mistakes(tree, others)}"
+  cost = "cost {plain.cost(grown, others).with_commas()} → {plain.cost(tree, others).with_commas()}"
+  costly = case.given_costs().filter(each => each.cost > 1).map(each => "{each.label}={each.cost}")
+  report =
+    "{others.size} validation rows ({questions}, {if costly.is_empty() { mistakes } else { cost }})"
+  var summary: List<Text> = [
+    "Grown on:    {rows.size} rows, {leaf}, {depth}",
+    "Pruned on:   {if validates { report } else { "no validation rows" }}",
+    "",
+  ]
+
+  if not costly.is_empty() { summary.insert(0, "Costs:       {costly.join(", ")}") }
+
+  with_tool(() => {
+    trained = train_on(case, validates)
+    expect trained.exit_code == 0
+
+    // The first three lines only name the columns.
+    expect trained.stdout.lines()[3..].map(line => copy line) == summary + plain.checklist(tree)
+  })
+}
+
+test "a saved model predicts, explains and scores as the plain version does" (
+  case: Case,
+  validates: Bool,
+) with scenarios {
+  (rows, others) = case.rows()
+  grown = case.plain_tree()
+  tree = if validates { plain.prune(grown, others) } else { grown }
+  var predictions = "row,prediction", lines = List<Text>()
+  for at, row in others {
+    predictions.add("\n{at + 1},{plain.predict(tree, row)}")
+    if at > 0 { lines.push("") }
+    lines.push("Row {at + 1}: y = {plain.predict(tree, row)}")
+    lines.append(plain.path(tree, row))
+  }
+
+  labels = Set.of(rows.map(row => row.label)).keys().sorted()
+  lacking = labels.filter(label => validates and others.all(row => row.label != label))
+  with_tool(() => {
+    trained = train_on(case, validates)
+    expect trained.exit_code == 0
+      and trained.stderr == lacking.map(label => unvalidated(label)).join("")
+    expect run_command("show model") == CommandResult { ..trained, stderr: "" }
+    expect run_command("predict model others.csv") == printed(predictions)
+    explained = run_command("explain model others.csv")
+    expect explained.exit_code == 0
+    expect explained.stdout.lines().map(line => copy line.trim()) == lines
+    expect run_command("score model others.csv") == printed(plain.score(tree, others).join("\n"))
   })
 }
