@@ -397,7 +397,8 @@ test "show prints the tree that train saved" with scenarios {
          └─ no: predict approve  [4 rows: approve ×4]
 
       """)
-    expect run_command("show loans.csv").stderr.starts_with("dtree: loans.csv: this isn't a valid")
+    refusal = invalid_model("loans.csv", reason: "").stderr.trim_suffix("\n")
+    expect run_command("show loans.csv").stderr.starts_with(refusal)
   })
 }
 

@@ -17,6 +17,11 @@ pub data Settings {
 pub data Reading { label: Text, categories: Set<Text>, missing_words: List<Text> }
 
 pub fn Settings.reading(self) -> Reading {
+  // The claims about a dataset's cells go by this, so it has to be what the user asked for.
+  claim result.label == @label
+    and result.categories == @categories
+    and result.missing_words == @missing_words
+
   Reading { label: @label, categories: @categories, missing_words: @missing_words }
 }
 

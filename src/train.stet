@@ -131,6 +131,7 @@ fn grow_model(
   }
 }
 
+// Prunes a grown tree on its validation rows, if it has any, and then cuts it to fit the cap.
 pub fn prune_and_cap(edit model: Model, validated: Validated?, max_questions: Size?) {
   proved require model.cap is none, if validated is some(found) { found.is_for(model) }
   claim if validated is some(found) {
@@ -179,6 +180,7 @@ fn prune_model(edit model: Model, validated: Validated) {
   model.root = take cut.root
 }
 
+// A tree that fits is left as it is, and its model doesn't record the cap.
 fn cap_model(edit model: Model, max_questions: Size, validated: Validated?) {
   proved require if validated is some(found) { found.is_for(model) }
 

@@ -1,4 +1,4 @@
-// Tests of the whole of training, on random tables.
+// Tests of the whole of training, mostly on random tables.
 import random
 import tasks
 import server/scenarios { CommandResult, run_command }
