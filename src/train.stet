@@ -193,6 +193,8 @@ fn cap_model(edit model: Model, max_questions: Size, validated: Validated?) {
     proof cutting_keeps_the_leaf_costs(root, model.root, found.leaf_costs, found.rows, model.costs)
     var cut = prune(root, :unhelpful_or_idle, found.leaf_costs, model.costs, found.rows)
     proof cutting_keeps_the_rules(cut.root, root, model.costs)
+
+    // The two cuts make one, so the tree has still only lost questions.
     proof cuts_add_up(cut.root, root, model.root)
     root = take cut.root
     cost_after = cut.cost_after
